@@ -1,0 +1,22 @@
+// The water is a grid of cells, one for each character on the screen. Row 0 is at the surface.
+
+pub const columns = 80
+pub const rows = 16
+
+pub type Column = Int where 0 <= it < columns
+pub type Row = Int where 0 <= it < rows
+
+pub data Spot { x: Column, y: Row }
+
+// Returns none for a place outside the water.
+pub fn spot_at(x: Int, y: Int) -> Spot? { Spot { x: try Column.of(x), y: try Row.of(y) } }
+
+// The spot's position in a list that has an item for each cell.
+pub fn Spot.index(self) -> Size { @y * columns + @x }
+
+test spot_at {
+  0, 0   => Spot { x: 0, y: 0 }
+  79, 15 => Spot { x: 79, y: 15 }
+  80, 0  => none
+  0, -1  => none
+}

@@ -1,0 +1,96 @@
+// Paints the tank. A picture is built up a cell at a time, so that whatever is drawn keeps the
+// color of the water behind it.
+import extra/tui { Color, Frame, Style }
+import ./grid { Spot, columns, rows }
+import ./scape { Scape }
+
+// The water has a row of air and a row of waves above it, and a row of sand below.
+pub const air_row = -2
+pub const wave_row = -1
+pub const height = rows + 3
+
+pub data Tint { red: u8, green: u8, blue: u8 }
+
+pub fn rgb(red: u8, green: u8, blue: u8) -> Tint { Tint { red, green, blue } }
+
+// Moves this far toward the other tint.
+pub fn Tint.mix(self, other: Tint, percent: Int) -> Tint {
+  require 0 <= percent <= 100
+
+  rgb(
+    u8((Int(@red) * (100 - percent) + Int(other.red) * percent) / 100),
+    u8((Int(@green) * (100 - percent) + Int(other.green) * percent) / 100),
+    u8((Int(@blue) * (100 - percent) + Int(other.blue) * percent) / 100),
+  )
+}
+
+pub fn Tint.color(self) -> Color { :rgb(@red, @green, @blue) }
+
+pub const room = rgb(10, 13, 20)
+const shallows = rgb(22, 96, 128)
+const depths = rgb(8, 42, 76)
+const foam = rgb(130, 200, 225)
+const sand = rgb(150, 128, 86)
+
+data Pixel { glyph: Char = ' ', ink: Tint = room, paper: Tint = room }
+
+pub type Picture { pixels: List<Pixel> }
+
+pub fn Picture.new() -> Picture { Picture { pixels: List.filled(columns * height, Pixel {}) } }
+
+fn pixel_index(x: Int, y: Int) -> Size? {
+  if 0 <= x < columns and air_row <= y <= rows { (y - air_row) * columns + x } else { none }
+}
+
+// Whatever falls outside the picture is left out.
+pub fn Picture.draw(edit self, x: Int, y: Int, glyph: Char, ink: Tint) {
+  at = pixel_index(x, y) else return
+  @pixels[at] = Pixel { glyph, ink, paper: @pixels[at].paper }
+}
+
+// Tints the background of a cell.
+pub fn Picture.wash(edit self, x: Int, y: Int, tint: Tint, percent: Int) {
+  at = pixel_index(x, y) else return
+  @pixels[at].paper = @pixels[at].paper.mix(tint, percent)
+}
+
+// Copies the picture to a frame, with its top left corner at this column and row.
+pub fn Picture.show(self, edit frame: Frame, left: Int, top: Int) {
+  for at, pixel in @pixels {
+    style = Style { color: pixel.ink.color(), background: pixel.paper.color() }
+    frame.put(left + at % columns, top + at / columns, "{pixel.glyph}", style)
+  }
+}
+
+// A number from 0 to 99 that looks random, and is always the same for a cell.
+pub fn grain(x: Int, y: Int) -> Int {
+  (x * x * 31 + x * y * 17 + y * y * 43 + x * 7).floor_mod(101) % 100
+}
+
+pub fn Picture.paint_water(edit self) {
+  for x in 0..columns {
+    @draw(x, wave_row, if x % 8 < 3 { '▃' } else { '▂' }, shallows.mix(foam, 25))
+    for y in 0..rows { @wash(x, y, shallows.mix(depths, y * 100 / rows), 100) }
+
+    @wash(x, rows, sand, 100)
+    if grain(x, rows) < 40 { @draw(x, rows, ['.', '·', ':'][x % 3], sand.mix(room, 40)) }
+  }
+}
+
+pub fn Picture.paint_rocks(edit self, scape: Scape) {
+  for rock in scape.rocks {
+    tint = match rock.stone.shape {
+      :cave => rgb(158, 122, 98)
+      :boulder => rgb(132, 134, 138)
+      :slab => rgb(108, 120, 134)
+      :pillar => rgb(144, 140, 122)
+    }
+
+    for (spot, glyph) in rock.cells() {
+      @draw(spot.x, spot.y, glyph, tint.mix(room, shade(spot, rock.top)))
+    }
+  }
+}
+
+// A rock is mottled, and darker toward its foot.
+fn shade(spot: Spot, top: Int) -> Int { (spot.y - top) * 6 + grain(spot.x, spot.y) / 8 }

@@ -1,0 +1,51 @@
+// The shapes of rocks, and the cells that a rock covers.
+import ./grid { Column, Row, Spot }
+
+pub table Shape | width: Int | height: Int {
+  cave          | 9          | 4
+  boulder       | 7          | 3
+  slab          | 11         | 2
+  pillar        | 3          | 6
+}
+
+// Every character but a space is solid. The top and bottom rows are whole, so rocks stack as boxes.
+table outline(shape: Shape) -> List<Str> {
+  :cave    => ["▄██████▄▄", "███▀     ", "███      ", "█████▄▄▄▄"]
+  :boulder => ["▄▄███▄▄", "███████", "▀█████▀"]
+  :slab    => ["▄████████▄▄", "▀█████████▀"]
+  :pillar  => ["▄█▄", "███", "███", "███", "███", "███"]
+}
+
+// A cave opens to the right, unless it's turned.
+pub data Stone { shape: Shape, is_turned: Bool = false }
+
+// A stone that has a place in the tank.
+pub data Rock { stone: Stone, left: Column, top: Row }
+
+pub fn Rock.right(self) -> Int { @left + @stone.shape.width - 1 }
+pub fn Rock.bottom(self) -> Int { @top + @stone.shape.height - 1 }
+pub fn Rock.spans(self, x: Int) -> Bool { @left <= x <= @right() }
+
+// Returns each solid cell, with the character that draws it.
+pub fn Rock.cells(self) -> List<(Spot, Char)> {
+  var cells = List<(Spot, Char)>()
+  for down, line in outline(@stone.shape) {
+    for across, glyph in line.char_list() {
+      if glyph != ' ' { cells.push((@spot(across, down), glyph)) }
+    }
+  }
+
+  cells
+}
+
+// Finds a cell of the outline in the tank.
+fn Rock.spot(self, across: Int, down: Int) -> Spot {
+  Spot { x: if @stone.is_turned { @right() - across } else { @left + across }, y: @top + down }
+}
+
+test "each outline is as large as its shape says, with a whole top and bottom" {
+  shape = each(Shape.all)
+  lines = outline(shape)
+  expect lines.size == shape.height and lines.all(line => line.char_count() == shape.width)
+  expect not lines[0].has(' ') and not lines[lines.size - 1].has(' ')
+}

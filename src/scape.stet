@@ -1,0 +1,74 @@
+// The aquascape: where the rocks are, and what fills each cell of the tank.
+import ./grid { Column, Spot, columns, rows }
+import ./rock { Rock, Stone }
+
+// Rocks stay below this many rows, so that fish can always cross the tank.
+pub const open_rows = 3
+
+pub type Cell = water | rock
+
+pub table Refusal | message: Str {
+  too_high        | "That would be too near the surface."
+  unbalanced      | "It would topple there."
+}
+
+pub type Scape {
+  pub readonly rocks: List<Rock> = [],
+  // This follows from the fields above, and `refill` keeps it so.
+  cells: [Cell; columns * rows] = [Cell.water; columns * rows],
+}
+
+pub fn Scape.bare() -> Scape { Scape {} }
+
+// The arrangement that a game starts with. It's a poor one, since the caves face each other.
+pub fn Scape.starting() -> Scape {
+  var scape = Scape.bare()
+  for (stone, x) in [
+    (Stone { shape: :pillar }, 1),
+    (Stone { shape: :cave }, 14),
+    (Stone { shape: :slab }, 28),
+    (Stone { shape: :cave, is_turned: true }, 43),
+    (Stone { shape: :cave, is_turned: true }, 62),
+    (Stone { shape: :boulder }, 72),
+    (Stone { shape: :pillar }, 78),
+  ] {
+    scape.set_down(stone, x) catch _ { panic("the starting rocks all rest on the sand") }
+  }
+
+  scape
+}
+
+pub fn Scape.cell(self, spot: Spot) -> Cell { @cells[spot.index()] }
+
+// The row of the highest rock in this column, or `rows` where there's only sand.
+pub fn Scape.ground(self, x: Int) -> Int {
+  @rocks.filter(rock => rock.spans(x)).map(rock => Int(rock.top)).min() else rows
+}
+
+// Where a stone comes to rest if it's lowered at this column. The glass pushes it inward.
+pub fn Scape.landing(self, stone: Stone, x: Column) -> Rock {
+  width = stone.shape.width
+  left = (x - width / 2).clamp(0, columns - width)
+  grounds = List.filled_by(width, across => @ground(left + across))
+  ground = grounds.min() else panic("a stone has a width")
+  if ground - stone.shape.height < open_rows { fail Refusal.too_high }
+
+  // It needs support under its middle, or on both sides of that.
+  if not (grounds[..=width / 2].has(ground) and grounds[width / 2..].has(ground)) {
+    fail Refusal.unbalanced
+  }
+
+  Rock { stone, left, top: ground - stone.shape.height }
+}
+
+pub fn Scape.set_down(edit self, stone: Stone, x: Column) {
+  @rocks.push(@landing(stone, x))
+  @refill()
+}
+
+fn Scape.refill(edit self) {
+  @cells = [Cell.water; columns * rows]
+  for rock in @rocks {
+    for (spot, _) in rock.cells() { @cells[spot.index()] = :rock }
+  }
+}

@@ -1,0 +1,36 @@
+const boulder = Stone { shape: :boulder }
+const pillar = Stone { shape: :pillar }
+const slab = Stone { shape: :slab }
+
+fn scape_with(stones: [(Stone, Int)]) -> Scape {
+  var scape = Scape.bare()
+  for (stone, x) in stones { scape.set_down(stone, x) }
+  scape
+}
+
+test "a rock rests on the sand or on another rock" {
+  scape = scape_with([(boulder, 10), (boulder, 11)])
+  expect scape.rocks.map(rock => (rock.left, rock.top)) == [(7, 13), (8, 10)]
+  expect scape.cell(Spot { x: 7, y: 13 }) == :rock and scape.cell(Spot { x: 7, y: 12 }) == :water
+}
+
+test "the glass keeps a rock inside the tank" {
+  scape = scape_with([(slab, 0), (slab, 79)])
+  expect scape.rocks[0].left == 0 and scape.rocks[1].right() == 79
+}
+
+test "a slab bridges two pillars, but topples off the side of one" {
+  expect scape_with([(pillar, 10)]).landing(slab, 14) fails :unbalanced
+  expect scape_with([(pillar, 10), (pillar, 18)]).landing(slab, 14).top == 8
+}
+
+test "a pile stops short of the surface" {
+  expect scape_with([(pillar, 10), (pillar, 10)]).landing(slab, 10) fails :too_high
+}
+
+test "a cave is hollow on the side that it opens to" {
+  is_turned = each(false, true)
+  scape = scape_with([(Stone { shape: :cave, is_turned }, 14)])
+  expect (scape.cell(Spot { x: 10, y: 14 }) == :water) == is_turned
+  expect (scape.cell(Spot { x: 18, y: 14 }) == :water) != is_turned
+}
