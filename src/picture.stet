@@ -2,6 +2,7 @@
 // color of the water behind it.
 import extra/tui { Color, Frame, Style }
 import ./grid { Spot, columns, rows }
+import ./rock { Rock }
 import ./scape { Scape }
 
 // The water has a row of air and a row of waves above it, and a row of sand below.
@@ -30,6 +31,7 @@ pub const room = rgb(10, 13, 20)
 const shallows = rgb(22, 96, 128)
 const depths = rgb(8, 42, 76)
 const foam = rgb(130, 200, 225)
+const hand_tint = rgb(250, 236, 190)
 const sand = rgb(150, 128, 86)
 
 data Pixel { glyph: Char = ' ', ink: Tint = room, paper: Tint = room }
@@ -90,6 +92,17 @@ pub fn Picture.paint_rocks(edit self, scape: Scape) {
       @draw(spot.x, spot.y, glyph, tint.mix(room, shade(spot, rock.top)))
     }
   }
+}
+
+// Shows where a rock would land.
+pub fn Picture.paint_ghost(edit self, ghost: Rock) {
+  for (spot, _) in ghost.cells() { @draw(spot.x, spot.y, '▒', hand_tint) }
+}
+
+// Draws the hand above the water, and a plumb line down to the ground.
+pub fn Picture.paint_hand(edit self, x: Int, ground: Int) {
+  @draw(x, air_row, '▼', hand_tint)
+  for y in 0..ground { @wash(x, y, foam, 12) }
 }
 
 // A rock is mottled, and darker toward its foot.

@@ -19,12 +19,18 @@ table outline(shape: Shape) -> List<Str> {
 // A cave opens to the right, unless it's turned.
 pub data Stone { shape: Shape, is_turned: Bool = false }
 
+pub fn Stone.turn(edit self) { @is_turned = not @is_turned }
+
 // A stone that has a place in the tank.
 pub data Rock { stone: Stone, left: Column, top: Row }
 
 pub fn Rock.right(self) -> Int { @left + @stone.shape.width - 1 }
 pub fn Rock.bottom(self) -> Int { @top + @stone.shape.height - 1 }
 pub fn Rock.spans(self, x: Int) -> Bool { @left <= x <= @right() }
+
+pub fn Rock.rests_on(self, other: Rock) -> Bool {
+  @bottom() + 1 == other.top and @left <= other.right() and other.left <= @right()
+}
 
 // Returns each solid cell, with the character that draws it.
 pub fn Rock.cells(self) -> List<(Spot, Char)> {

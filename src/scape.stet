@@ -10,6 +10,8 @@ pub type Cell = water | rock
 pub table Refusal | message: Str {
   too_high        | "That would be too near the surface."
   unbalanced      | "It would topple there."
+  no_rock         | "There's no rock below your hand."
+  weighed_down    | "Another rock is resting on that one."
 }
 
 pub type Scape {
@@ -63,6 +65,28 @@ pub fn Scape.landing(self, stone: Stone, x: Column) -> Rock {
 
 pub fn Scape.set_down(edit self, stone: Stone, x: Column) {
   @rocks.push(@landing(stone, x))
+  @refill()
+}
+
+// The position in `rocks` of the highest rock in this column.
+pub fn Scape.top_rock(self, x: Column) -> Size? {
+  @rocks.find_where(rock => rock.spans(x) and rock.top == @ground(x))
+}
+
+// Takes the highest rock in this column out of the tank.
+pub fn Scape.lift(edit self, x: Column) -> Stone {
+  at = @top_rock(x) else fail Refusal.no_rock
+  if @rocks.any(other => other.rests_on(@rocks[at])) { fail Refusal.weighed_down }
+
+  lifted = @rocks.remove(at)
+  @refill()
+  lifted.stone
+}
+
+// Mirrors the highest rock in this column where it stands.
+pub fn Scape.turn(edit self, x: Column) {
+  at = @top_rock(x) else fail Refusal.no_rock
+  @rocks[at].stone.turn()
   @refill()
 }
 

@@ -34,3 +34,37 @@ test "a cave is hollow on the side that it opens to" {
   expect (scape.cell(Spot { x: 10, y: 14 }) == :water) == is_turned
   expect (scape.cell(Spot { x: 18, y: 14 }) == :water) != is_turned
 }
+
+test "the top rock of a pile comes off first" {
+  var scape = scape_with([(slab, 10), (pillar, 13)])
+  expect scape.lift(6) fails :weighed_down
+  expect scape.lift(30) fails :no_rock
+  expect scape.lift(13) == pillar
+  expect scape.lift(13) == slab
+  expect scape == Scape.bare()
+}
+
+test "however rocks are moved, none is lost, overlaps another or hangs in the water" (
+  moves: List<(Column, Column)>,
+) {
+  var scape = Scape.starting()
+  for (from, to) in moves {
+    stone = scape.lift(from) catch _ { continue }
+    scape.set_down(stone, to) catch _ { scape.set_down(stone, free_column(scape, stone)) }
+
+    expect scape.rocks.size == Scape.starting().rocks.size
+    expect scape.cells.count(cell => cell == :rock) == scape.rocks.sum(rock => rock.cells().size)
+    for rock in scape.rocks {
+      expect rock.bottom() == rows - 1 or scape.rocks.any(other => rock.rests_on(other))
+    }
+  }
+}
+
+fn free_column(scape: Scape, stone: Stone) -> Column {
+  for x in 0..columns {
+    _ = scape.landing(stone, x) catch _ { continue }
+    return x
+  }
+
+  panic("a lifted rock has nowhere to go")
+}

@@ -18,3 +18,23 @@ test "the screen shows the rocks and the keys" {
   screen = game.press("")
   expect screen.contains("▄██████▄▄") and screen.contains("▄▄██████▄") and screen.contains("quit")
 }
+
+test "Space lifts a rock, t turns it, and Space sets it down somewhere else" {
+  var game = Game.new()
+  expect game.press(" ").contains("You're holding a cave") and game.press("").contains("▒▒▒▒▒▒▒▒▒")
+  expect not game.press("tHhhhh ").contains("holding")
+  expect game.app.scape.rocks.last() is some(moved)
+    and (moved.left, moved.top, moved.stone.is_turned) == (24, 10, false)
+}
+
+test "a move that's refused says why, and the rock stays in the hand" {
+  var game = Game.new()
+  expect game.press("L ").contains("There's no rock below your hand.")
+  expect game.press("H hhhhh ").contains("It would topple there.") and game.app.held is not none
+}
+
+test "the hand stops at the glass, and stays in view on a narrow screen" {
+  var game = Game.new((30, 24))
+  expect game.press("LLLLLLLL").contains("▼") and game.app.hand == 79
+  expect game.press("H".repeat(12)).contains("▼") and game.app.hand == 0
+}
