@@ -2,17 +2,24 @@
 import ./grid { Column, columns }
 import ./rock { Rock, Stone }
 import ./scape { Scape }
+import ./tank { Tank }
+
+// How many ticks pass at each beat when the game is sped up.
+const fast_ticks = 5
+
+pub type Pace = paused | normal | fast
 
 pub type App {
-  pub readonly scape: Scape,
+  pub readonly tank: Tank,
   // The column that the player's hand is above.
   pub readonly hand: Column = columns / 2,
   pub readonly held: Stone? = none,
   // Why the last action was refused. The next one clears it.
   pub readonly notice: Text = "",
+  pub readonly pace: Pace = :normal,
 }
 
-pub fn App.new() -> App { App { scape: Scape.starting() } }
+pub fn App.new() -> App { App { tank: Tank.new(Scape.starting()) } }
 
 // The hand stops at the glass.
 pub fn App.move_hand(edit self, step: Int) {
@@ -23,10 +30,10 @@ pub fn App.move_hand(edit self, step: Int) {
 pub fn App.lift_or_set_down(edit self) {
   @notice = ""
   if @held is some(stone) {
-    @scape.set_down(stone, @hand) catch refusal { return @notice.add(refusal.message) }
+    @tank.set_down(stone, @hand) catch refusal { return @notice.add(refusal.message) }
     @held = none
   } else {
-    @held = @scape.lift(@hand) catch refusal { return @notice.add(refusal.message) }
+    @held = @tank.lift(@hand) catch refusal { return @notice.add(refusal.message) }
   }
 }
 
@@ -34,10 +41,30 @@ pub fn App.lift_or_set_down(edit self) {
 pub fn App.turn(edit self) {
   @notice = ""
   if edit @held is some(stone) { return stone.turn() }
-  @scape.turn(@hand) catch refusal { @notice = refusal.message }
+  @tank.turn(@hand) catch refusal { @notice = refusal.message }
 }
 
 // Where the rock in the hand would land, if it can be set down here.
 pub fn App.ghost(self) -> Rock? {
-  @scape.landing(try @held, @hand) catch _ { none }
+  @tank.scape.landing(try @held, @hand) catch _ { none }
+}
+
+pub fn App.plant_or_pull(edit self) {
+  @notice = ""
+  @tank.plant_or_pull(@hand) catch refusal { @notice = refusal.message }
+}
+
+// Switches to this pace, or back to normal if it's the current one.
+pub fn App.toggle_pace(edit self, pace: Pace) {
+  @pace = if @pace == pace { :normal } else { pace }
+}
+
+pub fn App.beat(edit self) {
+  ticks = match @pace {
+    :paused => 0
+    :normal => 1
+    :fast => fast_ticks
+  }
+
+  for _ in 0..ticks { @tank.tick() }
 }

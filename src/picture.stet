@@ -1,6 +1,7 @@
 // Paints the tank. A picture is built up a cell at a time, so that whatever is drawn keeps the
 // color of the water behind it.
 import extra/tui { Color, Frame, Style }
+import ./daylight { Tick, bright_ticks, ticks_per_day }
 import ./grid { Spot, columns, rows }
 import ./rock { Rock }
 import ./scape { Scape }
@@ -33,6 +34,12 @@ const depths = rgb(8, 42, 76)
 const foam = rgb(130, 200, 225)
 const hand_tint = rgb(250, 236, 190)
 const sand = rgb(150, 128, 86)
+
+const night = rgb(8, 8, 34)
+const waves = ['▂', '▂', '▃', '▃', '▄', '▄', '▄', '▃', '▃', '▂', '▂']
+
+// How long the lights take to go down or come up.
+const fade_ticks = 15
 
 data Pixel { glyph: Char = ' ', ink: Tint = room, paper: Tint = room }
 
@@ -69,10 +76,14 @@ pub fn grain(x: Int, y: Int) -> Int {
   (x * x * 31 + x * y * 17 + y * y * 43 + x * 7).floor_mod(101) % 100
 }
 
-pub fn Picture.paint_water(edit self) {
+pub fn Picture.paint_water(edit self, now: Tick) {
   for x in 0..columns {
-    @draw(x, wave_row, if x % 8 < 3 { '▃' } else { '▂' }, shallows.mix(foam, 25))
-    for y in 0..rows { @wash(x, y, shallows.mix(depths, y * 100 / rows), 100) }
+    @draw(x, wave_row, waves[(x + now / 4) % waves.size], shallows.mix(foam, 12))
+    for y in 0..rows {
+      @wash(x, y, shallows.mix(depths, y * 100 / rows), 100)
+      is_in_sunbeam = (x - y + now / 40).floor_mod(27) < 6
+      if is_in_sunbeam { @wash(x, y, foam, (rows - y) / 2) }
+    }
 
     @wash(x, rows, sand, 100)
     if grain(x, rows) < 40 { @draw(x, rows, ['.', '·', ':'][x % 3], sand.mix(room, 40)) }
@@ -91,6 +102,27 @@ pub fn Picture.paint_rocks(edit self, scape: Scape) {
     for (spot, glyph) in rock.cells() {
       @draw(spot.x, spot.y, glyph, tint.mix(room, shade(spot, rock.top)))
     }
+  }
+}
+
+pub fn Picture.paint_plants(edit self, scape: Scape, now: Tick) {
+  for plant in scape.plants {
+    for leaf in scape.leaves(plant) {
+      leans_left = (leaf.y + leaf.x + (now + plant.root) / 9) % 2 == 0
+      green = rgb(110, 215, 100).mix(rgb(40, 140, 70), leaf.y * 4 + grain(leaf.x, leaf.y) / 3)
+      @wash(leaf.x, leaf.y, rgb(16, 84, 48), 60)
+      @draw(leaf.x, leaf.y, if leans_left { '(' } else { ')' }, green)
+    }
+  }
+}
+
+// Darkens all that's been painted so far, if the lights are down.
+pub fn Picture.dim(edit self, now: Tick) {
+  time = now % ticks_per_day
+  fade = min(time - bright_ticks, ticks_per_day - time).clamp(0, fade_ticks)
+  for edit pixel in @pixels[columns..] {
+    pixel.ink = pixel.ink.mix(night, fade * 40 / fade_ticks)
+    if pixel.paper != room { pixel.paper = pixel.paper.mix(night, fade * 60 / fade_ticks) }
   }
 }
 

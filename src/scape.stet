@@ -1,21 +1,32 @@
-// The aquascape: where the rocks are, and what fills each cell of the tank.
-import ./grid { Column, Spot, columns, rows }
+// The aquascape: where the rocks and plants are, and what fills each cell of the tank.
+import ./grid { Column, Spot, columns, rows, spot_at }
 import ./rock { Rock, Stone }
 
 // Rocks stay below this many rows, so that fish can always cross the tank.
 pub const open_rows = 3
 
-pub type Cell = water | rock
+pub const max_plants = 6
+const seedling_height = 2
+const full_height = 9
+
+pub type Cell = water | rock | leaf
+
+pub type PlantHeight = Int where seedling_height <= it <= full_height
+
+// A plant is three columns wide, and stands on whatever is highest in its middle column.
+pub data Plant { root: Column, height: PlantHeight = seedling_height }
 
 pub table Refusal | message: Str {
   too_high        | "That would be too near the surface."
   unbalanced      | "It would topple there."
   no_rock         | "There's no rock below your hand."
   weighed_down    | "Another rock is resting on that one."
+  no_cuttings     | "All of your plants are in. Press p above one to pull it up."
 }
 
 pub type Scape {
   pub readonly rocks: List<Rock> = [],
+  pub readonly plants: List<Plant> = [],
   // This follows from the fields above, and `refill` keeps it so.
   cells: [Cell; columns * rows] = [Cell.water; columns * rows],
 }
@@ -90,9 +101,46 @@ pub fn Scape.turn(edit self, x: Column) {
   @refill()
 }
 
+// Pulls up the plant that's in this column, or plants a seedling if there's none.
+pub fn Scape.plant_or_pull(edit self, x: Column) {
+  if @plants.find_where(plant => (plant.root - x).abs() <= 1) is some(at) {
+    _ = @plants.remove(at)
+  } else {
+    if @plants.size == max_plants { fail Refusal.no_cuttings }
+    @plants.push(Plant { root: x })
+  }
+
+  @refill()
+}
+
+pub fn Scape.grow(edit self) {
+  for edit plant in @plants {
+    if plant.height < full_height { plant.height += 1 }
+  }
+
+  @refill()
+}
+
+// The cells that a plant fills. It grows around rocks, and stops at the surface.
+pub fn Scape.leaves(self, plant: Plant) -> List<Spot> {
+  ground = @ground(plant.root)
+  var leaves = List<Spot>()
+  for y in ground - plant.height..ground {
+    for x in plant.root - 1..=plant.root + 1 {
+      if spot_at(x, y) is some(spot) and @cell(spot) != :rock { leaves.push(spot) }
+    }
+  }
+
+  leaves
+}
+
 fn Scape.refill(edit self) {
   @cells = [Cell.water; columns * rows]
   for rock in @rocks {
     for (spot, _) in rock.cells() { @cells[spot.index()] = :rock }
+  }
+
+  for plant in @plants {
+    for spot in @leaves(plant) { @cells[spot.index()] = :leaf }
   }
 }

@@ -68,3 +68,21 @@ fn free_column(scape: Scape, stone: Stone) -> Column {
 
   panic("a lifted rock has nowhere to go")
 }
+
+test "a plant grows three columns wide, around a rock and no higher than the surface" {
+  var scape = scape_with([(pillar, 10), (pillar, 10)])
+  scape.plant_or_pull(10)
+  scape.plant_or_pull(12)
+  for _ in 0..20 { scape.grow() }
+  expect scape.plants.map(plant => scape.leaves(plant).size) == [3 * 4, 2 * 9]
+  expect scape.cell(Spot { x: 9, y: 0 }) == :leaf and scape.cell(Spot { x: 11, y: 15 }) == :rock
+}
+
+test "there are six plants, and one that's pulled up can be planted again" {
+  var scape = Scape.bare()
+  for x in 10..=60 by 10 { scape.plant_or_pull(x) }
+  expect scape.plant_or_pull(70) fails :no_cuttings
+  scape.plant_or_pull(11)
+  scape.plant_or_pull(70)
+  expect scape.cell(Spot { x: 10, y: 15 }) == :water and scape.cell(Spot { x: 70, y: 15 }) == :leaf
+}

@@ -2,10 +2,13 @@
 import extra/term_ui as ui
 import extra/tui { Frame, Style }
 import ./app { App }
+import ./daylight { clock_time, day_of }
 import ./grid { columns }
 import ./picture { Picture, rgb }
 
 const paper = Style { color: rgb(205, 214, 222).color(), background: picture.room.color() }
+
+const beat = 100ms
 
 // How many columns the hand moves with Shift.
 const stride = 8
@@ -13,13 +16,16 @@ const stride = 8
 // This runs again after every key or timer, so the state changes only inside a handler.
 pub fn show(edit app: App) {
   ui.column(height: :fill, style: paper, () => {
-    ui.label("Peace in the Fish Tank", align: :center)
+    ui.label(heading(app), align: :center)
     ui.canvas((edit frame) => draw_tank(edit frame, app))
     ui.label(status(app), align: :center)
     ui.key_help()
   })
 
+  if app.pace != :paused and ui.every("beat", beat) { app.beat() }
   hand_keys(edit app)
+  if ui.is_pressed(:char('z')) { app.toggle_pace(:paused) }
+  if ui.is_pressed(:char('s')) { app.toggle_pace(:fast) }
   if ui.is_pressed(:char('q'), help: "quit") { ui.quit() }
 }
 
@@ -30,6 +36,18 @@ fn hand_keys(edit app: App) {
   if ui.is_pressed(:right, mods: :shift) or ui.is_pressed(:char('L')) { app.move_hand(stride) }
   if ui.is_pressed(:char(' ')) or ui.is_pressed(:enter) { app.lift_or_set_down() }
   if ui.is_pressed(:char('t')) { app.turn() }
+  if ui.is_pressed(:char('p')) { app.plant_or_pull() }
+}
+
+fn heading(app: App) -> Text {
+  now = app.tank.now
+  pace = match app.pace {
+    :paused => "  paused"
+    :normal => ""
+    :fast => "  fast"
+  }
+
+  "Peace in the Fish Tank  Day {day_of(now)} {clock_time(now)}{pace}"
 }
 
 fn status(app: App) -> Text {
@@ -43,9 +61,12 @@ fn status(app: App) -> Text {
 
 fn draw_tank(edit frame: Frame, app: App) {
   var scene = Picture.new()
-  scene.paint_water()
-  scene.paint_rocks(app.scape)
-  scene.paint_hand(app.hand, app.scape.ground(app.hand))
+  tank = app.tank
+  scene.paint_water(tank.now)
+  scene.paint_rocks(tank.scape)
+  scene.paint_plants(tank.scape, tank.now)
+  scene.dim(tank.now)
+  scene.paint_hand(app.hand, tank.scape.ground(app.hand))
   if app.ghost() is some(ghost) { scene.paint_ghost(ghost) }
 
   top = max((frame.rows - picture.height) / 2, 0)

@@ -13,6 +13,17 @@ fn Game.press(edit self, keys: Str) -> Text {
   @session.render((edit provider) => with ui.View = edit provider { show(edit app) }).text()
 }
 
+// Lets the timer fire this many times, and returns the text on the screen.
+fn Game.wait(edit self, beats: Int) -> Text {
+  var screen = @press("")
+  for _ in 0..beats {
+    @session.advance(beat)
+    screen = @press("")
+  }
+
+  screen
+}
+
 test "the screen shows the rocks and the keys" {
   var game = Game.new()
   screen = game.press("")
@@ -23,7 +34,7 @@ test "Space lifts a rock, t turns it, and Space sets it down somewhere else" {
   var game = Game.new()
   expect game.press(" ").contains("You're holding a cave") and game.press("").contains("▒▒▒▒▒▒▒▒▒")
   expect not game.press("tHhhhh ").contains("holding")
-  expect game.app.scape.rocks.last() is some(moved)
+  expect game.app.tank.scape.rocks.last() is some(moved)
     and (moved.left, moved.top, moved.stone.is_turned) == (24, 10, false)
 }
 
@@ -37,4 +48,21 @@ test "the hand stops at the glass, and stays in view on a narrow screen" {
   var game = Game.new((30, 24))
   expect game.press("LLLLLLLL").contains("▼") and game.app.hand == 79
   expect game.press("H".repeat(12)).contains("▼") and game.app.hand == 0
+}
+
+test "p plants a seedling, and pulls it up again" {
+  var game = Game.new()
+  expect game.press("Llllp").contains(")()")
+  expect not game.press("p").contains(")()")
+}
+
+test "s speeds the clock up, and z stops it" {
+  var game = Game.new()
+  expect game.wait(3).contains("Day 1 08:03")
+  _ = game.press("s")
+  expect game.wait(2).contains("08:13")
+  _ = game.press("z")
+  expect game.wait(2).contains("08:13")
+  _ = game.press("z")
+  expect game.wait(2).contains("08:15")
 }
