@@ -14,6 +14,17 @@ pub fn spot_at(x: Int, y: Int) -> Spot? { Spot { x: try Column.of(x), y: try Row
 // The spot's position in a list that has an item for each cell.
 pub fn Spot.index(self) -> Size { @y * columns + @x }
 
+// The square of the distance in columns. A cell is about twice as tall as it's wide, so a row
+// counts as two.
+pub fn Spot.distance_squared(self, other: Spot) -> Int {
+  (across, down) = (other.x - @x, 2 * (other.y - @y))
+  across * across + down * down
+}
+
+pub fn Spot.is_within(self, distance: Int, other: Spot) -> Bool {
+  @distance_squared(other) <= distance * distance
+}
+
 test spot_at {
   0, 0   => Spot { x: 0, y: 0 }
   79, 15 => Spot { x: 79, y: 15 }

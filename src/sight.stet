@@ -1,0 +1,58 @@
+// Who can see what. A line of sight runs from the middle of one cell to the middle of another, and
+// any rock or leaf that it touches blocks it, even at a corner. So a fish among leaves neither sees
+// nor is seen.
+import ./daylight { Light }
+import ./grid { Spot }
+import ./scape { Scape }
+
+// Whether the line from `a` to `b` touches this cell. The cell has to be between the two ends, and
+// its corners mustn't all be on one side of the line.
+pub spec fn touches(a: Spot, b: Spot, cell: Spot) -> Bool {
+  min(a.x, b.x) <= cell.x <= max(a.x, b.x)
+    and min(a.y, b.y) <= cell.y <= max(a.y, b.y)
+    and 2 * ((cell.x - a.x) * (b.y - a.y) - (cell.y - a.y) * (b.x - a.x)).abs()
+      <= (b.x - a.x).abs() + (b.y - a.y).abs()
+}
+
+pub fn is_clear(scape: Scape, a: Spot, b: Spot) -> Bool {
+  claim result == every cell: Spot {
+    if touches(a, b, cell) { scape.cell(cell) == :water }
+  }
+
+  (across, down) = (b.x - a.x, b.y - a.y)
+  for y in min(a.y, b.y)..=max(a.y, b.y) {
+    for x in min(a.x, b.x)..=max(a.x, b.x) {
+      offset = (x - a.x) * down - (y - a.y) * across
+      if 2 * offset.abs() <= across.abs() + down.abs() and scape.cell(Spot { x, y }) != :water {
+        return false
+      }
+    }
+  }
+
+  true
+}
+
+pub fn can_see(scape: Scape, light: Light, eye: Spot, target: Spot) -> Bool {
+  eye.is_within(light.sight, target) and is_clear(scape, eye, target)
+}
+
+// No fish is watched by one that it can't see.
+pub proof fn sight_is_mutual(scape: Scape, light: Light, a: Spot, b: Spot) {
+  claim can_see(scape, light, a, b) == can_see(scape, light, b, a)
+}
+
+// A wall has no chinks: if one column is filled at every height from one fish's to the other's,
+// they can't see each other across it.
+pub proof fn walls_hide(scape: Scape, light: Light, a: Spot, b: Spot, wall: Int) {
+  require a.x < wall < b.x
+  require every cell: Spot {
+    if cell.x == wall and min(a.y, b.y) <= cell.y <= max(a.y, b.y) { scape.cell(cell) != :water }
+  }
+
+  claim not can_see(scape, light, a, b)
+
+  // The row in which the line meets the wall.
+  y = a.y + (2 * (wall - a.x) * (b.y - a.y) + (b.x - a.x)).floor_div(2 * (b.x - a.x))
+  prove min(a.y, b.y) <= y <= max(a.y, b.y)
+  prove touches(a, b, Spot { x: wall, y })
+}
