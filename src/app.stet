@@ -19,7 +19,7 @@ pub type App {
   pub readonly pace: Pace = :normal,
 }
 
-pub fn App.new() -> App { App { tank: Tank.new(Scape.starting()) } }
+pub fn App.new(seed: u64) -> App { App { tank: Tank.new(Scape.starting(), seed) } }
 
 // The hand stops at the glass.
 pub fn App.move_hand(edit self, step: Int) {

@@ -10,7 +10,9 @@ import ./app { App }
 import ./view
 
 // Arrange rocks and plants until the fish live in peace.
-data Options is cli.Cli {}
+data Options is cli.Cli {
+  seed: u64?,  // start the same tank each time
+}
 
 // How long the program has to finish after a signal such as SIGTERM.
 const time_to_stop = 5s
@@ -29,8 +31,8 @@ fn run_on_screen(edit app: App) -> ui.Ending {
 }
 
 fn main() -> u8 {
-  _ = cli.read<Options>("fishtank") catch e { return cli.report(e) }
-  var app = App.new()
+  options = cli.read<Options>("fishtank") catch e { return cli.report(e) }
+  var app = App.new(options.seed else Random.bytes(8).load_le64(0))
   ending = run_on_screen(edit app) catch e {
     return io.report(1, "fishtank: can't use the terminal: {e}")
   }

@@ -1,7 +1,9 @@
 // Paints the tank. A picture is built up a cell at a time, so that whatever is drawn keeps the
 // color of the water behind it.
 import extra/tui { Color, Frame, Style }
+import ./cast { Who }
 import ./daylight { Tick, bright_ticks, ticks_per_day }
+import ./fish { Fish }
 import ./grid { Spot, columns, rows }
 import ./rock { Rock }
 import ./scape { Scape }
@@ -112,6 +114,43 @@ pub fn Picture.paint_plants(edit self, scape: Scape, now: Tick) {
       green = rgb(110, 215, 100).mix(rgb(40, 140, 70), leaf.y * 4 + grain(leaf.x, leaf.y) / 3)
       @wash(leaf.x, leaf.y, rgb(16, 84, 48), 60)
       @draw(leaf.x, leaf.y, if leans_left { '(' } else { ')' }, green)
+    }
+  }
+}
+
+pub table tint_of(who: Who) -> Tint {
+  :brutus  => rgb(255, 110, 90)
+  :queenie => rgb(255, 214, 70)
+  :otto    => rgb(205, 150, 255)
+  :noodle  => rgb(255, 176, 120)
+  :moss    => rgb(205, 225, 150)
+  else     => rgb(120, 240, 255)
+}
+
+// Each faces right.
+table body(who: Who) -> Str {
+  :brutus          => "><(((°>"
+  :queenie         => "><((°>"
+  :otto            => "><(°>"
+  :noodle or :moss => "~≈≈≈°"
+  else             => "><>"
+}
+
+table mirrored(glyph: Char) -> Char {
+  '<'  => '>'
+  '>'  => '<'
+  '('  => ')'
+  else => glyph
+}
+
+pub fn Picture.paint_fish(edit self, one: Fish) {
+  glyphs = body(one.who).char_list()
+  for at, glyph in glyphs {
+    offset = at - glyphs.size / 2
+    if one.faces_left {
+      @draw(one.spot.x - offset, one.spot.y, mirrored(glyph), tint_of(one.who))
+    } else {
+      @draw(one.spot.x + offset, one.spot.y, glyph, tint_of(one.who))
     }
   }
 }

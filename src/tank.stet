@@ -1,23 +1,65 @@
 // The living tank, which moves on a tick at a time.
+part habits
+
+import random
+import ./cast { Who }
 import ./daylight { Light, Tick, light_at }
-import ./grid { Column }
+import ./fish { Fish, Plan }
+import ./grid { Column, Row, Spot, columns, rows, spot_at }
 import ./rock { Stone }
 import ./scape { Scape }
 
 const ticks_per_leaf = 25
 
-pub type Tank { pub readonly scape: Scape, pub readonly now: Tick = 0 }
+pub type Tank {
+  pub readonly scape: Scape,
+  // In the order of `Who.all`.
+  pub readonly fish: List<Fish>,
+  pub readonly now: Tick = 0,
+  rng: random.Rng,
+}
 
-pub fn Tank.new(take scape: Scape) -> Tank { Tank { scape } }
+// The fish are let in just below the surface. The same seed and the same moves give the same game.
+pub fn Tank.new(take scape: Scape, seed: u64) -> Tank {
+  fish = Who.all.map(who => Fish.new(who, Spot { x: release_column(who), y: Int(who) % 3 }))
+  Tank { scape, fish, rng: random.new(seed) }
+}
+
+table release_column(who: Who) -> Column {
+  :brutus  => 8
+  :queenie => 72
+  :otto    => 52
+  else     => 12 + 3 * Int(who)
+}
+
+pub fn Tank.of(self, who: Who) -> read Fish { @fish[Int(who)] }
 
 pub fn Tank.light(self) -> Light { light_at(@now) }
 
 pub fn Tank.lift(edit self, x: Column) -> Stone { @scape.lift(x) }
-pub fn Tank.set_down(edit self, stone: Stone, x: Column) { @scape.set_down(stone, x) }
-pub fn Tank.turn(edit self, x: Column) { @scape.turn(x) }
+
+pub fn Tank.set_down(edit self, stone: Stone, x: Column) {
+  @scape.set_down(stone, x)
+  @make_way()
+}
+
+pub fn Tank.turn(edit self, x: Column) {
+  @scape.turn(x)
+  @make_way()
+}
+
+fn Tank.make_way(edit self) {
+  for edit one in @fish { one.dodge_rocks(@scape) }
+}
+
 pub fn Tank.plant_or_pull(edit self, x: Column) { @scape.plant_or_pull(x) }
 
 pub fn Tank.tick(edit self) {
   @now += 1
   if @light() == :bright and @now % ticks_per_leaf == 0 { @scape.grow() }
+
+  for who in Who.all {
+    plan = @plan(who)
+    @fish[Int(who)].swim(@scape, plan)
+  }
 }

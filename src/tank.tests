@@ -5,7 +5,7 @@ fn Tank.run(edit self, ticks: Int) {
 }
 
 test "plants grow only while the lights are bright" {
-  var tank = Tank.new(Scape.bare())
+  var tank = Tank.new(Scape.bare(), 1)
   tank.plant_or_pull(10)
   tank.run(50)
   expect tank.scape.plants[0].height == 4
@@ -14,4 +14,24 @@ test "plants grow only while the lights are bright" {
   tank.plant_or_pull(20)
   tank.run(299)
   expect tank.scape.plants.map(plant => Int(plant.height)) == [9, 2]
+}
+
+test "the tetras gather into a school, which moves about" {
+  var tank = Tank.new(Scape.starting(), each(1, 2, 3)), visited = Set<Int>()
+  tank.run(100)
+  for _ in 0..40 {
+    tank.run(10)
+    center = tank.of(:pip).spot
+    _ = visited.add(center.x)
+    expect tank.fish.all(one => one.who.kind != :tetra or one.spot.is_within(14, center))
+  }
+
+  expect visited.size > 10
+}
+
+test "a fish rises clear of a rock that's set down on it" {
+  var tank = Tank.new(Scape.bare(), 1)
+  tank.fish[Int(Who.moss)].spot = Spot { x: 10, y: 15 }
+  tank.set_down(Stone { shape: :pillar }, 10)
+  expect tank.of(:moss).spot == Spot { x: 10, y: 9 }
 }

@@ -63,6 +63,7 @@ fn draw_tank(edit frame: Frame, app: App) {
   var scene = Picture.new()
   tank = app.tank
   scene.paint_water(tank.now)
+  for one in reverse tank.fish { scene.paint_fish(one) }
   scene.paint_rocks(tank.scape)
   scene.paint_plants(tank.scape, tank.now)
   scene.dim(tank.now)

@@ -3,7 +3,7 @@
 type Game { app: App, session: ui.Session }
 
 fn Game.new(size: (Int, Int) = (80, 24)) -> Game {
-  Game { app: App.new(), session: ui.Session.new(size) }
+  Game { app: App.new(1), session: ui.Session.new(size) }
 }
 
 // Types these keys, and returns the text on the screen.
@@ -24,10 +24,11 @@ fn Game.wait(edit self, beats: Int) -> Text {
   screen
 }
 
-test "the screen shows the rocks and the keys" {
+test "the screen shows the rocks, the fish and the keys" {
   var game = Game.new()
   screen = game.press("")
   expect screen.contains("▄██████▄▄") and screen.contains("▄▄██████▄") and screen.contains("quit")
+  expect screen.contains("><(((°>")
 }
 
 test "Space lifts a rock, t turns it, and Space sets it down somewhere else" {

@@ -1,0 +1,51 @@
+// One fish: where it is, what it's doing and how it swims.
+import ./cast { Who }
+import ./daylight { Tick }
+import ./grid { Spot }
+import ./route { next_step }
+import ./scape { Scape }
+
+// The effort that it takes to cross a column. A row takes twice as much.
+const stroke = 10
+
+pub table Activity | is_hurried: Bool {
+  roaming          | false
+  schooling        | false
+}
+
+// What a fish means to do in this tick.
+pub data Plan { activity: Activity, goal: Spot }
+
+pub data Fish {
+  who: Who,
+  spot: Spot,
+  faces_left: Bool = false,
+  activity: Activity = :roaming,
+  // Where it's going when nothing else calls it, and when it will think of somewhere else.
+  waypoint: Spot,
+  bored_at: Tick = 0,
+  // What it has saved up toward its next step.
+  effort: Int = 0,
+}
+
+pub fn Fish.new(who: Who, spot: Spot) -> Fish { Fish { who, spot, waypoint: spot } }
+
+pub fn Fish.swim(edit self, scape: Scape, plan: Plan) {
+  @activity = plan.activity
+  @effort += if plan.activity.is_hurried { @who.kind.dash } else { @who.kind.cruise }
+  while @effort >= stroke {
+    next = next_step(scape, @spot, plan.goal) else {
+      @effort = 0
+      return
+    }
+
+    @effort -= if next.y == @spot.y { stroke } else { 2 * stroke }
+    if next.x != @spot.x { @faces_left = next.x < @spot.x }
+    @spot = next
+  }
+}
+
+// Rises clear of a rock that has been put where it was. There's always open water at the top.
+pub fn Fish.dodge_rocks(edit self, scape: Scape) {
+  while scape.cell(@spot) == :rock { @spot.y -= 1 }
+}

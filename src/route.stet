@@ -1,0 +1,47 @@
+// Finds the way around rocks. Fish swim straight through plants.
+import ./grid { Spot, columns, rows, spot_at }
+import ./scape { Scape }
+
+const directions = [(1, 0), (-1, 0), (0, 1), (0, -1), (1, 1), (1, -1), (-1, 1), (-1, -1)]
+
+// Returns the next cell on a shortest way to the goal, or none if the fish is there or can't get
+// there.
+pub fn next_step(scape: Scape, from: Spot, goal: Spot) -> Spot? {
+  if from == goal or scape.cell(goal) == :rock { return none }
+
+  // Spread out from the goal a ring at a time, until a ring comes within a step of the fish.
+  choices = steps_from(scape, from)
+  var is_reached = [false; columns * rows], ring: List<Spot> = [goal]
+  is_reached[goal.index()] = true
+  while not ring.is_empty() {
+    arrivals = choices.filter(spot => is_reached[spot.index()])
+    if arrivals.min_by(spot => spot.distance_squared(goal)) is some(best) { return best }
+
+    var next_ring = List<Spot>()
+    for spot in ring {
+      for (across, down) in directions {
+        if step(scape, spot, across, down) is some(next) and not is_reached[next.index()] {
+          is_reached[next.index()] = true
+          next_ring.push(next)
+        }
+      }
+    }
+
+    ring = next_ring
+  }
+
+  none
+}
+
+fn steps_from(scape: Scape, from: Spot) -> List<Spot> {
+  directions.filter_map(((across, down)) => step(scape, from, across, down))
+}
+
+// A diagonal step can't cut the corner of a rock, or a fish could slip between two that touch.
+fn step(scape: Scape, from: Spot, across: Int, down: Int) -> Spot? {
+  to = try spot_at(from.x + across, from.y + down)
+  is_blocked = scape.cell(to) == :rock
+    or scape.cell(Spot { x: from.x, y: to.y }) == :rock
+    or scape.cell(Spot { x: to.x, y: from.y }) == :rock
+  if is_blocked { none } else { to }
+}
