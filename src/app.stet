@@ -54,6 +54,13 @@ pub fn App.plant_or_pull(edit self) {
   @tank.plant_or_pull(@hand) catch refusal { @notice = refusal.message }
 }
 
+pub fn App.feed(edit self) {
+  @notice = ""
+  @tank.feed(@hand) catch _ {
+    @notice = "That was all of today's food. There's more at 08:00."
+  }
+}
+
 // Switches to this pace, or back to normal if it's the current one.
 pub fn App.toggle_pace(edit self, pace: Pace) {
   @pace = if @pace == pace { :normal } else { pace }

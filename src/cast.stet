@@ -1,10 +1,12 @@
 // The ten fish that live in the tank.
 
-// A speed is in tenths of a column for each tick.
-pub table Kind | cruise: Int | dash: Int {
-  cichlid      | 3           | 11
-  tetra        | 4           | 13
-  loach        | 3           | 12
+// A speed is in tenths of a column for each tick. A fish has to eat `need` flakes a day, and will
+// eat up to `appetite` if it gets the chance. It ignores any that are above `highest_row`.
+pub table Kind | cruise: Int | dash: Int | need: Int | appetite: Int | swallow_ticks: Int
+    | highest_row: Int {
+  cichlid | 3 | 11 | 3 | 7 | 6  | 0
+  tetra   | 4 | 13 | 2 | 4 | 20 | 0
+  loach   | 3 | 12 | 2 | 4 | 10 | 10
 }
 
 pub table Who | title: Str | kind: Kind | size: Int {
@@ -19,5 +21,3 @@ pub table Who | title: Str | kind: Kind | size: Int {
   noodle      | "Noodle"   | :loach     | 3
   moss        | "Moss"     | :loach     | 3
 }
-
-pub const cast_size = Who.all.size

@@ -19,6 +19,8 @@ pub fn light_at(tick: Tick) -> Light {
 // The first day is 1.
 pub fn day_of(tick: Tick) -> Int { tick / ticks_per_day + 1 }
 
+pub fn start_of_day(tick: Tick) -> Tick { tick - tick % ticks_per_day }
+
 pub fn clock_time(tick: Tick) -> Text {
   minutes = 8 * 60 + tick % ticks_per_day
   "{(minutes / 60).zero_pad(2)}:{(minutes % 60).zero_pad(2)}"

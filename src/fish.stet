@@ -11,6 +11,7 @@ const stroke = 10
 pub table Activity | is_hurried: Bool {
   roaming          | false
   schooling        | false
+  feeding          | true
 }
 
 // What a fish means to do in this tick.
@@ -24,6 +25,8 @@ pub data Fish {
   // Where it's going when nothing else calls it, and when it will think of somewhere else.
   waypoint: Spot,
   bored_at: Tick = 0,
+  // When it can take another flake.
+  swallowed_at: Tick = 0,
   // What it has saved up toward its next step.
   effort: Int = 0,
 }

@@ -13,6 +13,8 @@ table place_in_school(who: Who) -> (Int, Int) {
 }
 
 fn Tank.plan(edit self, who: Who) -> Plan {
+  if @feeding_plan(who) is some(plan) { return plan }
+
   match who.kind {
     :cichlid => Plan { activity: :roaming, goal: @wander(who, 4, rows - 1) }
     :tetra => @tetra_plan(who)

@@ -4,6 +4,7 @@ import extra/tui { Color, Frame, Style }
 import ./cast { Who }
 import ./daylight { Tick, bright_ticks, ticks_per_day }
 import ./fish { Fish }
+import ./food { Flake }
 import ./grid { Spot, columns, rows }
 import ./rock { Rock }
 import ./scape { Scape }
@@ -153,6 +154,11 @@ pub fn Picture.paint_fish(edit self, one: Fish) {
       @draw(one.spot.x + offset, one.spot.y, glyph, tint_of(one.who))
     }
   }
+}
+
+pub fn Picture.paint_flake(edit self, flake: Flake) {
+  tint = [rgb(255, 200, 90), rgb(255, 150, 90), rgb(240, 230, 140)][flake.number % 3]
+  @draw(flake.spot().x, flake.spot().y, '*', tint)
 }
 
 // Darkens all that's been painted so far, if the lights are down.

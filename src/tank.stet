@@ -1,10 +1,11 @@
 // The living tank, which moves on a tick at a time.
-part habits
+part feeding, habits
 
 import random
 import ./cast { Who }
-import ./daylight { Light, Tick, light_at }
+import ./daylight { Light, Tick, light_at, start_of_day }
 import ./fish { Fish, Plan }
+import ./food { Food }
 import ./grid { Column, Row, Spot, columns, rows, spot_at }
 import ./rock { Stone }
 import ./scape { Scape }
@@ -15,6 +16,8 @@ pub type Tank {
   pub readonly scape: Scape,
   // In the order of `Who.all`.
   pub readonly fish: List<Fish>,
+  pub readonly food: Food = Food.new(),
+  pub readonly pinches_left: Size = pinches_per_day,
   pub readonly now: Tick = 0,
   rng: random.Rng,
 }
@@ -57,9 +60,12 @@ pub fn Tank.plant_or_pull(edit self, x: Column) { @scape.plant_or_pull(x) }
 pub fn Tank.tick(edit self) {
   @now += 1
   if @light() == :bright and @now % ticks_per_leaf == 0 { @scape.grow() }
+  if @now == start_of_day(@now) { @pinches_left = pinches_per_day }
+  @food.sink(edit @rng)
 
   for who in Who.all {
     plan = @plan(who)
     @fish[Int(who)].swim(@scape, plan)
+    @nibble(who)
   }
 }

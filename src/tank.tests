@@ -1,4 +1,4 @@
-import ./daylight { bright_ticks }
+import ./daylight { bright_ticks, ticks_per_day }
 
 fn Tank.run(edit self, ticks: Int) {
   for _ in 0..ticks { @tick() }
@@ -34,4 +34,28 @@ test "a fish rises clear of a rock that's set down on it" {
   tank.fish[Int(Who.moss)].spot = Spot { x: 10, y: 15 }
   tank.set_down(Stone { shape: :pillar }, 10)
   expect tank.of(:moss).spot == Spot { x: 10, y: 9 }
+}
+
+test "fish eat what they smell until they're full, and the rest reaches the bottom" {
+  var tank = Tank.new(Scape.bare(), each(1, 2, 3))
+  for _ in 0..pinches_per_day {
+    tank.feed(tank.of(:pip).spot.x)
+    tank.run(60)
+  }
+
+  tank.run(160)
+  expect tank.eaten_today(:pip) == 4
+    and Who.all.all(who => tank.eaten_today(who) <= who.kind.appetite)
+  expect tank.food.meals.size + tank.food.settled.size == 48
+}
+
+test "each morning the jar is full and the fish are hungry again" {
+  var tank = Tank.new(Scape.bare(), 1)
+  for _ in 0..pinches_per_day { tank.feed(20) }
+  tank.run(ticks_per_day - 1)
+  expect tank.feed(20) fails JarEmpty {}
+  expect tank.eaten_today(:pip) > 0
+
+  tank.tick()
+  expect tank.pinches_left == 8 and tank.eaten_today(:pip) == 0
 }

@@ -1,12 +1,13 @@
 // What the screen shows, and what each key does.
 import extra/term_ui as ui
-import extra/tui { Frame, Style }
+import extra/tui { Frame }
 import ./app { App }
-import ./daylight { clock_time, day_of }
 import ./grid { columns }
-import ./picture { Picture, rgb }
+import ./panels
+import ./picture { Picture }
 
-const paper = Style { color: rgb(205, 214, 222).color(), background: picture.room.color() }
+// The picture, and the lines of text above and below it.
+const full_height = picture.height + 5
 
 const beat = 100ms
 
@@ -15,18 +16,22 @@ const stride = 8
 
 // This runs again after every key or timer, so the state changes only inside a handler.
 pub fn show(edit app: App) {
-  ui.column(height: :fill, style: paper, () => {
-    ui.label(heading(app), align: :center)
-    ui.canvas((edit frame) => draw_tank(edit frame, app))
-    ui.label(status(app), align: :center)
-    ui.key_help()
+  ui.with_size((width, height) => {
+    margins = (max(width - columns, 0) / 2, max(height - full_height, 0) / 2)
+    ui.column(height: :fill, padding: margins, style: panels.paper, () => {
+      panels.heading(app)
+      ui.canvas((edit frame) => draw_tank(edit frame, app))
+      panels.roster(app.tank)
+      panels.status(app)
+      panels.key_line(app.tank)
+    })
   })
 
   if app.pace != :paused and ui.every("beat", beat) { app.beat() }
   hand_keys(edit app)
   if ui.is_pressed(:char('z')) { app.toggle_pace(:paused) }
   if ui.is_pressed(:char('s')) { app.toggle_pace(:fast) }
-  if ui.is_pressed(:char('q'), help: "quit") { ui.quit() }
+  if ui.is_pressed(:char('q')) { ui.quit() }
 }
 
 fn hand_keys(edit app: App) {
@@ -37,26 +42,7 @@ fn hand_keys(edit app: App) {
   if ui.is_pressed(:char(' ')) or ui.is_pressed(:enter) { app.lift_or_set_down() }
   if ui.is_pressed(:char('t')) { app.turn() }
   if ui.is_pressed(:char('p')) { app.plant_or_pull() }
-}
-
-fn heading(app: App) -> Text {
-  now = app.tank.now
-  pace = match app.pace {
-    :paused => "  paused"
-    :normal => ""
-    :fast => "  fast"
-  }
-
-  "Peace in the Fish Tank  Day {day_of(now)} {clock_time(now)}{pace}"
-}
-
-fn status(app: App) -> Text {
-  if not app.notice.is_empty() { return app.notice }
-  if app.held is some(stone) {
-    return "You're holding a {stone.shape.name}. Space sets it down."
-  }
-
-  ""
+  if ui.is_pressed(:char('f')) { app.feed() }
 }
 
 fn draw_tank(edit frame: Frame, app: App) {
@@ -64,13 +50,18 @@ fn draw_tank(edit frame: Frame, app: App) {
   tank = app.tank
   scene.paint_water(tank.now)
   for one in reverse tank.fish { scene.paint_fish(one) }
+  for flake in tank.food.sinking {
+    if tank.scape.cell(flake.spot()) != :rock { scene.paint_flake(flake) }
+  }
+
   scene.paint_rocks(tank.scape)
   scene.paint_plants(tank.scape, tank.now)
   scene.dim(tank.now)
   scene.paint_hand(app.hand, tank.scape.ground(app.hand))
   if app.ghost() is some(ghost) { scene.paint_ghost(ghost) }
 
-  top = max((frame.rows - picture.height) / 2, 0)
+  // A short screen loses the top of the water, where there's least to see.
+  top = min(frame.rows - picture.height, 0)
   scene.show(edit frame, left_edge(frame.columns, app.hand), top)
 }
 

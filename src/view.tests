@@ -67,3 +67,11 @@ test "s speeds the clock up, and z stops it" {
   _ = game.press("z")
   expect game.wait(2).contains("08:15")
 }
+
+test "f drops flakes, which are counted, until the day's food is gone" {
+  var game = Game.new()
+  expect game.press("f").contains("0 eaten, 0 sunk, 6 falling") and game.press("").contains("*")
+  expect game.press("ffffffff").contains("That was all of today's food.")
+  _ = game.press("s")
+  expect game.wait(32).contains(" 0 falling") and game.press("").contains("●●")
+}

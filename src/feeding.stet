@@ -1,0 +1,46 @@
+// Dropping food, and how fish find it. They go by smell, so they needn't see a flake.
+part of tank
+
+pub const pinches_per_day = 8
+const pinch_spread = [0, -2, 1, -1, 2, 0]
+const smell_distance = 20
+
+pub type JarEmpty {}
+
+pub fn Tank.feed(edit self, x: Column) {
+  if @pinches_left == 0 { fail JarEmpty {} }
+
+  @pinches_left -= 1
+  for offset in pinch_spread { @food.drop((x + offset).clamp(0, columns - 1)) }
+}
+
+pub fn Tank.eaten_today(self, who: Who) -> Size { @food.eaten_since(who, start_of_day(@now)) }
+
+fn Tank.has_appetite(self, who: Who) -> Bool { @eaten_today(who) < who.kind.appetite }
+
+// A plan to go for the nearest flake, if the fish wants one and can smell it.
+fn Tank.feeding_plan(self, who: Who) -> Plan? {
+  if not @has_appetite(who) { return none }
+
+  here = @of(who).spot
+  smelled = @food.sinking.map(flake => flake.spot()).filter(spot => {
+    spot.y >= who.kind.highest_row
+      and @scape.cell(spot) != :rock
+      and here.is_within(smell_distance, spot)
+  })
+
+  Plan { activity: :feeding, goal: try smelled.min_by(spot => here.distance_squared(spot)) }
+}
+
+// A fish that's feeding takes one flake that's at its mouth, and then has to swallow it.
+fn Tank.nibble(edit self, who: Who) {
+  one = @of(who)
+  if one.activity != :feeding or @now < one.swallowed_at { return }
+
+  index = @food.sinking.find_where(flake => {
+    one.spot.is_within(2, flake.spot()) and @scape.cell(flake.spot()) != :rock
+  }) else return
+
+  @food.eat(index, who, @now)
+  @fish[Int(who)].swallowed_at = @now + who.kind.swallow_ticks
+}
