@@ -11,6 +11,9 @@ const stroke = 10
 pub table Activity | is_hurried: Bool {
   roaming          | false
   schooling        | false
+  hiding           | false
+  cowering         | false
+  foraging         | false
   feeding          | true
 }
 
@@ -25,6 +28,8 @@ pub data Fish {
   // Where it's going when nothing else calls it, and when it will think of somewhere else.
   waypoint: Spot,
   bored_at: Tick = 0,
+  // When a shy fish that has had a fright will come out again.
+  wary_until: Tick = 0,
   // When it can take another flake.
   swallowed_at: Tick = 0,
   // What it has saved up toward its next step.

@@ -4,6 +4,12 @@ part of tank
 // The other tetras keep their places around this one.
 const leader = Who.pip
 
+// How long a loach stays hidden after it last saw a cichlid.
+const wary_ticks = 30
+
+// How many columns from its cover a loach will forage.
+const foray = 8
+
 table place_in_school(who: Who) -> (Int, Int) {
   :dot  => (-4, -1)
   :fizz => (4, 1)
@@ -13,12 +19,10 @@ table place_in_school(who: Who) -> (Int, Int) {
 }
 
 fn Tank.plan(edit self, who: Who) -> Plan {
-  if @feeding_plan(who) is some(plan) { return plan }
-
   match who.kind {
-    :cichlid => Plan { activity: :roaming, goal: @wander(who, 4, rows - 1) }
-    :tetra => @tetra_plan(who)
-    :loach => Plan { activity: :roaming, goal: @wander(who, rows - 1, rows - 1) }
+    :cichlid => @feeding_plan(who) else Plan { activity: :roaming, goal: @wander(who, 4, rows - 1) }
+    :tetra => @feeding_plan(who) else @tetra_plan(who)
+    :loach => @loach_plan(who)
   }
 }
 
@@ -32,6 +36,40 @@ fn Tank.tetra_plan(edit self, who: Who) -> Plan {
   place = spot_at(center.x + across, center.y + down)
   is_free = place is some(spot) and @scape.cell(spot) != :rock
   Plan { activity: :schooling, goal: if is_free { place else center } else { center } }
+}
+
+// A loach comes out only when the lights are dim and there's no cichlid in sight.
+fn Tank.loach_plan(edit self, who: Who) -> Plan {
+  if Who.all.any(other => other.kind == :cichlid and @sees(who, other)) {
+    @fish[Int(who)].wary_until = @now + wary_ticks
+  }
+
+  if @light() == :bright or @now < @of(who).wary_until { return @hiding_plan(who) }
+  if @feeding_plan(who) is some(plan) { return plan }
+
+  // It keeps close to its cover.
+  if @now >= @of(who).bored_at {
+    x = (@hiding_plan(who).goal.x + @rng.between(-foray, foray)).clamp(2, columns - 3)
+    @head_for(who, Spot { x, y: @scape.ground(x) - 1 })
+  }
+
+  Plan { activity: :foraging, goal: @of(who).waypoint }
+}
+
+// Heads for the foot of the nearest plant, or for a corner if there's none.
+fn Tank.hiding_plan(self, who: Who) -> Plan {
+  here = @of(who).spot
+  roots = @scape.plants.map(plant => @bed(who, plant.root))
+  if roots.min_by(spot => here.distance_squared(spot)) is some(goal) {
+    return Plan { activity: :hiding, goal }
+  }
+
+  Plan { activity: :cowering, goal: @bed(who, if here.x < columns / 2 { 2 } else { columns - 3 }) }
+}
+
+// Where a loach lies in this column. The two share a plant by lying one above the other.
+fn Tank.bed(self, who: Who, x: Column) -> Spot {
+  Spot { x, y: @scape.ground(x) - if who == :moss { 2 } else { 1 } }
 }
 
 // Returns the fish's waypoint. Once it has had time to get there and linger, it picks another.

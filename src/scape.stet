@@ -48,6 +48,7 @@ pub fn Scape.starting() -> Scape {
     scape.set_down(stone, x) catch _ { panic("the starting rocks all rest on the sand") }
   }
 
+  scape.plant_or_pull(53) catch _ { panic("no plant is in yet") }
   scape
 }
 

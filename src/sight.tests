@@ -28,7 +28,6 @@ test "fish see less far in dim light, and a row counts as two columns" {
 test "a ray that's traced in small steps meets nothing on a clear line" (a: Spot, b: Spot) {
   var scape = Scape.starting()
   scape.plant_or_pull(28)
-  scape.plant_or_pull(53)
   is_ray_clear = List
     .filled_by(1001, step => {
       at(

@@ -9,6 +9,7 @@ import ./food { Food }
 import ./grid { Column, Row, Spot, columns, rows, spot_at }
 import ./rock { Stone }
 import ./scape { Scape }
+import ./sight { can_see }
 
 const ticks_per_leaf = 25
 
@@ -38,6 +39,10 @@ table release_column(who: Who) -> Column {
 pub fn Tank.of(self, who: Who) -> read Fish { @fish[Int(who)] }
 
 pub fn Tank.light(self) -> Light { light_at(@now) }
+
+pub fn Tank.sees(self, who: Who, other: Who) -> Bool {
+  can_see(@scape, @light(), @of(who).spot, @of(other).spot)
+}
 
 pub fn Tank.lift(edit self, x: Column) -> Stone { @scape.lift(x) }
 

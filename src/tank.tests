@@ -59,3 +59,39 @@ test "each morning the jar is full and the fish are hungry again" {
   tank.tick()
   expect tank.pinches_left == 8 and tank.eaten_today(:pip) == 0
 }
+
+test "loaches stay hidden while it's bright, even from food, and eat when it's dim" {
+  var tank = Tank.new(Scape.starting(), each(1, 2, 3))
+  tank.run(300)
+  tank.feed(53)
+  for _ in 300..bright_ticks - 1 {
+    tank.tick()
+    expect [Who.noodle, :moss].all(who => tank.scape.cell(tank.of(who).spot) == :leaf)
+  }
+
+  expect tank.eaten_today(:noodle) + tank.eaten_today(:moss) == 0
+
+  // The others would take the food first, so they're kept at the far end.
+  tank.feed(53)
+  for _ in 0..200 {
+    for edit one in tank.fish {
+      if one.who.kind != :loach { one.spot = Spot { x: 5, y: 0 } }
+    }
+
+    tank.tick()
+  }
+
+  expect tank.eaten_today(:noodle) > 0 and tank.eaten_today(:moss) > 0
+}
+
+test "a loach that sees a cichlid goes back into hiding, or cowers if it has no cover" {
+  var tank = Tank.new(Scape.bare(), 1)
+  tank.now = bright_ticks
+  tank.fish[Int(Who.moss)].spot = Spot { x: 30, y: 15 }
+  expect tank.plan(:moss).activity == :foraging
+
+  tank.fish[Int(Who.otto)].spot = Spot { x: 40, y: 15 }
+  expect tank.plan(:moss).activity == :cowering
+  tank.plant_or_pull(20)
+  expect tank.plan(:moss) == Plan { activity: :hiding, goal: Spot { x: 20, y: 14 } }
+}

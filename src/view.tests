@@ -53,8 +53,8 @@ test "the hand stops at the glass, and stays in view on a narrow screen" {
 
 test "p plants a seedling, and pulls it up again" {
   var game = Game.new()
-  expect game.press("Llllp").contains(")()")
-  expect not game.press("p").contains(")()")
+  expect game.press("HHHp").contains("plant 4") and game.press("").count(")()") == 2
+  expect game.press("p").contains("plant 5") and game.press("").count(")()") == 1
 }
 
 test "s speeds the clock up, and z stops it" {
