@@ -1,0 +1,111 @@
+// Challenges between fish, and the pecking order that they settle.
+import random
+import ./cast { Who }
+import ./daylight { Tick, light_at }
+import ./fish { Fish }
+import ./grid { Spot }
+import ./scape { Scape }
+import ./sight { can_see }
+
+// How a fish's past meetings with one other fish went.
+pub data Score { wins: Size, losses: Size }
+
+// Each past meeting counts as much as two sizes, and a fish gives way once it's three behind.
+pub fn backs_down(size: Int, other_size: Int, past: Score) -> Bool {
+  // A much smaller fish gives way from the start.
+  claim if size + 3 <= other_size and past.wins == 0 { result }
+
+  // So does one that's no bigger, once it has lost two more meetings than it has won.
+  claim if size <= other_size and past.losses >= past.wins + 2 { result }
+
+  size - other_size + 2 * (past.wins - past.losses) <= -3
+}
+
+// Being bigger, facing a smaller fish, winning more or losing less never makes a fish more timid.
+pub proof fn an_advantage_never_scares(
+  small: Size,
+  big: Size,
+  other: Size,
+  worse: Score,
+  better: Score,
+) {
+  require small <= big and worse.wins <= better.wins and worse.losses >= better.losses
+
+  claim if backs_down(big, other, better) { backs_down(small, other, worse) }
+  claim if backs_down(other, small, better) { backs_down(other, big, worse) }
+}
+
+// `challenger` is the winner or the loser, and `spot` is where the intruder was.
+pub data Meeting { challenger: Who, winner: Who, loser: Who, was_fight: Bool, at: Tick, spot: Spot }
+
+pub type Pecking {
+  // Oldest first.
+  pub readonly meetings: List<Meeting> = [],
+  // For each winner and loser, so that a fish needn't go through every meeting to decide.
+  wins: Map<(Who, Who), Size> = Map(),
+}
+  claim every winner: Who, loser: Who {
+    (@wins.get((winner, loser)) else 0)
+      == @meetings.count(meeting => meeting.winner == winner and meeting.loser == loser)
+  }
+
+pub fn Pecking.new() -> Pecking { Pecking {} }
+
+pub fn Pecking.score(self, who: Who, other: Who) -> Score {
+  claim result.wins == @meetings.count(meeting => meeting.winner == who and meeting.loser == other)
+  claim result.losses
+    == @meetings.count(meeting => meeting.winner == other and meeting.loser == who)
+
+  Score { wins: @wins.get((who, other)) else 0, losses: @wins.get((other, who)) else 0 }
+}
+
+pub fn Pecking.yields(self, who: Who, other: Who) -> Bool {
+  // Two fish never both give way, and no fish gives way to a smaller one that hasn't beaten it.
+  claim not (result and backs_down(other.size, who.size, @score(other, who)))
+  claim if result and who.size >= other.size {
+    @meetings.any(meeting => meeting.winner == other and meeting.loser == who)
+  }
+
+  claim result == backs_down(who.size, other.size, @score(who, other))
+
+  backs_down(who.size, other.size, @score(who, other))
+}
+
+// Settles a challenge, and is the only way to add a meeting. If the intruder doesn't back down they
+// fight, and each one's chance of winning goes by its size.
+pub fn Pecking.challenge(
+  edit self,
+  challenger: Fish,
+  intruder: Fish,
+  scape: Scape,
+  now: Tick,
+  edit rng: random.Rng,
+) -> Meeting {
+  proved require can_see(scape, light_at(now), challenger.spot, intruder.spot)
+  proved require not @yields(challenger.who, intruder.who)
+
+  claim @meetings == old @meetings + [result]
+  claim result.was_fight == not (old self).yields(intruder.who, challenger.who)
+  claim (result.winner, result.loser) == (challenger.who, intruder.who)
+    or (result.was_fight and (result.winner, result.loser) == (intruder.who, challenger.who))
+
+  (owner, visitor) = (challenger.who, intruder.who)
+  was_fight = not @yields(visitor, owner)
+  is_upset = was_fight and rng.below(owner.size + visitor.size) < visitor.size
+  (winner, loser) = if is_upset { (visitor, owner) } else { (owner, visitor) }
+  meeting = Meeting { challenger: owner, winner, loser, was_fight, at: now, spot: intruder.spot }
+  @record(meeting)
+  meeting
+}
+
+fn Pecking.record(edit self, meeting: Meeting) {
+  claim @meetings == old @meetings + [meeting]
+
+  @meetings.push(meeting)
+  @wins.get_or_insert((meeting.winner, meeting.loser), 0) += 1
+}
+
+// The fish from first to last. The fewer others a fish gives way to, the higher it stands.
+pub fn Pecking.order(self) -> List<Who> {
+  Who.all.sorted_by(who => (Who.all.count(other => @yields(who, other)), -who.size))
+}

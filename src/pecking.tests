@@ -1,0 +1,35 @@
+test backs_down {
+  3, 6, Score { wins: 0, losses: 0 } => true
+  6, 8, Score { wins: 0, losses: 0 } => false
+  7, 8, Score { wins: 0, losses: 1 } => true
+  8, 7, Score { wins: 0, losses: 1 } => false
+  8, 7, Score { wins: 0, losses: 2 } => true
+  7, 7, Score { wins: 5, losses: 5 } => false
+}
+
+fn Pecking.meet(edit self, challenger: Who, intruder: Who, edit rng: random.Rng) -> Meeting {
+  spot = Spot { x: 0, y: 0 }
+  @challenge(Fish.new(challenger, spot), Fish.new(intruder, spot), Scape.bare(), 0, edit rng)
+}
+
+test "a much smaller fish backs down without a fight" {
+  var pecking = Pecking.new(), rng = random.new(1)
+  meeting = pecking.meet(:otto, each(Who.moss, Who.zip), edit rng)
+  expect meeting.winner == :otto and not meeting.was_fight
+}
+
+test "two cichlids fight until one gives way, and it isn't always the smaller" {
+  var firsts = Set<Who>()
+  for seed in 0..30 {
+    var pecking = Pecking.new(), rng = random.new(seed)
+    while not pecking.yields(:brutus, :queenie) and not pecking.yields(:queenie, :brutus) {
+      expect pecking.meet(:brutus, :queenie, edit rng).was_fight
+    }
+
+    first = pecking.order()[0]
+    expect (first == :brutus) == pecking.yields(:queenie, :brutus)
+    _ = firsts.add(first)
+  }
+
+  expect firsts == Set.of([Who.brutus, :queenie])
+}
