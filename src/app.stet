@@ -17,6 +17,7 @@ pub type App {
   // Why the last action was refused. The next one clears it.
   pub readonly notice: Text = "",
   pub readonly pace: Pace = :normal,
+  pub readonly shows_claims: Bool = false,
 }
 
 pub fn App.new(seed: u64) -> App { App { tank: Tank.new(Scape.starting(), seed) } }
@@ -60,6 +61,8 @@ pub fn App.feed(edit self) {
     @notice = "That was all of today's food. There's more at 08:00."
   }
 }
+
+pub fn App.toggle_claims(edit self) { @shows_claims = not @shows_claims }
 
 // Switches to this pace, or back to normal if it's the current one.
 pub fn App.toggle_pace(edit self, pace: Pace) {

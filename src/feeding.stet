@@ -16,7 +16,14 @@ pub fn Tank.feed(edit self, x: Column) {
 
 pub fn Tank.eaten_today(self, who: Who) -> Size { @food.eaten_since(who, start_of_day(@now)) }
 
+pub fn Tank.is_hungry(self, who: Who) -> Bool { @eaten_today(who) < who.kind.need }
+
 fn Tank.has_appetite(self, who: Who) -> Bool { @eaten_today(who) < who.kind.appetite }
+
+// A settled cichlid eats only what falls in its own water, unless it's still hungry in the evening.
+fn Tank.stays_home(self, who: Who) -> Bool {
+  who.kind == :cichlid and not @is_restless(who) and (@light() == :bright or not @is_hungry(who))
+}
 
 // A plan to go for the nearest flake, if the fish wants one and can smell it.
 fn Tank.feeding_plan(self, who: Who) -> Plan? {
@@ -27,6 +34,7 @@ fn Tank.feeding_plan(self, who: Who) -> Plan? {
     spot.y >= who.kind.highest_row
       and @scape.cell(spot) != :rock
       and here.is_within(smell_distance, spot)
+      and (not @stays_home(who) or @holds(who, spot))
   })
 
   Plan { activity: :feeding, goal: try smelled.min_by(spot => here.distance_squared(spot)) }

@@ -9,7 +9,10 @@ import ./scape { Scape }
 const stroke = 10
 
 pub table Activity | is_hurried: Bool {
-  roaming          | false
+  exploring        | false
+  house_hunting    | false
+  patrolling       | false
+  prowling         | false
   schooling        | false
   hiding           | false
   cowering         | false
@@ -24,7 +27,7 @@ pub data Fish {
   who: Who,
   spot: Spot,
   faces_left: Bool = false,
-  activity: Activity = :roaming,
+  activity: Activity = :exploring,
   // Where it's going when nothing else calls it, and when it will think of somewhere else.
   waypoint: Spot,
   bored_at: Tick = 0,

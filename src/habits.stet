@@ -20,7 +20,7 @@ table place_in_school(who: Who) -> (Int, Int) {
 
 fn Tank.plan(edit self, who: Who) -> Plan {
   match who.kind {
-    :cichlid => @feeding_plan(who) else Plan { activity: :roaming, goal: @wander(who, 4, rows - 1) }
+    :cichlid => @cichlid_plan(who)
     :tetra => @feeding_plan(who) else @tetra_plan(who)
     :loach => @loach_plan(who)
   }

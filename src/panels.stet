@@ -65,6 +65,7 @@ pub fn key_line(tank: Tank) {
     ("t", "turn"),
     ("p", "plant {scape.max_plants - tank.scape.plants.size}"),
     ("f", "feed {tank.pinches_left}"),
+    ("o", "claims"),
     ("q", "quit"),
   ]
   ui.styled_text(

@@ -8,6 +8,7 @@ import ./food { Flake }
 import ./grid { Spot, columns, rows }
 import ./rock { Rock }
 import ./scape { Scape }
+import ./tank { Tank }
 
 // The water has a row of air and a row of waves above it, and a row of sand below.
 pub const air_row = -2
@@ -153,6 +154,23 @@ pub fn Picture.paint_fish(edit self, one: Fish) {
     } else {
       @draw(one.spot.x + offset, one.spot.y, glyph, tint_of(one.who))
     }
+  }
+}
+
+// Each territory has its owner's color and, for a screen without colors, its owner's initial.
+// Disputed water is crossed.
+pub fn Picture.paint_claims(edit self, tank: Tank) {
+  var claimants = Map<Spot, List<Who>>()
+  for home in tank.homes {
+    for spot in tank.territory_of(home) { claimants.get_or_insert(spot, []).push(home.owner) }
+  }
+
+  for spot, owners in claimants {
+    owner = owners[(spot.x + spot.y) % owners.size]
+    is_lettered = (spot.x + 2 * spot.y) % 4 == 0
+    glyph = if owners.size > 1 { '×' } else if is_lettered { Char(owner.name[0]) } else { '·' }
+    @wash(spot.x, spot.y, tint_of(owner), 22)
+    @draw(spot.x, spot.y, glyph, tint_of(owner).mix(depths, 35))
   }
 }
 

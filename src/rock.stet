@@ -1,5 +1,5 @@
 // The shapes of rocks, and the cells that a rock covers.
-import ./grid { Column, Row, Spot }
+import ./grid { Column, Row, Spot, spot_at }
 
 pub table Shape | width: Int | height: Int {
   cave          | 9          | 4
@@ -30,6 +30,18 @@ pub fn Rock.spans(self, x: Int) -> Bool { @left <= x <= @right() }
 
 pub fn Rock.rests_on(self, other: Rock) -> Bool {
   @bottom() + 1 == other.top and @left <= other.right() and other.left <= @right()
+}
+
+// Whether this is the same rock, though it may have been turned.
+pub fn Rock.is_at_place_of(self, other: Rock) -> Bool { (@left, @top) == (other.left, other.top) }
+
+// Where a cave's owner sleeps.
+pub fn Rock.den(self) -> Spot { @spot(6, 2) }
+
+// Where a cave's owner looks out from. It's just outside, unless the cave opens against the glass.
+pub fn Rock.mouth(self) -> Spot {
+  outside = if @stone.is_turned { @left - 1 } else { @right() + 1 }
+  spot_at(outside, @top + 1) else @spot(8, 1)
 }
 
 // Returns each solid cell, with the character that draws it.

@@ -1,5 +1,5 @@
 // The living tank, which moves on a tick at a time.
-part feeding, habits
+part caves, feeding, habits
 
 import random
 import ./cast { Who }
@@ -7,9 +7,12 @@ import ./daylight { Light, Tick, light_at, start_of_day }
 import ./fish { Fish, Plan }
 import ./food { Food }
 import ./grid { Column, Row, Spot, columns, rows, spot_at }
-import ./rock { Stone }
+import ./pecking { Pecking }
+import ./rock { Rock, Stone }
+import ./route { next_step }
 import ./scape { Scape }
 import ./sight { can_see }
+import ./territory { Home }
 
 const ticks_per_leaf = 25
 
@@ -17,6 +20,8 @@ pub type Tank {
   pub readonly scape: Scape,
   // In the order of `Who.all`.
   pub readonly fish: List<Fish>,
+  pub readonly homes: List<Home> = [],
+  pub readonly pecking: Pecking = Pecking.new(),
   pub readonly food: Food = Food.new(),
   pub readonly pinches_left: Size = pinches_per_day,
   pub readonly now: Tick = 0,
@@ -44,27 +49,40 @@ pub fn Tank.sees(self, who: Who, other: Who) -> Bool {
   can_see(@scape, @light(), @of(who).spot, @of(other).spot)
 }
 
-pub fn Tank.lift(edit self, x: Column) -> Stone { @scape.lift(x) }
+pub fn Tank.lift(edit self, x: Column) -> Stone {
+  stone = @scape.lift(x)
+  @adjust()
+  stone
+}
 
 pub fn Tank.set_down(edit self, stone: Stone, x: Column) {
   @scape.set_down(stone, x)
-  @make_way()
+  @adjust()
 }
 
 pub fn Tank.turn(edit self, x: Column) {
   @scape.turn(x)
-  @make_way()
+  @adjust()
 }
 
-fn Tank.make_way(edit self) {
+pub fn Tank.plant_or_pull(edit self, x: Column) {
+  @scape.plant_or_pull(x)
+  @adjust()
+}
+
+// Brings the fish and their territories into line with a change to the scape.
+fn Tank.adjust(edit self) {
   for edit one in @fish { one.dodge_rocks(@scape) }
+  @survey()
 }
-
-pub fn Tank.plant_or_pull(edit self, x: Column) { @scape.plant_or_pull(x) }
 
 pub fn Tank.tick(edit self) {
   @now += 1
-  if @light() == :bright and @now % ticks_per_leaf == 0 { @scape.grow() }
+  if @light() == :bright and @now % ticks_per_leaf == 0 {
+    @scape.grow()
+    @adjust()
+  }
+
   if @now == start_of_day(@now) { @pinches_left = pinches_per_day }
   @food.sink(edit @rng)
 

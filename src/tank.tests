@@ -95,3 +95,37 @@ test "a loach that sees a cichlid goes back into hiding, or cowers if it has no 
   tank.plant_or_pull(20)
   expect tank.plan(:moss) == Plan { activity: :hiding, goal: Spot { x: 20, y: 14 } }
 }
+
+// A tank in which each cichlid has had time to move in.
+fn settled_tank(seed: u64) -> Tank {
+  var tank = Tank.new(Scape.starting(), seed)
+  tank.run(200)
+  tank
+}
+
+test "each cichlid moves into a cave of its own" {
+  tank = settled_tank(each(1, 2, 3))
+  expect tank.homes.map(home => home.owner).sorted_by(who => Int(who))
+    == [Who.brutus, :queenie, :otto]
+  expect Set.of(tank.homes.map(home => home.cave.left)).size == 3
+}
+
+test "a cichlid keeps a cave that's turned, and loses one that's lifted until it's put back" {
+  var tank = settled_tank(1)
+  tank.turn(14)
+  expect tank.home_of(:brutus) is some(home) and home.cave.stone.is_turned
+
+  stone = tank.lift(14)
+  expect tank.home_of(:brutus) is none and tank.is_restless(:brutus)
+  tank.set_down(stone, 16)
+  tank.run(300)
+  expect tank.homes.any(other => other.cave.left == 12)
+}
+
+test "a plant across the mouth of a cave leaves its owner cramped" {
+  var tank = settled_tank(1)
+  expect not tank.is_restless(:brutus)
+  tank.plant_or_pull(20)
+  tank.run(100)
+  expect tank.is_restless(:brutus)
+}

@@ -29,6 +29,7 @@ pub fn show(edit app: App) {
 
   if app.pace != :paused and ui.every("beat", beat) { app.beat() }
   hand_keys(edit app)
+  if ui.is_pressed(:char('o')) { app.toggle_claims() }
   if ui.is_pressed(:char('z')) { app.toggle_pace(:paused) }
   if ui.is_pressed(:char('s')) { app.toggle_pace(:fast) }
   if ui.is_pressed(:char('q')) { ui.quit() }
@@ -49,6 +50,7 @@ fn draw_tank(edit frame: Frame, app: App) {
   var scene = Picture.new()
   tank = app.tank
   scene.paint_water(tank.now)
+  if app.shows_claims { scene.paint_claims(tank) }
   for one in reverse tank.fish { scene.paint_fish(one) }
   for flake in tank.food.sinking {
     if tank.scape.cell(flake.spot()) != :rock { scene.paint_flake(flake) }

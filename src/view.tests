@@ -75,3 +75,28 @@ test "f drops flakes, which are counted, until the day's food is gone" {
   _ = game.press("s")
   expect game.wait(32).contains(" 0 falling") and game.press("").contains("●●")
 }
+
+test "o marks each cell that's claimed, and no other" {
+  var game = Game.new()
+  _ = game.press("s")
+  before = game.wait(40).lines().map(line => line.pad_end(200).char_list())
+  after = game.press("o").lines().map(line => line.pad_end(200).char_list())
+  tank = game.app.tank
+  var marks = Set<Char>()
+  for y in 0..grid.rows {
+    for x in 0..columns {
+      // A fish or a rock covers the mark.
+      if before[y + 3][x] != ' ' { continue }
+
+      mark = after[y + 3][x]
+      _ = marks.add(mark)
+      match tank.homes.filter(home => tank.holds(home.owner, grid.Spot { x, y })) {
+        [] => expect mark == ' '
+        [home] => expect mark == '·' or mark == Char(home.owner.name[0])
+        else => expect mark == '×'
+      }
+    }
+  }
+
+  expect marks.has('b') and marks.has('q')
+}

@@ -1,0 +1,61 @@
+// How cichlids find caves, and keep to the water around them.
+part of tank
+
+pub fn Tank.home_of(self, who: Who) -> Home? { @homes.first_where(home => home.owner == who) }
+
+pub fn Tank.holds(self, who: Who, spot: Spot) -> Bool {
+  @home_of(who) is some(home) and territory.holds(home, spot, @homes, @scape, @pecking)
+}
+
+pub fn Tank.territory_of(self, home: Home) -> List<Spot> {
+  territory.extent(home, @homes, @scape, @pecking)
+}
+
+// A cichlid that has no cave, or too little water, prowls the whole tank.
+pub fn Tank.is_restless(self, who: Who) -> Bool {
+  who.kind == :cichlid and not (@home_of(who) is some(home) and home.room >= territory.room_needed)
+}
+
+// Call this after any change to the scape, the homes or the pecking order. A fish keeps a cave
+// that's turned, and loses one that's lifted.
+fn Tank.survey(edit self) {
+  @homes = @homes.filter_map(home => {
+    Home { ..home, cave: try @scape.rocks.first_where(rock => rock.is_at_place_of(home.cave)) }
+  })
+
+  for at in 0..@homes.size { @homes[at].room = @territory_of(@homes[at]).size }
+}
+
+fn Tank.cichlid_plan(edit self, who: Who) -> Plan {
+  if @home_of(who) is none and @nearest_free_cave(who) is some(cave) {
+    if @of(who).spot != cave.den() { return Plan { activity: :house_hunting, goal: cave.den() } }
+
+    @homes.push(Home { owner: who, cave })
+    @survey()
+    @head_for(who, cave.den())
+  }
+
+  if @feeding_plan(who) is some(plan) { return plan }
+  if @is_restless(who) {
+    return Plan { activity: :prowling, goal: @wander(who, 4, rows - 1) }
+  }
+
+  home = @home_of(who) else panic("a cichlid with no cave is restless")
+  if @now >= @of(who).bored_at or not @holds(who, @of(who).waypoint) {
+    post = @rng.choice(@territory_of(home)) else panic("a cichlid with no water is restless")
+    @head_for(
+      who,
+      if @rng.below(3) == 0 and @holds(who, home.cave.den()) { home.cave.den() } else { post },
+    )
+  }
+
+  Plan { activity: :patrolling, goal: @of(who).waypoint }
+}
+
+fn Tank.nearest_free_cave(self, who: Who) -> Rock? {
+  here = @of(who).spot
+  @scape.rocks
+    .filter(rock => rock.stone.shape == :cave and not @homes.any(home => home.cave == rock))
+    .filter(cave => here == cave.den() or next_step(@scape, here, cave.den()) is not none)
+    .min_by(cave => here.distance_squared(cave.den()))
+}
