@@ -36,9 +36,7 @@ fn Tank.cichlid_plan(edit self, who: Who) -> Plan {
   }
 
   if @feeding_plan(who) is some(plan) { return plan }
-  if @is_restless(who) {
-    return Plan { activity: :prowling, goal: @wander(who, 4, rows - 1) }
-  }
+  if @is_restless(who) { return Plan { activity: :prowling, goal: @wander(who) } }
 
   home = @home_of(who) else panic("a cichlid with no cave is restless")
   if @now >= @of(who).bored_at or not @holds(who, @of(who).waypoint) {

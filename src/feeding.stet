@@ -18,7 +18,9 @@ pub fn Tank.eaten_today(self, who: Who) -> Size { @food.eaten_since(who, start_o
 
 pub fn Tank.is_hungry(self, who: Who) -> Bool { @eaten_today(who) < who.kind.need }
 
-fn Tank.has_appetite(self, who: Who) -> Bool { @eaten_today(who) < who.kind.appetite }
+fn Tank.has_appetite(self, who: Who) -> Bool {
+  @now >= @of(who).wary_until and @eaten_today(who) < who.kind.appetite
+}
 
 // A settled cichlid eats only what falls in its own water, unless it's still hungry in the evening.
 fn Tank.stays_home(self, who: Who) -> Bool {

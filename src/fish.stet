@@ -17,11 +17,17 @@ pub table Activity | is_hurried: Bool {
   hiding           | false
   cowering         | false
   foraging         | false
+  sparring         | true
+  chasing          | true
+  fleeing          | true
   feeding          | true
 }
 
 // What a fish means to do in this tick.
 pub data Plan { activity: Activity, goal: Spot }
+
+// The aftermath of a challenge. If it came to a fight, the two spar until `chase_at`.
+pub data Quarrel { rival: Who, has_won: Bool, chase_at: Tick }
 
 pub data Fish {
   who: Who,
@@ -31,7 +37,10 @@ pub data Fish {
   // Where it's going when nothing else calls it, and when it will think of somewhere else.
   waypoint: Spot,
   bored_at: Tick = 0,
-  // When a shy fish that has had a fright will come out again.
+  quarrel: Quarrel? = none,
+  // When it will next be ready to make a challenge.
+  truce_until: Tick = 0,
+  // When it will be over its last fright. Until then it won't eat, or come out of hiding.
   wary_until: Tick = 0,
   // When it can take another flake.
   swallowed_at: Tick = 0,
@@ -40,6 +49,8 @@ pub data Fish {
 }
 
 pub fn Fish.new(who: Who, spot: Spot) -> Fish { Fish { who, spot, waypoint: spot } }
+
+pub fn Fish.frighten(edit self, until: Tick) { @wary_until = max(@wary_until, until) }
 
 pub fn Fish.swim(edit self, scape: Scape, plan: Plan) {
   @activity = plan.activity

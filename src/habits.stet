@@ -5,7 +5,7 @@ part of tank
 const leader = Who.pip
 
 // How long a loach stays hidden after it last saw a cichlid.
-const wary_ticks = 30
+const wary_ticks = 50
 
 // How many columns from its cover a loach will forage.
 const foray = 8
@@ -19,6 +19,8 @@ table place_in_school(who: Who) -> (Int, Int) {
 }
 
 fn Tank.plan(edit self, who: Who) -> Plan {
+  if @quarrel_plan(who) is some(plan) { return plan }
+
   match who.kind {
     :cichlid => @cichlid_plan(who)
     :tetra => @feeding_plan(who) else @tetra_plan(who)
@@ -28,7 +30,7 @@ fn Tank.plan(edit self, who: Who) -> Plan {
 
 fn Tank.tetra_plan(edit self, who: Who) -> Plan {
   if who == leader {
-    return Plan { activity: :schooling, goal: @wander(who, 1, 9) }
+    return Plan { activity: :schooling, goal: @school_waypoint() }
   }
 
   center = @of(leader).spot
@@ -38,10 +40,21 @@ fn Tank.tetra_plan(edit self, who: Who) -> Plan {
   Plan { activity: :schooling, goal: if is_free { place else center } else { center } }
 }
 
+// The school prefers water that nobody claims, but doesn't look far for it.
+fn Tank.school_waypoint(edit self) -> Spot {
+  if @now >= @of(leader).bored_at {
+    (first, second) = (@random_spot(1, 9), @random_spot(1, 9))
+    is_claimed = @homes.any(home => @holds(home.owner, first))
+    @head_for(leader, if is_claimed { second } else { first })
+  }
+
+  @of(leader).waypoint
+}
+
 // A loach comes out only when the lights are dim and there's no cichlid in sight.
 fn Tank.loach_plan(edit self, who: Who) -> Plan {
   if Who.all.any(other => other.kind == :cichlid and @sees(who, other)) {
-    @fish[Int(who)].wary_until = @now + wary_ticks
+    @fish[Int(who)].frighten(@now + wary_ticks)
   }
 
   if @light() == :bright or @now < @of(who).wary_until { return @hiding_plan(who) }
@@ -73,8 +86,8 @@ fn Tank.bed(self, who: Who, x: Column) -> Spot {
 }
 
 // Returns the fish's waypoint. Once it has had time to get there and linger, it picks another.
-fn Tank.wander(edit self, who: Who, highest: Row, lowest: Row) -> Spot {
-  if @now >= @of(who).bored_at { @head_for(who, @random_spot(highest, lowest)) }
+fn Tank.wander(edit self, who: Who) -> Spot {
+  if @now >= @of(who).bored_at { @head_for(who, @random_spot(4, rows - 1)) }
   @of(who).waypoint
 }
 

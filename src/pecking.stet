@@ -72,28 +72,36 @@ pub fn Pecking.yields(self, who: Who, other: Who) -> Bool {
 }
 
 // Settles a challenge, and is the only way to add a meeting. If the intruder doesn't back down they
-// fight, and each one's chance of winning goes by its size.
+// fight, and each one's chance of winning goes by its size. `fish` is in the order of `Who.all`.
 pub fn Pecking.challenge(
   edit self,
-  challenger: Fish,
-  intruder: Fish,
+  challenger: Who,
+  intruder: Who,
+  fish: [Fish],
   scape: Scape,
   now: Tick,
   edit rng: random.Rng,
 ) -> Meeting {
-  proved require can_see(scape, light_at(now), challenger.spot, intruder.spot)
-  proved require not @yields(challenger.who, intruder.who)
+  proved require can_see(scape, light_at(now), fish[Int(challenger)].spot, fish[Int(intruder)].spot)
+  proved require not @yields(challenger, intruder)
 
   claim @meetings == old @meetings + [result]
-  claim result.was_fight == not (old self).yields(intruder.who, challenger.who)
-  claim (result.winner, result.loser) == (challenger.who, intruder.who)
-    or (result.was_fight and (result.winner, result.loser) == (intruder.who, challenger.who))
+  claim result.was_fight == not (old self).yields(intruder, challenger)
+  claim (result.winner, result.loser) == (challenger, intruder)
+    or (result.was_fight and (result.winner, result.loser) == (intruder, challenger))
 
-  (owner, visitor) = (challenger.who, intruder.who)
-  was_fight = not @yields(visitor, owner)
-  is_upset = was_fight and rng.below(owner.size + visitor.size) < visitor.size
-  (winner, loser) = if is_upset { (visitor, owner) } else { (owner, visitor) }
-  meeting = Meeting { challenger: owner, winner, loser, was_fight, at: now, spot: intruder.spot }
+  was_fight = not @yields(intruder, challenger)
+  is_upset = was_fight and rng.below(challenger.size + intruder.size) < intruder.size
+  (winner, loser) = if is_upset { (intruder, challenger) } else { (challenger, intruder) }
+  meeting = Meeting {
+    challenger,
+    winner,
+    loser,
+    was_fight,
+    at: now,
+    spot: fish[Int(intruder)].spot,
+  }
+
   @record(meeting)
   meeting
 }

@@ -8,8 +8,8 @@ test backs_down {
 }
 
 fn Pecking.meet(edit self, challenger: Who, intruder: Who, edit rng: random.Rng) -> Meeting {
-  spot = Spot { x: 0, y: 0 }
-  @challenge(Fish.new(challenger, spot), Fish.new(intruder, spot), Scape.bare(), 0, edit rng)
+  fish = Who.all.map(who => Fish.new(who, Spot { x: 0, y: 0 }))
+  @challenge(challenger, intruder, fish, Scape.bare(), 0, edit rng)
 }
 
 test "a much smaller fish backs down without a fight" {

@@ -37,6 +37,7 @@ const shallows = rgb(22, 96, 128)
 const depths = rgb(8, 42, 76)
 const foam = rgb(130, 200, 225)
 const hand_tint = rgb(250, 236, 190)
+const alarm = rgb(255, 90, 80)
 const sand = rgb(150, 128, 86)
 
 const night = rgb(8, 8, 34)
@@ -154,6 +155,12 @@ pub fn Picture.paint_fish(edit self, one: Fish) {
     } else {
       @draw(one.spot.x + offset, one.spot.y, glyph, tint_of(one.who))
     }
+  }
+
+  if one.activity is :sparring | :chasing { @draw(one.spot.x, one.spot.y - 1, '!', alarm) }
+  if one.activity is :fleeing {
+    behind = if one.faces_left { 1 } else { -1 }
+    @draw(one.spot.x + behind * (glyphs.size / 2 + 2), one.spot.y, '≡', foam)
   }
 }
 

@@ -1,13 +1,13 @@
 // The living tank, which moves on a tick at a time.
-part caves, feeding, habits
+part caves, feeding, habits, quarrels
 
 import random
 import ./cast { Who }
 import ./daylight { Light, Tick, light_at, start_of_day }
-import ./fish { Fish, Plan }
+import ./fish { Fish, Plan, Quarrel }
 import ./food { Food }
 import ./grid { Column, Row, Spot, columns, rows, spot_at }
-import ./pecking { Pecking }
+import ./pecking { Meeting, Pecking }
 import ./rock { Rock, Stone }
 import ./route { next_step }
 import ./scape { Scape }
@@ -35,9 +35,9 @@ pub fn Tank.new(take scape: Scape, seed: u64) -> Tank {
 }
 
 table release_column(who: Who) -> Column {
-  :brutus  => 8
-  :queenie => 72
-  :otto    => 52
+  :brutus  => 16
+  :queenie => 44
+  :otto    => 62
   else     => 12 + 3 * Int(who)
 }
 
@@ -91,4 +91,7 @@ pub fn Tank.tick(edit self) {
     @fish[Int(who)].swim(@scape, plan)
     @nibble(who)
   }
+
+  // This comes last, so that a challenge goes by the positions that are about to be drawn.
+  for who in Who.all { @look_for_trouble(who) }
 }

@@ -16,8 +16,9 @@ test "plants grow only while the lights are bright" {
   expect tank.scape.plants.map(plant => Int(plant.height)) == [9, 2]
 }
 
-test "the tetras gather into a school, which moves about" {
+test "tetras that aren't chased gather into a school, which moves about" {
   var tank = Tank.new(Scape.starting(), each(1, 2, 3)), visited = Set<Int>()
+  for edit one in tank.fish { one.truce_until = 1000 }
   tank.run(100)
   for _ in 0..40 {
     tank.run(10)
@@ -128,4 +129,38 @@ test "a plant across the mouth of a cave leaves its owner cramped" {
   tank.plant_or_pull(20)
   tank.run(100)
   expect tank.is_restless(:brutus)
+}
+
+// Otto has a cave that opens to the right at column 14. The others are in the far corner.
+fn otto_and(visitor: Who, spot: Spot) -> Tank {
+  var tank = Tank.new(Scape.bare(), 1)
+  tank.set_down(Stone { shape: :cave }, 10) catch _ { panic("there's room") }
+  tank.homes.push(Home { owner: :otto, cave: tank.scape.rocks[0] })
+  tank.survey()
+  for edit one in tank.fish { one.spot = Spot { x: 79, y: 0 } }
+  tank.fish[Int(Who.otto)].spot = Spot { x: 16, y: 15 }
+  tank.fish[Int(visitor)].spot = spot
+  tank
+}
+
+test "a cichlid challenges a tetra in its own water, and another cichlid anywhere in sight" {
+  expect otto_and(:pip, Spot { x: 25, y: 10 }).intruder_for(:otto) == :pip
+  expect otto_and(:pip, Spot { x: 45, y: 10 }).intruder_for(:otto) is none
+  expect otto_and(:queenie, Spot { x: 45, y: 10 }).intruder_for(:otto) == :queenie
+}
+
+test "an intruder goes unchallenged while a plant hides it from the owner" {
+  var tank = otto_and(:pip, Spot { x: 28, y: 11 })
+  tank.plant_or_pull(19)
+  expect tank.holds(:otto, tank.of(:pip).spot) and tank.intruder_for(:otto) is none
+}
+
+test "the loser flees and is off its food, and the chase ends when it's out of sight" {
+  var tank = otto_and(:pip, Spot { x: 28, y: 15 })
+  tank.look_for_trouble(:otto)
+  expect tank.plan(:otto).activity == :chasing and tank.plan(:pip).activity == :fleeing
+  expect not tank.has_appetite(:pip)
+
+  tank.plant_or_pull(22)
+  expect tank.plan(:otto).activity != :chasing
 }

@@ -36,9 +36,9 @@ test "a pillar between two caves parts their territories" {
 test "disputed water goes to the fish that comes out on top" (seed: u64) {
   (scape, homes) = facing_caves()
   var pecking = Pecking.new(), rng = random.new(seed)
-  spot = Spot { x: 22, y: 13 }
+  fish = Who.all.map(who => Fish.new(who, Spot { x: 22, y: 13 }))
   while not pecking.yields(:otto, :brutus) and not pecking.yields(:brutus, :otto) {
-    _ = pecking.challenge(Fish.new(:brutus, spot), Fish.new(:otto, spot), scape, 0, edit rng)
+    _ = pecking.challenge(:brutus, :otto, fish, scape, 0, edit rng)
   }
 
   expect holders(22, 13, homes, scape, pecking)

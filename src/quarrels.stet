@@ -1,0 +1,98 @@
+// Who counts as an intruder, and the chase that follows a challenge.
+part of tank
+
+const sparring_ticks = 20
+const chase_ticks = 25
+
+// How long a fish waits after one challenge before it makes another.
+const truce_ticks = 70
+
+// How long the loser is off its food.
+const fright_ticks = 90
+
+// A restless cichlid picks on any fish that's this near, in columns.
+const personal_space = 10
+
+// A cichlid objects to any other cichlid, wherever it is.
+fn Tank.objects_to(self, who: Who, other: Who) -> Bool {
+  there = @of(other).spot
+  other.kind == :cichlid
+    or @holds(who, there)
+    or (@is_restless(who) and @of(who).spot.is_within(personal_space, there))
+}
+
+// The nearest fish that this one objects to, can see and dares to challenge.
+fn Tank.intruder_for(self, who: Who) -> Who? {
+  claim if result is some(other) {
+    other != who
+      and @sees(who, other)
+      and @objects_to(who, other)
+      and not @pecking.yields(who, other)
+  }
+
+  intruders = Who.all.filter(other => {
+    other != who
+      and @of(other).quarrel is none
+      and @sees(who, other)
+      and @objects_to(who, other)
+      and not @pecking.yields(who, other)
+  })
+
+  intruders.min_by(other => @of(who).spot.distance_squared(@of(other).spot))
+}
+
+fn Tank.look_for_trouble(edit self, who: Who) {
+  if who.kind != :cichlid or @of(who).quarrel is not none or @now < @of(who).truce_until { return }
+
+  // It would never move in if it stopped for every rival on the way.
+  if @of(who).activity == :house_hunting { return }
+
+  intruder = @intruder_for(who) else return
+  meeting = @pecking.challenge(who, intruder, @fish, @scape, @now, edit @rng)
+  @start_chase(meeting)
+  if meeting.was_fight { @survey() }
+}
+
+fn Tank.start_chase(edit self, meeting: Meeting) {
+  (winner, loser) = (meeting.winner, meeting.loser)
+  chase_at = if meeting.was_fight { @now + sparring_ticks } else { @now }
+  for (who, rival) in [(winner, loser), (loser, winner)] {
+    @fish[Int(who)].quarrel = Quarrel { rival, has_won: who == winner, chase_at }
+    @fish[Int(who)].truce_until = chase_at + truce_ticks
+  }
+
+  @fish[Int(loser)].frighten(chase_at + fright_ticks)
+  refuge = @refuge(loser, @of(winner).spot)
+  @head_for(loser, refuge)
+  if loser.kind == :tetra { @head_for(leader, refuge) }
+}
+
+// A loach makes for its cover and a cichlid for its cave. A tetra takes the best of a few spots.
+fn Tank.refuge(edit self, who: Who, danger: Spot) -> Spot {
+  if who.kind == :loach { return @hiding_plan(who).goal }
+  if @home_of(who) is some(home) { return home.cave.den() }
+  if who.kind == :cichlid and @nearest_free_cave(who) is some(cave) { return cave.den() }
+
+  here = @of(who).spot
+  spots = List.filled_by(6, _ => @random_spot(1, 9))
+  spots.max_by(spot => spot.distance_squared(danger) - spot.distance_squared(here) * 3 / 4)
+    else panic("there are six")
+}
+
+// A chase ends early if the winner loses sight of the loser.
+fn Tank.quarrel_plan(edit self, who: Who) -> Plan? {
+  quarrel = try @of(who).quarrel
+  (here, there) = (@of(who).spot, @of(quarrel.rival).spot)
+
+  // It stops a body's length short.
+  approach = if here.is_within(6, there) { here } else { there }
+  if @now < quarrel.chase_at { return Plan { activity: :sparring, goal: approach } }
+
+  if @now < quarrel.chase_at + chase_ticks {
+    if not quarrel.has_won { return Plan { activity: :fleeing, goal: @of(who).waypoint } }
+    if @sees(who, quarrel.rival) { return Plan { activity: :chasing, goal: approach } }
+  }
+
+  @fish[Int(who)].quarrel = none
+  none
+}
