@@ -1,0 +1,83 @@
+// A fish's diary. It's read from the account of flakes and the list of meetings, and isn't stored,
+// so it can't drift away from either.
+import ./cast { Who }
+import ./daylight { Tick }
+import ./food { Food, Meal }
+import ./grid { Spot }
+import ./pecking { Meeting, Pecking }
+
+// Flakes that are eaten within this long of the first make one entry.
+const sitting_ticks = 45
+
+pub type Event = ate(Size) | retreated(from: Who, was_fight: Bool) | chased(Who, was_fight: Bool)
+
+pub data Entry { at: Tick, spot: Spot, event: Event }
+
+pub fn Entry.flakes(self) -> Size {
+  if @event is :ate(flakes) { flakes } else { 0 }
+}
+
+pub fn Entry.is_retreat(self) -> Bool { @event is :retreated(_, _) }
+
+// The entries, newest first.
+pub fn entries(who: Who, food: Food, pecking: Pecking) -> List<Entry> {
+  claim result.sum(entry => entry.flakes()) == food.meals.count(meal => meal.eater == who)
+  claim result.count(entry => entry.is_retreat())
+    == pecking.meetings.count(meeting => meeting.loser == who)
+
+  var all = meal_entries(who, food.meals) + meeting_entries(who, pecking.meetings)
+  all.sort_by(entry => -entry.at)
+  all
+}
+
+// The flakes in all of the diaries add up to those that were dropped and are no longer in the water
+// or on the bottom. Each diary's share is the count that `entries` claims.
+pub proof fn diaries_agree(food: Food) {
+  claim Who.all.sum(who => food.meals.count(meal => meal.eater == who))
+    == food.dropped - food.sinking.size - food.settled.size
+
+  each_meal_has_one_eater(food.meals)
+}
+
+proof fn each_meal_has_one_eater(meals: [Meal]) {
+  claim Who.all.sum(who => meals.count(meal => meal.eater == who)) == meals.size
+
+  if meals.size > 0 { each_meal_has_one_eater(meals[..meals.size - 1]) }
+}
+
+fn meal_entries(who: Who, meals: [Meal]) -> List<Entry> {
+  claim result.sum(entry => entry.flakes()) == meals.count(meal => meal.eater == who)
+  claim result.count(entry => entry.is_retreat()) == 0
+
+  var sittings = List<Entry>()
+  for meal in meals {
+    if meal.eater != who { continue }
+
+    if sittings.last() is some(last)
+        and last.event is :ate(flakes)
+        and meal.at - last.at < sitting_ticks {
+      sittings[sittings.size - 1].event = :ate(flakes + 1)
+    } else {
+      sittings.push(Entry { at: meal.at, spot: meal.spot, event: :ate(1) })
+    }
+  }
+
+  sittings
+}
+
+fn meeting_entries(who: Who, meetings: [Meeting]) -> List<Entry> {
+  claim result.sum(entry => entry.flakes()) == 0
+  claim result.count(entry => entry.is_retreat()) == meetings.count(meeting => meeting.loser == who)
+
+  var quarrels = List<Entry>()
+  for meeting in meetings {
+    Meeting { winner, loser, was_fight, at, spot, .. } = meeting
+    if loser == who {
+      quarrels.push(Entry { at, spot, event: :retreated(winner, was_fight) })
+    } else if winner == who {
+      quarrels.push(Entry { at, spot, event: :chased(loser, was_fight) })
+    }
+  }
+
+  quarrels
+}

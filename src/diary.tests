@@ -1,0 +1,20 @@
+import random
+import ./fish { Fish }
+import ./scape { Scape }
+
+test "a diary has its own fish's meals and meetings, newest first, with a sitting as one entry" {
+  var food = Food.new(), pecking = Pecking.new(), rng = random.new(1)
+  for (eater, at) in [(Who.pip, 10), (:otto, 11), (:pip, 54), (:pip, 55)] {
+    food.drop(7)
+    food.eat(0, eater, at)
+  }
+
+  fish = Who.all.map(who => Fish.new(who, Spot { x: 0, y: 0 }))
+  _ = pecking.challenge(:otto, :pip, fish, Scape.bare(), 30, edit rng)
+
+  expect entries(:pip, food, pecking).map(entry => (Int(entry.at), entry.event))
+    == [(55, Event.ate(1)), (30, :retreated(:otto, false)), (10, :ate(2))]
+  expect entries(:otto, food, pecking).map(entry => entry.event)
+    == [Event.chased(:pip, false), :ate(1)]
+  expect entries(:moss, food, pecking).is_empty()
+}
