@@ -1,4 +1,5 @@
 // The state of the game, and what the player can do to it. There are no ports here.
+import ./cast { Who }
 import ./grid { Column, columns }
 import ./rock { Rock, Stone }
 import ./scape { Scape }
@@ -18,6 +19,10 @@ pub type App {
   pub readonly notice: Text = "",
   pub readonly pace: Pace = :normal,
   pub readonly shows_claims: Bool = false,
+  // Whose diary is open.
+  pub readonly diary: Who? = none,
+  // A screen that's too narrow for the tank follows that fish, until the hand is moved.
+  is_watching_fish: Bool = false,
 }
 
 pub fn App.new(seed: u64) -> App { App { tank: Tank.new(Scape.starting(), seed) } }
@@ -25,6 +30,7 @@ pub fn App.new(seed: u64) -> App { App { tank: Tank.new(Scape.starting(), seed) 
 // The hand stops at the glass.
 pub fn App.move_hand(edit self, step: Int) {
   @notice = ""
+  @is_watching_fish = false
   @hand = (@hand + step).clamp(0, columns - 1)
 }
 
@@ -63,6 +69,25 @@ pub fn App.feed(edit self) {
 }
 
 pub fn App.toggle_claims(edit self) { @shows_claims = not @shows_claims }
+
+pub fn App.open_diary(edit self, who: Who) { (@diary, @is_watching_fish) = (who, true) }
+pub fn App.close_diary(edit self) { @diary = none }
+
+// Opens the diary of the fish that's nearest the hand, or closes the one that's open.
+pub fn App.toggle_diary(edit self) {
+  if @diary is not none { return @close_diary() }
+  nearest = @tank.fish.min_by(one => (one.spot.x - @hand).abs()) else panic("there are fish")
+  @open_diary(nearest.who)
+}
+
+pub fn App.next_diary(edit self) {
+  @open_diary(Who.all[if @diary is some(who) { (Int(who) + 1) % Who.all.size } else { 0 }])
+}
+
+// The column to keep on the screen.
+pub fn App.focus(self) -> Column {
+  if @is_watching_fish and @diary is some(who) { @tank.of(who).spot.x } else { @hand }
+}
 
 // Switches to this pace, or back to normal if it's the current one.
 pub fn App.toggle_pace(edit self, pace: Pace) {

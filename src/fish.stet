@@ -2,11 +2,15 @@
 import ./cast { Who }
 import ./daylight { Tick }
 import ./grid { Spot }
+import ./place { Place, place_of }
 import ./route { next_step }
 import ./scape { Scape }
 
 // The effort that it takes to cross a column. A row takes twice as much.
 const stroke = 10
+
+// Fish that are new to the tank find their caves before they start any trouble.
+const settling_ticks = 120
 
 pub table Activity | is_hurried: Bool {
   exploring        | false
@@ -39,13 +43,15 @@ pub data Fish {
   bored_at: Tick = 0,
   quarrel: Quarrel? = none,
   // When it will next be ready to make a challenge.
-  truce_until: Tick = 0,
+  truce_until: Tick = settling_ticks,
   // When it will be over its last fright. Until then it won't eat, or come out of hiding.
   wary_until: Tick = 0,
   // When it can take another flake.
   swallowed_at: Tick = 0,
   // What it has saved up toward its next step.
   effort: Int = 0,
+  // How many ticks it has spent in each place.
+  haunts: Map<Place, Int> = Map(),
 }
 
 pub fn Fish.new(who: Who, spot: Spot) -> Fish { Fish { who, spot, waypoint: spot } }
@@ -65,6 +71,13 @@ pub fn Fish.swim(edit self, scape: Scape, plan: Plan) {
     if next.x != @spot.x { @faces_left = next.x < @spot.x }
     @spot = next
   }
+}
+
+pub fn Fish.remember_place(edit self, scape: Scape) { @haunts.increment(place_of(scape, @spot)) }
+
+// Each place that it has been, with its ticks there, from most to fewest.
+pub fn Fish.favorite_places(self) -> List<(Place, Int)> {
+  @haunts.map((place, ticks) => (place, ticks)).sorted_by(((_, ticks)) => -ticks)
 }
 
 // Rises clear of a rock that has been put where it was. There's always open water at the top.

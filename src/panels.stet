@@ -1,15 +1,20 @@
 // The text around the tank.
+part diary_page
+
 import extra/term_ui as ui
 import extra/tui { Run, Style }
 import ./app { App }
 import ./cast { Who }
 import ./daylight { clock_time, day_of }
+import ./diary { Entry }
 import ./picture { Tint, rgb, tint_of }
+import ./place { side_of }
 import ./scape
 import ./tank { Tank }
 
 pub const paper = Style { color: rgb(205, 214, 222).color(), background: picture.room.color() }
 const gray = rgb(125, 138, 152)
+const red = rgb(255, 130, 120)
 const green = rgb(130, 225, 130)
 
 fn plain(text: Str) -> Run { Run { text, style: paper } }
@@ -55,6 +60,10 @@ fn status_text(app: App) -> Run {
     return plain("You're holding a {stone.shape.name}. Space sets it down.")
   }
 
+  if app.diary is not none {
+    return plain("Tab or 1 to 0 turns to another fish, ↑↓ scrolls, and d closes the diary.")
+  }
+
   plain("")
 }
 
@@ -66,6 +75,7 @@ pub fn key_line(tank: Tank) {
     ("p", "plant {scape.max_plants - tank.scape.plants.size}"),
     ("f", "feed {tank.pinches_left}"),
     ("o", "claims"),
+    ("d", "diary"),
     ("q", "quit"),
   ]
   ui.styled_text(

@@ -164,6 +164,17 @@ pub fn Picture.paint_fish(edit self, one: Fish) {
   }
 }
 
+// Puts the fish's name above it, or below if it's at the surface.
+pub fn Picture.paint_name(edit self, one: Fish) {
+  name = one.who.title
+  left = (one.spot.x - name.size / 2).clamp(0, columns - name.size)
+  y = if one.spot.y == 0 { 1 } else { one.spot.y - 1 }
+  for at, letter in name.char_list() {
+    @wash(left + at, y, room, 70)
+    @draw(left + at, y, letter, tint_of(one.who))
+  }
+}
+
 // Each territory has its owner's color and, for a screen without colors, its owner's initial.
 // Disputed water is crossed.
 pub fn Picture.paint_claims(edit self, tank: Tank) {

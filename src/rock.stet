@@ -32,6 +32,13 @@ pub fn Rock.rests_on(self, other: Rock) -> Bool {
   @bottom() + 1 == other.top and @left <= other.right() and other.left <= @right()
 }
 
+// Whether the spot is in the rock's box, with this many columns added on each side and half as many
+// rows.
+pub fn Rock.is_within(self, margin: Int, spot: Spot) -> Bool {
+  @left - margin <= spot.x <= @right() + margin
+    and @top - margin / 2 <= spot.y <= @bottom() + margin / 2
+}
+
 // Whether this is the same rock, though it may have been turned.
 pub fn Rock.is_at_place_of(self, other: Rock) -> Bool { (@left, @top) == (other.left, other.top) }
 

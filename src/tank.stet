@@ -89,6 +89,7 @@ pub fn Tank.tick(edit self) {
   for who in Who.all {
     plan = @plan(who)
     @fish[Int(who)].swim(@scape, plan)
+    @fish[Int(who)].remember_place(@scape)
     @nibble(who)
   }
 

@@ -137,6 +137,7 @@ fn otto_and(visitor: Who, spot: Spot) -> Tank {
   tank.set_down(Stone { shape: :cave }, 10) catch _ { panic("there's room") }
   tank.homes.push(Home { owner: :otto, cave: tank.scape.rocks[0] })
   tank.survey()
+  tank.now = 200
   for edit one in tank.fish { one.spot = Spot { x: 79, y: 0 } }
   tank.fish[Int(Who.otto)].spot = Spot { x: 16, y: 15 }
   tank.fish[Int(visitor)].spot = spot

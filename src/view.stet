@@ -2,6 +2,7 @@
 import extra/term_ui as ui
 import extra/tui { Frame }
 import ./app { App }
+import ./cast { Who }
 import ./grid { columns }
 import ./panels
 import ./picture { Picture }
@@ -17,10 +18,15 @@ const stride = 8
 // This runs again after every key or timer, so the state changes only inside a handler.
 pub fn show(edit app: App) {
   ui.with_size((width, height) => {
-    margins = (max(width - columns, 0) / 2, max(height - full_height, 0) / 2)
+    full_width = if app.diary is none { columns } else { columns + panels.diary_width }
+    margins = (max(width - full_width, 0) / 2, max(height - full_height, 0) / 2)
     ui.column(height: :fill, padding: margins, style: panels.paper, () => {
       panels.heading(app)
-      ui.canvas((edit frame) => draw_tank(edit frame, app))
+      ui.row(height: :fill, () => {
+        ui.canvas((edit frame) => draw_tank(edit frame, app))
+        if app.diary is some(who) { panels.diary_page(app.tank, who) }
+      })
+
       panels.roster(app.tank)
       panels.status(app)
       panels.key_line(app.tank)
@@ -29,6 +35,7 @@ pub fn show(edit app: App) {
 
   if app.pace != :paused and ui.every("beat", beat) { app.beat() }
   hand_keys(edit app)
+  diary_keys(edit app)
   if ui.is_pressed(:char('o')) { app.toggle_claims() }
   if ui.is_pressed(:char('z')) { app.toggle_pace(:paused) }
   if ui.is_pressed(:char('s')) { app.toggle_pace(:fast) }
@@ -46,6 +53,15 @@ fn hand_keys(edit app: App) {
   if ui.is_pressed(:char('f')) { app.feed() }
 }
 
+fn diary_keys(edit app: App) {
+  if ui.is_pressed(:char('d')) { app.toggle_diary() }
+  if ui.is_pressed(:tab) { app.next_diary() }
+  if ui.is_pressed(:escape) { app.close_diary() }
+  for at, digit in "1234567890".char_list() {
+    if ui.is_pressed(:char(digit)) { app.open_diary(Who.all[at]) }
+  }
+}
+
 fn draw_tank(edit frame: Frame, app: App) {
   var scene = Picture.new()
   tank = app.tank
@@ -59,12 +75,13 @@ fn draw_tank(edit frame: Frame, app: App) {
   scene.paint_rocks(tank.scape)
   scene.paint_plants(tank.scape, tank.now)
   scene.dim(tank.now)
+  if app.diary is some(who) { scene.paint_name(tank.of(who)) }
   scene.paint_hand(app.hand, tank.scape.ground(app.hand))
   if app.ghost() is some(ghost) { scene.paint_ghost(ghost) }
 
   // A short screen loses the top of the water, where there's least to see.
   top = min(frame.rows - picture.height, 0)
-  scene.show(edit frame, left_edge(frame.columns, app.hand), top)
+  scene.show(edit frame, left_edge(frame.columns, app.focus()), top)
 }
 
 // The tank is centered in a wide frame. In a narrow one, it scrolls to keep this column in view.

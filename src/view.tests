@@ -79,7 +79,7 @@ test "f drops flakes, which are counted, until the day's food is gone" {
 test "o marks each cell that's claimed, and no other" {
   var game = Game.new()
   _ = game.press("s")
-  before = game.wait(40).lines().map(line => line.pad_end(200).char_list())
+  before = game.wait(each(22, 40)).lines().map(line => line.pad_end(200).char_list())
   after = game.press("o").lines().map(line => line.pad_end(200).char_list())
   tank = game.app.tank
   var marks = Set<Char>()
@@ -99,4 +99,39 @@ test "o marks each cell that's claimed, and no other" {
   }
 
   expect marks.has('b') and marks.has('q')
+}
+
+// The number just before this text on the screen.
+fn number_before(screen: Str, text: Str) -> Int {
+  screen.cut_text(text).0.cut_last(' ').1?.to_int() else panic("no number before {text}")
+}
+
+test "the diaries on the screen add up to the count of flakes eaten" {
+  var game = Game.new()
+  for keys in ["sff", "HHff", "LLLLff"] {
+    _ = game.press(keys)
+    _ = game.wait(20)
+  }
+
+  eaten = number_before(game.press(""), " eaten")
+  var in_diaries = 0
+  for who in Who.all {
+    screen = game.press("\t")
+    expect screen.contains("{who.title}'s diary")
+    in_diaries += number_before(screen, " flake")
+  }
+
+  expect in_diaries == eaten and eaten > 10
+}
+
+test "a diary shows favorite places and scrolls back through its entries" {
+  var game = Game.new()
+  _ = game.press("s")
+  _ = game.wait(400)
+  expect game.press("0").contains("% among the plants, right")
+
+  newest = game.press("1")
+  expect newest.contains("d3 ") and not newest.contains("d1 ")
+  expect game.press("\x1b[B".repeat(100)).contains("d1 ")
+  expect not game.press("d").contains("Favorite")
 }
