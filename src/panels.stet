@@ -2,19 +2,22 @@
 part diary_page
 
 import extra/term_ui as ui
-import extra/tui { Run, Style }
+import extra/tui { Frame, Run, Style }
 import ./app { App }
 import ./cast { Who }
 import ./daylight { clock_time, day_of }
 import ./diary { Entry }
+import ./news
 import ./picture { Tint, rgb, tint_of }
 import ./place { side_of }
 import ./scape
-import ./tank { Tank }
+import ./territory
+import ./tank { Tank, days_to_win, most_chases }
 
 pub const paper = Style { color: rgb(205, 214, 222).color(), background: picture.room.color() }
 const gray = rgb(125, 138, 152)
 const red = rgb(255, 130, 120)
+const gold = rgb(255, 214, 70)
 const green = rgb(130, 225, 130)
 
 fn plain(text: Str) -> Run { Run { text, style: paper } }
@@ -31,8 +34,17 @@ pub fn heading(app: App) {
     :fast => "fast"
   }
 
-  ui.row(gap: 1, () => {
-    ui.label("Day {day_of(now)} {clock_time(now)} {pace}")
+  chases = app.tank.today().chases
+  stars = min(app.tank.peaceful_days, days_to_win)
+  ui.row(() => {
+    ui.styled_text(
+      [
+        plain("Day {day_of(now)} {clock_time(now)} {pace}  "),
+        inked("Chases {chases}/{most_chases}  ", if chases > most_chases { red } else { green }),
+        inked("★".repeat(stars) + "☆".repeat(days_to_win - stars) + " ", gold),
+      ],
+      wraps: false,
+    )
     ui.spacer()
     ui.label(
       "Flakes {food.meals.size} eaten, {food.settled.size} sunk, {food.sinking.size} falling"
@@ -40,7 +52,7 @@ pub fn heading(app: App) {
   })
 }
 
-// Each fish's name, above a dot for each flake that it needs today.
+// Each fish's name, above a dot for each flake that it needs today, and a mark if it's restless.
 pub fn roster(tank: Tank) {
   ui.styled_text(Who.all.map(who => inked(who.title.pad_end(8), tint_of(who))), wraps: false)
   ui.styled_text(Who.all.map(who => belly(tank, who)), wraps: false)
@@ -49,7 +61,8 @@ pub fn roster(tank: Tank) {
 fn belly(tank: Tank, who: Who) -> Run {
   missing = max(who.kind.need - tank.eaten_today(who), 0)
   dots = "●".repeat(who.kind.need - missing) + "○".repeat(missing)
-  inked(dots + " ".repeat(8 - who.kind.need), if missing == 0 { green } else { gray })
+  mood = if tank.is_restless(who) { " !" } else { "  " }
+  inked(dots + mood + " ".repeat(6 - who.kind.need), if missing == 0 { green } else { gray })
 }
 
 pub fn status(app: App) { ui.styled_text([status_text(app)], wraps: false) }
@@ -64,7 +77,27 @@ fn status_text(app: App) -> Run {
     return plain("Tab or 1 to 0 turns to another fish, ↑↓ scrolls, and d closes the diary.")
   }
 
-  plain("")
+  if news.latest_chase(app.tank) is some(chase) { return inked(chase, red) }
+  if app.shows_claims { plain(claims_legend(app.tank)) } else { inked(news.advice(app.tank), gold) }
+}
+
+// The cichlids in their pecking order, with the size of each one's territory.
+fn claims_legend(tank: Tank) -> Text {
+  cichlids = tank.pecking.order().filter(who => who.kind == :cichlid)
+  rooms = cichlids.map(who => "{who.title} {tank.home_of(who)?.room else 0}").join(" > ")
+  "Cells held: {rooms}. Each needs {territory.room_needed}. × is disputed."
+}
+
+// Puts the report on yesterday over the top of the water.
+pub fn morning_report(edit frame: Frame, tank: Tank) {
+  lines = news.morning_report(tank)
+  width = lines.map(line => Int(line.char_count())).max() else return
+  left = (frame.columns - width) / 2
+  for at, line in lines {
+    tint = if at > 0 { gray } else if tank.peaceful_days > 0 { green } else { red }
+    frame.put(left - 2, 3 + at, " ".repeat(width + 4), paper)
+    frame.put(left + (width - line.char_count()) / 2, 3 + at, line, inked("", tint).style)
+  }
 }
 
 pub fn key_line(tank: Tank) {

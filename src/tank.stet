@@ -1,9 +1,9 @@
 // The living tank, which moves on a tick at a time.
-part caves, feeding, habits, quarrels
+part caves, feeding, habits, peace, quarrels
 
 import random
 import ./cast { Who }
-import ./daylight { Light, Tick, light_at, start_of_day }
+import ./daylight { Light, Tick, day_of, light_at, start_of_day }
 import ./fish { Fish, Plan, Quarrel }
 import ./food { Food }
 import ./grid { Column, Row, Spot, columns, rows, spot_at }
@@ -25,6 +25,9 @@ pub type Tank {
   pub readonly food: Food = Food.new(),
   pub readonly pinches_left: Size = pinches_per_day,
   pub readonly now: Tick = 0,
+  pub readonly yesterday: Verdict? = none,
+  // How many days in a row have been peaceful, up to yesterday.
+  pub readonly peaceful_days: Size = 0,
   rng: random.Rng,
 }
 
@@ -77,13 +80,13 @@ fn Tank.adjust(edit self) {
 }
 
 pub fn Tank.tick(edit self) {
+  if day_of(@now + 1) != day_of(@now) { @end_day() }
   @now += 1
   if @light() == :bright and @now % ticks_per_leaf == 0 {
     @scape.grow()
     @adjust()
   }
 
-  if @now == start_of_day(@now) { @pinches_left = pinches_per_day }
   @food.sink(edit @rng)
 
   for who in Who.all {

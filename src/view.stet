@@ -82,6 +82,7 @@ fn draw_tank(edit frame: Frame, app: App) {
   // A short screen loses the top of the water, where there's least to see.
   top = min(frame.rows - picture.height, 0)
   scene.show(edit frame, left_edge(frame.columns, app.focus()), top)
+  panels.morning_report(edit frame, tank)
 }
 
 // The tank is centered in a wide frame. In a narrow one, it scrolls to keep this column in view.

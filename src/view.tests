@@ -135,3 +135,10 @@ test "a diary shows favorite places and scrolls back through its entries" {
   expect game.press("\x1b[B".repeat(100)).contains("d1 ")
   expect not game.press("d").contains("Favorite")
 }
+
+test "the screen counts the day's chases, and reports on them in the morning" {
+  var game = Game.new()
+  _ = game.press("s")
+  expect game.wait(179).contains("Chases {game.app.tank.pecking.meetings.size}/5  ☆☆☆")
+  expect game.wait(1).contains("Day 1 was troubled.")
+}

@@ -1,0 +1,93 @@
+// What the game tells the player about the state of the tank.
+import ./cast { Who }
+import ./daylight { start_of_day }
+import ./sight { can_see }
+import ./tank { Tank, Verdict, days_to_win, most_chases }
+
+// How long a chase stays in the news, and how long the morning report stays up.
+const news_ticks = 30
+const report_ticks = 100
+
+pub fn latest_chase(tank: Tank) -> Text? {
+  meeting = try tank.pecking.meetings.last()
+  if tank.now - meeting.at >= news_ticks { return none }
+
+  (winner, loser) = (meeting.winner.title, meeting.loser.title)
+  if meeting.was_fight {
+    "Neither backs down! {winner} fights {loser}, and wins."
+  } else {
+    "{winner} spots {loser}, who backs down and flees."
+  }
+}
+
+// The most pressing thing that the player could put right.
+pub fn advice(tank: Tank) -> Text {
+  today = tank.today()
+  if today.restless.first() is some(who) {
+    if tank.home_of(who) is none { return "{who.title} is looking for a cave." }
+    return "{who.title} is cramped, and picks on everyone. That cave needs more open water."
+  }
+
+  if neighbors_in_view(tank) is some((one, other)) {
+    return "{one.title} and {other.title} can see each other from their caves."
+  }
+
+  if tank.scape.plants.is_empty() { return "The loaches have no plant to hide in." }
+
+  is_dim = tank.light() == :dim
+  if is_dim and today.hungry.any(who => who.kind == :loach) {
+    return "The lights are down, so the loaches will eat what sinks near their plant."
+  }
+
+  hungry = today.hungry.filter(who => who.kind != :loach)
+  if not hungry.is_empty() { return "Still hungry: {names(hungry)}." }
+  if today.hungry.is_empty() { "Everyone has eaten." } else { "The loaches come out at 18:00." }
+}
+
+fn neighbors_in_view(tank: Tank) -> (Who, Who)? {
+  for at, home in tank.homes {
+    for other in tank.homes[at + 1..] {
+      if can_see(tank.scape, :bright, home.cave.mouth(), other.cave.mouth()) {
+        return (home.owner, other.owner)
+      }
+    }
+  }
+
+  none
+}
+
+// The lines that sum up yesterday. There are none once the morning has passed.
+pub fn morning_report(tank: Tank) -> List<Text> {
+  verdict = tank.yesterday else return []
+  if tank.now - start_of_day(tank.now) >= report_ticks { return [] }
+  if not verdict.is_peaceful() {
+    return ["Day {verdict.day} was troubled."] + troubles(verdict)
+  }
+
+  days_left = days_to_win - tank.peaceful_days
+  if days_left > 0 {
+    ["Day {verdict.day} was peaceful.", "{days_left} more like that, and the peace will hold."]
+  } else {
+    ["★ There is peace in the fish tank ★", "It has lasted {tank.peaceful_days} days. Well done!"]
+  }
+}
+
+fn troubles(verdict: Verdict) -> List<Text> {
+  var lines = List<Text>()
+  if verdict.chases > most_chases { lines.push("There were {verdict.chases} chases.") }
+  if not verdict.hungry.is_empty() { lines.push("{names(verdict.hungry)} went hungry.") }
+  if not verdict.restless.is_empty() {
+    lines.push("{names(verdict.restless)} had too little room.")
+  }
+
+  lines
+}
+
+fn names(fish: [Who]) -> Text {
+  match fish {
+    [only] => only.title
+    [first, second] => "{first.title} and {second.title}"
+    [first, second, third] => "{first.title}, {second.title} and {third.title}"
+    else => "{fish.size} fish"
+  }
+}

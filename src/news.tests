@@ -1,0 +1,82 @@
+import ./rock { Stone }
+import ./scape { Scape }
+
+fn run(edit tank: Tank, ticks: Int) {
+  for _ in 0..ticks { tank.tick() }
+}
+
+test "the advice moves on as each trouble is put right" {
+  var tank = Tank.new(Scape.starting(), 1)
+  expect advice(tank) == "Brutus is looking for a cave."
+
+  run(edit tank, 110)
+  expect advice(tank).ends_with("can see each other from their caves.")
+  tank.plant_or_pull(20)
+  tank.plant_or_pull(28)
+  run(edit tank, 200)
+  expect advice(tank).starts_with("Brutus is cramped")
+  tank.plant_or_pull(20)
+  expect advice(tank) == "Still hungry: 8 fish."
+}
+
+test "a neglected tank is troubled, and the report goes after the morning" {
+  var tank = Tank.new(Scape.starting(), 1)
+  run(edit tank, 899)
+  chases = tank.pecking.meetings.size
+  expect morning_report(tank).is_empty()
+
+  run(edit tank, 1)
+  expect morning_report(tank)[..3]
+    == ["Day 1 was troubled.", "There were {chases} chases.", "10 fish went hungry."]
+  run(edit tank, report_ticks)
+  expect morning_report(tank).is_empty()
+}
+
+// Feeds the school, then each cave, and then the loaches in the evening.
+fn keep_for_a_day(edit tank: Tank) {
+  for time in 0..900 {
+    if time is 100 | 200 | 300 { tank.feed(tank.of(:pip).spot.x) }
+    if time == 400 {
+      for home in copy tank.homes {
+        tank.feed(home.cave.mouth().x + if home.cave.stone.is_turned { -2 } else { 2 })
+      }
+    }
+
+    if time == 620 { tank.feed(tank.of(:moss).spot.x) }
+    if time == 720 { tank.feed(tank.of(:noodle).spot.x) }
+    tank.tick()
+  }
+}
+
+test "with screened caves and careful feeding the game can be won, and neglect ends the peace" {
+  set_time_limit(120s)
+  var scape = Scape.bare()
+  for (stone, x) in [
+    (Stone { shape: :cave, is_turned: true }, 12),
+    (Stone { shape: :cave }, 43),
+    (Stone { shape: :cave }, 67),
+    (Stone { shape: :pillar }, 56),
+    (Stone { shape: :slab }, 9),
+    (Stone { shape: :boulder }, 70),
+  ] {
+    scape.set_down(stone, x)
+  }
+
+  for x in [18, 28, 46, 56, 68] { scape.plant_or_pull(x) }
+
+  var tank = Tank.new(scape, each(1, 2, 3))
+  while tank.peaceful_days < days_to_win and tank.today().day <= 12 { keep_for_a_day(edit tank) }
+  expect morning_report(tank)[0] == "★ There is peace in the fish tank ★"
+
+  run(edit tank, 900)
+  expect tank.peaceful_days == 0
+}
+
+test "the same feeding never brings peace to the starting arrangement" {
+  set_time_limit(120s)
+  var tank = Tank.new(Scape.starting(), 1)
+  for _ in 0..4 {
+    keep_for_a_day(edit tank)
+    expect tank.peaceful_days == 0
+  }
+}
