@@ -19,6 +19,8 @@ pub type App {
   pub readonly notice: Text = "",
   pub readonly pace: Pace = :normal,
   pub readonly shows_claims: Bool = false,
+  // The game opens on the help, and the tank stands still while that's shown.
+  pub readonly shows_help: Bool = true,
   // Whose diary is open.
   pub readonly diary: Who? = none,
   // A screen that's too narrow for the tank follows that fish, until the hand is moved.
@@ -67,6 +69,8 @@ pub fn App.feed(edit self) {
     @notice = "That was all of today's food. There's more at 08:00."
   }
 }
+
+pub fn App.toggle_help(edit self) { @shows_help = not @shows_help }
 
 pub fn App.toggle_claims(edit self) { @shows_claims = not @shows_claims }
 

@@ -1,5 +1,5 @@
 // The text around the tank.
-part diary_page
+part diary_page, help
 
 import extra/term_ui as ui
 import extra/tui { Frame, Run, Style }
@@ -70,7 +70,9 @@ pub fn status(app: App) { ui.styled_text([status_text(app)], wraps: false) }
 fn status_text(app: App) -> Run {
   if not app.notice.is_empty() { return plain(app.notice) }
   if app.held is some(stone) {
-    return plain("You're holding a {stone.shape.name}. Space sets it down.")
+    return plain(
+      "You're holding a {stone.shape.name}. ←→ moves it, t turns it and Space sets it down."
+    )
   }
 
   if app.diary is not none {
@@ -102,13 +104,13 @@ pub fn morning_report(edit frame: Frame, tank: Tank) {
 
 pub fn key_line(tank: Tank) {
   keys: List<(Str, Text)> = [
-    ("←→", "hand"),
     ("Space", "rock"),
     ("t", "turn"),
     ("p", "plant {scape.max_plants - tank.scape.plants.size}"),
     ("f", "feed {tank.pinches_left}"),
     ("o", "claims"),
     ("d", "diary"),
+    ("?", "help"),
     ("q", "quit"),
   ]
   ui.styled_text(

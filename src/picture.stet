@@ -95,6 +95,17 @@ pub fn Picture.paint_water(edit self, now: Tick) {
   }
 }
 
+// Each plant lets go of a bubble now and then.
+pub fn Picture.paint_bubbles(edit self, scape: Scape, now: Tick) {
+  for plant in scape.plants {
+    risen = (now + plant.root * 7) % 90 / 3
+    y = scape.ground(plant.root) - plant.height - 1 - risen
+    if y >= 0 {
+      @draw(plant.root + risen / 2 % 2, y, if risen < 3 { '∘' } else { 'o' }, foam)
+    }
+  }
+}
+
 pub fn Picture.paint_rocks(edit self, scape: Scape) {
   for rock in scape.rocks {
     tint = match rock.stone.shape {
@@ -131,7 +142,7 @@ pub table tint_of(who: Who) -> Tint {
 }
 
 // Each faces right.
-table body(who: Who) -> Str {
+pub table body(who: Who) -> Str {
   :brutus          => "><(((°>"
   :queenie         => "><((°>"
   :otto            => "><(°>"
@@ -202,7 +213,7 @@ pub fn Picture.dim(edit self, now: Tick) {
   time = now % ticks_per_day
   fade = min(time - bright_ticks, ticks_per_day - time).clamp(0, fade_ticks)
   for edit pixel in @pixels[columns..] {
-    pixel.ink = pixel.ink.mix(night, fade * 40 / fade_ticks)
+    pixel.ink = pixel.ink.mix(night, fade * 25 / fade_ticks)
     if pixel.paper != room { pixel.paper = pixel.paper.mix(night, fade * 60 / fade_ticks) }
   }
 }
@@ -212,9 +223,9 @@ pub fn Picture.paint_ghost(edit self, ghost: Rock) {
   for (spot, _) in ghost.cells() { @draw(spot.x, spot.y, '▒', hand_tint) }
 }
 
-// Draws the hand above the water, and a plumb line down to the ground.
-pub fn Picture.paint_hand(edit self, x: Int, ground: Int) {
-  @draw(x, air_row, '▼', hand_tint)
+// Draws the hand in the top row that's on the screen, and a plumb line down to the ground.
+pub fn Picture.paint_hand(edit self, x: Int, top_row: Int, ground: Int) {
+  @draw(x, top_row, '▼', hand_tint)
   for y in 0..ground { @wash(x, y, foam, 12) }
 }
 

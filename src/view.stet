@@ -1,6 +1,6 @@
 // What the screen shows, and what each key does.
 import extra/term_ui as ui
-import extra/tui { Frame }
+import extra/tui { Frame, Key }
 import ./app { App }
 import ./cast { Who }
 import ./grid { columns }
@@ -33,13 +33,27 @@ pub fn show(edit app: App) {
     })
   })
 
+  if app.shows_help { return help_dialog(edit app) }
+
   if app.pace != :paused and ui.every("beat", beat) { app.beat() }
   hand_keys(edit app)
   diary_keys(edit app)
   if ui.is_pressed(:char('o')) { app.toggle_claims() }
   if ui.is_pressed(:char('z')) { app.toggle_pace(:paused) }
   if ui.is_pressed(:char('s')) { app.toggle_pace(:fast) }
+  if ui.is_pressed(:char('?')) { app.toggle_help() }
   if ui.is_pressed(:char('q')) { ui.quit() }
+}
+
+fn help_dialog(edit app: App) {
+  ui.dialog("help", "Peace in the Fish Tank", width: :fixed(70), () => {
+    ui.column(padding: (1, 0), style: panels.paper, () => panels.help_page())
+    for key in [Key.char(' '), :enter, :escape, :char('?')] {
+      if ui.is_pressed(key) { app.toggle_help() }
+    }
+
+    if ui.is_pressed(:char('q')) { ui.quit() }
+  })
 }
 
 fn hand_keys(edit app: App) {
@@ -63,9 +77,12 @@ fn diary_keys(edit app: App) {
 }
 
 fn draw_tank(edit frame: Frame, app: App) {
+  // A short screen loses the top of the water, where there's least to see.
+  top = min(frame.rows - picture.height, 0)
   var scene = Picture.new()
   tank = app.tank
   scene.paint_water(tank.now)
+  scene.paint_bubbles(tank.scape, tank.now)
   if app.shows_claims { scene.paint_claims(tank) }
   for one in reverse tank.fish { scene.paint_fish(one) }
   for flake in tank.food.sinking {
@@ -76,11 +93,9 @@ fn draw_tank(edit frame: Frame, app: App) {
   scene.paint_plants(tank.scape, tank.now)
   scene.dim(tank.now)
   if app.diary is some(who) { scene.paint_name(tank.of(who)) }
-  scene.paint_hand(app.hand, tank.scape.ground(app.hand))
+  scene.paint_hand(app.hand, picture.air_row - top, tank.scape.ground(app.hand))
   if app.ghost() is some(ghost) { scene.paint_ghost(ghost) }
 
-  // A short screen loses the top of the water, where there's least to see.
-  top = min(frame.rows - picture.height, 0)
   scene.show(edit frame, left_edge(frame.columns, app.focus()), top)
   panels.morning_report(edit frame, tank)
 }

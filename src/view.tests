@@ -2,8 +2,11 @@
 
 type Game { app: App, session: ui.Session }
 
+// Starts a game, and closes the help.
 fn Game.new(size: (Int, Int) = (80, 24)) -> Game {
-  Game { app: App.new(1), session: ui.Session.new(size) }
+  var game = Game { app: App.new(1), session: ui.Session.new(size) }
+  _ = game.press(" ")
+  game
 }
 
 // Types these keys, and returns the text on the screen.
@@ -46,7 +49,7 @@ test "a move that's refused says why, and the rock stays in the hand" {
 }
 
 test "the hand stops at the glass, and stays in view on a narrow screen" {
-  var game = Game.new((30, 24))
+  var game = Game.new(each((30, 24), (30, 12)))
   expect game.press("LLLLLLLL").contains("▼") and game.app.hand == 79
   expect game.press("H".repeat(12)).contains("▼") and game.app.hand == 0
 }
@@ -141,4 +144,27 @@ test "the screen counts the day's chases, and reports on them in the morning" {
   _ = game.press("s")
   expect game.wait(179).contains("Chases {game.app.tank.pecking.meetings.size}/5  ☆☆☆")
   expect game.wait(1).contains("Day 1 was troubled.")
+}
+
+test "the help fits on the screen, and the tank waits while it's open" {
+  var game = Game.new()
+  expect game.press("?").contains("Cichlids claim") and game.press("f").contains("Press Space")
+  expect game.wait(5).contains("08:00") and game.app.tank.food.dropped == 0
+  expect not game.press(" ").contains("Cichlids claim") and game.app.held is none
+}
+
+type Choices = List<u8> where it.size <= 60
+
+// This calls the view directly, so a panic in it fails the test.
+test "any keys work on a screen of any size" (width: u8, height: u8, choices: Choices) {
+  set_time_limit(120s)
+  var game = Game.new((width, height % 64))
+  for choice in choices {
+    events = game.session.active_events()
+    if game.session.has_quit() { break }
+
+    game.session.send_event(events[choice % events.size])
+    _ = game.wait(1)
+    expect game.app.tank.scape.rocks.size + Int(game.app.held is not none) == 7
+  }
 }

@@ -29,8 +29,8 @@ fn main() {
   :started(child) = exec.start(program, options) else panic("it didn't start")
   terminal = Exec.stream(child, :input) else panic("it has no terminal")
   var screen = tui.Pane.new(80, 24, 0)
-  wait_for(terminal, edit screen, "Brutus")
-  terminal.add("f".bytes)
+  wait_for(terminal, edit screen, "Press Space")
+  terminal.add(" f".bytes)
   wait_for(terminal, edit screen, "feed 7")
   terminal.add("q".bytes)
 
