@@ -31,6 +31,9 @@ fn Tank.stays_home(self, who: Who) -> Bool {
 fn Tank.feeding_plan(self, who: Who) -> Plan? {
   if not @has_appetite(who) { return none }
 
+  // A tetra darts back to its place to swallow, or the school would pile up on one flake.
+  if who.kind == :tetra and @now < @of(who).swallowed_at { return none }
+
   here = @of(who).spot
   smelled = @food.sinking.map(flake => flake.spot()).filter(spot => {
     spot.y >= who.kind.highest_row

@@ -165,3 +165,11 @@ test "the loser flees and is off its food, and the chase ends when it's out of s
   tank.plant_or_pull(22)
   expect tank.plan(:otto).activity != :chasing
 }
+
+test "a tetra that has taken a flake rejoins the school until it has swallowed" {
+  var tank = Tank.new(Scape.bare(), 1)
+  tank.feed(tank.of(:pip).spot.x)
+  while tank.eaten_today(:pip) == 0 { tank.tick() }
+  tank.feed(tank.of(:pip).spot.x)
+  expect tank.plan(:pip).activity == :schooling
+}
