@@ -15,7 +15,7 @@ pub type App {
   // The column that the player's hand is above.
   pub readonly hand: Column = columns / 2,
   pub readonly held: Stone? = none,
-  // Why the last action was refused. The next one clears it.
+  // Why the last action was refused. The next one clears it, and so does time.
   pub readonly notice: Text = "",
   pub readonly pace: Pace = :normal,
   pub readonly shows_claims: Bool = false,
@@ -69,6 +69,8 @@ pub fn App.feed(edit self) {
     @notice = "That was all of today's food. There's more at 08:00."
   }
 }
+
+pub fn App.clear_notice(edit self) { @notice = "" }
 
 pub fn App.toggle_help(edit self) { @shows_help = not @shows_help }
 

@@ -11,6 +11,7 @@ import ./picture { Picture }
 const full_height = picture.height + 5
 
 const beat = 100ms
+const notice_time = 4s
 
 // How many columns the hand moves with Shift.
 const stride = 8
@@ -36,6 +37,7 @@ pub fn show(edit app: App) {
   if app.shows_help { return help_dialog(edit app) }
 
   if app.pace != :paused and ui.every("beat", beat) { app.beat() }
+  if not app.notice.is_empty() and ui.after(app.notice, notice_time) { app.clear_notice() }
   hand_keys(edit app)
   diary_keys(edit app)
   if ui.is_pressed(:char('o')) { app.toggle_claims() }

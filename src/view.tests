@@ -168,3 +168,9 @@ test "any keys work on a screen of any size" (width: u8, height: u8, choices: Ch
     expect game.app.tank.scape.rocks.size + Int(game.app.held is not none) == 7
   }
 }
+
+test "a refusal gives way to the news after a few seconds" {
+  var game = Game.new()
+  expect game.press("L ").contains("no rock") and game.wait(39).contains("no rock")
+  expect not game.wait(1).contains("no rock")
+}
