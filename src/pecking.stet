@@ -113,7 +113,12 @@ fn Pecking.record(edit self, meeting: Meeting) {
   @wins.get_or_insert((meeting.winner, meeting.loser), 0) += 1
 }
 
-// The fish from first to last. The fewer others a fish gives way to, the higher it stands.
+// The fish from first to last. The fewer others a fish gives way to, the higher it stands. Ties go
+// to the one with fewer losing records, and then to the bigger.
 pub fn Pecking.order(self) -> List<Who> {
-  Who.all.sorted_by(who => (Who.all.count(other => @yields(who, other)), -who.size))
+  Who.all.sorted_by(who => {
+    betters = Who.all.count(other => @yields(who, other))
+    losing_records = Who.all.count(other => @score(who, other).wins < @score(who, other).losses)
+    (betters, losing_records, -who.size)
+  })
 }

@@ -33,3 +33,19 @@ test "two cichlids fight until one gives way, and it isn't always the smaller" {
 
   expect firsts == Set.of([Who.brutus, :queenie])
 }
+
+test "an upset shows in the pecking order at once, though the loser hasn't yet given way" {
+  var pecking = Pecking.new()
+  spot = Spot { x: 0, y: 0 }
+  pecking.record(Meeting {
+    challenger: :otto,
+    winner: :otto,
+    loser: :queenie,
+    was_fight: true,
+    at: 0,
+    spot,
+  })
+
+  expect not pecking.yields(:queenie, :otto)
+    and pecking.order()[..3] == [Who.brutus, :otto, :queenie]
+}
