@@ -16,3 +16,27 @@ SPEC.md is a short brief, so these were decided here.
 4. The diaries agree exactly with the count of flakes eaten.
 5. A fish claims only water that can be seen from its cave, and the overlay shows just those claims.
 6. No fish is ever inside a rock, and no rock is ever lost.
+
+## Other rules that a player would notice
+- Fish see 40 columns in bright light and 16 in dim. A row counts as two columns. A fish among leaves
+  neither sees nor is seen.
+- A cave's owner claims up to three columns from its mouth for each point of its size. Where claims
+  overlap, the water is disputed until one fish gives way to the other, which then has it alone.
+- A cichlid with no cave, or with fewer than 40 cells, is restless. It prowls the tank and picks on any
+  fish that it sees within 10 columns. Room is judged at the end of the day.
+- Any other cichlid in sight is an intruder, wherever it is. A cichlid makes no challenge in the
+  game's first two hours, on its way to a free cave, soon after another, or of a fish that it gives
+  way to.
+- A fish backs down if its size, less the other's, plus twice its lead in their meetings, is -3 or less.
+  Otherwise they fight, and the odds go by size. Meetings are never forgotten.
+- A chase ends when the chaser loses sight of the loser. The loser is off its food for a while.
+- A cichlid needs 3 flakes a day and the others need 2, but all will eat more. The jar has 8 pinches of
+  6 flakes each morning. Fish smell food from 20 columns, seen or not.
+- A settled cichlid goes only for flakes in its own water, unless it's still hungry in the evening.
+- A loach eats only in dim light, in the bottom six rows, and when it hasn't lately seen a cichlid.
+- Flakes sift down through rocks, and can't be eaten while they're in one, or once they've landed.
+- A rock needs support under or on both sides of its middle, can't reach the top three rows, and can't
+  be lifted from under another. A fish rises clear of one that's set down on it, but can be walled in.
+- A cichlid keeps a cave that's turned, and loses one that's lifted.
+- There are six plants. They grow only in bright light, stand on whatever is highest in their column,
+  and start again as seedlings when they're replanted.
