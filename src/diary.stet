@@ -35,14 +35,6 @@ pub fn entries(who: Who, food: Food, pecking: Pecking) -> List<Entry> {
 pub proof fn diaries_agree(food: Food) {
   claim Who.all.sum(who => food.meals.count(meal => meal.eater == who))
     == food.dropped - food.sinking.size - food.settled.size
-
-  each_meal_has_one_eater(food.meals)
-}
-
-proof fn each_meal_has_one_eater(meals: [Meal]) {
-  claim Who.all.sum(who => meals.count(meal => meal.eater == who)) == meals.size
-
-  if meals.size > 0 { each_meal_has_one_eater(meals[..meals.size - 1]) }
 }
 
 fn meal_entries(who: Who, meals: [Meal]) -> List<Entry> {
