@@ -24,8 +24,8 @@ SPEC.md is a short brief, so these were decided here.
   overlap, the water is disputed until one fish gives way to the other, which then has it alone.
 - A cichlid with no cave, or with fewer than 40 cells, is restless. It prowls the tank and picks on any
   fish that it sees within 10 columns. Room is judged at the end of the day.
-- Any other cichlid in sight is an intruder, wherever it is. A cichlid makes no challenge in the
-  game's first two hours, on its way to a free cave, soon after another, or of a fish that it gives
+- Any other cichlid in sight is an intruder, wherever it is. A cichlid makes no challenge before 10:00 on
+  the first day, on its way to a free cave, soon after another, or of a fish that it gives
   way to.
 - A fish backs down if its size, less the other's, plus twice its lead in their meetings, is -3 or less.
   Otherwise they fight, and the odds go by size. Meetings are never forgotten.

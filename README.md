@@ -36,7 +36,8 @@ what's meant for the loaches.
 
 - **A fish challenges only an intruder that it can see.** The line between them touches no cell of rock
   or leaf, and sight is always mutual. That those cells match the rocks and plants that you placed is
-  only tested, and so are how far a fish sees and that a challenge does follow.
+  only tested, and so are how far a fish sees, who counts as an intruder and that a challenge does
+  follow.
 - **Backing down goes by sizes and past meetings.** An intruder's choice follows from the two sizes and
   the pair's recorded wins and losses, and from nothing else. Being bigger or having won more never
   makes a fish more timid, two fish never both give way, and one that backs down loses the meeting.
@@ -47,7 +48,8 @@ what's meant for the loaches.
 - **The diaries agree exactly with that count.** A diary's entries add up to its fish's meals, and the
   ten diaries add up to the flakes eaten. A diary also has one retreat for each meeting that its fish
   lost. Putting those numbers on the screen is only tested.
-- **A fish claims only water that can be seen from its cave.** Drawing the overlay is only tested.
+- **A fish claims only water that can be seen from its cave's mouth.** Where the mouth is, how much of
+  that water it claims and the drawing of the overlay are only tested.
 
 ## What's only tested
 
