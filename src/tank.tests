@@ -1,4 +1,4 @@
-import ./daylight { bright_ticks, ticks_per_day }
+import ./daylight { bright_ticks, clock_time, ticks_per_day }
 
 fn Tank.run(edit self, ticks: Int) {
   for _ in 0..ticks { @tick() }
@@ -172,4 +172,91 @@ test "a tetra that has taken a flake rejoins the school until it has swallowed" 
   while tank.eaten_today(:pip) == 0 { tank.tick() }
   tank.feed(tank.of(:pip).spot.x)
   expect tank.plan(:pip).activity == :schooling
+}
+
+fn Tank.run_until(edit self, time: Str) {
+  while clock_time(@now) != time { @tick() }
+}
+
+// Where the flake was, if this fish ate one in the last tick.
+fn Tank.just_ate(self, who: Who) -> Spot? {
+  @food.meals.last_where(meal => meal.eater == who and meal.at == @now)?.spot
+}
+
+test "a settled cichlid leaves a flake that's just outside its water" {
+  var tank = Tank.new(Scape.starting(), 7)
+  tank.run_until("10:00")
+  for _ in 0..2 { tank.feed(16) }
+  while tank.light() == :bright {
+    tank.tick()
+    if tank.just_ate(:brutus) is some(spot) { expect tank.holds(:brutus, spot) }
+    if clock_time(tank.now) == "11:09" {
+      unclaimed = Spot { x: 15, y: 6 }
+      expect tank.home_of(:brutus)?.room == 272
+        and not Who.all.any(who => tank.holds(who, unclaimed))
+      expect tank.food.sinking.any(flake => flake.spot() == unclaimed)
+    }
+  }
+
+  expect tank.eaten_today(:brutus) > 0
+}
+
+test "a settled cichlid that's still hungry in the evening eats outside its water" {
+  var tank = Tank.new(Scape.starting(), 1)
+  tank.run_until("18:00")
+  tank.feed(10)
+  tank.run_until("18:21")
+  spot = Spot { x: 13, y: 3 }
+  expect not tank.is_restless(:brutus) and tank.is_hungry(:brutus)
+  expect tank.just_ate(:brutus) == spot and not tank.holds(:brutus, spot)
+}
+
+test "a restless cichlid eats outside its water" {
+  var tank = Tank.new(Scape.starting(), 1)
+  tank.plant_or_pull(53)
+  tank.set_down(tank.lift(72), 62)
+  tank.plant_or_pull(62)
+  tank.run_until("18:00")
+  for _ in 0..2 { tank.feed(62) }
+  for time in ["18:39", "18:45"] {
+    tank.run_until(time)
+    expect tank.home_of(:queenie)?.room == 39 and tank.is_restless(:queenie)
+    expect tank.just_ate(:queenie) is some(spot) and not tank.holds(:queenie, spot)
+  }
+}
+
+test "a loach that's above the bottom six rows can take a flake that's in them" {
+  var tank = Tank.new(Scape.starting(), 2)
+  tank.plant_or_pull(53)
+  tank.plant_or_pull(1)
+  tank.run_until("18:00")
+  for _ in 0..2 { tank.feed(1) }
+  tank.run_until("18:50")
+  expect tank.of(:noodle).spot.y == 9 and tank.just_ate(:noodle)?.y == 10
+}
+
+fn Tank.sink_without_drift(edit self, ticks: Int) {
+  for _ in 0..ticks {
+    var calm = random.new(1)
+    @food.sink(edit calm)
+  }
+}
+
+test "a fish reaches past a flake that it may not take, and leaves that one for others" {
+  var tank = Tank.new(Scape.bare(), 1)
+  tank.now = bright_ticks
+  for ticks in [30, 67] {
+    tank.food.drop(40)
+    tank.sink_without_drift(ticks)
+  }
+
+  (high, low) = (Spot { x: 40, y: 9 }, Spot { x: 40, y: 10 })
+  expect tank.food.sinking.map(flake => flake.spot()) == [high, low]
+
+  for who in [Who.noodle, :pip] {
+    tank.fish[Int(who)] = Fish { ..Fish.new(who, high), activity: :feeding }
+    tank.nibble(who)
+  }
+
+  expect tank.just_ate(:noodle) == low and tank.just_ate(:pip) == high
 }

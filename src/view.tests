@@ -16,6 +16,12 @@ fn Game.press(edit self, keys: Str) -> Text {
   @session.render((edit provider) => with ui.View = edit provider { show(edit app) }).text()
 }
 
+// Moves the hand to this column, and then types these keys.
+fn Game.press_at(edit self, x: Int, keys: Str) {
+  steps = x - @app.hand
+  _ = @press((if steps < 0 { "h" } else { "l" }).repeat(steps.abs()) + keys)
+}
+
 // Lets the timer fire this many times, and returns the text on the screen.
 fn Game.wait(edit self, beats: Int) -> Text {
   var screen = @press("")
@@ -173,4 +179,15 @@ test "a refusal gives way to the news after a few seconds" {
   var game = Game.new()
   expect game.press("L ").contains("no rock") and game.wait(39).contains("no rock")
   expect not game.wait(1).contains("no rock")
+}
+
+test "a loach whose plant is on a high rock leaves the flakes above the bottom six rows" {
+  var game = Game.new()
+  for (x, keys) in [(53, "zp"), (72, " "), (62, " ps")] { game.press_at(x, keys) }
+  expect game.wait(120).contains("18:00")
+
+  game.press_at(62, "zffs")
+  screen = game.wait(10)
+  expect screen.contains("18:50") and screen.contains("Flakes 2 eaten, 0 sunk, 10 falling")
+  expect game.press("9").contains("Noodle's diary") and game.press("").contains("Ate 0 flakes")
 }
