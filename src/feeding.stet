@@ -22,6 +22,10 @@ fn Tank.has_appetite(self, who: Who) -> Bool {
   @now >= @of(who).wary_until and @eaten_today(who) < who.kind.appetite
 }
 
+spec fn Tank.is_mealtime(self, who: Who) -> Bool {
+  @has_appetite(who) and (who.kind != :loach or @light() == :dim)
+}
+
 // A settled cichlid eats only what falls in its own water, unless it's still hungry in the evening.
 fn Tank.stays_home(self, who: Who) -> Bool {
   who.kind == :cichlid and not @is_restless(who) and (@light() == :bright or not @is_hungry(who))
@@ -47,6 +51,23 @@ fn Tank.feeding_plan(self, who: Who) -> Plan? {
 
 // A fish that's feeding takes one flake that's at its mouth, and then has to swallow it.
 fn Tank.nibble(edit self, who: Who) {
+  proved require if @of(who).activity == :feeding { @is_mealtime(who) }
+
+  // Each new meal is this fish's, and its rules allowed it as the tank stood before the bite.
+  spec before = old self
+  claim every meal in @food.meals[before.food.meals.size..] {
+    meal.eater == who
+      and before.is_mealtime(who)
+      and before.scape.cell(meal.spot) != :rock
+      and match who.kind {
+        :tetra => true
+        :loach => 10 <= meal.spot.y <= 15
+        :cichlid => before.holds(who, meal.spot)
+          or before.is_restless(who)
+          or (before.light() == :dim and before.is_hungry(who))
+      }
+  }
+
   one = @of(who)
   if one.activity != :feeding or @now < one.swallowed_at { return }
 

@@ -59,6 +59,8 @@ pub fn Fish.new(who: Who, spot: Spot) -> Fish { Fish { who, spot, waypoint: spot
 pub fn Fish.frighten(edit self, until: Tick) { @wary_until = max(@wary_until, until) }
 
 pub fn Fish.swim(edit self, scape: Scape, plan: Plan) {
+  claim @activity == plan.activity and @wary_until == old @wary_until
+
   @activity = plan.activity
   @effort += if plan.activity.is_hurried { @who.kind.dash } else { @who.kind.cruise }
   while @effort >= stroke {

@@ -19,6 +19,8 @@ table place_in_school(who: Who) -> (Int, Int) {
 }
 
 fn Tank.plan(edit self, who: Who) -> Plan {
+  claim if result.activity == :feeding { @is_mealtime(who) }
+
   if @quarrel_plan(who) is some(plan) { return plan }
 
   match who.kind {

@@ -7,7 +7,12 @@ import screen_io { ScreenIo }
 import terminal
 import extra/term_ui as ui
 import ./app { App }
+import ./food
+import ./tank
 import ./view
+
+// Every meal comes from `nibble`, so its claims cover every flake that's eaten.
+claim never uses food.Food.eat except [tank.Tank.nibble]
 
 // Arrange rocks and plants until the fish live in peace.
 data Options is cli.Cli {

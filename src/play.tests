@@ -2,6 +2,7 @@
 // from the rules, and work out sight and backing down for themselves.
 import ./cast { Who }
 import ./daylight { bright_ticks }
+import ./food { Meal }
 import ./grid { Column, Spot }
 import ./rock { Stone }
 import ./scape { Scape }
@@ -38,6 +39,20 @@ fn check_meeting(tank: Tank, number: Size) {
   expect meeting.was_fight == (-3 < nerve) and nerve < 3
 }
 
+// A fight or a new home can move the borders later in the tick than the meal.
+fn check_meal(tank: Tank, meal: Meal, has_same_borders: Bool) {
+  who = meal.eater
+  is_dim = tank.now % 900 >= bright_ticks
+  eaten = tank.food.meals.count(other => other.eater == who and other.at / 900 == tank.now / 900)
+  expect meal.at == tank.now and tank.of(who).spot.is_within(2, meal.spot)
+  expect eaten <= who.kind.appetite
+  expect who.kind != :loach or (is_dim and meal.spot.y >= 10)
+  if has_same_borders and tank.home_of(who) is some(home) {
+    water = tank.territory_of(home)
+    expect water.has(meal.spot) or water.size < 40 or (is_dim and eaten <= 3)
+  }
+}
+
 fn check_tank(tank: Tank) {
   expect tank.fish.all(one => tank.scape.cell(one.spot) != :rock)
   for home in tank.homes {
@@ -56,14 +71,14 @@ fn check_territories(tank: Tank) {
 
 fn run(edit tank: Tank, ticks: Int) {
   for _ in 0..ticks {
-    (meetings, meals) = (tank.pecking.meetings.size, tank.food.meals.size)
+    (meetings, meals, homes) = (tank.pecking.meetings.size, tank.food.meals.size, tank.homes.size)
     tank.tick()
     check_tank(tank)
     for number in meetings..tank.pecking.meetings.size { check_meeting(tank, number) }
-    for meal in tank.food.meals[meals..] {
-      expect meal.at == tank.now and tank.of(meal.eater).spot.is_within(2, meal.spot)
-      expect meal.eater.kind != :loach or tank.light() == :dim
-    }
+
+    has_same_borders = tank.homes.size == homes
+      and not tank.pecking.meetings[meetings..].any(meeting => meeting.was_fight)
+    for meal in tank.food.meals[meals..] { check_meal(tank, meal, has_same_borders) }
   }
 
   check_territories(tank)
@@ -98,6 +113,23 @@ test "the rules hold whatever the player does" (seed: u64, moves: Moves) {
 
   run(edit tank, 160)
   expect tank.food.meals.size + tank.food.settled.size == 6 * pinches
+}
+
+test "the rules hold when food falls behind a cave and then by its mouth" {
+  var tank = Tank.new(Scape.starting(), 11)
+  run(edit tank, 35)
+  tank.feed(7)
+  run(edit tank, 35)
+  tank.turn(0)
+  var held: Stone? = none
+  for _ in 0..7 {
+    run(edit tank, 35)
+    make_move(edit tank, edit held, :lift_or_set_down, 0)
+  }
+
+  run(edit tank, 35)
+  tank.feed(15)
+  run(edit tank, 160)
 }
 
 test "left as it starts, the tank is full of chases and the cichlids settle their order" {

@@ -260,3 +260,38 @@ test "a fish reaches past a flake that it may not take, and leaves that one for 
 
   expect tank.just_ate(:noodle) == low and tank.just_ate(:pip) == high
 }
+
+// Brings a feeding fish and a flake together at this spot, and says whether the fish takes it.
+fn Tank.takes_flake_at(edit self, who: Who, spot: Spot) -> Bool {
+  @food.drop(spot.x)
+  while @food.sinking[0].spot() != spot { @sink_without_drift(1) }
+  @fish[Int(who)] = Fish { ..Fish.new(who, spot), activity: :feeding }
+  @nibble(who)
+  is_taken = @food.sinking.is_empty()
+  while not @food.sinking.is_empty() { @sink_without_drift(1) }
+  is_taken
+}
+
+test "a cichlid eats away from home only if it's restless, or hungry in dim light" {
+  var tank = otto_and(:pip, Spot { x: 79, y: 0 })
+  (home, away) = (Spot { x: 20, y: 10 }, Spot { x: 60, y: 10 })
+  expect tank.is_restless(:queenie) and tank.takes_flake_at(:queenie, away)
+  expect not tank.takes_flake_at(:otto, away)
+
+  tank.now = bright_ticks
+  for _ in 0..3 { expect tank.takes_flake_at(:otto, away) }
+  expect not tank.is_hungry(:otto) and tank.takes_flake_at(:otto, home)
+  expect not tank.takes_flake_at(:otto, away)
+}
+
+test "both cichlids eat in water that they dispute" {
+  var tank = otto_and(:pip, Spot { x: 79, y: 0 })
+  tank.set_down(Stone { shape: :cave, is_turned: true }, 35)
+  tank.homes.push(Home { owner: :queenie, cave: tank.scape.rocks[1] })
+  tank.survey()
+  disputed = Spot { x: 22, y: 12 }
+  for who in [Who.otto, :queenie] {
+    expect tank.holds(who, disputed) and not tank.is_restless(who)
+    expect tank.takes_flake_at(who, disputed)
+  }
+}
