@@ -16,6 +16,7 @@ SPEC.md is a short brief, so these were decided here.
 4. The diaries agree exactly with the count of flakes eaten.
 5. A fish claims only water that can be seen from its cave, and the overlay shows just those claims.
 6. No fish is ever inside a rock, and no rock is ever lost.
+7. Every flake that a fish eats is one that its feeding rules allowed at that moment.
 
 ## Other rules that a player would notice
 - Fish see 40 columns in bright light and 16 in dim. A row counts as two columns. A fish among leaves
@@ -32,8 +33,11 @@ SPEC.md is a short brief, so these were decided here.
 - A chase ends when the chaser loses sight of the loser. The loser is off its food for a while.
 - A cichlid needs 3 flakes a day and the others need 2, but all will eat more. The jar has 8 pinches of
   6 flakes each morning. Fish smell food from 20 columns, seen or not.
-- A settled cichlid goes only for flakes in its own water, unless it's still hungry in the evening.
-- A loach eats only in dim light, in the bottom six rows, and when it hasn't lately seen a cichlid.
+- A settled cichlid goes for and takes only flakes in water that it holds, disputed water included,
+  unless the lights are dim and it's still hungry. A restless one eats anywhere, at any hour.
+- A loach eats only in dim light, and when it hasn't lately seen a cichlid. It takes only flakes in the
+  bottom six rows, 10 to 15. It's the flake's row that counts, and not the fish's.
+- A flake that a fish may not take sinks on for others, and doesn't keep it from another in its reach.
 - Flakes sift down through rocks, and can't be eaten while they're in one, or once they've landed.
 - A rock needs support under or on both sides of its middle, can't reach the top three rows, and can't
   be lifted from under another. A fish rises clear of one that's set down on it, but can be walled in.

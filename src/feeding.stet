@@ -31,6 +31,13 @@ fn Tank.stays_home(self, who: Who) -> Bool {
   who.kind == :cichlid and not @is_restless(who) and (@light() == :bright or not @is_hungry(who))
 }
 
+// Whether the fish's rules let it have a flake that's at this spot, wherever the fish itself is.
+fn Tank.may_take(self, who: Who, spot: Spot) -> Bool {
+  spot.y >= who.kind.highest_row
+    and @scape.cell(spot) != :rock
+    and (not @stays_home(who) or @holds(who, spot))
+}
+
 // A plan to go for the nearest flake, if the fish wants one and can smell it.
 fn Tank.feeding_plan(self, who: Who) -> Plan? {
   if not @has_appetite(who) { return none }
@@ -40,10 +47,7 @@ fn Tank.feeding_plan(self, who: Who) -> Plan? {
 
   here = @of(who).spot
   smelled = @food.sinking.map(flake => flake.spot()).filter(spot => {
-    spot.y >= who.kind.highest_row
-      and @scape.cell(spot) != :rock
-      and here.is_within(smell_distance, spot)
-      and (not @stays_home(who) or @holds(who, spot))
+    here.is_within(smell_distance, spot) and @may_take(who, spot)
   })
 
   Plan { activity: :feeding, goal: try smelled.min_by(spot => here.distance_squared(spot)) }
@@ -72,7 +76,7 @@ fn Tank.nibble(edit self, who: Who) {
   if one.activity != :feeding or @now < one.swallowed_at { return }
 
   index = @food.sinking.find_where(flake => {
-    one.spot.is_within(2, flake.spot()) and @scape.cell(flake.spot()) != :rock
+    one.spot.is_within(2, flake.spot()) and @may_take(who, flake.spot())
   }) else return
 
   @food.eat(index, who, @now)
