@@ -191,3 +191,13 @@ test "a loach whose plant is on a high rock leaves the flakes above the bottom s
   expect screen.contains("18:50") and screen.contains("Flakes 2 eaten, 0 sunk, 10 falling")
   expect game.press("9").contains("Noodle's diary") and game.press("").contains("Ate 0 flakes")
 }
+
+test "the evening advice says where loaches eat" {
+  var game = Game.new()
+  for (x, keys) in [(14, "zt"), (62, "ts")] { game.press_at(x, keys) }
+  screen = game.wait(120)
+  expect screen.contains("18:00")
+  expect screen.contains(
+    "The lights are down. Loaches eat near their plant, in the bottom six rows."
+  )
+}
