@@ -36,7 +36,7 @@ pub fn advice(tank: Tank) -> Text {
 
   is_dim = tank.light() == :dim
   if is_dim and today.hungry.any(who => who.kind == :loach) {
-    return "The lights are down, so the loaches will eat what sinks near their plant."
+    return "The lights are down. Loaches eat near their plant, in the bottom six rows."
   }
 
   hungry = today.hungry.filter(who => who.kind != :loach)
