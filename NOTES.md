@@ -7,6 +7,8 @@ SPEC.md is a short brief, so these were decided here.
 - It doesn't say who dims the lights. Here they're on a timer, since the brief gives the player only
   rocks, plants and food.
 - It doesn't ask for saving, so each run starts a new tank and touches no file.
+- It doesn't say how quickly a loach takes fright. Here it looks for cichlids once a minute, before it
+  swims. So one that darts into a cichlid's view can still take a flake in that minute.
 
 ## Rules that must always hold
 1. A fish challenges only an intruder that it can see. It never sees through a rock or a plant.

@@ -45,6 +45,10 @@ what's meant for the loaches.
   place: sinking, in one meal, or on the bottom. Each step of sinking takes every flake deeper, and none
   counts as sunk before the last row. That the tank takes that step on every tick, and that the eater
   is beside the flake, are only tested.
+- **A fish eats only flakes that its rules allow.** A loach's flake is in the bottom six rows, and the
+  lights are dim. A cichlid's is in water that it holds, unless it's restless, or hungry in dim light. No
+  fish eats a flake that's in a rock. Working out who is hungry, full, frightened or restless is only
+  tested, and so is that a fish does take a flake that it's allowed.
 - **The diaries agree exactly with that count.** A diary's entries add up to its fish's meals, and the
   ten diaries add up to the flakes eaten. A diary also has one retreat for each meeting that its fish
   lost. Putting those numbers on the screen is only tested.
@@ -54,6 +58,7 @@ what's meant for the loaches.
 ## What's only tested
 
 Generated games check that no fish is ever inside a rock and no rock is lost, and they check each
-challenge against a separate tracing of sight. Swimming, schooling, hiding, favorite places, the daily
-verdict and the keys have example tests, and one test plays a game through to peace. Indexes and
-arithmetic that aren't proved safe are checked at run time.
+challenge against a separate tracing of sight, and each meal against a separate count of hunger and
+room. Swimming, schooling, hiding, favorite places, the daily verdict and the keys have example tests,
+and one test plays a game through to peace. Indexes and arithmetic that aren't proved safe are checked
+at run time.
