@@ -16,6 +16,10 @@ table outline(shape: Shape) -> List<Str> {
   :pillar  => ["▄█▄", "███", "███", "███", "███", "███"]
 }
 
+// The outlines by shape, row and column. It's worked out at build time, so proofs can read it.
+const glyphs: List<List<List<Char>>> =
+  Shape.all.map(shape => outline(shape).map(line => line.char_list()))
+
 // A cave opens to the right, unless it's turned.
 pub data Stone { shape: Shape, is_turned: Bool = false }
 
@@ -26,7 +30,12 @@ pub data Rock { stone: Stone, left: Column, top: Row }
 
 pub fn Rock.right(self) -> Int { @left + @stone.shape.width - 1 }
 pub fn Rock.bottom(self) -> Int { @top + @stone.shape.height - 1 }
-pub fn Rock.spans(self, x: Int) -> Bool { @left <= x <= @right() }
+
+pub fn Rock.spans(self, x: Int) -> Bool {
+  claim result == (0 <= x - @left < @stone.shape.width)
+
+  @left <= x <= @right()
+}
 
 pub fn Rock.rests_on(self, other: Rock) -> Bool {
   @bottom() + 1 == other.top and @left <= other.right() and other.left <= @right()
@@ -51,11 +60,46 @@ pub fn Rock.mouth(self) -> Spot {
   spot_at(outside, @top + 1) else @spot(8, 1)
 }
 
+// A cave's hollow is two rows tall, and open on one side.
+spec fn is_hollow(shape: Shape, across: Int, down: Int) -> Bool {
+  shape == :cave and ((down == 1 and across >= 4) or (down == 2 and across >= 3))
+}
+
+// How many columns the spot is from the rock's back.
+spec fn Rock.across(self, spot: Spot) -> Int {
+  if @stone.is_turned { @left + @stone.shape.width - 1 - spot.x } else { spot.x - @left }
+}
+
+// A rock fills all of its box that isn't hollow.
+pub spec fn Rock.covers(self, spot: Spot) -> Bool {
+  (across, down) = (@across(spot), spot.y - @top)
+  0 <= across < @stone.shape.width
+    and 0 <= down < @stone.shape.height
+    and not is_hollow(@stone.shape, across, down)
+}
+
+// The picture of a rock is solid just where `covers` says that the rock is.
+fn glyph_at(shape: Shape, across: Int, down: Int) -> Char {
+  require 0 <= across < shape.width and 0 <= down < shape.height
+  claim (result == ' ') == is_hollow(shape, across, down)
+
+  glyphs[Int(shape)][down][across]
+}
+
 // Returns each solid cell, with the character that draws it.
 pub fn Rock.cells(self) -> List<(Spot, Char)> {
+  claim every spot: Spot { result.any(cell => cell.0 == spot) == @covers(spot) }
+
   var cells = List<(Spot, Char)>()
-  for down, line in outline(@stone.shape) {
-    for across, glyph in line.char_list() {
+  for down in 0..@stone.shape.height {
+    for across in 0..@stone.shape.width {
+      invariant every spot: Spot {
+        cells.any(cell => cell.0 == spot)
+          == (@covers(spot)
+            and (spot.y < @top + down or (spot.y == @top + down and @across(spot) < across)))
+      }
+
+      glyph = glyph_at(@stone.shape, across, down)
       if glyph != ' ' { cells.push((@spot(across, down), glyph)) }
     }
   }

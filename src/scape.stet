@@ -10,6 +10,7 @@ const seedling_height = 2
 const full_height = 9
 
 pub type Cell = water | rock | leaf
+type Cells = [Cell; columns * rows]
 
 pub type PlantHeight = Int where seedling_height <= it <= full_height
 
@@ -27,8 +28,23 @@ pub table Refusal | message: Str {
 pub type Scape {
   pub readonly rocks: List<Rock> = [],
   pub readonly plants: List<Plant> = [],
-  // This follows from the fields above, and `refill` keeps it so.
-  cells: [Cell; columns * rows] = [Cell.water; columns * rows],
+  cells: Cells = [Cell.water; columns * rows],
+}
+  // The cells are never out of date.
+  claim every spot: Spot { @cells[spot.index()] == filling(@rocks, @plants, spot) }
+
+// What's at a spot, going by the rocks and plants alone. A plant grows around a rock.
+pub spec fn filling(rocks: [Rock], plants: [Plant], spot: Spot) -> Cell {
+  if any rock in rocks { rock.covers(spot) } { return :rock }
+  if any plant in plants { plant.reaches(ground_of(rocks, plant.root), spot) } {
+    :leaf
+  } else {
+    :water
+  }
+}
+
+spec fn Plant.reaches(self, ground: Int, spot: Spot) -> Bool {
+  (spot.x - @root).abs() <= 1 and 1 <= ground - spot.y <= @height
 }
 
 pub fn Scape.bare() -> Scape { Scape {} }
@@ -55,8 +71,17 @@ pub fn Scape.starting() -> Scape {
 pub fn Scape.cell(self, spot: Spot) -> Cell { @cells[spot.index()] }
 
 // The row of the highest rock in this column, or `rows` where there's only sand.
-pub fn Scape.ground(self, x: Int) -> Int {
-  @rocks.filter(rock => rock.spans(x)).map(rock => Int(rock.top)).min() else rows
+pub fn Scape.ground(self, x: Int) -> Int { ground_of(@rocks, x) }
+
+fn ground_of(rocks: [Rock], x: Int) -> Int {
+  claim 0 <= result <= rows
+  claim every rock in rocks {
+    if rock.spans(x) { result <= rock.top }
+  }
+
+  claim result == rows or any rock in rocks { rock.spans(x) and rock.top == result }
+
+  rocks.filter(rock => rock.spans(x)).map(rock => Int(rock.top)).min() else rows
 }
 
 // Where a stone comes to rest if it's lowered at this column. The glass pushes it inward.
@@ -77,7 +102,7 @@ pub fn Scape.landing(self, stone: Stone, x: Column) -> Rock {
 
 pub fn Scape.set_down(edit self, stone: Stone, x: Column) {
   @rocks.push(@landing(stone, x))
-  @refill()
+  @cells = cells_of(@rocks, @plants)
 }
 
 // The position in `rocks` of the highest rock in this column.
@@ -91,7 +116,7 @@ pub fn Scape.lift(edit self, x: Column) -> Stone {
   if @rocks.any(other => other.rests_on(@rocks[at])) { fail Refusal.weighed_down }
 
   lifted = @rocks.remove(at)
-  @refill()
+  @cells = cells_of(@rocks, @plants)
   lifted.stone
 }
 
@@ -99,7 +124,7 @@ pub fn Scape.lift(edit self, x: Column) -> Stone {
 pub fn Scape.turn(edit self, x: Column) {
   at = @top_rock(x) else fail Refusal.no_rock
   @rocks[at].stone.turn()
-  @refill()
+  @cells = cells_of(@rocks, @plants)
 }
 
 // Pulls up the plant that's in this column, or plants a seedling if there's none.
@@ -111,7 +136,7 @@ pub fn Scape.plant_or_pull(edit self, x: Column) {
     @plants.push(Plant { root: x })
   }
 
-  @refill()
+  @cells = cells_of(@rocks, @plants)
 }
 
 pub fn Scape.grow(edit self) {
@@ -119,29 +144,71 @@ pub fn Scape.grow(edit self) {
     if plant.height < full_height { plant.height += 1 }
   }
 
-  @refill()
+  @cells = cells_of(@rocks, @plants)
 }
 
 // The cells that a plant fills. It grows around rocks, and stops at the surface.
 pub fn Scape.leaves(self, plant: Plant) -> List<Spot> {
-  ground = @ground(plant.root)
-  var leaves = List<Spot>()
-  for y in ground - plant.height..ground {
-    for x in plant.root - 1..=plant.root + 1 {
-      if spot_at(x, y) is some(spot) and @cell(spot) != :rock { leaves.push(spot) }
+  plant.spread(@ground(plant.root)).filter(spot => @cell(spot) != :rock)
+}
+
+// The cells that a plant would fill if no rock were in its way.
+fn Plant.spread(self, ground: Int) -> List<Spot> {
+  claim every spot: Spot { result.has(spot) == @reaches(ground, spot) }
+
+  var spots = List<Spot>()
+  for y in ground - @height..ground {
+    for x in @root - 1..@root + 2 {
+      invariant every spot: Spot {
+        spots.has(spot) == (@reaches(ground, spot) and (spot.y < y or (spot.y == y and spot.x < x)))
+      }
+
+      if spot_at(x, y) is some(spot) { spots.push(spot) }
     }
   }
 
-  leaves
+  spots
 }
 
-fn Scape.refill(edit self) {
-  @cells = [Cell.water; columns * rows]
-  for rock in @rocks {
-    for (spot, _) in rock.cells() { @cells[spot.index()] = :rock }
+// The rocks go in last, over any leaves.
+fn cells_of(rocks: [Rock], plants: [Plant]) -> Cells {
+  claim every spot: Spot { result[spot.index()] == filling(rocks, plants, spot) }
+
+  var cells = [Cell.water; columns * rows]
+  for done, plant in plants {
+    invariant every spot: Spot {
+      cells[spot.index()]
+        == if any other in plants[..done] { other.reaches(ground_of(rocks, other.root), spot) } {
+          Cell.leaf
+        } else {
+          :water
+        }
+    }
+
+    paint(edit cells, plant.spread(ground_of(rocks, plant.root)), :leaf)
   }
 
-  for plant in @plants {
-    for spot in @leaves(plant) { @cells[spot.index()] = :leaf }
+  spec planted = cells
+  for done, rock in rocks {
+    invariant every spot: Spot {
+      cells[spot.index()]
+        == if any other in rocks[..done] { other.covers(spot) } {
+          Cell.rock
+        } else {
+          planted[spot.index()]
+        }
+    }
+
+    paint(edit cells, rock.cells().map(cell => cell.0), :rock)
   }
+
+  cells
+}
+
+fn paint(edit cells: Cells, spots: [Spot], cell: Cell) {
+  claim every spot: Spot {
+    cells[spot.index()] == if spots.has(spot) { cell } else { (old cells)[spot.index()] }
+  }
+
+  for next in spots { cells[next.index()] = cell }
 }

@@ -35,6 +35,23 @@ test "a cave is hollow on the side that it opens to" {
   expect (scape.cell(Spot { x: 18, y: 14 }) == :water) != is_turned
 }
 
+test "a cave that's turned where it stands has its wall on the other side" {
+  var scape = scape_with([(Stone { shape: :cave }, 14)])
+  scape.turn(14)
+  expect scape.cell(Spot { x: 10, y: 14 }) == :water and scape.cell(Spot { x: 18, y: 14 }) == :rock
+}
+
+test "a plant rides up on a rock that's set down on it, and comes down when that's lifted" {
+  var scape = Scape.bare()
+  scape.plant_or_pull(10)
+  scape.set_down(boulder, 10)
+  expect [10, 11, 12, 13].map(y => scape.cell(Spot { x: 10, y }))
+    == [Cell.water, :leaf, :leaf, :rock]
+  _ = scape.lift(10)
+  expect [12, 13, 14, 15].map(y => scape.cell(Spot { x: 10, y }))
+    == [Cell.water, :water, :leaf, :leaf]
+}
+
 test "the top rock of a pile comes off first" {
   var scape = scape_with([(slab, 10), (pillar, 13)])
   expect scape.lift(6) fails :weighed_down

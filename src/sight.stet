@@ -3,7 +3,7 @@
 // nor is seen.
 import ./daylight { Light }
 import ./grid { Spot }
-import ./scape { Scape }
+import ./scape { Scape, filling }
 
 // Whether the line from `a` to `b` touches this cell. The cell has to be between the two ends, and
 // its corners mustn't all be on one side of the line.
@@ -33,7 +33,22 @@ pub fn is_clear(scape: Scape, a: Spot, b: Spot) -> Bool {
 }
 
 pub fn can_see(scape: Scape, light: Light, eye: Spot, target: Spot) -> Bool {
+  claim result == (is_in_range(light, eye, target) and is_clear(scape, eye, target))
+
   eye.is_within(light.sight, target) and is_clear(scape, eye, target)
+}
+
+// Fish see 40 columns in bright light and 16 in dim, and a row counts as two columns.
+spec fn is_in_range(light: Light, eye: Spot, target: Spot) -> Bool {
+  (across, down) = (target.x - eye.x, target.y - eye.y)
+  across * across + 4 * down * down <= if light == :bright { 40 * 40 } else { 16 * 16 }
+}
+
+// What blocks a line is the rocks and plants as they stand now, and nothing else.
+pub proof fn only_rocks_and_plants_hide(scape: Scape, a: Spot, b: Spot) {
+  claim is_clear(scape, a, b) == every cell: Spot {
+    if touches(a, b, cell) { filling(scape.rocks, scape.plants, cell) == :water }
+  }
 }
 
 // No fish is watched by one that it can't see.
