@@ -1,8 +1,8 @@
 // The state of the game, and what the player can do to it. There are no ports here.
 import ./cast { Who }
 import ./grid { Column, columns }
-import ./rock { Rock, Stone }
-import ./scape { Scape }
+import ./rock { Rock, Shape, Stone }
+import ./scape { Scape, starting_count }
 import ./tank { Tank }
 
 // How many ticks pass at each beat when the game is sped up.
@@ -26,6 +26,11 @@ pub type App {
   // A screen that's too narrow for the tank follows that fish, until the hand is moved.
   is_watching_fish: Bool = false,
 }
+  // Each rock that the game began with is in the tank or in the hand, and there are no others.
+  claim every shape: Shape {
+    @tank.scape.count_of(shape) + Int(@held is some(stone) and stone.shape == shape)
+      == starting_count(shape)
+  }
 
 pub fn App.new(seed: u64) -> App { App { tank: Tank.new(Scape.starting(), seed) } }
 

@@ -41,6 +41,11 @@ pub fn Rock.rests_on(self, other: Rock) -> Bool {
   @bottom() + 1 == other.top and @left <= other.right() and other.left <= @right()
 }
 
+// Whether the two rocks' boxes have no cell in common.
+pub spec fn Rock.is_apart_from(self, other: Rock) -> Bool {
+  @right() < other.left or other.right() < @left or @bottom() < other.top or other.bottom() < @top
+}
+
 // Whether the spot is in the rock's box, with this many columns added on each side and half as many
 // rows.
 pub fn Rock.is_within(self, margin: Int, spot: Spot) -> Bool {

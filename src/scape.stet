@@ -1,6 +1,6 @@
 // The aquascape: where the rocks and plants are, and what fills each cell of the tank.
 import ./grid { Column, Spot, columns, rows, spot_at }
-import ./rock { Rock, Stone }
+import ./rock { Rock, Shape, Stone }
 
 // Rocks stay below this many rows, so that fish can always cross the tank.
 pub const open_rows = 3
@@ -32,6 +32,18 @@ pub type Scape {
 }
   // The cells are never out of date.
   claim every spot: Spot { @cells[spot.index()] == filling(@rocks, @plants, spot) }
+  // Each rock is wholly in the water, and clear of the top three rows.
+  claim every rock in @rocks {
+    rock.right() < columns and 3 <= rock.top and rock.bottom() < rows
+  }
+  // No rock is inside another.
+  claim every later, rock in @rocks {
+    every other in @rocks[..later] { rock.is_apart_from(other) }
+  }
+
+pub spec fn Scape.count_of(self, shape: Shape) -> Int {
+  @rocks.count(rock => rock.stone.shape == shape)
+}
 
 // What's at a spot, going by the rocks and plants alone. A plant grows around a rock.
 pub spec fn filling(rocks: [Rock], plants: [Plant], spot: Spot) -> Cell {
@@ -51,6 +63,8 @@ pub fn Scape.bare() -> Scape { Scape {} }
 
 // The arrangement that a game starts with. It's a poor one, since the caves face each other.
 pub fn Scape.starting() -> Scape {
+  claim every shape: Shape { result.count_of(shape) == starting_count(shape) }
+
   var scape = Scape.bare()
   for (stone, x) in [
     (Stone { shape: :pillar }, 1),
@@ -66,6 +80,14 @@ pub fn Scape.starting() -> Scape {
 
   scape.plant_or_pull(53) catch _ { panic("no plant is in yet") }
   scape
+}
+
+pub spec fn starting_count(shape: Shape) -> Int {
+  match shape {
+    :cave => 3
+    :pillar => 2
+    :boulder | :slab => 1
+  }
 }
 
 pub fn Scape.cell(self, spot: Spot) -> Cell { @cells[spot.index()] }
@@ -86,6 +108,14 @@ fn ground_of(rocks: [Rock], x: Int) -> Int {
 
 // Where a stone comes to rest if it's lowered at this column. The glass pushes it inward.
 pub fn Scape.landing(self, stone: Stone, x: Column) -> Rock {
+  claim if succeeds {
+    result.stone == stone and every rock in @rocks { result.is_apart_from(rock) }
+  }
+
+  claim if succeeds {
+    result.right() < columns and 3 <= result.top and result.bottom() < rows
+  }
+
   width = stone.shape.width
   left = (x - width / 2).clamp(0, columns - width)
   grounds = List.filled_by(width, across => @ground(left + across))
@@ -101,6 +131,12 @@ pub fn Scape.landing(self, stone: Stone, x: Column) -> Rock {
 }
 
 pub fn Scape.set_down(edit self, stone: Stone, x: Column) {
+  claim if succeeds {
+    @rocks == old @rocks + [(old self).landing(stone, x)]
+  } else {
+    self == old self
+  }
+
   @rocks.push(@landing(stone, x))
   @cells = cells_of(@rocks, @plants)
 }
@@ -112,6 +148,13 @@ pub fn Scape.top_rock(self, x: Column) -> Size? {
 
 // Takes the highest rock in this column out of the tank.
 pub fn Scape.lift(edit self, x: Column) -> Stone {
+  claim if fails { self == old self }
+  claim if succeeds {
+    every shape: Shape {
+      @count_of(shape) + Int(result.shape == shape) == (old self).count_of(shape)
+    }
+  }
+
   at = @top_rock(x) else fail Refusal.no_rock
   if @rocks.any(other => other.rests_on(@rocks[at])) { fail Refusal.weighed_down }
 
@@ -122,6 +165,8 @@ pub fn Scape.lift(edit self, x: Column) -> Stone {
 
 // Mirrors the highest rock in this column where it stands.
 pub fn Scape.turn(edit self, x: Column) {
+  claim every shape: Shape { @count_of(shape) == (old self).count_of(shape) }
+
   at = @top_rock(x) else fail Refusal.no_rock
   @rocks[at].stone.turn()
   @cells = cells_of(@rocks, @plants)
