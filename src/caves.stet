@@ -16,22 +16,12 @@ pub fn Tank.is_restless(self, who: Who) -> Bool {
   who.kind == :cichlid and not (@home_of(who) is some(home) and home.room >= territory.room_needed)
 }
 
-// Call this after any change to the scape, the homes or the pecking order. A fish keeps a cave
-// that's turned, and loses one that's lifted.
-fn Tank.survey(edit self) {
-  @homes = @homes.filter_map(home => {
-    Home { ..home, cave: try @scape.rocks.first_where(rock => rock.is_at_place_of(home.cave)) }
-  })
-
-  for at in 0..@homes.size { @homes[at].room = @territory_of(@homes[at]).size }
-}
-
 fn Tank.cichlid_plan(edit self, who: Who) -> Plan {
   if @home_of(who) is none and @nearest_free_cave(who) is some(cave) {
     if @of(who).spot != cave.den() { return Plan { activity: :house_hunting, goal: cave.den() } }
 
     @homes.push(Home { owner: who, cave })
-    @survey()
+    survey(edit @homes, @scape, @pecking)
     @head_for(who, cave.den())
   }
 

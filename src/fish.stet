@@ -60,6 +60,7 @@ pub fn Fish.frighten(edit self, until: Tick) { @wary_until = max(@wary_until, un
 
 pub fn Fish.swim(edit self, scape: Scape, plan: Plan) {
   claim @activity == plan.activity and @wary_until == old @wary_until
+  claim if scape.cell(old @spot) != :rock { scape.cell(@spot) != :rock }
 
   @activity = plan.activity
   @effort += if plan.activity.is_hurried { @who.kind.dash } else { @who.kind.cruise }
@@ -84,5 +85,8 @@ pub fn Fish.favorite_places(self) -> List<(Place, Int)> {
 
 // Rises clear of a rock that has been put where it was. There's always open water at the top.
 pub fn Fish.dodge_rocks(edit self, scape: Scape) {
+  claim never panics
+  claim scape.cell(@spot) != :rock
+
   while scape.cell(@spot) == :rock { @spot.y -= 1 }
 }

@@ -50,7 +50,7 @@ fn Tank.look_for_trouble(edit self, who: Who) {
   intruder = @intruder_for(who) else return
   meeting = @pecking.challenge(who, intruder, @fish, @scape, @now, edit @rng)
   @start_chase(meeting)
-  if meeting.was_fight { @survey() }
+  if meeting.was_fight { survey(edit @homes, @scape, @pecking) }
 }
 
 fn Tank.start_chase(edit self, meeting: Meeting) {

@@ -4,9 +4,20 @@ import ./scape { Scape }
 
 const directions = [(1, 0), (-1, 0), (0, 1), (0, -1), (1, 1), (1, -1), (-1, 1), (-1, -1)]
 
+// A step goes to a neighboring cell, and doesn't enter a rock or cut its corner.
+pub spec fn is_open_step(scape: Scape, from: Spot, to: Spot) -> Bool {
+  (to.x - from.x).abs() <= 1
+    and (to.y - from.y).abs() <= 1
+    and scape.cell(to) != :rock
+    and scape.cell(Spot { x: from.x, y: to.y }) != :rock
+    and scape.cell(Spot { x: to.x, y: from.y }) != :rock
+}
+
 // Returns the next cell on a shortest way to the goal, or none if the fish is there or can't get
 // there.
 pub fn next_step(scape: Scape, from: Spot, goal: Spot) -> Spot? {
+  claim if result is some(next) { is_open_step(scape, from, next) }
+
   if from == goal or scape.cell(goal) == :rock { return none }
 
   // Spread out from the goal a ring at a time, until a ring comes within a step of the fish.

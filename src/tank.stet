@@ -12,13 +12,12 @@ import ./rock { Rock, Stone }
 import ./route { next_step }
 import ./scape { Scape }
 import ./sight { can_see }
-import ./territory { Home }
+import ./territory { Home, survey }
 
 const ticks_per_leaf = 25
 
 pub type Tank {
   pub readonly scape: Scape,
-  // In the order of `Who.all`.
   pub readonly fish: List<Fish>,
   pub readonly homes: List<Home> = [],
   pub readonly pecking: Pecking = Pecking.new(),
@@ -30,6 +29,10 @@ pub type Tank {
   pub readonly peaceful_days: Size = 0,
   rng: random.Rng,
 }
+  // The fish are in the order of `Who.all`.
+  claim @fish.size == Who.all.size and every who: Who { @fish[Int(who)].who == who }
+  // No fish is ever inside a rock.
+  claim every one in @fish { @scape.cell(one.spot) != :rock }
 
 // The fish are let in just below the surface. The same seed and the same moves give the same game.
 pub fn Tank.new(take scape: Scape, seed: u64) -> Tank {
@@ -54,29 +57,30 @@ pub fn Tank.sees(self, who: Who, other: Who) -> Bool {
 
 pub fn Tank.lift(edit self, x: Column) -> Stone {
   stone = @scape.lift(x)
-  @adjust()
+  adjust(edit @fish, edit @homes, @scape, @pecking)
   stone
 }
 
 pub fn Tank.set_down(edit self, stone: Stone, x: Column) {
   @scape.set_down(stone, x)
-  @adjust()
+  adjust(edit @fish, edit @homes, @scape, @pecking)
 }
 
 pub fn Tank.turn(edit self, x: Column) {
   @scape.turn(x)
-  @adjust()
+  adjust(edit @fish, edit @homes, @scape, @pecking)
 }
 
 pub fn Tank.plant_or_pull(edit self, x: Column) {
   @scape.plant_or_pull(x)
-  @adjust()
+  adjust(edit @fish, edit @homes, @scape, @pecking)
 }
 
-// Brings the fish and their territories into line with a change to the scape.
-fn Tank.adjust(edit self) {
-  for edit one in @fish { one.dodge_rocks(@scape) }
-  @survey()
+// Brings the fish and their territories into line with a change to the scape. It isn't a method,
+// since the tank's claims don't hold until it's done.
+fn adjust(edit fish: [Fish], edit homes: List<Home>, scape: Scape, pecking: Pecking) {
+  for edit one in fish { one.dodge_rocks(scape) }
+  survey(edit homes, scape, pecking)
 }
 
 pub fn Tank.tick(edit self) {
@@ -84,7 +88,7 @@ pub fn Tank.tick(edit self) {
   @now += 1
   if @light() == :bright and @now % ticks_per_leaf == 0 {
     @scape.grow()
-    @adjust()
+    adjust(edit @fish, edit @homes, @scape, @pecking)
   }
 
   @food.sink(edit @rng)

@@ -37,6 +37,14 @@ test "a fish rises clear of a rock that's set down on it" {
   expect tank.of(:moss).spot == Spot { x: 10, y: 9 }
 }
 
+test "a fish in a cave that's turned rises clear of the wall" {
+  var tank = Tank.new(Scape.bare(), 1)
+  tank.set_down(Stone { shape: :cave }, 14)
+  tank.fish[Int(Who.otto)].spot = Spot { x: 17, y: 14 }
+  tank.turn(14)
+  expect tank.of(:otto).spot == Spot { x: 17, y: 11 }
+}
+
 test "fish eat what they smell until they're full, and the rest reaches the bottom" {
   var tank = Tank.new(Scape.bare(), each(1, 2, 3))
   for _ in 0..pinches_per_day {
@@ -136,7 +144,7 @@ fn otto_and(visitor: Who, spot: Spot) -> Tank {
   var tank = Tank.new(Scape.bare(), 1)
   tank.set_down(Stone { shape: :cave }, 10) catch _ { panic("there's room") }
   tank.homes.push(Home { owner: :otto, cave: tank.scape.rocks[0] })
-  tank.survey()
+  survey(edit tank.homes, tank.scape, tank.pecking)
   tank.now = 200
   for edit one in tank.fish { one.spot = Spot { x: 79, y: 0 } }
   tank.fish[Int(Who.otto)].spot = Spot { x: 16, y: 15 }
@@ -288,7 +296,7 @@ test "both cichlids eat in water that they dispute" {
   var tank = otto_and(:pip, Spot { x: 79, y: 0 })
   tank.set_down(Stone { shape: :cave, is_turned: true }, 35)
   tank.homes.push(Home { owner: :queenie, cave: tank.scape.rocks[1] })
-  tank.survey()
+  survey(edit tank.homes, tank.scape, tank.pecking)
   disputed = Spot { x: 22, y: 12 }
   for who in [Who.otto, :queenie] {
     expect tank.holds(who, disputed) and not tank.is_restless(who)

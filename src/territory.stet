@@ -45,3 +45,15 @@ pub fn extent(home: Home, homes: [Home], scape: Scape, pecking: Pecking) -> List
     .filled_by(columns * rows, index => Spot { x: index % columns, y: index / columns })
     .filter(spot => holds(home, spot, homes, scape, pecking))
 }
+
+// Call this after any change to the scape, the homes or the pecking order. A fish keeps a cave
+// that's turned, and loses one that's lifted.
+pub fn survey(edit homes: List<Home>, scape: Scape, pecking: Pecking) {
+  homes = homes.filter_map(home => {
+    Home { ..home, cave: try scape.rocks.first_where(rock => rock.is_at_place_of(home.cave)) }
+  })
+
+  for at in 0..homes.size {
+    homes[at].room = extent(homes[at], homes, scape, pecking).size
+  }
+}
