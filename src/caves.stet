@@ -17,6 +17,8 @@ pub fn Tank.is_restless(self, who: Who) -> Bool {
 }
 
 fn Tank.cichlid_plan(edit self, who: Who) -> Plan {
+  proved require who.kind == :cichlid
+
   if @home_of(who) is none and @nearest_free_cave(who) is some(cave) {
     if @of(who).spot != cave.den() { return Plan { activity: :house_hunting, goal: cave.den() } }
 

@@ -33,6 +33,7 @@ pub type Tank {
   claim @fish.size == Who.all.size and every who: Who { @fish[Int(who)].who == who }
   // No fish is ever inside a rock.
   claim every one in @fish { @scape.cell(one.spot) != :rock }
+  claim territory.are_caves_in(@homes, @scape.rocks)
 
 // The fish are let in just below the surface. The same seed and the same moves give the same game.
 pub fn Tank.new(take scape: Scape, seed: u64) -> Tank {
@@ -79,7 +80,16 @@ pub fn Tank.plant_or_pull(edit self, x: Column) {
 // Brings the fish and their territories into line with a change to the scape. It isn't a method,
 // since the tank's claims don't hold until it's done.
 fn adjust(edit fish: [Fish], edit homes: List<Home>, scape: Scape, pecking: Pecking) {
+  proved require territory.can_follow(homes, scape.rocks)
+
+  claim every at, one in fish {
+    one.who == (old fish)[at].who and scape.cell(one.spot) != :rock
+  }
+
+  claim territory.are_caves_in(homes, scape.rocks)
+
   for edit one in fish { one.dodge_rocks(scape) }
+  homes = territory.follow_caves(homes, scape.rocks)
   survey(edit homes, scape, pecking)
 }
 

@@ -46,14 +46,51 @@ pub fn extent(home: Home, homes: [Home], scape: Scape, pecking: Pecking) -> List
     .filter(spot => holds(home, spot, homes, scape, pecking))
 }
 
-// Call this after any change to the scape, the homes or the pecking order. A fish keeps a cave
-// that's turned, and loses one that's lifted.
-pub fn survey(edit homes: List<Home>, scape: Scape, pecking: Pecking) {
-  homes = homes.filter_map(home => {
-    Home { ..home, cave: try scape.rocks.first_where(rock => rock.is_at_place_of(home.cave)) }
+// Each home is a cichlid's, and no two have the same owner or the same place.
+spec fn are_distinct(homes: [Home]) -> Bool {
+  every later, home in homes {
+    home.owner.kind == :cichlid and every other in homes[..later] {
+      home.owner != other.owner and not home.cave.is_at_place_of(other.cave)
+    }
+  }
+}
+
+// Each home is a cave of its own, as that stands now.
+pub spec fn are_caves_in(homes: [Home], rocks: [Rock]) -> Bool {
+  are_distinct(homes)
+    and every home in homes { rocks.has(home.cave) and home.cave.stone.shape == :cave }
+}
+
+// No other kind of rock has taken a cave's place.
+pub spec fn can_follow(homes: [Home], rocks: [Rock]) -> Bool {
+  are_distinct(homes) and every home in homes {
+    every rock in rocks {
+      if rock.is_at_place_of(home.cave) { rock.stone.shape == :cave }
+    }
+  }
+}
+
+// A fish keeps a cave that's turned, and loses one that's lifted.
+pub fn follow_caves(homes: [Home], rocks: [Rock]) -> List<Home> {
+  proved require can_follow(homes, rocks)
+  claim are_caves_in(result, rocks)
+
+  homes.filter_map(home => {
+    Home { ..home, cave: try rocks.first_where(rock => rock.is_at_place_of(home.cave)) }
   })
+}
+
+// Call this after any change to the scape, the homes or the pecking order.
+pub fn survey(edit homes: [Home], scape: Scape, pecking: Pecking) {
+  claim have_same_caves(homes, old homes)
 
   for at in 0..homes.size {
     homes[at].room = extent(homes[at], homes, scape, pecking).size
+  }
+}
+
+pub spec fn have_same_caves(homes: [Home], others: [Home]) -> Bool {
+  homes.size == others.size and every at, home in homes {
+    home.owner == others[at].owner and home.cave == others[at].cave
   }
 }
