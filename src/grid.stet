@@ -14,6 +14,14 @@ pub fn spot_at(x: Int, y: Int) -> Spot? { Spot { x: try Column.of(x), y: try Row
 // The spot's position in a list that has an item for each cell.
 pub fn Spot.index(self) -> Size { @y * columns + @x }
 
+// Every cell, once each.
+pub fn all_spots() -> List<Spot> {
+  claim never panics
+  claim result.size == columns * rows and every spot: Spot { result[spot.index()] == spot }
+
+  List.filled_by(columns * rows, index => Spot { x: index % columns, y: index / columns })
+}
+
 // The square of the distance in columns. A cell is about twice as tall as it's wide, so a row
 // counts as two.
 pub fn Spot.distance_squared(self, other: Spot) -> Int {

@@ -90,6 +90,11 @@ pub fn Pecking.challenge(
   claim (result.winner, result.loser) == (challenger, intruder)
     or (result.was_fight and (result.winner, result.loser) == (intruder, challenger))
 
+  // Only a fight can change who gives way to whom.
+  claim if not result.was_fight {
+    every who: Who, other: Who { @yields(who, other) == (old self).yields(who, other) }
+  }
+
   was_fight = not @yields(intruder, challenger)
   is_upset = was_fight and rng.below(challenger.size + intruder.size) < intruder.size
   (winner, loser) = if is_upset { (intruder, challenger) } else { (challenger, intruder) }

@@ -48,9 +48,15 @@ fn Tank.look_for_trouble(edit self, who: Who) {
   if @of(who).activity == :house_hunting { return }
 
   intruder = @intruder_for(who) else return
+  spec before = @pecking
   meeting = @pecking.challenge(who, intruder, @fish, @scape, @now, edit @rng)
+  if meeting.was_fight {
+    survey(edit @homes, @scape, @pecking)
+  } else {
+    proof territory.same_rooms(@homes, @homes, @scape, before, @pecking)
+  }
+
   @start_chase(meeting)
-  if meeting.was_fight { survey(edit @homes, @scape, @pecking) }
 }
 
 fn Tank.start_chase(edit self, meeting: Meeting) {

@@ -61,8 +61,18 @@ pub fn Rock.den(self) -> Spot { @spot(6, 2) }
 
 // Where a cave's owner looks out from. It's just outside, unless the cave opens against the glass.
 pub fn Rock.mouth(self) -> Spot {
+  claim if @stone.shape == :cave { result == @lookout() }
+
   outside = if @stone.is_turned { @left - 1 } else { @right() + 1 }
   spot_at(outside, @top + 1) else @spot(8, 1)
+}
+
+// The cell beside the open end of a cave's hollow, or the nearest one that's in the tank.
+pub spec fn Rock.lookout(self) -> Spot {
+  Spot {
+    x: if @stone.is_turned { max(@left - 1, 0) } else { min(@left + 9, 79) },
+    y: min(@top + 1, 15),
+  }
 }
 
 // A cave's hollow is two rows tall, and open on one side.

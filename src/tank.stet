@@ -34,6 +34,8 @@ pub type Tank {
   // No fish is ever inside a rock.
   claim every one in @fish { @scape.cell(one.spot) != :rock }
   claim territory.are_caves_in(@homes, @scape.rocks)
+  // A cichlid's room is never out of date, so nor is whether it's restless.
+  claim territory.is_surveyed(@homes, @scape, @pecking)
 
 // The fish are let in just below the surface. The same seed and the same moves give the same game.
 pub fn Tank.new(take scape: Scape, seed: u64) -> Tank {
@@ -86,7 +88,7 @@ fn adjust(edit fish: [Fish], edit homes: List<Home>, scape: Scape, pecking: Peck
     one.who == (old fish)[at].who and scape.cell(one.spot) != :rock
   }
 
-  claim territory.are_caves_in(homes, scape.rocks)
+  claim territory.are_caves_in(homes, scape.rocks) and territory.is_surveyed(homes, scape, pecking)
 
   for edit one in fish { one.dodge_rocks(scape) }
   homes = territory.follow_caves(homes, scape.rocks)

@@ -1,7 +1,7 @@
 // Who claims what. A cichlid that has a cave claims the water that can be seen from its mouth, as
 // far as its reach.
 import ./cast { Who }
-import ./grid { Spot, columns, rows }
+import ./grid { Spot, all_spots }
 import ./pecking { Pecking }
 import ./rock { Rock }
 import ./scape { Scape }
@@ -20,8 +20,60 @@ fn Home.overlooks(self, scape: Scape, spot: Spot) -> Bool {
   @cave.mouth().is_within(reach(@owner), spot) and is_clear(scape, @cave.mouth(), spot)
 }
 
+// An owner can see the spot from its cave, within three columns for each point of its size.
+spec fn Home.commands(self, scape: Scape, spot: Spot) -> Bool {
+  @cave.lookout().distance_squared(spot) <= 9 * @owner.size * @owner.size
+    and is_clear(scape, @cave.lookout(), spot)
+}
+
+pub spec fn is_held(home: Home, spot: Spot, homes: [Home], scape: Scape, pecking: Pecking) -> Bool {
+  home.commands(scape, spot) and every rival in homes {
+    not (pecking.yields(home.owner, rival.owner) and rival.commands(scape, spot))
+  }
+}
+
+spec fn are_caves(homes: [Home]) -> Bool {
+  every home in homes { home.cave.stone.shape == :cave }
+}
+
+// How many of the tank's cells the owner holds.
+pub spec fn room_of(home: Home, homes: [Home], scape: Scape, pecking: Pecking) -> Int {
+  opaque
+  all_spots().count(spot => is_held(home, spot, homes, scape, pecking))
+}
+
+pub spec fn is_surveyed(homes: [Home], scape: Scape, pecking: Pecking) -> Bool {
+  every home in homes { home.room == room_of(home, homes, scape, pecking) }
+}
+
+// Room goes by the caves and by who gives way to whom, and not by the rest of the records.
+pub proof fn same_rooms(
+  homes: [Home],
+  others: [Home],
+  scape: Scape,
+  before: Pecking,
+  after: Pecking,
+) {
+  require have_same_caves(homes, others)
+  require every who: Who, other: Who { before.yields(who, other) == after.yields(who, other) }
+
+  claim every at, home in homes {
+    room_of(home, homes, scape, before) == room_of(others[at], others, scape, after)
+  } by {
+    count_same(
+      all_spots(),
+      spot => is_held(home, spot, homes, scape, before),
+      spot => is_held(others[at], spot, others, scape, after),
+    )
+  }
+}
+
 // Where two claims overlap, both stand until one of the fish has learned to give way to the other.
 pub fn holds(home: Home, spot: Spot, homes: [Home], scape: Scape, pecking: Pecking) -> Bool {
+  claim if homes.has(home) and are_caves(homes) {
+    result == is_held(home, spot, homes, scape, pecking)
+  }
+
   claim if result { is_clear(scape, home.cave.mouth(), spot) }
 
   // Nobody keeps water that's also held by a fish that it gives way to.
@@ -40,10 +92,11 @@ pub fn holds(home: Home, spot: Spot, homes: [Home], scape: Scape, pecking: Pecki
 // All of the cells that a home's owner holds.
 pub fn extent(home: Home, homes: [Home], scape: Scape, pecking: Pecking) -> List<Spot> {
   claim every spot in result { is_clear(scape, home.cave.mouth(), spot) }
+  claim if homes.has(home) and are_caves(homes) {
+    result.size == room_of(home, homes, scape, pecking)
+  }
 
-  List
-    .filled_by(columns * rows, index => Spot { x: index % columns, y: index / columns })
-    .filter(spot => holds(home, spot, homes, scape, pecking))
+  all_spots().filter(spot => holds(home, spot, homes, scape, pecking))
 }
 
 // Each home is a cichlid's, and no two have the same owner or the same place.
@@ -82,11 +135,12 @@ pub fn follow_caves(homes: [Home], rocks: [Rock]) -> List<Home> {
 
 // Call this after any change to the scape, the homes or the pecking order.
 pub fn survey(edit homes: [Home], scape: Scape, pecking: Pecking) {
-  claim have_same_caves(homes, old homes)
+  proved require are_caves(homes)
+  claim have_same_caves(homes, old homes) and is_surveyed(homes, scape, pecking)
 
-  for at in 0..homes.size {
-    homes[at].room = extent(homes[at], homes, scape, pecking).size
-  }
+  rooms = homes.map(home => extent(home, homes, scape, pecking).size)
+  for at, room in rooms { homes[at].room = room }
+  proof same_rooms(homes, old homes, scape, pecking, pecking)
 }
 
 pub spec fn have_same_caves(homes: [Home], others: [Home]) -> Bool {
