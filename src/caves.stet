@@ -11,8 +11,16 @@ pub fn Tank.territory_of(self, home: Home) -> List<Spot> {
   territory.extent(home, @homes, @scape, @pecking)
 }
 
+spec fn Tank.has_room(self, who: Who) -> Bool {
+  any home in @homes {
+    home.owner == who and territory.room_of(home, @homes, @scape, @pecking) >= 40
+  }
+}
+
 // A cichlid that has no cave, or too little water, prowls the whole tank.
 pub fn Tank.is_restless(self, who: Who) -> Bool {
+  claim result == (who.kind == :cichlid and not @has_room(who))
+
   who.kind == :cichlid and not (@home_of(who) is some(home) and home.room >= territory.room_needed)
 }
 

@@ -14,9 +14,21 @@ pub fn Tank.feed(edit self, x: Column) {
   for offset in pinch_spread { @food.drop((x + offset).clamp(0, columns - 1)) }
 }
 
-pub fn Tank.eaten_today(self, who: Who) -> Size { @food.eaten_since(who, start_of_day(@now)) }
+spec fn Tank.meals_today(self, who: Who) -> Int {
+  @food.meals.count(meal => meal.eater == who and meal.at / 900 == @now / 900)
+}
 
-pub fn Tank.is_hungry(self, who: Who) -> Bool { @eaten_today(who) < who.kind.need }
+pub fn Tank.eaten_today(self, who: Who) -> Size {
+  claim result == @meals_today(who)
+
+  @food.eaten_since(who, start_of_day(@now))
+}
+
+pub fn Tank.is_hungry(self, who: Who) -> Bool {
+  claim result == (@meals_today(who) < if who.kind == :cichlid { 3 } else { 2 })
+
+  @eaten_today(who) < who.kind.need
+}
 
 fn Tank.has_appetite(self, who: Who) -> Bool {
   @now >= @of(who).wary_until and @eaten_today(who) < who.kind.appetite

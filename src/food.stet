@@ -36,6 +36,10 @@ pub type Food {
   claim @dropped == @sinking.size + @meals.size + @settled.size
   // None is written off before it gets to the last row.
   claim every flake in @settled { flake.spot().y == rows - 1 }
+  // `eaten_since` relies on this order.
+  claim every later, meal in @meals {
+    every other in @meals[..later] { other.at <= meal.at }
+  }
 
 pub fn Food.new() -> Food { Food {} }
 
@@ -50,6 +54,7 @@ pub fn Food.drop(edit self, x: Column) {
 // `index` is the flake's position in `sinking`.
 pub fn Food.eat(edit self, index: Size, eater: Who, now: Tick) {
   require index < @sinking.size
+  proved require every meal in @meals { meal.at <= now }
 
   claim @meals == old @meals + [meal_of((old @sinking)[index], eater, now)]
   claim @dropped == old @dropped and @settled == old @settled
@@ -110,5 +115,7 @@ fn flutter(flake: Flake, edit rng: random.Rng) -> Flake? {
 }
 
 pub fn Food.eaten_since(self, eater: Who, start: Tick) -> Size {
+  claim result == @meals.count(meal => meal.eater == eater and meal.at >= start)
+
   @meals[@meals.partition_point(meal => meal.at < start)..].count(meal => meal.eater == eater)
 }

@@ -12,12 +12,32 @@ pub fn Verdict.is_peaceful(self) -> Bool {
   @chases <= most_chases and @hungry.is_empty() and @restless.is_empty()
 }
 
+spec fn Tank.chases_today(self) -> Int {
+  @pecking.meetings.count(meeting => meeting.at / 900 == @now / 900)
+}
+
+// The rule as the player is told it, going by the records and the water alone.
+spec fn Tank.earns_star(self) -> Bool {
+  @chases_today() <= 5 and every who: Who {
+    if who.kind == :cichlid {
+      @meals_today(who) >= 3 and @has_room(who)
+    } else {
+      @meals_today(who) >= 2
+    }
+  }
+}
+
 // How today would be judged if it ended now.
 pub fn Tank.today(self) -> Verdict {
-  meetings = @pecking.meetings
+  claim result.is_peaceful() == @earns_star()
+  claim result.chases == @chases_today()
+  claim every who: Who {
+    result.hungry.has(who) == @is_hungry(who) and result.restless.has(who) == @is_restless(who)
+  }
+
   Verdict {
     day: day_of(@now),
-    chases: meetings.size - meetings.partition_point(meeting => meeting.at < start_of_day(@now)),
+    chases: @pecking.meetings_since(start_of_day(@now)),
     hungry: Who.all.filter(who => @is_hungry(who)),
     restless: Who.all.filter(who => @is_restless(who)),
   }

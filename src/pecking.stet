@@ -48,6 +48,10 @@ pub type Pecking {
     (@wins.get((winner, loser)) else 0)
       == @meetings.count(meeting => meeting.winner == winner and meeting.loser == loser)
   }
+  // `meetings_since` relies on this order.
+  claim every later, meeting in @meetings {
+    every other in @meetings[..later] { other.at <= meeting.at }
+  }
 
 pub fn Pecking.new() -> Pecking { Pecking {} }
 
@@ -57,6 +61,12 @@ pub fn Pecking.score(self, who: Who, other: Who) -> Score {
     == @meetings.count(meeting => meeting.winner == other and meeting.loser == who)
 
   Score { wins: @wins.get((who, other)) else 0, losses: @wins.get((other, who)) else 0 }
+}
+
+pub fn Pecking.meetings_since(self, start: Tick) -> Size {
+  claim result == @meetings.count(meeting => meeting.at >= start)
+
+  @meetings.size - @meetings.partition_point(meeting => meeting.at < start)
 }
 
 pub fn Pecking.yields(self, who: Who, other: Who) -> Bool {
@@ -84,8 +94,11 @@ pub fn Pecking.challenge(
 ) -> Meeting {
   proved require can_see(scape, light_at(now), fish[Int(challenger)].spot, fish[Int(intruder)].spot)
   proved require not @yields(challenger, intruder)
+  proved require every meeting in @meetings { meeting.at <= now }
 
   claim @meetings == old @meetings + [result]
+    and result.at == now
+    and result.challenger == challenger
   claim result.was_fight == not (old self).yields(intruder, challenger)
   claim (result.winner, result.loser) == (challenger, intruder)
     or (result.was_fight and (result.winner, result.loser) == (intruder, challenger))
@@ -112,6 +125,7 @@ pub fn Pecking.challenge(
 }
 
 fn Pecking.record(edit self, meeting: Meeting) {
+  proved require every other in @meetings { other.at <= meeting.at }
   claim @meetings == old @meetings + [meeting]
 
   @meetings.push(meeting)

@@ -36,6 +36,11 @@ pub type Tank {
   claim territory.are_caves_in(@homes, @scape.rocks)
   // A cichlid's room is never out of date, so nor is whether it's restless.
   claim territory.is_surveyed(@homes, @scape, @pecking)
+  // Nothing is recorded ahead of its time.
+  claim every meal in @food.meals { meal.at <= @now }
+  claim every meeting in @pecking.meetings { meeting.at <= @now }
+  // Only time earns a star or takes one away.
+  claim every method except [tick, end_day] { @peaceful_days == old @peaceful_days }
 
 // The fish are let in just below the surface. The same seed and the same moves give the same game.
 pub fn Tank.new(take scape: Scape, seed: u64) -> Tank {
@@ -96,6 +101,20 @@ fn adjust(edit fish: [Fish], edit homes: List<Home>, scape: Scape, pecking: Peck
 }
 
 pub fn Tank.tick(edit self) {
+  // A day is judged once, after its last minute. A star adds to the run, and any other day ends it.
+  spec before = old self
+  claim @now == before.now + 1
+  claim @peaceful_days
+    == if @now % 900 != 0 {
+      before.peaceful_days
+    } else if before.earns_star() {
+      before.peaceful_days + 1
+    } else {
+      0
+    }
+
+  claim @yesterday == if @now % 900 != 0 { before.yesterday } else { before.today() }
+
   if day_of(@now + 1) != day_of(@now) { @end_day() }
   @now += 1
   if @light() == :bright and @now % ticks_per_leaf == 0 {

@@ -303,3 +303,75 @@ test "both cichlids eat in water that they dispute" {
     expect tank.takes_flake_at(who, disputed)
   }
 }
+
+// The last minute of the first day, in which the cichlids have room and nobody has eaten or met.
+fn quiet_evening() -> Tank {
+  var tank = Tank.new(Scape.bare(), 1)
+  for (owner, x) in [(Who.brutus, 4), (:queenie, 30), (:otto, 56)] {
+    tank.set_down(Stone { shape: :cave }, x) catch _ { panic("there's room") }
+    tank.homes.push(Home { owner, cave: tank.scape.rocks[tank.homes.size] })
+  }
+
+  survey(edit tank.homes, tank.scape, tank.pecking)
+  tank.now = ticks_per_day - 1
+  for edit one in tank.fish { one.truce_until = 10 * ticks_per_day }
+  tank
+}
+
+// Gives each cichlid three flakes and the others two, but leaves one fish a flake short if asked.
+fn Tank.serve_everyone(edit self, but: Who? = none) {
+  for who in Who.all {
+    for _ in Int(who == but)..if who.kind == :cichlid { 3 } else { 2 } {
+      @food.drop(0)
+      @food.eat(0, who, @now)
+    }
+  }
+}
+
+fn Tank.stage_chases(edit self, chases: Int) {
+  together = Who.all.map(who => Fish.new(who, Spot { x: 0, y: 0 }))
+  for _ in 0..chases {
+    _ = @pecking.challenge(:otto, :pip, together, @scape, @now, edit @rng)
+  }
+}
+
+test "a day with five chases earns a star, and one with six doesn't" {
+  (chases, stars) = each((0, 1), (5, 1), (6, 0))
+  var tank = quiet_evening()
+  tank.serve_everyone()
+  tank.stage_chases(chases)
+  tank.tick()
+  expect tank.peaceful_days == stars
+  expect tank.yesterday == Verdict { day: 1, chases, hungry: [], restless: [] }
+}
+
+test "a day earns no star if any one fish is a flake short" {
+  who = each(Who.all)
+  var tank = quiet_evening()
+  tank.serve_everyone(but: who)
+  tank.tick()
+  expect tank.peaceful_days == 0
+  expect tank.yesterday == Verdict { day: 1, chases: 0, hungry: [who], restless: [] }
+}
+
+test "a day earns no star if it ends with a cichlid that's homeless or cramped" {
+  var tank = quiet_evening()
+  tank.serve_everyone()
+  if each(false, true) { _ = tank.lift(56) } else { tank.set_down(Stone { shape: :pillar }, 62) }
+  tank.tick()
+  expect tank.peaceful_days == 0
+  expect tank.yesterday == Verdict { day: 1, chases: 0, hungry: [], restless: [:otto] }
+}
+
+test "the first minute of a day counts toward that day, and the last toward no later one" {
+  var tank = quiet_evening()
+  tank.serve_everyone()
+  tank.stage_chases(5)
+  tank.tick()
+  expect tank.today() == Verdict { day: 2, chases: 0, hungry: copy Who.all, restless: [] }
+
+  tank.serve_everyone()
+  tank.stage_chases(5)
+  tank.run(ticks_per_day)
+  expect tank.peaceful_days == 2 and tank.yesterday?.chases == 5
+}
