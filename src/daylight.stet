@@ -13,6 +13,9 @@ pub table Light | sight: Int {
 }
 
 pub fn light_at(tick: Tick) -> Light {
+  // It's dim from 18:00 on.
+  claim (result == :dim) == (8 * 60 + tick % 900 >= 18 * 60)
+
   if tick % ticks_per_day < bright_ticks { :bright } else { :dim }
 }
 

@@ -31,11 +31,38 @@ pub fn Tank.is_hungry(self, who: Who) -> Bool {
 }
 
 fn Tank.has_appetite(self, who: Who) -> Bool {
+  claim result
+    == (@now >= @of(who).wary_until
+      and @meals_today(who) < if who.kind == :cichlid { 7 } else { 4 })
+
   @now >= @of(who).wary_until and @eaten_today(who) < who.kind.appetite
 }
 
 spec fn Tank.is_mealtime(self, who: Who) -> Bool {
   @has_appetite(who) and (who.kind != :loach or @light() == :dim)
+}
+
+spec fn Tank.allows(self, who: Who, spot: Spot) -> Bool {
+  @scape.cell(spot) != :rock and match who.kind {
+    :tetra => true
+    :loach => 10 <= spot.y <= 15
+    :cichlid => @holds(who, spot) or @is_restless(who) or (@light() == :dim and @is_hungry(who))
+  }
+}
+
+// A fish reaches two columns to either side, or one row straight up or down.
+spec fn Tank.can_bite(self, who: Who, spot: Spot) -> Bool {
+  (across, down) = (spot.x - @of(who).spot.x, spot.y - @of(who).spot.y)
+  across * across + 4 * down * down <= 4 and @allows(who, spot)
+}
+
+// It wants food, and there's a flake for it within 20 columns.
+spec fn Tank.smells_food(self, who: Who) -> Bool {
+  @has_appetite(who)
+    and (who.kind != :tetra or @now >= @of(who).swallowed_at)
+    and any flake in @food.sinking {
+      @of(who).spot.distance_squared(flake.spot()) <= 20 * 20 and @allows(who, flake.spot())
+    }
 }
 
 // A settled cichlid eats only what falls in its own water, unless it's still hungry in the evening.
@@ -45,6 +72,8 @@ fn Tank.stays_home(self, who: Who) -> Bool {
 
 // Whether the fish's rules let it have a flake that's at this spot, wherever the fish itself is.
 fn Tank.may_take(self, who: Who, spot: Spot) -> Bool {
+  claim result == @allows(who, spot)
+
   spot.y >= who.kind.highest_row
     and @scape.cell(spot) != :rock
     and (not @stays_home(who) or @holds(who, spot))
@@ -52,6 +81,13 @@ fn Tank.may_take(self, who: Who, spot: Spot) -> Bool {
 
 // A plan to go for the nearest flake, if the fish wants one and can smell it.
 fn Tank.feeding_plan(self, who: Who) -> Plan? {
+  claim (result is not none) == @smells_food(who)
+  claim if result is some(plan) {
+    plan.activity == :feeding
+      and @allows(who, plan.goal)
+      and any flake in @food.sinking { flake.spot() == plan.goal }
+  }
+
   if not @has_appetite(who) { return none }
 
   // A tetra darts back to its place to swallow, or the school would pile up on one flake.
@@ -73,16 +109,18 @@ fn Tank.nibble(edit self, who: Who) {
   spec before = old self
   claim every meal in @food.meals[before.food.meals.size..] {
     meal.eater == who
+      and meal.at == @now
       and before.is_mealtime(who)
-      and before.scape.cell(meal.spot) != :rock
-      and match who.kind {
-        :tetra => true
-        :loach => 10 <= meal.spot.y <= 15
-        :cichlid => before.holds(who, meal.spot)
-          or before.is_restless(who)
-          or (before.light() == :dim and before.is_hungry(who))
-      }
+      and before.can_bite(who, meal.spot)
   }
+
+  // It takes one flake whenever it can, and no more.
+  claim @food.meals.size
+    == before.food.meals.size + Int(
+      before.of(who).activity == :feeding
+        and @now >= before.of(who).swallowed_at
+        and any flake in before.food.sinking { before.can_bite(who, flake.spot()) }
+    )
 
   one = @of(who)
   if one.activity != :feeding or @now < one.swallowed_at { return }

@@ -18,8 +18,24 @@ table place_in_school(who: Who) -> (Int, Int) {
   else  => (0, 0)
 }
 
+spec fn Tank.sees_cichlid(self, who: Who) -> Bool {
+  any other: Who { other.kind == :cichlid and @sees(who, other) }
+}
+
 fn Tank.plan(edit self, who: Who) -> Plan {
   claim if result.activity == :feeding { @is_mealtime(who) }
+  claim if result.activity == :feeding and who.kind == :loach { not @sees_cichlid(who) }
+
+  // Only a quarrel, the search for a cave or a loach's shyness keeps a fish from food that it
+  // smells.
+  spec before = old self
+  claim if before.smells_food(who) and before.of(who).quarrel is none {
+    result.activity == :feeding or match who.kind {
+      :tetra => false
+      :cichlid => before.home_of(who) is none and before.nearest_free_cave(who) is not none
+      :loach => before.light() == :bright or before.sees_cichlid(who)
+    }
+  }
 
   if @quarrel_plan(who) is some(plan) { return plan }
 

@@ -115,6 +115,16 @@ pub fn Tank.tick(edit self) {
 
   claim @yesterday == if @now % 900 != 0 { before.yesterday } else { before.today() }
 
+  // Every flake sinks, and every fish gets its chance to bite.
+  claim every flake in @food.sinking {
+    any earlier in before.food.sinking {
+      earlier.number == flake.number and earlier.depth < flake.depth
+    }
+  }
+
+  claim before Tank.nibble(_, who) { Int(who) == Tank.nibble.calls.size }
+  claim Tank.nibble.calls.size == Who.all.size
+
   if day_of(@now + 1) != day_of(@now) { @end_day() }
   @now += 1
   if @light() == :bright and @now % ticks_per_leaf == 0 {
