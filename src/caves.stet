@@ -4,6 +4,10 @@ part of tank
 pub fn Tank.home_of(self, who: Who) -> Home? { @homes.first_where(home => home.owner == who) }
 
 pub fn Tank.holds(self, who: Who, spot: Spot) -> Bool {
+  claim result == any home in @homes {
+    home.owner == who and territory.is_held(home, spot, @homes, @scape, @pecking)
+  }
+
   @home_of(who) is some(home) and territory.holds(home, spot, @homes, @scape, @pecking)
 }
 

@@ -8,11 +8,15 @@ import terminal
 import extra/term_ui as ui
 import ./app { App }
 import ./food
+import ./pecking
 import ./tank
 import ./view
 
 // Every meal comes from `nibble`, so its claims cover every flake that's eaten.
 claim never uses food.Food.eat except [tank.Tank.nibble]
+
+// In the same way, every meeting comes from `look_for_trouble`.
+claim never uses pecking.Pecking.challenge except [tank.Tank.look_for_trouble]
 
 // Arrange rocks and plants until the fish live in peace.
 data Options is cli.Cli {

@@ -13,6 +13,28 @@ const fright_ticks = 90
 // A restless cichlid picks on any fish that's this near, in columns.
 const personal_space = 10
 
+// A cichlid that isn't in a quarrel, resting from one or on its way to a cave.
+spec fn Tank.is_on_guard(self, who: Who) -> Bool {
+  one = @of(who)
+  who.kind == :cichlid
+    and one.quarrel is none
+    and @now >= one.truce_until
+    and one.activity != :house_hunting
+}
+
+// Whether the other is an intruder that this fish can see, and is free to challenge.
+spec fn Tank.may_challenge(self, who: Who, other: Who) -> Bool {
+  (here, there) = (@of(who).spot, @of(other).spot)
+  is_intruder = other.kind == :cichlid
+    or @holds(who, there)
+    or (@is_restless(who) and here.distance_squared(there) <= 10 * 10)
+  other != who
+    and is_intruder
+    and can_see(@scape, light_at(@now), here, there)
+    and @of(other).quarrel is none
+    and not @pecking.yields(who, other)
+}
+
 // A cichlid objects to any other cichlid, wherever it is.
 fn Tank.objects_to(self, who: Who, other: Who) -> Bool {
   there = @of(other).spot
@@ -30,6 +52,12 @@ fn Tank.intruder_for(self, who: Who) -> Who? {
       and not @pecking.yields(who, other)
   }
 
+  claim if result is some(other) {
+    @may_challenge(who, other)
+  } else {
+    every other: Who { not @may_challenge(who, other) }
+  }
+
   intruders = Who.all.filter(other => {
     other != who
       and @of(other).quarrel is none
@@ -42,18 +70,35 @@ fn Tank.intruder_for(self, who: Who) -> Who? {
 }
 
 fn Tank.look_for_trouble(edit self, who: Who) {
+  // One challenge follows whenever there's an intruder, and none follows otherwise.
+  spec before = old self
+  claim @pecking.meetings.size
+    == before.pecking.meetings.size
+      + Int(before.is_on_guard(who) and any other: Who { before.may_challenge(who, other) })
+
+  claim every meeting in @pecking.meetings[before.pecking.meetings.size..] {
+    meeting.challenger == who
+      and meeting.at == @now
+      and before.may_challenge(
+        who,
+        if meeting.winner == who { meeting.loser } else { meeting.winner },
+      )
+      and @of(meeting.loser).quarrel is some(quarrel)
+      and quarrel.rival == meeting.winner
+      and not quarrel.has_won
+  }
+
   if who.kind != :cichlid or @of(who).quarrel is not none or @now < @of(who).truce_until { return }
 
   // It would never move in if it stopped for every rival on the way.
   if @of(who).activity == :house_hunting { return }
 
   intruder = @intruder_for(who) else return
-  spec before = @pecking
   meeting = @pecking.challenge(who, intruder, @fish, @scape, @now, edit @rng)
   if meeting.was_fight {
     survey(edit @homes, @scape, @pecking)
   } else {
-    proof territory.same_rooms(@homes, @homes, @scape, before, @pecking)
+    proof territory.same_rooms(@homes, @homes, @scape, before.pecking, @pecking)
   }
 
   @start_chase(meeting)

@@ -125,6 +125,13 @@ pub fn Tank.tick(edit self) {
   claim before Tank.nibble(_, who) { Int(who) == Tank.nibble.calls.size }
   claim Tank.nibble.calls.size == Who.all.size
 
+  // Every fish looks for trouble, once all have swum.
+  claim before Tank.look_for_trouble(_, who) {
+    Int(who) == Tank.look_for_trouble.calls.size and Tank.nibble.calls.size == Who.all.size
+  }
+
+  claim Tank.look_for_trouble.calls.size == Who.all.size
+
   if day_of(@now + 1) != day_of(@now) { @end_day() }
   @now += 1
   if @light() == :bright and @now % ticks_per_leaf == 0 {
