@@ -3,8 +3,8 @@
 type Game { app: App, session: ui.Session }
 
 // Starts a game, and closes the help.
-fn Game.new(size: (Int, Int) = (80, 24)) -> Game {
-  var game = Game { app: App.new(1), session: ui.Session.new(size) }
+fn Game.new(size: (Int, Int) = (80, 24), seed: u64 = 1) -> Game {
+  var game = Game { app: App.new(seed), session: ui.Session.new(size) }
   _ = game.press(" ")
   game
 }
@@ -200,4 +200,61 @@ test "the evening advice says where loaches eat" {
   expect screen.contains(
     "The lights are down. Loaches eat near their plant, in the bottom six rows."
   )
+}
+
+// Faces the caves away from each other, piles rocks on them and screens them with plants.
+fn Game.rearrange(edit self) {
+  _ = @press("z")
+  @press_at(43, "t")
+
+  // The boulder waits on the middle cave until the right one is out of its way.
+  for (from, keys, to) in [
+    (1, " ", 56),
+    (14, " t", 13),
+    (28, " ", 9),
+    (78, " ", 29),
+    (72, " ", 43),
+    (62, " t", 65),
+    (43, " ", 69),
+  ] {
+    @press_at(from, keys)
+    expect @app.held is not none
+    @press_at(to, " ")
+    expect @app.held is none
+  }
+
+  for x in [53, 18, 21, 26, 28, 46, 56] { @press_at(x, "p") }
+  expect @press("s").contains("plant 0")
+}
+
+// Feeds the school, then each cave, and then the loaches. Returns the next morning's screen.
+fn Game.keep_for_a_day(edit self) -> Text {
+  for _ in 0..3 {
+    _ = @wait(20)
+    @press_at(@app.tank.of(:pip).spot.x, "f")
+  }
+
+  _ = @wait(20)
+  for x in [5, 50, 74] { @press_at(x, "f") }
+  for (beats, loach) in [(44, Who.moss), (20, :noodle)] {
+    _ = @wait(beats)
+    @press_at(@app.tank.of(loach).spot.x, "f")
+  }
+
+  @wait(36)
+}
+
+test "a player can win from the starting tank with the keys alone" {
+  set_time_limit(120s)
+  var game = Game.new(seed: each(1, 2, 3)), mornings = List<Text>()
+  game.rearrange()
+  expect game.app.tank.scape.rocks.size == 7
+  while game.app.tank.peaceful_days < 3 and mornings.size < 12 {
+    mornings.push(game.keep_for_a_day())
+  }
+
+  [first, second, third] = mornings.last_items(3) else panic("peace takes three days")
+  expect first.contains("★☆☆") and first.contains("2 more like that, and the peace will hold.")
+  expect second.contains("★★☆") and second.contains("Day {mornings.size - 1} was peaceful.")
+  expect third.contains("★★★") and third.contains("There is peace in the fish tank")
 }
