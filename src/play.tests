@@ -1,15 +1,44 @@
 // Plays generated games, and checks the rules in NOTES.md after every tick. The checks are written
-// from the rules, and work out sight and backing down for themselves.
+// from the rules, and work out the cells, sight, backing down and the verdict for themselves.
+import random
 import ./cast { Who }
 import ./daylight { bright_ticks }
 import ./food { Meal }
-import ./grid { Column, Spot }
-import ./rock { Stone }
-import ./scape { Scape }
+import ./grid { Column, Spot, columns, rows }
+import ./rock { Rock, Stone }
+import ./scape { Cell, Scape }
 import ./tank { Tank }
 
 type Move = lift_or_set_down | turn | plant | feed
 type Moves = List<(Move, Column)> where it.size <= 30
+
+const cave = ["#########", "####     ", "###      ", "#########"]
+
+fn is_solid(rock: Rock, x: Int, y: Int) -> Bool {
+  (shape, across, down) = (rock.stone.shape, x - rock.left, y - rock.top)
+  if not (0 <= across < shape.width and 0 <= down < shape.height) { return false }
+  shape != :cave or cave[down][if rock.stone.is_turned { 8 - across } else { across }] == '#'
+}
+
+// The other checks read the program's cells, so this one compares those with the rocks and plants.
+fn check_cells(scape: Scape) {
+  for x in 0..columns {
+    var column = List.filled(rows, Cell.water)
+    for plant in scape.plants.filter(plant => (plant.root - x).abs() <= 1) {
+      var ground = 0
+      while ground < rows and not scape.rocks.any(rock => is_solid(rock, plant.root, ground)) {
+        ground += 1
+      }
+
+      for y in max(ground - plant.height, 0)..ground { column[y] = :leaf }
+    }
+
+    for y in 0..rows {
+      if scape.rocks.any(rock => is_solid(rock, x, y)) { column[y] = :rock }
+      expect scape.cell(Spot { x, y }) == column[y]
+    }
+  }
+}
 
 fn is_ray_clear(scape: Scape, from: Spot, to: Spot) -> Bool {
   for step in 0..=200 {
@@ -39,6 +68,35 @@ fn check_meeting(tank: Tank, number: Size) {
   expect meeting.was_fight == (-3 < nerve) and nerve < 3
 }
 
+// At the end of a tick, no cichlid that's free to make a challenge has an intruder in sight.
+fn check_none_overlooked(tank: Tank) {
+  for guard in tank.fish {
+    who = guard.who
+    is_busy =
+      guard.quarrel is not none or tank.now < guard.truce_until or guard.activity == :house_hunting
+    if who.kind != :cichlid or is_busy { continue }
+
+    for other in tank.fish {
+      if other.who == who or other.quarrel is not none or not tank.sees(who, other.who) { continue }
+
+      is_intruder = other.who.kind == :cichlid
+        or tank.holds(who, other.spot)
+        or (tank.is_restless(who) and guard.spot.is_within(10, other.spot))
+      expect not is_intruder or tank.pecking.yields(who, other.who)
+    }
+  }
+}
+
+fn is_day_peaceful(tank: Tank) -> Bool {
+  day = tank.now / 900
+  tank.pecking.meetings.count(meeting => meeting.at / 900 == day) <= 5
+    and tank.homes.count(home => tank.territory_of(home).size >= 40) == 3
+    and Who.all.all(who => {
+      eaten = tank.food.meals.count(meal => meal.eater == who and meal.at / 900 == day)
+      eaten >= if who.kind == :cichlid { 3 } else { 2 }
+    })
+}
+
 // A fight or a new home can move the borders later in the tick than the meal.
 fn check_meal(tank: Tank, meal: Meal, has_same_borders: Bool) {
   who = meal.eater
@@ -62,6 +120,7 @@ fn check_tank(tank: Tank) {
 }
 
 fn check_territories(tank: Tank) {
+  check_cells(tank.scape)
   for home in tank.homes {
     water = tank.territory_of(home)
     expect home.room == water.size
@@ -72,8 +131,15 @@ fn check_territories(tank: Tank) {
 fn run(edit tank: Tank, ticks: Int) {
   for _ in 0..ticks {
     (meetings, meals, homes) = (tank.pecking.meetings.size, tank.food.meals.size, tank.homes.size)
+    var stars = tank.peaceful_days
+    if tank.now % 900 == 899 {
+      stars = if is_day_peaceful(tank) { stars + 1 } else { 0 }
+    }
+
     tank.tick()
+    expect tank.peaceful_days == stars
     check_tank(tank)
+    check_none_overlooked(tank)
     for number in meetings..tank.pecking.meetings.size { check_meeting(tank, number) }
 
     has_same_borders = tank.homes.size == homes
@@ -113,6 +179,24 @@ test "the rules hold whatever the player does" (seed: u64, moves: Moves) {
 
   run(edit tank, 160)
   expect tank.food.meals.size + tank.food.settled.size == 6 * pinches
+}
+
+// The games above seldom last until the evening, and most of their moves are refused.
+test "the rules hold through two busy days" {
+  set_time_limit(120s)
+  seed = u64(each(0..16))
+  var tank = Tank.new(Scape.starting(), seed), held: Stone? = none, player = random.new(~seed)
+  while tank.now < 2 * 900 {
+    run(edit tank, player.between(1, 60))
+    move = Move.all[player.below(Move.all.size)]
+    for _ in 0..10 {
+      make_move(edit tank, edit held, move, player.below(columns)) catch _ { continue }
+      break
+    }
+
+    check_tank(tank)
+    check_territories(tank)
+  }
 }
 
 test "the rules hold when food falls behind a cave and then by its mouth" {
