@@ -46,6 +46,13 @@ pub spec fn Rock.is_apart_from(self, other: Rock) -> Bool {
   @right() < other.left or other.right() < @left or @bottom() < other.top or other.bottom() < @top
 }
 
+// It's on the sand, or at least one of its columns is on one of these rocks.
+pub spec fn Rock.is_supported_by(self, rocks: [Rock]) -> Bool {
+  @bottom() == 15 or any other in rocks {
+    other.top == @bottom() + 1 and max(@left, other.left) <= min(@right(), other.right())
+  }
+}
+
 // Whether the spot is in the rock's box, with this many columns added on each side and half as many
 // rows.
 pub fn Rock.is_within(self, margin: Int, spot: Spot) -> Bool {

@@ -40,9 +40,20 @@ pub type Scape {
   claim every later, rock in @rocks {
     every other in @rocks[..later] { rock.is_apart_from(other) }
   }
+  // No rock hangs in the water.
+  claim every rock in @rocks { rock.is_supported_by(@rocks) }
 
 pub spec fn Scape.count_of(self, shape: Shape) -> Int {
   @rocks.count(rock => rock.stone.shape == shape)
+}
+
+// No rock stands where one of another shape stood, so a cave can be followed by its place.
+spec fn keeps_shapes(before: [Rock], after: [Rock]) -> Bool {
+  every was in before {
+    every rock in after {
+      if rock.is_at_place_of(was) { rock.stone.shape == was.stone.shape }
+    }
+  }
 }
 
 // What's at a spot, going by the rocks and plants alone. A plant grows around a rock.
@@ -116,6 +127,8 @@ pub fn Scape.landing(self, stone: Stone, x: Column) -> Rock {
     result.right() < columns and 3 <= result.top and result.bottom() < rows
   }
 
+  claim if succeeds { result.is_supported_by(@rocks) }
+
   width = stone.shape.width
   left = (x - width / 2).clamp(0, columns - width)
   grounds = List.filled_by(width, across => @ground(left + across))
@@ -149,6 +162,7 @@ pub fn Scape.top_rock(self, x: Column) -> Size? {
 // Takes the highest rock in this column out of the tank.
 pub fn Scape.lift(edit self, x: Column) -> Stone {
   claim if fails { self == old self }
+  claim keeps_shapes(old @rocks, @rocks)
   claim if succeeds {
     every shape: Shape {
       @count_of(shape) + Int(result.shape == shape) == (old self).count_of(shape)
@@ -165,6 +179,7 @@ pub fn Scape.lift(edit self, x: Column) -> Stone {
 
 // Mirrors the highest rock in this column where it stands.
 pub fn Scape.turn(edit self, x: Column) {
+  claim keeps_shapes(old @rocks, @rocks)
   claim every shape: Shape { @count_of(shape) == (old self).count_of(shape) }
 
   at = @top_rock(x) else fail Refusal.no_rock

@@ -20,7 +20,7 @@ test "the glass keeps a rock inside the tank" {
 }
 
 test "a slab bridges two pillars, but topples off the side of one" {
-  expect scape_with([(pillar, 10)]).landing(slab, 14) fails :unbalanced
+  expect scape_with([(pillar, 10)]).landing(slab, each(6, 14)) fails :unbalanced
   expect scape_with([(pillar, 10), (pillar, 18)]).landing(slab, 14).top == 8
 }
 
@@ -59,6 +59,12 @@ test "the top rock of a pile comes off first" {
   expect scape.lift(13) == pillar
   expect scape.lift(13) == slab
   expect scape == Scape.bare()
+}
+
+test "a pillar can't be lifted from under the very end of a slab" {
+  var scape = scape_with([(pillar, 10), (pillar, 22), (slab, 16)])
+  expect scape.rocks[2].left == 11 and scape.rocks[2].right() == 21
+  expect scape.lift(each(9, 23)) fails :weighed_down
 }
 
 test "however rocks are moved, none is lost, overlaps another or hangs in the water" (
