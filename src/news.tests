@@ -80,3 +80,27 @@ test "the same feeding never brings peace to the starting arrangement" {
     expect tank.peaceful_days == 0
   }
 }
+
+test "the report names each trouble, and nothing that was within the rules" {
+  calm = Verdict { day: 1, chases: 5, hungry: [], restless: [] }
+  expect troubles(Verdict { ..calm, chases: 6 }) == ["There were 6 chases."]
+  expect troubles(Verdict { ..calm, restless: [:otto] }) == ["Otto had too little room."]
+  expect troubles(Verdict { ..calm, hungry: [:pip, :moss], restless: [:brutus, :queenie, :otto] })
+    == ["Pip and Moss went hungry.", "Brutus, Queenie and Otto had too little room."]
+}
+
+test "the news of a chase says who won it" {
+  var tank = Tank.new(Scape.starting(), 1), kinds = Set<Bool>()
+  for _ in 0..900 {
+    tank.tick()
+    meeting = tank.pecking.meetings.last() else continue
+    if meeting.at != tank.now { continue }
+
+    _ = kinds.add(meeting.was_fight)
+    verb = if meeting.was_fight { "fights" } else { "spots" }
+    expect latest_chase(tank) is some(line)
+      and line.contains("{meeting.winner.title} {verb} {meeting.loser.title},")
+  }
+
+  expect kinds.size == 2
+}

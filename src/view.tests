@@ -110,6 +110,21 @@ test "o marks each cell that's claimed, and no other" {
   expect marks.has('b') and marks.has('q')
 }
 
+test "rocks and plants are drawn in just the cells that block sight" {
+  var game = Game.new()
+  game.rearrange()
+  screen = game.wait(each(0, 40)).lines().map(line => line.pad_end(200).char_list())
+  tank = game.app.tank
+  for spot in grid.all_spots() {
+    (glyph, cell) = (screen[spot.y + 3][spot.x], tank.scape.cell(spot))
+    expect (glyph is '█' | '▄' | '▀') == (cell == :rock)
+
+    // Cichlids are drawn with parentheses too.
+    is_by_fish = tank.fish.any(one => one.spot.y == spot.y and one.spot.is_within(3, spot))
+    expect (glyph is '(' | ')') == (cell == :leaf) or (is_by_fish and cell == :water)
+  }
+}
+
 // The number just before this text on the screen.
 fn number_before(screen: Str, text: Str) -> Int {
   screen.cut_text(text).0.cut_last(' ').1?.to_int() else panic("no number before {text}")
@@ -131,6 +146,88 @@ test "the diaries on the screen add up to the count of flakes eaten" {
   }
 
   expect in_diaries == eaten and eaten > 10
+}
+
+// A tall screen, late on a first day that has had meals, fights and retreats.
+fn eventful_game() -> Game {
+  var game = Game.new((120, 60))
+  for keys in ["sff", "HHff", "LLLLff"] {
+    _ = game.press(keys)
+    _ = game.wait(40)
+  }
+
+  game
+}
+
+test "each diary on the screen lists its fish's meals and meetings" {
+  var game = eventful_game()
+  (meals, meetings) = (game.app.tank.food.meals, game.app.tank.pecking.meetings)
+  expect meetings.any(meeting => meeting.was_fight)
+    and not meetings.all(meeting => meeting.was_fight)
+  for who in Who.all {
+    (summary, some(entries)) =
+      game.press("\t").cut_text("Meals and meetings") else panic("no diary")
+    eaten = meals.count(meal => meal.eater == who)
+    expect summary.contains("Ate {eaten} flake")
+    expect summary.contains("retreated {meetings.count(meeting => meeting.loser == who)} time")
+    expect entries.lines()
+        .filter(line => line.contains(" Ate "))
+        .sum(line => number_before(line, " flake"))
+      == eaten
+
+    for other in Who.all {
+      won = meetings.filter(meeting => (meeting.winner, meeting.loser) == (who, other))
+      lost = meetings.filter(meeting => (meeting.winner, meeting.loser) == (other, who))
+      expect entries.count("Beat {other.title},") == won.count(meeting => meeting.was_fight)
+      expect entries.count("Chased {other.title},") == won.count(meeting => not meeting.was_fight)
+      expect entries.count("Lost to {other.title},") == lost.count(meeting => meeting.was_fight)
+      expect entries.count("Fled {other.title},") == lost.count(meeting => not meeting.was_fight)
+      if who != other and (who.kind, other.kind) == (:cichlid, :cichlid) {
+        expect summary.contains("{won.size}-{lost.size} with {other.title}")
+      }
+    }
+  }
+}
+
+test "the counts on the screen account for every flake that was dropped" {
+  var game = eventful_game()
+  screen = game.press("f")
+  expect number_before(screen, " sunk") > 0 and number_before(screen, " falling") == 6
+  expect number_before(screen, " eaten") + number_before(screen, " sunk") == 6 * 6
+}
+
+test "the roster shows who has eaten and who is restless" {
+  var game = Game.new()
+  expect game.press("sf").contains("○○○ !   ○○○ !   ○○○ !   ○○      ○○")
+
+  game.press_at(20, "p")
+  roster = game.wait(50).lines()[21].pad_end(200).char_list()
+  tank = game.app.tank
+  expect tank.is_restless(:brutus) and Who.all.any(who => tank.eaten_today(who) == 1)
+  for who in Who.all {
+    belly = roster[8 * Int(who)..][..8]
+    expect belly.count(glyph => glyph == '●') == min(tank.eaten_today(who), who.kind.need)
+    expect belly.has('!') == tank.is_restless(who)
+  }
+}
+
+test "the overlay's legend gives each cichlid's room" {
+  var game = Game.new()
+  _ = game.press("so")
+  screen = game.wait(22)
+  tank = game.app.tank
+  expect tank.homes.size == 3
+  for home in tank.homes {
+    expect screen.contains("{home.owner.title} {tank.territory_of(home).size}")
+  }
+}
+
+test "t turns the rock in the hand, and leaves the one below it" {
+  var game = Game.new()
+  game.press_at(43, " ")
+  game.press_at(14, "t")
+  expect game.app.held?.is_turned == false
+  expect not game.app.tank.scape.rocks[1].stone.is_turned
 }
 
 test "a diary shows favorite places and scrolls back through its entries" {
