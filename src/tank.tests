@@ -69,6 +69,13 @@ test "each morning the jar is full and the fish are hungry again" {
   expect tank.pinches_left == 8 and tank.eaten_today(:pip) == 0
 }
 
+test "food that's left in the jar isn't carried over" {
+  var tank = Tank.new(Scape.bare(), 1)
+  tank.feed(20)
+  tank.run(ticks_per_day)
+  expect tank.pinches_left == 8
+}
+
 test "loaches stay hidden while it's bright, even from food, and eat when it's dim" {
   var tank = Tank.new(Scape.starting(), each(1, 2, 3))
   tank.run(300)
@@ -103,6 +110,28 @@ test "a loach that sees a cichlid goes back into hiding, or cowers if it has no 
   expect tank.plan(:moss).activity == :cowering
   tank.plant_or_pull(20)
   expect tank.plan(:moss) == Plan { activity: :hiding, goal: Spot { x: 20, y: 14 } }
+}
+
+test "a loach stays wary for 50 minutes after it sees a cichlid, or until a worse fright is over" {
+  (frightened_for, wary_for) = each((0, 50), (90, 90))
+  var tank = Tank.new(Scape.bare(), 1)
+  tank.now = bright_ticks
+  tank.fish[Int(Who.moss)].spot = Spot { x: 30, y: 15 }
+  tank.fish[Int(Who.moss)].frighten(tank.now + frightened_for)
+  tank.fish[Int(Who.otto)].spot = Spot { x: 40, y: 15 }
+  _ = tank.plan(:moss)
+
+  tank.fish[Int(Who.otto)].spot = Spot { x: 79, y: 0 }
+  tank.now += wary_for - 1
+  expect tank.plan(:moss).activity == :cowering and not tank.has_appetite(:moss)
+  tank.now += 1
+  expect tank.plan(:moss).activity == :foraging and tank.has_appetite(:moss)
+}
+
+test "a cichlid passes over a nearer cave that it can't get into" {
+  var tank = Tank.new(Scape.bare(), 1)
+  for x in [79, 10] { tank.set_down(Stone { shape: :cave }, x) }
+  expect tank.nearest_free_cave(:otto)?.left == 6
 }
 
 // A tank in which each cichlid has had time to move in.
@@ -167,6 +196,7 @@ test "an intruder goes unchallenged while a plant hides it from the owner" {
 test "the loser flees and is off its food, and the chase ends when it's out of sight" {
   var tank = otto_and(:pip, Spot { x: 28, y: 15 })
   tank.look_for_trouble(:otto)
+  expect tank.pecking.meetings[0].spot == Spot { x: 28, y: 15 }
   expect tank.plan(:otto).activity == :chasing and tank.plan(:pip).activity == :fleeing
   expect not tank.has_appetite(:pip)
 
