@@ -93,6 +93,12 @@ pub fn holds(home: Home, spot: Spot, homes: [Home], scape: Scape, pecking: Pecki
 pub fn extent(home: Home, homes: [Home], scape: Scape, pecking: Pecking) -> List<Spot> {
   claim every spot in result { is_clear(scape, home.cave.mouth(), spot) }
   claim if homes.has(home) and are_caves(homes) {
+    every spot: Spot {
+      result.has(spot) == is_held(home, spot, homes, scape, pecking)
+    }
+  }
+
+  claim if homes.has(home) and are_caves(homes) {
     result.size == room_of(home, homes, scape, pecking)
   }
 
