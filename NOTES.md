@@ -19,6 +19,11 @@ SPEC.md is a short brief, so these were decided here.
 5. A fish claims only water that can be seen from its cave, and the overlay shows just those claims.
 6. No fish is ever inside a rock, and no rock is ever lost.
 7. Every flake that a fish eats is one that its feeding rules allowed at that moment.
+8. A cichlid that's free to challenge does so when it sees an intruder, and a feeding fish takes a flake
+   that it's allowed and can reach.
+9. A day earns a star exactly when every fish ate what it needs, no cichlid ends it restless, and there
+   were no more than five chases.
+10. The starting tank can be won by the player's own moves.
 
 ## Other rules that a player would notice
 - Fish see 40 columns in bright light and 16 in dim. A row counts as two columns. A fish among leaves

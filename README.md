@@ -34,31 +34,56 @@ what's meant for the loaches.
 
 ## What's proved
 
-- **A fish challenges only an intruder that it can see.** The line between them touches no cell of rock
-  or leaf, and sight is always mutual. That those cells match the rocks and plants that you placed is
-  only tested, and so are how far a fish sees, who counts as an intruder and that a challenge does
-  follow.
+- **Only the rocks and plants that you placed block sight.** After every move and every bit of growth,
+  each cell is rock, leaf or water just as those rocks and plants say. Two fish see each other exactly
+  when the line between them touches no rock or leaf, and they're within 40 columns, or 16 in dim light.
+  That the screen draws rocks and leaves in those same cells is only tested.
+- **A fish challenges only an intruder that it can see, and doesn't miss one.** Each cichlid has a look
+  every minute. If it's free to challenge, it does so exactly when it sees an intruder that isn't in a
+  quarrel, and that it doesn't give way to. An intruder is another cichlid, a fish in its water or, if
+  it's restless, any fish within 10 columns. When it's free again after a quarrel or a move, which of
+  several intruders it picks, and the chase itself are only tested.
 - **Backing down goes by sizes and past meetings.** An intruder's choice follows from the two sizes and
   the pair's recorded wins and losses, and from nothing else. Being bigger or having won more never
   makes a fish more timid, two fish never both give way, and one that backs down loses the meeting.
+  The exact point at which a fish gives way, and the odds in a fight, are only tested.
 - **Each flake is eaten once or reaches the bottom.** Every flake that was dropped is in exactly one
-  place: sinking, in one meal, or on the bottom. Each step of sinking takes every flake deeper, and none
-  counts as sunk before the last row. That the tank takes that step on every tick, and that the eater
-  is beside the flake, are only tested.
-- **A fish eats only flakes that its rules allow.** A loach's flake is in the bottom six rows, and the
-  lights are dim. A cichlid's is in water that it holds, unless it's restless, or hungry in dim light. No
-  fish eats a flake that's in a rock. Working out who is hungry, full, frightened or restless is only
-  tested, and so is that a fish does take a flake that it's allowed.
-- **The diaries agree exactly with that count.** A diary's entries add up to its fish's meals, and the
-  ten diaries add up to the flakes eaten. A diary also has one retreat for each meeting that its fish
-  lost. Putting those numbers on the screen is only tested.
-- **A fish claims only water that can be seen from its cave's mouth.** Where the mouth is, how much of
-  that water it claims and the drawing of the overlay are only tested.
+  place: sinking, in one meal, or on the bottom. Every minute takes every flake deeper, and none counts
+  as sunk before the last row. How many are in a pinch and in the jar is only tested.
+- **A fish eats only flakes that its rules allow.** The flake is within two columns or one row of it,
+  and isn't in a rock, and the fish is neither full nor frightened. A loach's flake is in the bottom six
+  rows, and the lights are dim. A cichlid's is in water that it holds, unless it's restless, or hungry in
+  dim light. Hunger and fullness go by the day's recorded meals. What frightens a fish, and for how long,
+  is only tested.
+- **A fish does take a flake that it's allowed.** One that has an appetite and smells such a flake sets
+  out to feed, unless it's in a quarrel, a tetra that's still swallowing, a cichlid with a cave to find,
+  or a loach in bright light or in sight of a cichlid. Each minute, a feeding fish that has swallowed its
+  last flake takes one more if there's one in reach. That it swims to the flake, how long it takes to
+  swallow, and which caves are there to be found are only tested.
+- **The diaries agree exactly with the count of flakes eaten.** A diary's entries add up to its fish's
+  meals, and the ten diaries add up to the flakes eaten. A diary also has one retreat for each meeting
+  that its fish lost. Putting those numbers on the screen is only tested.
+- **A fish claims only water that can be seen from its cave's mouth.** It holds all such water within its
+  reach, apart from what a fish that it gives way to can claim. Its cave is one that's in the tank now,
+  and is no other fish's. It's restless exactly when it holds fewer than 40 cells. Moving in, keeping a
+  cave that's turned and the drawing of the overlay are only tested.
+- **No fish is ever inside a rock.** That holds after every minute and every move, and goes by the one
+  cell that a fish is at, though it's drawn wider. No step cuts a rock's corner. That a fish finds its
+  way around a rock is only tested.
+- **No rock is ever lost.** The three caves, two pillars, slab and boulder are each in the tank or in your
+  hand. No rock overlaps another, hangs in the water or reaches the top three rows. Where a rock would
+  topple, and that there's always somewhere to put one down, are only tested.
+- **A day earns a star exactly when it should.** That's when the records of that day show three flakes
+  for each cichlid, two for each other fish and no more than five chases, and each cichlid ends it
+  holding 40 cells. Any other day ends the run, and nothing else changes it. Showing the stars, and
+  announcing peace at three, are only tested.
+
+A proof says nothing about a call that panics. Indexes and arithmetic that aren't proved safe are checked
+at run time, and so are a few assumptions, such as that a settled cichlid has water to patrol.
 
 ## What's only tested
 
-Generated games check that no fish is ever inside a rock and no rock is lost, and they check each
-challenge against a separate tracing of sight, and each meal against a separate count of hunger and
-room. Swimming, schooling, hiding, favorite places, the daily verdict and the keys have example tests,
-and one test plays a game through to peace. Indexes and arithmetic that aren't proved safe are checked
-at run time.
+Generated games, some of them two days long, work out the cells, each challenge, each meal and each star
+for themselves, and compare those with the program's. Swimming, schooling, hiding, the growth of plants,
+favorite places, the advice and the keys have example tests. One test wins the game from the starting
+tank with the keys alone, on three seeds. That doesn't show that every seed can be won.
