@@ -41,8 +41,8 @@ what's meant for the loaches.
 - **A fish challenges only an intruder that it can see, and doesn't miss one.** Each cichlid has a look
   every minute. If it's free to challenge, it does so exactly when it sees an intruder that isn't in a
   quarrel, and that it doesn't give way to. An intruder is another cichlid, a fish in its water or, if
-  it's restless, any fish within 10 columns. When it's free again after a quarrel or a move, which of
-  several intruders it picks, and the chase itself are only tested.
+  it's restless, any fish within 10 columns. When it's free to challenge, which of several intruders it
+  picks, and the chase itself are only tested.
 - **Backing down goes by sizes and past meetings.** An intruder's choice follows from the two sizes and
   the pair's recorded wins and losses, and from nothing else. Being bigger or having won more never
   makes a fish more timid, two fish never both give way, and one that backs down loses the meeting.
@@ -68,8 +68,8 @@ what's meant for the loaches.
   and is no other fish's. It's restless exactly when it holds fewer than 40 cells. Moving in, keeping a
   cave that's turned and the drawing of the overlay are only tested.
 - **No fish is ever inside a rock.** That holds after every minute and every move, and goes by the one
-  cell that a fish is at, though it's drawn wider. No step cuts a rock's corner. That a fish finds its
-  way around a rock is only tested.
+  cell that a fish is at, though it's drawn wider. That it swims around a rock, and doesn't skip
+  across one, is only tested.
 - **No rock is ever lost.** The three caves, two pillars, slab and boulder are each in the tank or in your
   hand. No rock overlaps another, hangs in the water or reaches the top three rows. Where a rock would
   topple, and that there's always somewhere to put one down, are only tested.
@@ -83,7 +83,7 @@ at run time, and so are a few assumptions, such as that a settled cichlid has wa
 
 ## What's only tested
 
-Generated games, some of them two days long, work out the cells, each challenge, each meal and each star
-for themselves, and compare those with the program's. Swimming, schooling, hiding, the growth of plants,
+Generated games, some of them two days long, check the cells, each challenge, each meal and each star
+against separate code that's written from the rules. Swimming, schooling, hiding, the growth of plants,
 favorite places, the advice and the keys have example tests. One test wins the game from the starting
 tank with the keys alone, on three seeds. That doesn't show that every seed can be won.

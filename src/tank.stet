@@ -115,14 +115,20 @@ pub fn Tank.tick(edit self) {
 
   claim @yesterday == if @now % 900 != 0 { before.yesterday } else { before.today() }
 
-  // Every flake sinks, and every fish gets its chance to bite.
+  // Every flake sinks.
   claim every flake in @food.sinking {
     any earlier in before.food.sinking {
       earlier.number == flake.number and earlier.depth < flake.depth
     }
   }
 
-  claim before Tank.nibble(_, who) { Int(who) == Tank.nibble.calls.size }
+  // Every fish makes a plan, acts on it, and then gets its chance to bite.
+  claim before Tank.nibble(tank, who) {
+    Int(who) == Tank.nibble.calls.size
+      and last Tank.plan(_, who) returned plan
+      and tank.of(who).activity == plan.activity
+  }
+
   claim Tank.nibble.calls.size == Who.all.size
 
   // Every fish looks for trouble, once all have swum.
