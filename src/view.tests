@@ -355,3 +355,14 @@ test "a player can win from the starting tank with the keys alone" {
   expect second.contains("★★☆") and second.contains("Day {mornings.size - 1} was peaceful.")
   expect third.contains("★★★") and third.contains("There is peace in the fish tank")
 }
+
+test "a cichlid is ranked below a smaller one that it gives way to" {
+  var game = Game.new(seed: 72)
+  _ = game.press("s")
+  _ = game.wait(326)
+  pecking = game.app.tank.pecking
+  expect pecking.yields(:brutus, :queenie) and pecking.yields(:queenie, :otto)
+  expect game.press("3").contains("no. 1 in pecking order")
+  expect game.press("2").contains("no. 2 in pecking order")
+  expect game.press("1").contains("no. 3 in pecking order")
+}
