@@ -132,9 +132,23 @@ fn Pecking.record(edit self, meeting: Meeting) {
   @wins.get_or_insert((meeting.winner, meeting.loser), 0) += 1
 }
 
+spec fn Pecking.yields_to_any(self, who: Who, others: [Who]) -> Bool {
+  any other in others { @yields(who, other) }
+}
+
 // The fish from first to last. The fewer others a fish gives way to, the higher it stands. Ties go
 // to the one with fewer losing records, and then to the bigger.
 pub fn Pecking.order(self) -> List<Who> {
+  claim every who: Who { result.count(other => other == who) == 1 }
+
+  // A fish is above one that it gives way to only if all that could have had its place give way
+  // too, which takes a circle of them.
+  claim every at, who in result {
+    if @yields_to_any(who, result[at..]) {
+      every other in result[at..] { @yields_to_any(other, result[at..]) }
+    }
+  }
+
   Who.all.sorted_by(who => {
     betters = Who.all.count(other => @yields(who, other))
     losing_records = Who.all.count(other => @score(who, other).wins < @score(who, other).losses)
