@@ -132,21 +132,43 @@ fn Pecking.record(edit self, meeting: Meeting) {
   @wins.get_or_insert((meeting.winner, meeting.loser), 0) += 1
 }
 
-spec fn Pecking.yields_to_any(self, who: Who, others: [Who]) -> Bool {
-  any other in others { @yields(who, other) }
+// Whether it gives way to some fish that isn't one of these.
+spec fn Pecking.yields_beyond(self, who: Who, above: [Who]) -> Bool {
+  any other: Who { not above.has(other) and @yields(who, other) }
 }
 
-// The fish from first to last. The fewer others a fish gives way to, the higher it stands. Ties go
-// to the one with fewer losing records, and then to the bigger.
-pub fn Pecking.order(self) -> List<Who> {
-  claim every who: Who { result.count(other => other == who) == 1 }
+// A fish comes after all that it gives way to, unless none of those that are left could. That takes
+// a circle of them.
+spec fn Pecking.may_follow(self, who: Who, above: [Who]) -> Bool {
+  not @yields_beyond(who, above)
+    or every other: Who { above.has(other) or @yields_beyond(other, above) }
+}
 
-  // A fish is above one that it gives way to only if all that could have had its place give way
-  // too, which takes a circle of them.
-  claim every at, who in result {
-    if @yields_to_any(who, result[at..]) {
-      every other in result[at..] { @yields_to_any(other, result[at..]) }
-    }
+// The fish from first to last. Each place goes to the best that gives way to none of the rest.
+pub fn Pecking.order(self) -> List<Who> {
+  claim every who: Who { result.count_of(who) == 1 }
+  claim every at, who in result { @may_follow(who, result[..at]) }
+
+  var order = List<Who>(), rest = @by_record()
+  while not rest.is_empty() {
+    invariant every who: Who { order.count_of(who) + rest.count_of(who) == 1 }
+    invariant every at, who in order { @may_follow(who, order[..at]) }
+
+    // In a circle there's no such fish, so the best record breaks it.
+    next = rest.find_where(who => not rest.any(other => @yields(who, other))) else 0
+    prove every who: Who { rest.has(who) == not order.has(who) }
+    prove @may_follow(rest[next], order)
+    order.push(rest.remove(next))
+  }
+
+  order
+}
+
+// The fewer others a fish gives way to, the better its record. Ties go to the one with fewer losing
+// scores, and then to the bigger.
+fn Pecking.by_record(self) -> List<Who> {
+  claim every who: Who { result.count_of(who) == 1 } by {
+    permutation_count_of(result, Who.all, who)
   }
 
   Who.all.sorted_by(who => {

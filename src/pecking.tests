@@ -49,3 +49,15 @@ test "an upset shows in the pecking order at once, though the loser hasn't yet g
   expect not pecking.yields(:queenie, :otto)
     and pecking.order()[..3] == [Who.brutus, :otto, :queenie]
 }
+
+test "cichlids that give way in a circle are ranked from the biggest, and above the other fish" {
+  var pecking = Pecking.new()
+  spot = Spot { x: 0, y: 0 }
+  for (winner, loser) in [(Who.brutus, Who.otto), (:otto, :queenie), (:queenie, :brutus)] {
+    while not pecking.yields(loser, winner) {
+      pecking.record(Meeting { challenger: winner, winner, loser, was_fight: true, at: 0, spot })
+    }
+  }
+
+  expect pecking.order()[..3] == [Who.brutus, :otto, :queenie]
+}
