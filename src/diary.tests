@@ -18,3 +18,14 @@ test "a diary has its own fish's meals and meetings, newest first, with a sittin
     == [Event.chased(:pip, false), :ate(1)]
   expect entries(:moss, food, pecking).is_empty()
 }
+
+test "flakes that are eaten in two parts of the tank aren't put down to one" {
+  var food = Food.new()
+  for (x, at) in [(28, 10), (44, 30)] {
+    food.drop(x)
+    food.eat(0, :pip, at)
+  }
+
+  expect entries(:pip, food, Pecking.new()).map(entry => (Int(entry.spot.x), entry.event))
+    == [(44, Event.ate(1)), (28, :ate(1))]
+}

@@ -366,3 +366,16 @@ test "a cichlid is ranked below a smaller one that it gives way to" {
   expect game.press("2").contains("no. 2 in pecking order")
   expect game.press("1").contains("no. 3 in pecking order")
 }
+
+test "a diary puts breakfast on its own day, however late supper was" {
+  var game = Game.new()
+  _ = game.press("s")
+  _ = game.wait(177)
+  game.press_at(game.app.tank.of(:pip).spot.x, "fff")
+  _ = game.wait(8)
+  tank = game.app.tank
+  expect tank.food.eaten_since(:pip, 0) == 2 and tank.eaten_today(:pip) == 1
+  expect game.press("4")
+    .lines()
+    .any(line => line.contains("d2 08:") and line.contains("Ate 1 flake"))
+}
