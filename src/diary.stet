@@ -5,6 +5,7 @@ import ./daylight { Tick }
 import ./food { Food, Meal }
 import ./grid { Spot }
 import ./pecking { Meeting, Pecking }
+import ./place { Side, side_of }
 
 // Flakes that are eaten within this long of the first make one entry.
 const sitting_ticks = 45
@@ -19,11 +20,28 @@ pub fn Entry.flakes(self) -> Size {
 
 pub fn Entry.is_retreat(self) -> Bool { @event is :retreated(_, _) }
 
+spec fn flakes_written(diary: [Entry], day: Int, side: Side) -> Int {
+  diary.sum(entry => if entry.at / 900 == day and side_of(entry.spot) == side {
+    entry.flakes()
+  } else {
+    0
+  })
+}
+
+spec fn flakes_eaten(who: Who, meals: [Meal], day: Int, side: Side) -> Int {
+  meals.count(meal => meal.eater == who and meal.at / 900 == day and side_of(meal.spot) == side)
+}
+
 // The entries, newest first.
 pub fn entries(who: Who, food: Food, pecking: Pecking) -> List<Entry> {
   claim result.sum(entry => entry.flakes()) == food.meals.count(meal => meal.eater == who)
   claim result.count(entry => entry.is_retreat())
     == pecking.meetings.count(meeting => meeting.loser == who)
+
+  // Each flake is put down to the day and the part of the tank in which it was eaten.
+  claim every day: Int, side: Side {
+    flakes_written(result, day, side) == flakes_eaten(who, food.meals, day, side)
+  }
 
   var all = meal_entries(who, food.meals) + meeting_entries(who, pecking.meetings)
   all.sort_by(entry => -entry.at)
