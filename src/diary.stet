@@ -1,13 +1,13 @@
 // A fish's diary. It's read from the account of flakes and the list of meetings, and isn't stored,
 // so it can't drift away from either.
 import ./cast { Who }
-import ./daylight { Tick }
+import ./daylight { Tick, day_of }
 import ./food { Food, Meal }
 import ./grid { Spot }
 import ./pecking { Meeting, Pecking }
 import ./place { Side, side_of }
 
-// Flakes that are eaten within this long of the first make one entry.
+// The longest that one entry's meal can last.
 const sitting_ticks = 45
 
 pub type Event = ate(Size) | retreated(from: Who, was_fight: Bool) | chased(Who, was_fight: Bool)
@@ -58,6 +58,9 @@ pub proof fn diaries_agree(food: Food) {
 fn meal_entries(who: Who, meals: [Meal]) -> List<Entry> {
   claim result.sum(entry => entry.flakes()) == meals.count(meal => meal.eater == who)
   claim result.count(entry => entry.is_retreat()) == 0
+  claim every day: Int, side: Side {
+    flakes_written(result, day, side) == flakes_eaten(who, meals, day, side)
+  }
 
   var sittings = List<Entry>()
   for meal in meals {
@@ -65,7 +68,7 @@ fn meal_entries(who: Who, meals: [Meal]) -> List<Entry> {
 
     if sittings.last() is some(last)
         and last.event is :ate(flakes)
-        and meal.at - last.at < sitting_ticks {
+        and is_same_sitting(last, meal) {
       sittings[sittings.size - 1].event = :ate(flakes + 1)
     } else {
       sittings.push(Entry { at: meal.at, spot: meal.spot, event: :ate(1) })
@@ -75,8 +78,16 @@ fn meal_entries(who: Who, meals: [Meal]) -> List<Entry> {
   sittings
 }
 
+// An entry shows one day and one part of the tank, so those have to be true of all its flakes.
+fn is_same_sitting(entry: Entry, meal: Meal) -> Bool {
+  meal.at - entry.at < sitting_ticks
+    and day_of(meal.at) == day_of(entry.at)
+    and side_of(meal.spot) == side_of(entry.spot)
+}
+
 fn meeting_entries(who: Who, meetings: [Meeting]) -> List<Entry> {
   claim result.sum(entry => entry.flakes()) == 0
+  claim every day: Int, side: Side { flakes_written(result, day, side) == 0 }
   claim result.count(entry => entry.is_retreat()) == meetings.count(meeting => meeting.loser == who)
 
   var quarrels = List<Entry>()
