@@ -29,3 +29,13 @@ test "flakes that are eaten in two parts of the tank aren't put down to one" {
   expect entries(:pip, food, Pecking.new()).map(entry => (Int(entry.spot.x), entry.event))
     == [(44, Event.ate(1)), (28, :ate(1))]
 }
+
+test "a fish that's chased off as it bites has the retreat after the meal" {
+  var food = Food.new(), pecking = Pecking.new(), rng = random.new(1)
+  food.drop(7)
+  food.eat(0, :pip, 30)
+  fish = Who.all.map(who => Fish.new(who, Spot { x: 7, y: 0 }))
+  _ = pecking.challenge(:otto, :pip, fish, Scape.bare(), 30, edit rng)
+  expect entries(:pip, food, pecking).map(entry => entry.event)
+    == [Event.retreated(:otto, false), :ate(1)]
+}
