@@ -20,6 +20,11 @@ pub fn Entry.flakes(self) -> Size {
 
 pub fn Entry.is_retreat(self) -> Bool { @event is :retreated(_, _) }
 
+// In each minute, all the bites come before any challenge.
+spec fn Entry.is_before(self, other: Entry) -> Bool {
+  @at < other.at or (@at == other.at and @event is :ate(_) and other.event is not :ate(_))
+}
+
 spec fn flakes_written(diary: [Entry], day: Int, side: Side) -> Int {
   diary.sum(entry => if entry.at / 900 == day and side_of(entry.spot) == side {
     entry.flakes()
@@ -41,6 +46,10 @@ pub fn entries(who: Who, food: Food, pecking: Pecking) -> List<Entry> {
   // Each flake is put down to the day and the part of the tank in which it was eaten.
   claim every day: Int, side: Side {
     flakes_written(result, day, side) == flakes_eaten(who, food.meals, day, side)
+  }
+
+  claim every older, entry in result {
+    every newer in result[..older] { not newer.is_before(entry) }
   }
 
   var all = meal_entries(who, food.meals) + meeting_entries(who, pecking.meetings)
