@@ -53,7 +53,7 @@ pub fn entries(who: Who, food: Food, pecking: Pecking) -> List<Entry> {
   }
 
   var all = meal_entries(who, food.meals) + meeting_entries(who, pecking.meetings)
-  all.sort_by(entry => -entry.at)
+  all.sort_by(entry => (-entry.at, entry.event is :ate(_)))
   all
 }
 
