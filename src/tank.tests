@@ -405,3 +405,20 @@ test "the first minute of a day counts toward that day, and the last toward no l
   tank.run(ticks_per_day)
   expect tank.peaceful_days == 2 and tank.yesterday?.chases == 5
 }
+
+test "cichlids move in when the way to each free cave leads nearer to the other" {
+  var tank = Tank.new(Scape.starting(), 1)
+  tank.run_until("16:40")
+  for (from, to) in [(43, 43), (72, 33), (62, 35)] { tank.set_down(tank.lift(from), to) }
+  tank.run(ticks_per_day)
+  expect tank.homes.size == 3
+}
+
+test "a loach finds cover when the way to each plant leads nearer to the other" {
+  var tank = Tank.new(Scape.starting(), 1)
+  for (from, to) in [(43, 25), (78, 12)] { tank.set_down(tank.lift(from), to) }
+  for x in [29, 8] { tank.plant_or_pull(x) }
+  tank.fish[Int(Who.moss)].spot = Spot { x: 14, y: 7 }
+  tank.run(110)
+  expect tank.scape.cell(tank.of(:moss).spot) == :leaf
+}
