@@ -422,3 +422,65 @@ test "a loach finds cover when the way to each plant leads nearer to the other" 
   tank.run(110)
   expect tank.scape.cell(tank.of(:moss).spot) == :leaf
 }
+
+// The fewest steps to the goal from each cell that has a way there, apart from the program's
+// search.
+fn steps_to(scape: Scape, goal: Spot) -> Map<Spot, Int> {
+  var steps = Map<Spot, Int>(), queue = Deque<(Spot, Int)>()
+  steps[goal] = 0
+  queue.push_back((goal, 0))
+  while queue.pop_front() is some((here, taken)) {
+    for x in here.x - 1..=here.x + 1 {
+      for y in here.y - 1..=here.y + 1 {
+        next = spot_at(x, y) else continue
+        passed = [next, Spot { x: here.x, y: next.y }, Spot { x: next.x, y: here.y }]
+        if steps.has(next) or passed.any(spot => scape.cell(spot) == :rock) { continue }
+
+        steps[next] = taken + 1
+        queue.push_back((next, taken + 1))
+      }
+    }
+  }
+
+  steps
+}
+
+// The starting tank with its rocks piled up at random, and up to six plants.
+fn jumbled_tank(edit rng: random.Rng) -> Tank {
+  var scape = Scape.starting()
+  for _ in 0..40 {
+    var moved = scape
+    var stone = moved.lift(rng.below(columns)) catch _ { continue }
+    stone.is_turned = rng.below(2) == 0
+    moved.set_down(stone, rng.below(columns)) catch _ { continue }
+    scape = moved
+  }
+
+  scape.plant_or_pull(53)
+  for _ in 0..rng.below(7) { scape.plant_or_pull(rng.below(columns)) }
+  Tank.new(scape, 1)
+}
+
+test "wherever a fish seeks a cave or cover from, it has less far to go after a step" {
+  set_time_limit(120s)
+  var rng = random.new(u64(each(0..12)))
+  var tank = jumbled_tank(edit rng)
+  var charts = Map<Spot, Map<Spot, Int>>()
+  var trips = Map<Spot, (Spot, Int)>()
+  who = each(Who.moss, Who.otto)
+  for here in steps_to(tank.scape, Spot { x: 0, y: 0 }).keys() {
+    var placed = copy tank
+    placed.fish[Int(who)].spot = here
+    plan = placed.plan(who)
+    goal = if placed.home_of(who) is none { plan.goal } else { here }
+    steps = charts.get_or_insert_by(goal, () => steps_to(tank.scape, goal)).get(here)
+    trips[here] = (goal, steps else panic("it can't get to its goal"))
+  }
+
+  for here, (goal, steps) in trips {
+    if here == goal { continue }
+
+    next = next_step(tank.scape, here, goal) else panic("it stopped short")
+    expect trips.get(next) is some((_, steps_after)) and steps_after < steps
+  }
+}
