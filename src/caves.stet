@@ -55,9 +55,8 @@ fn Tank.cichlid_plan(edit self, who: Who) -> Plan {
 }
 
 fn Tank.nearest_free_cave(self, who: Who) -> Rock? {
-  here = @of(who).spot
-  @scape.rocks
-    .filter(rock => rock.stone.shape == :cave and not @homes.any(home => home.cave == rock))
-    .filter(cave => here == cave.den() or next_step(@scape, here, cave.den()) is not none)
-    .min_by(cave => here.distance_squared(cave.den()))
+  free = @scape.rocks.filter(
+    rock => rock.stone.shape == :cave and not @homes.any(home => home.cave == rock)
+  )
+  free[try find_nearest(@scape, @of(who).spot, free.map(cave => cave.den()))]
 }

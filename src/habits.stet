@@ -87,15 +87,18 @@ fn Tank.loach_plan(edit self, who: Who) -> Plan {
   Plan { activity: :foraging, goal: @of(who).waypoint }
 }
 
-// Heads for the foot of the nearest plant, or for a corner if there's none.
+// Heads for the foot of the nearest plant, or for a corner if there's none. A loach that's walled
+// in cowers where it is.
 fn Tank.hiding_plan(self, who: Who) -> Plan {
   here = @of(who).spot
   roots = @scape.plants.map(plant => @bed(who, plant.root))
-  if roots.min_by(spot => here.distance_squared(spot)) is some(goal) {
-    return Plan { activity: :hiding, goal }
+  if find_nearest(@scape, here, roots) is some(at) {
+    return Plan { activity: :hiding, goal: roots[at] }
   }
 
-  Plan { activity: :cowering, goal: @bed(who, if here.x < columns / 2 { 2 } else { columns - 3 }) }
+  corners = [@bed(who, 2), @bed(who, columns - 3)]
+  corner = find_nearest(@scape, here, corners).map(at => corners[at])
+  Plan { activity: :cowering, goal: corner else here }
 }
 
 // Where a loach lies in this column. The two share a plant by lying one above the other.

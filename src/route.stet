@@ -28,20 +28,39 @@ pub fn next_step(scape: Scape, from: Spot, goal: Spot) -> Spot? {
     arrivals = choices.filter(spot => is_reached[spot.index()])
     if arrivals.min_by(spot => spot.distance_squared(goal)) is some(best) { return best }
 
-    var next_ring = List<Spot>()
-    for spot in ring {
-      for (across, down) in directions {
-        if step(scape, spot, across, down) is some(next) and not is_reached[next.index()] {
-          is_reached[next.index()] = true
-          next_ring.push(next)
-        }
-      }
-    }
-
-    ring = next_ring
+    ring = spread(scape, ring, edit is_reached)
   }
 
   none
+}
+
+// The position in `goals` of the one that's fewest steps away, or none if there's no way to any. By
+// straight lines, a step around a rock toward one goal could make another nearer, and a fish would
+// go back and forth between them.
+pub fn find_nearest(scape: Scape, from: Spot, goals: [Spot]) -> Size? {
+  var is_reached = [false; columns * rows], ring: List<Spot> = [from]
+  is_reached[from.index()] = true
+  while not ring.is_empty() {
+    if goals.find_where(goal => is_reached[goal.index()]) is some(at) { return at }
+    ring = spread(scape, ring, edit is_reached)
+  }
+
+  none
+}
+
+// Marks and returns the cells that are a step from this ring, and hadn't been reached.
+fn spread(scape: Scape, ring: [Spot], edit is_reached: [Bool; columns * rows]) -> List<Spot> {
+  var next_ring = List<Spot>()
+  for spot in ring {
+    for (across, down) in directions {
+      if step(scape, spot, across, down) is some(next) and not is_reached[next.index()] {
+        is_reached[next.index()] = true
+        next_ring.push(next)
+      }
+    }
+  }
+
+  next_ring
 }
 
 fn steps_from(scape: Scape, from: Spot) -> List<Spot> {

@@ -9,7 +9,7 @@ import ./food { Food }
 import ./grid { Column, Row, Spot, columns, rows, spot_at }
 import ./pecking { Meeting, Pecking }
 import ./rock { Rock, Stone }
-import ./route { next_step }
+import ./route { find_nearest }
 import ./scape { Scape }
 import ./sight { can_see }
 import ./territory { Home, survey }

@@ -1,4 +1,5 @@
 import ./daylight { bright_ticks, clock_time, ticks_per_day }
+import ./route { next_step }
 
 fn Tank.run(edit self, ticks: Int) {
   for _ in 0..ticks { @tick() }
@@ -110,6 +111,14 @@ test "a loach that sees a cichlid goes back into hiding, or cowers if it has no 
   expect tank.plan(:moss).activity == :cowering
   tank.plant_or_pull(20)
   expect tank.plan(:moss) == Plan { activity: :hiding, goal: Spot { x: 20, y: 14 } }
+}
+
+test "a loach that's walled in cowers where it is" {
+  var tank = Tank.new(Scape.bare(), 1)
+  tank.plant_or_pull(60)
+  tank.fish[Int(Who.moss)].spot = Spot { x: 77, y: 15 }
+  tank.set_down(Stone { shape: :cave }, 79)
+  expect tank.plan(:moss) == Plan { activity: :cowering, goal: Spot { x: 77, y: 14 } }
 }
 
 test "a loach stays wary for 50 minutes after it sees a cichlid, or until a worse fright is over" {
