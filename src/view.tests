@@ -379,3 +379,11 @@ test "a diary puts breakfast on its own day, however late supper was" {
     .lines()
     .any(line => line.contains("d2 08:") and line.contains("Ate 1 flake"))
 }
+
+test "beside a diary, the morning report still says how many days are left" {
+  var game = Game.new()
+  game.rearrange()
+  while game.app.tank.peaceful_days == 0 { _ = game.keep_for_a_day() }
+  screen = game.press("1")
+  expect screen.contains("2 more like that") and screen.contains("hold.")
+}
