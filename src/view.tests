@@ -1,4 +1,5 @@
 // A Session runs the view with no terminal.
+import ./news
 
 type Game { app: App, session: ui.Session }
 
@@ -386,4 +387,34 @@ test "beside a diary, the morning report still says how many days are left" {
   while game.app.tank.peaceful_days == 0 { _ = game.keep_for_a_day() }
   screen = game.press("1")
   expect screen.contains("2 more like that") and screen.contains("hold.")
+}
+
+// Every word of the report is on the screen, in order, however much of the tank is in view.
+fn check_report_fits(app: App) {
+  for tank_width in 12..=columns by 4 {
+    for (width, keys) in [(tank_width, ""), (tank_width + panels.diary_width, "1")] {
+      var game = Game { app, session: ui.Session.new((width, 24)) }
+      var rest = game.press(keys)
+      expect width < columns or not rest.contains("…")
+      for word in news.morning_report(app.tank).join(" ").words() {
+        expect rest.contains(word)
+        rest = rest.cut_text(word).1 else panic("it was there")
+      }
+    }
+  }
+}
+
+test "no morning's report is cut off, at any width" {
+  set_time_limit(120s)
+  var winning = Game.new(), losing = Game.new()
+  winning.rearrange()
+  while winning.app.tank.peaceful_days < 3 {
+    _ = winning.keep_for_a_day()
+    check_report_fits(winning.app)
+  }
+
+  for x in [20, 37, 56] { losing.press_at(x, "p") }
+  _ = losing.press("s")
+  expect losing.wait(180).contains("Brutus, Queenie and Otto had too little room.")
+  check_report_fits(losing.app)
 }
