@@ -3,6 +3,7 @@ part diary_page, help
 
 import extra/term_ui as ui
 import extra/tui { Frame, Run, Style }
+import unicode/wrapping
 import ./app { App }
 import ./cast { Who }
 import ./daylight { clock_time, day_of }
@@ -92,11 +93,17 @@ fn claims_legend(tank: Tank) -> Text {
 
 // Puts the report on yesterday over the top of the water.
 pub fn morning_report(edit frame: Frame, tank: Tank) {
-  lines = news.morning_report(tank)
-  width = lines.map(line => Int(line.char_count())).max() else return
-  left = (frame.columns - width) / 2
-  for at, line in lines {
+  var lines = List<(Text, Tint)>()
+  for at, text in news.morning_report(tank) {
     tint = if at > 0 { gray } else if tank.peaceful_days > 0 { green } else { red }
+    for line in wrapping.at_spaces(text, F64(frame.columns), word => F64(word.char_count())) {
+      lines.push((line, tint))
+    }
+  }
+
+  width = lines.map(((line, _)) => Int(line.char_count())).max() else return
+  left = (frame.columns - width) / 2
+  for at, (line, tint) in lines {
     frame.put(left - 2, 3 + at, " ".repeat(width + 4), paper)
     frame.put(left + (width - line.char_count()) / 2, 3 + at, line, inked("", tint).style)
   }
