@@ -8,6 +8,9 @@ const smell_distance = 20
 pub type JarEmpty {}
 
 pub fn Tank.feed(edit self, x: Column) {
+  claim fails == (old @pinches_left == 0)
+  claim @food.dropped == old @food.dropped + if succeeds { 6 } else { 0 }
+
   if @pinches_left == 0 { fail JarEmpty {} }
 
   @pinches_left -= 1

@@ -39,6 +39,10 @@ pub type Tank {
   // Nothing is recorded ahead of its time.
   claim every meal in @food.meals { meal.at <= @now }
   claim every meeting in @pecking.meetings { meeting.at <= @now }
+  // No meal or meeting is ever forgotten or rewritten, and nor is a flake that was dropped.
+  claim every method { @food.meals.starts_with(old @food.meals) }
+  claim every method { @pecking.meetings.starts_with(old @pecking.meetings) }
+  claim every method except [feed] { @food.dropped == old @food.dropped }
   // Only time earns a star or takes one away.
   claim every method except [tick, end_day] { @peaceful_days == old @peaceful_days }
 
