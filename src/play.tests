@@ -4,7 +4,7 @@ import random
 import ./cast { Who }
 import ./daylight { bright_ticks }
 import ./food { Meal }
-import ./grid { Column, Spot, columns, rows }
+import ./grid { Column, Spot, columns, rows, spot_at }
 import ./rock { Rock, Stone }
 import ./scape { Cell, Scape }
 import ./tank { Tank }
@@ -111,6 +111,22 @@ fn check_meal(tank: Tank, meal: Meal, has_same_borders: Bool) {
   }
 }
 
+fn is_one_stroke(scape: Scape, from: Spot, to: Spot) -> Bool {
+  passed = [to, Spot { x: from.x, y: to.y }, Spot { x: to.x, y: from.y }]
+  (to.x - from.x).abs() <= 1
+    and (to.y - from.y).abs() <= 1
+    and passed.all(spot => scape.cell(spot) != :rock)
+}
+
+// In a minute a fish makes two strokes at most, and neither crosses a rock or cuts its corner.
+fn check_swim(scape: Scape, from: Spot, to: Spot) {
+  expect [-1, 0, 1].any(across => [-1, 0, 1].any(down => {
+    spot_at(from.x + across, from.y + down) is some(via)
+      and is_one_stroke(scape, from, via)
+      and is_one_stroke(scape, via, to)
+  }))
+}
+
 fn check_tank(tank: Tank) {
   expect tank.fish.all(one => tank.scape.cell(one.spot) != :rock)
   for home in tank.homes {
@@ -136,7 +152,9 @@ fn run(edit tank: Tank, ticks: Int) {
       stars = if is_day_peaceful(tank) { stars + 1 } else { 0 }
     }
 
+    spots = tank.fish.map(one => one.spot)
     tank.tick()
+    for at, one in tank.fish { check_swim(tank.scape, spots[at], one.spot) }
     expect tank.peaceful_days == stars
     check_tank(tank)
     check_none_overlooked(tank)
@@ -223,4 +241,16 @@ test "left as it starts, the tank is full of chases and the cichlids settle thei
   expect Who.all.any(
     who => who.kind == :cichlid and Who.all.any(other => tank.pecking.yields(who, other))
   )
+}
+
+test "a fish that's walled in stays there until the wall is lifted" {
+  var tank = Tank.new(Scape.starting(), 1)
+  while tank.home_of(:brutus) is none { run(edit tank, 1) }
+  tank.set_down(tank.lift(1), 20)
+  run(edit tank, 900)
+  expect tank.home_of(:brutus) is some(home) and home.cave.is_within(0, tank.of(:brutus).spot)
+
+  _ = tank.lift(20)
+  while tank.of(:brutus).spot.x < 19 and tank.now < 1800 { run(edit tank, 1) }
+  expect tank.of(:brutus).spot.x >= 19
 }
