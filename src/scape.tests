@@ -109,3 +109,15 @@ test "there are six plants, and one that's pulled up can be planted again" {
   scape.plant_or_pull(70)
   expect scape.cell(Spot { x: 10, y: 15 }) == :water and scape.cell(Spot { x: 70, y: 15 }) == :leaf
 }
+
+test "a rock stays on a pillar exactly when its middle is over it" {
+  stone = Stone { shape: each(Shape.all) }
+  (scape, reach) = (scape_with([(pillar, 40)]), stone.shape.width / 2 + 1)
+  for x in 40 - reach..=40 + reach {
+    if 39 <= x <= 41 {
+      expect scape.landing(stone, x).bottom() == 9
+    } else {
+      expect scape.landing(stone, x) fails :unbalanced
+    }
+  }
+}
