@@ -61,3 +61,14 @@ test "cichlids that give way in a circle are ranked from the biggest, and above 
 
   expect pecking.order()[..3] == [Who.brutus, :otto, :queenie]
 }
+
+test "Brutus wins about eight fights to Otto's six, whoever starts them" {
+  (challenger, intruder) = each((Who.brutus, Who.otto), (Who.otto, Who.brutus))
+  var rng = random.new(1), wins = 0
+  for _ in 0..14_000 {
+    var pecking = Pecking.new()
+    wins += Int(pecking.meet(challenger, intruder, edit rng).winner == :brutus)
+  }
+
+  expect 7800 < wins < 8200
+}

@@ -213,6 +213,27 @@ test "the loser flees and is off its food, and the chase ends when it's out of s
   expect tank.plan(:otto).activity != :chasing
 }
 
+test "of two intruders, the nearer is challenged" {
+  (near, far) = each((Who.pip, Who.zip), (Who.zip, Who.pip))
+  var tank = otto_and(near, Spot { x: 22, y: 15 })
+  tank.fish[Int(far)].spot = Spot { x: 28, y: 15 }
+  expect tank.intruder_for(:otto) == near
+}
+
+test "after a challenge the winner rests for 70 minutes, and only the loser fasts, for 90" {
+  var tank = otto_and(:pip, Spot { x: 28, y: 15 })
+  tank.look_for_trouble(:otto)
+  for minutes in 1..=90 {
+    tank.now += 1
+    for who in [Who.otto, :pip] { _ = tank.plan(who) }
+    expect tank.has_appetite(:otto) and tank.has_appetite(:pip) == (minutes == 90)
+
+    var tried = copy tank
+    tried.look_for_trouble(:otto)
+    expect tried.pecking.meetings.size == if minutes < 70 { 1 } else { 2 }
+  }
+}
+
 test "a tetra that has taken a flake rejoins the school until it has swallowed" {
   var tank = Tank.new(Scape.bare(), 1)
   tank.feed(tank.of(:pip).spot.x)
