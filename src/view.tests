@@ -1,5 +1,7 @@
 // A Session runs the view with no terminal.
+import ./daylight { clock_time }
 import ./news
+import ./place { Place, place_of, side_of }
 
 type Game { app: App, session: ui.Session }
 
@@ -366,6 +368,13 @@ test "a cichlid is ranked below a smaller one that it gives way to" {
   expect game.press("3").contains("no. 1 in pecking order")
   expect game.press("2").contains("no. 2 in pecking order")
   expect game.press("1").contains("no. 3 in pecking order")
+
+  // The legend comes up once no chase is in the news.
+  _ = game.press("do")
+  while news.latest_chase(game.app.tank) is not none { _ = game.wait(1) }
+  legend = game.press("").lines()[22]
+  expect legend.words().filter(word => Who.all.any(who => who.title == word))
+    == ["Otto", "Queenie", "Brutus"]
 }
 
 test "a diary puts breakfast on its own day, however late supper was" {
@@ -417,4 +426,46 @@ test "no morning's report is cut off, at any width" {
   _ = losing.press("s")
   expect losing.wait(180).contains("Brutus, Queenie and Otto had too little room.")
   check_report_fits(losing.app)
+}
+
+test "a diary shows when and where each thing happened, and the share of time in each place" {
+  var game = Game.new((120, 60)), trail = List<grid.Spot>(), minutes = Map<Place, Int>()
+  for x in [20, 30] { game.press_at(x, "f") }
+  for _ in 0..400 {
+    _ = game.wait(1)
+    spot = game.app.tank.of(:pip).spot
+    trail.push(spot)
+    minutes.increment(place_of(game.app.tank.scape, spot))
+  }
+
+  screen = game.press("4")
+  meal = game.app.tank.food.meals.first_where(meal => meal.eater == :pip) else panic("no meal")
+  expect screen.lines().any(line => {
+    line.contains("d1 {clock_time(meal.at)} Ate ") and line.contains(", {side_of(meal.spot).words}")
+  })
+
+  retreats = game.app.tank.pecking.meetings.filter(meeting => meeting.loser == :pip)
+  expect not retreats.is_empty()
+  for retreat in retreats {
+    side = side_of(trail[retreat.at - 1])
+    expect screen.contains("d1 {clock_time(retreat.at)} Fled {retreat.winner.title}, {side.words}")
+  }
+
+  favorite = minutes.entry_list().max_by(entry => entry.value) else panic("it was somewhere")
+  expect screen.contains(
+    " {favorite.value / 4}% {favorite.key.setting.words}, {favorite.key.side.words}"
+  )
+}
+
+test "flakes are drawn just where they are, unless a rock or a leaf hides them" {
+  var game = Game.new()
+  for x in [0, 14, 53] { game.press_at(x, "f") }
+  for _ in 0..16 {
+    screen = game.wait(10).lines().map(line => line.pad_end(200).char_list())
+    tank = game.app.tank
+    for spot in grid.all_spots() {
+      has_flake = tank.food.sinking.any(flake => flake.spot() == spot)
+      expect (screen[spot.y + 3][spot.x] == '*') == (has_flake and tank.scape.cell(spot) == :water)
+    }
+  }
 }
