@@ -8,14 +8,22 @@ SPEC.md is a short brief, so these were decided here.
   rocks, plants and food.
 - It doesn't ask for saving, so each run starts a new tank and touches no file.
 - It doesn't say how quickly a loach takes fright. Here it looks for cichlids once a minute, before it
-  swims. So one that darts into a cichlid's view can still take a flake in that minute.
+  swims. So one that darts into a cichlid's view can still take a flake in that minute, as about one
+  loach's meal in 25 is. It could look again before it bites, which would make loaches harder to feed.
+- It doesn't say how to rank three cichlids that give way in a circle. Here the biggest is put first.
+  They could be shown as level.
+- It doesn't say whether a fish knows that a flake is behind a wall. Here it goes by smell, and waits
+  while the nearest flake is one that it can't get to. It could turn to another.
+- It doesn't say what a narrow screen shows. Here it follows the fish whose diary is open until the hand
+  moves, and Space, `t`, `p` and `f` act at the hand even if that's out of view. They could bring the
+  view back to the hand first.
 
 ## Rules that must always hold
 1. A fish challenges only an intruder that it can see. It never sees through a rock or a plant.
 2. Whether a fish backs down depends only on the two sizes and on how their past meetings went.
    Being bigger, or having won more, never makes a fish more timid.
 3. Each flake is eaten once or reaches the bottom. None is eaten twice, and none goes missing.
-4. The diaries agree exactly with the count of flakes eaten.
+4. The diaries agree exactly with the count of flakes eaten, on each day and in each part of the tank.
 5. A fish claims only water that can be seen from its cave, and the overlay shows just those claims.
 6. No fish is ever inside a rock, and no rock is ever lost.
 7. Every flake that a fish eats is one that its feeding rules allowed at that moment.
@@ -24,6 +32,8 @@ SPEC.md is a short brief, so these were decided here.
 9. A day earns a star exactly when every fish ate what it needs, no cichlid ends it restless, and there
    were no more than five chases.
 10. The starting tank can be won by the player's own moves.
+11. No fish ranks above one that it gives way to, unless some give way in a circle.
+12. A fish that's left to seek a cave or cover gets there, if there's a way.
 
 ## Other rules that a player would notice
 - Fish see 40 columns in bright light and 16 in dim. A row counts as two columns. A fish among leaves
@@ -37,6 +47,12 @@ SPEC.md is a short brief, so these were decided here.
   way to.
 - A fish backs down if its size, less the other's, plus twice its lead in their meetings, is -3 or less.
   Otherwise they fight, and the odds go by size. Meetings are never forgotten.
+- Where giving way doesn't settle the pecking order, the fish that gives way to fewer comes first, then
+  the one that has a losing score against fewer, and then the bigger.
+- A fish makes for the free cave, plant or corner that's fewest steps away. A loach that's walled in
+  cowers where it is.
+- Flakes that are eaten within 45 minutes of the first, on the same day and in the same fifth of the
+  tank, make one entry in a diary.
 - A chase ends when the chaser loses sight of the loser. The loser is off its food for a while.
 - A cichlid needs 3 flakes a day and the others need 2, but all will eat more. The jar has 8 pinches of
   6 flakes each morning. Fish smell food from 20 columns, seen or not.

@@ -47,9 +47,13 @@ what's meant for the loaches.
   the pair's recorded wins and losses, and from nothing else. Being bigger or having won more never
   makes a fish more timid, two fish never both give way, and one that backs down loses the meeting.
   The exact point at which a fish gives way, and the odds in a fight, are only tested.
+- **The pecking order follows who gives way.** It lists each fish once, below all that it gives way to,
+  unless some give way in a circle. No meeting is ever forgotten. Ties, where a circle is broken and
+  showing the order are only tested.
 - **Each flake is eaten once or reaches the bottom.** Every flake that was dropped is in exactly one
   place: sinking, in one meal, or on the bottom. Every minute takes every flake deeper, and none counts
-  as sunk before the last row. How many are in a pinch and in the jar is only tested.
+  as sunk before the last row. A pinch adds six to the count, nothing else changes it, and no meal is ever
+  forgotten. How many pinches are in the jar is only tested.
 - **A fish eats only flakes that its rules allow.** The flake is within two columns or one row of it,
   and isn't in a rock, and the fish is neither full nor frightened. A loach's flake is in the bottom six
   rows, and the lights are dim. A cichlid's is in water that it holds, unless it's restless, or hungry in
@@ -61,8 +65,9 @@ what's meant for the loaches.
   last flake takes one more if there's one in reach. That it swims to the flake, how long it takes to
   swallow, and which caves are there to be found are only tested.
 - **The diaries agree exactly with the count of flakes eaten.** A diary's entries add up to its fish's
-  meals, and the ten diaries add up to the flakes eaten. A diary also has one retreat for each meeting
-  that its fish lost. Putting those numbers on the screen is only tested.
+  meals, for each day and each part of the tank, and the ten diaries add up to the flakes eaten. A diary
+  is newest first, and has one retreat for each meeting that its fish lost. Where the parts of the tank
+  begin and end, an entry's exact minute and putting it all on the screen are only tested.
 - **A fish claims only water that can be seen from its cave's mouth.** It holds all such water within its
   reach, apart from what a fish that it gives way to can claim. Its cave is one that's in the tank now,
   and is no other fish's. It's restless exactly when it holds fewer than 40 cells. Moving in, keeping a
@@ -83,7 +88,8 @@ at run time, and so are a few assumptions, such as that a settled cichlid has wa
 
 ## What's only tested
 
-Generated games, some of them two days long, check the cells, each challenge, each meal and each star
-against separate code that's written from the rules. Swimming, schooling, hiding, the growth of plants,
-favorite places, the advice and the keys have example tests. One test wins the game from the starting
-tank with the keys alone, on three seeds. That doesn't show that every seed can be won.
+Generated games, some of them two days long, check the cells and each swim, challenge, meal and star
+against separate code that's written from the rules. In twelve random tanks, a fish that seeks a cave or
+cover gets nearer with every step, from every cell that's open to the surface. Schooling, hiding, the
+growth of plants, favorite places, the advice and the keys have example tests. One test wins the game
+from the starting tank with the keys alone, on three seeds. That doesn't show that every seed can be won.
