@@ -7,16 +7,6 @@ SPEC.md is a short brief, so these were decided here.
 - It doesn't say who dims the lights. Here they're on a timer, since the brief gives the player only
   rocks, plants and food.
 - It doesn't ask for saving, so each run starts a new tank and touches no file.
-- It doesn't say how quickly a loach takes fright. Here it looks for cichlids once a minute, before it
-  swims. So one that darts into a cichlid's view can still take a flake in that minute, as about one
-  loach's meal in 25 is. It could look again before it bites, which would make loaches harder to feed.
-- It doesn't say how to rank three cichlids that give way in a circle. Here the biggest is put first.
-  They could be shown as level.
-- It doesn't say whether a fish knows that a flake is behind a wall. Here it goes by smell, and waits
-  while the nearest flake is one that it can't get to. It could turn to another.
-- It doesn't say what a narrow screen shows. Here it follows the fish whose diary is open until the hand
-  moves, and Space, `t`, `p` and `f` act at the hand even if that's out of view. They could bring the
-  view back to the hand first.
 
 ## Rules that must always hold
 1. A fish challenges only an intruder that it can see. It never sees through a rock or a plant.
@@ -34,6 +24,8 @@ SPEC.md is a short brief, so these were decided here.
 10. The starting tank can be won by the player's own moves.
 11. No fish ranks above one that it gives way to, unless some give way in a circle.
 12. A fish that's left to seek a cave or cover gets there, if there's a way.
+13. No key moves or turns a rock, plants, pulls a plant or drops food while the hand is out of view.
+14. The same seed and the same moves in the tank give the same game.
 
 ## Other rules that a player would notice
 - Fish see 40 columns in bright light and 16 in dim. A row counts as two columns. A fish among leaves
@@ -49,6 +41,7 @@ SPEC.md is a short brief, so these were decided here.
   Otherwise they fight, and the odds go by size. Meetings are never forgotten.
 - Where giving way doesn't settle the pecking order, the fish that gives way to fewer comes first, then
   the one that has a losing score against fewer, and then the bigger.
+- Of three cichlids that give way in a circle, the biggest ranks first.
 - A fish makes for the free cave, plant or corner that's fewest steps away. A loach that's walled in
   cowers where it is.
 - Flakes that are eaten within 45 minutes of the first, on the same day and in the same fifth of the
@@ -60,6 +53,9 @@ SPEC.md is a short brief, so these were decided here.
   unless the lights are dim and it's still hungry. A restless one eats anywhere, at any hour.
 - A loach eats only in dim light, and when it hasn't lately seen a cichlid. It takes only flakes in the
   bottom six rows, 10 to 15. It's the flake's row that counts, and not the fish's.
+- A loach looks for cichlids once a minute, before it swims, and may still bite in the minute that it
+  darts into view.
+- A fish goes by smell, and waits while its nearest flake is one that it can't get to.
 - A flake that a fish may not take sinks on for others, and doesn't keep it from another in its reach.
 - Flakes sift down through rocks, and can't be eaten while they're in one, or once they've landed.
 - A rock needs support under or on both sides of its middle, can't reach the top three rows, and can't
@@ -67,3 +63,9 @@ SPEC.md is a short brief, so these were decided here.
 - A cichlid keeps a cave that's turned, and loses one that's lifted.
 - There are six plants. They grow only in bright light, stand on whatever is highest in their column,
   and start again as seedlings when they're replanted.
+- A screen that's too narrow for the tank follows the fish whose diary was last opened, until the hand
+  moves or is shown. Opening any diary follows its fish again.
+- While the hand's column is out of view, Space, Enter, `t`, `p` and `f` only show the hand, and say
+  "Here's your hand. Press the key again." That's so with a rock in the hand, for a move that would be
+  refused, and however fast the keys come. The diary stays open, unless no column of the tank is in view.
+- That message clears as a refusal does: when the hand next moves or acts, or after four seconds.
