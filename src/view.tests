@@ -469,3 +469,19 @@ test "flakes are drawn just where they are, unless a rock or a leaf hides them" 
     }
   }
 }
+
+// A game that's paused at 08:00, with the hand at this column.
+fn paused_at(x: Int, size: (Int, Int) = (80, 24)) -> Game {
+  var game = Game.new(size)
+  _ = game.press("z")
+  game.press_at(x, "")
+  game
+}
+
+test "moving the hand brings the view back to it, and leaves the diary open" {
+  var game = paused_at(62)
+  expect not game.press("1").contains("▼")
+
+  screen = game.press("l")
+  expect screen.contains("▼") and game.app.hand == 63 and screen.contains("Brutus's diary")
+}
