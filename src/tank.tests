@@ -113,6 +113,20 @@ test "a loach that sees a cichlid goes back into hiding, or cowers if it has no 
   expect tank.plan(:moss) == Plan { activity: :hiding, goal: Spot { x: 20, y: 14 } }
 }
 
+test "a loach with no plant makes for the corner that's fewest steps away" {
+  (x, corner) = each((39, 2), (40, 77))
+  var tank = Tank.new(Scape.bare(), 1)
+  tank.fish[Int(Who.noodle)].spot = Spot { x, y: 15 }
+  expect tank.plan(:noodle) == Plan { activity: :cowering, goal: Spot { x: corner, y: 15 } }
+}
+
+test "a loach passes over a nearer corner that's a longer swim" {
+  var tank = Tank.new(Scape.bare(), 1)
+  tank.set_down(Stone { shape: :cave }, 39)
+  tank.fish[Int(Who.noodle)].spot = Spot { x: 38, y: 14 }
+  expect tank.plan(:noodle).goal.x == 77
+}
+
 test "a loach that's walled in cowers where it is" {
   var tank = Tank.new(Scape.bare(), 1)
   tank.plant_or_pull(60)

@@ -485,3 +485,17 @@ test "moving the hand brings the view back to it, and leaves the diary open" {
   screen = game.press("l")
   expect screen.contains("▼") and game.app.hand == 63 and screen.contains("Brutus's diary")
 }
+
+test "loaches whose plant is pulled up cower in the nearer corner" {
+  var game = paused_at(53)
+  loaches = [Who.noodle, :moss]
+  _ = game.press("z")
+  expect game.wait(120).contains("10:00")
+  expect loaches.all(who => game.app.tank.of(who).spot.x == 53)
+
+  expect game.press("p").contains("plant 6") and game.wait(120).contains("12:00")
+  for who in loaches {
+    loach = game.app.tank.of(who)
+    expect loach.activity == :cowering and loach.spot.x == 77
+  }
+}
