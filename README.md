@@ -29,6 +29,11 @@ the whole tank. Nothing is saved.
 | `s`, `z` | Speed up, pause. You can rearrange the tank while it's paused. |
 | `?`, `q` | Help, quit |
 
+Where the whole tank doesn't fit, the view follows the fish whose diary you open. If your hand's column
+is out of view, Space, Enter, `t`, `p` and `f` only bring the view back to it, and you press the key
+again to act. The diary stays open, unless it hides the whole tank. When your hand's column is in view,
+they act at once.
+
 To begin, press `o`, and turn the caves away from each other. Feed the tetras first, or they'll take
 what's meant for the loaches.
 

@@ -10,6 +10,9 @@ const fast_ticks = 5
 
 pub type Pace = paused | normal | fast
 
+// What the hand can do to the tank.
+pub type Move = lift_or_set_down | turn | plant_or_pull | feed
+
 pub type App {
   pub readonly tank: Tank,
   // The column that the player's hand is above.
@@ -23,7 +26,7 @@ pub type App {
   pub readonly shows_help: Bool = true,
   // Whose diary is open.
   pub readonly diary: Who? = none,
-  // A screen that's too narrow for the tank follows that fish, until the hand is moved.
+  // A screen that's too narrow for the tank follows that fish, until the hand is moved or shown.
   is_watching_fish: Bool = false,
 }
   // Each rock that the game began with is in the tank or in the hand, and there are no others.
@@ -41,8 +44,27 @@ pub fn App.move_hand(edit self, step: Int) {
   @hand = (@hand + step).clamp(0, columns - 1)
 }
 
-pub fn App.lift_or_set_down(edit self) {
+// Makes the move if the hand is in a view that's this many columns wide, and else only shows the
+// hand.
+pub fn App.use_hand(edit self, move: Move, width: Size) {
+  if not (0 <= @left_edge(width) + @hand < width) { return @show_hand(width) }
+
   @notice = ""
+  match move {
+    :lift_or_set_down => @lift_or_set_down()
+    :turn => @turn()
+    :plant_or_pull => @plant_or_pull()
+    :feed => @feed()
+  }
+}
+
+fn App.show_hand(edit self, width: Size) {
+  @is_watching_fish = false
+  if width == 0 { @close_diary() }
+  @notice = "Here's your hand. Press the key again."
+}
+
+fn App.lift_or_set_down(edit self) {
   if @held is some(stone) {
     @tank.set_down(stone, @hand) catch refusal { return @notice.add(refusal.message) }
     @held = none
@@ -52,8 +74,7 @@ pub fn App.lift_or_set_down(edit self) {
 }
 
 // Turns the rock that's in the hand, or else the one below it.
-pub fn App.turn(edit self) {
-  @notice = ""
+fn App.turn(edit self) {
   if edit @held is some(stone) { return stone.turn() }
   @tank.turn(@hand) catch refusal { @notice = refusal.message }
 }
@@ -63,13 +84,11 @@ pub fn App.ghost(self) -> Rock? {
   @tank.scape.landing(try @held, @hand) catch _ { none }
 }
 
-pub fn App.plant_or_pull(edit self) {
-  @notice = ""
+fn App.plant_or_pull(edit self) {
   @tank.plant_or_pull(@hand) catch refusal { @notice = refusal.message }
 }
 
-pub fn App.feed(edit self) {
-  @notice = ""
+fn App.feed(edit self) {
   @tank.feed(@hand) catch _ {
     @notice = "That was all of today's food. There's more at 08:00."
   }
@@ -96,8 +115,18 @@ pub fn App.next_diary(edit self) {
 }
 
 // The column to keep on the screen.
-pub fn App.focus(self) -> Column {
+fn App.focus(self) -> Column {
   if @is_watching_fish and @diary is some(who) { @tank.of(who).spot.x } else { @hand }
+}
+
+// Where the tank begins in a view that's this many columns wide. It's centered in a wide one, and
+// scrolls in a narrow one.
+pub fn App.left_edge(self, width: Int) -> Int {
+  if width >= columns {
+    (width - columns) / 2
+  } else {
+    (width / 2 - @focus()).clamp(width - columns, 0)
+  }
 }
 
 // Switches to this pace, or back to normal if it's the current one.

@@ -18,13 +18,19 @@ const stride = 8
 
 // This runs again after every key or timer, so the state changes only inside a handler.
 pub fn show(edit app: App) {
+  // How many columns the layout leaves for the tank. None is in view if it leaves no row.
+  var view_width: Size = 0
   ui.with_size((width, height) => {
     full_width = if app.diary is none { columns } else { columns + panels.diary_width }
     margins = (max(width - full_width, 0) / 2, max(height - full_height, 0) / 2)
     ui.column(height: :fill, padding: margins, style: panels.paper, () => {
       panels.heading(app)
       ui.row(height: :fill, () => {
-        ui.canvas((edit frame) => draw_tank(edit frame, app))
+        ui.with_size((across, down) => {
+          view_width = if down > 0 { across } else { 0 }
+          ui.canvas((edit frame) => draw_tank(edit frame, app))
+        })
+
         if app.diary is some(who) { panels.diary_page(app.tank, who) }
       })
 
@@ -38,7 +44,7 @@ pub fn show(edit app: App) {
 
   if app.pace != :paused and ui.every("beat", beat) { app.beat() }
   if not app.notice.is_empty() and ui.after(app.notice, notice_time) { app.clear_notice() }
-  hand_keys(edit app)
+  hand_keys(edit app, view_width)
   diary_keys(edit app)
   if ui.is_pressed(:char('o')) { app.toggle_claims() }
   if ui.is_pressed(:char('z')) { app.toggle_pace(:paused) }
@@ -58,15 +64,18 @@ fn help_dialog(edit app: App) {
   })
 }
 
-fn hand_keys(edit app: App) {
+fn hand_keys(edit app: App, view_width: Size) {
   if ui.is_pressed(:left) or ui.is_pressed(:char('h')) { app.move_hand(-1) }
   if ui.is_pressed(:right) or ui.is_pressed(:char('l')) { app.move_hand(1) }
   if ui.is_pressed(:left, mods: :shift) or ui.is_pressed(:char('H')) { app.move_hand(-stride) }
   if ui.is_pressed(:right, mods: :shift) or ui.is_pressed(:char('L')) { app.move_hand(stride) }
-  if ui.is_pressed(:char(' ')) or ui.is_pressed(:enter) { app.lift_or_set_down() }
-  if ui.is_pressed(:char('t')) { app.turn() }
-  if ui.is_pressed(:char('p')) { app.plant_or_pull() }
-  if ui.is_pressed(:char('f')) { app.feed() }
+  if ui.is_pressed(:char(' ')) or ui.is_pressed(:enter) {
+    app.use_hand(:lift_or_set_down, view_width)
+  }
+
+  if ui.is_pressed(:char('t')) { app.use_hand(:turn, view_width) }
+  if ui.is_pressed(:char('p')) { app.use_hand(:plant_or_pull, view_width) }
+  if ui.is_pressed(:char('f')) { app.use_hand(:feed, view_width) }
 }
 
 fn diary_keys(edit app: App) {
@@ -98,15 +107,6 @@ fn draw_tank(edit frame: Frame, app: App) {
   scene.paint_hand(app.hand, picture.air_row - top, tank.scape.ground(app.hand))
   if app.ghost() is some(ghost) { scene.paint_ghost(ghost) }
 
-  scene.show(edit frame, left_edge(frame.columns, app.focus()), top)
+  scene.show(edit frame, app.left_edge(frame.columns), top)
   panels.morning_report(edit frame, tank)
-}
-
-// The tank is centered in a wide frame. In a narrow one, it scrolls to keep this column in view.
-fn left_edge(width: Int, focus: Int) -> Int {
-  if width >= columns {
-    (width - columns) / 2
-  } else {
-    (width / 2 - focus).clamp(width - columns, 0)
-  }
 }

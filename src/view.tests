@@ -499,3 +499,96 @@ test "loaches whose plant is pulled up cower in the nearer corner" {
     expect loach.activity == :cowering and loach.spot.x == 77
   }
 }
+
+const hand_message = "Here's your hand. Press the key again."
+
+test "f shows a hand that's out of view, and feeds when it's pressed again" {
+  var game = paused_at(40)
+  expect not game.press("1").contains("▼")
+
+  shown = game.press("f")
+  expect ["▼", "Brutus's diary", "feed 8", " 0 falling"].all(text => shown.contains(text))
+  expect shown.lines()[22] == hand_message
+
+  fed = game.press("f")
+  expect fed.contains("feed 7") and fed.contains(" 6 falling") and not fed.contains(hand_message)
+}
+
+// The column of the screen that the hand is drawn in.
+fn drawn_hand(screen: Str) -> Int? {
+  try screen.lines().filter_map(line => line.char_list().find('▼')).first()
+}
+
+test "f feeds at once in the last column that's in view, and the view stays on the fish" {
+  var game = paused_at(40)
+  screen = game.press("h1f")
+  expect screen.contains("feed 7") and not screen.contains(hand_message)
+  expect game.app.hand == 39 and drawn_hand(screen) == 39
+}
+
+test "a rock is neither lifted nor turned in the hand until the hand is in view" {
+  var game = paused_at(62)
+  lift = each(" ", "\r")
+  rocks = copy game.app.tank.scape.rocks
+  expect game.press("1" + lift).contains(hand_message)
+  expect game.app.held is none and game.app.tank.scape.rocks == rocks
+  expect game.press(lift).contains("You're holding a cave")
+
+  held = game.app.held
+  expect not game.press("1").contains("▼")
+  expect game.press("t").contains("▼") and game.app.held == held
+  expect game.press("1" + lift).contains(hand_message) and game.app.held == held
+}
+
+test "p leaves a plant that's out of view, and pulls it up when it's pressed again" {
+  var game = paused_at(53)
+  expect game.press("1p").contains("plant 5") and game.app.tank.scape.plants[0].root == 53
+  expect game.press("p").contains("plant 6")
+}
+
+test "f feeds at once where a diary fits beside the whole tank" {
+  var game = paused_at(62, (120, 24))
+  expect game.press("1f").contains("feed 7")
+}
+
+test "a diary closes to show the hand only if it hides the whole tank" {
+  (width, stays_open) = each((39, false), (40, false), (41, true))
+  var game = paused_at(40, (width, 24))
+  screen = game.press("1f")
+  expect screen.contains("Brutus's diary") == stays_open
+  expect screen.contains("▼") and screen.contains(hand_message) and game.app.tank.pinches_left == 8
+}
+
+test "a move that would be refused shows the hand first" {
+  var game = paused_at(48)
+  expect game.press("1 ").contains(hand_message)
+  expect game.press(" ").contains("There's no rock below your hand.")
+}
+
+test "the hand's message clears after a few seconds, or when the hand moves" {
+  var game = paused_at(62)
+  expect game.press("1f").contains(hand_message) and game.wait(39).contains(hand_message)
+  expect not game.wait(1).contains(hand_message)
+  expect game.press("1f").contains(hand_message) and not game.press("l").contains(hand_message)
+}
+
+test "the view stays on the hand while the fish swim, until any diary is opened" {
+  var game = paused_at(79)
+  _ = game.press("1fz")
+  for _ in 0..60 { expect drawn_hand(game.wait(1)) == 39 }
+  expect not game.press(each("1", "4", "\t")).contains("▼")
+}
+
+test "a key that comes right after a resize goes by the new size" {
+  (before, after, pinches) = each((120, 80, 8), (80, 120, 7))
+  var game = paused_at(62, (before, 24))
+  _ = game.press("1")
+  game.session.resize((after, 24))
+  expect game.press("f").contains("feed {pinches}")
+}
+
+test "no key acts on a screen that's too short to show the tank" {
+  (height, pinches) = each((5, 8), (6, 6))
+  var game = paused_at(40, (80, height))
+  expect game.press("ff").contains("▼") == (height == 6) and game.app.tank.pinches_left == pinches
+}
