@@ -35,3 +35,11 @@ test "it says so if there's no terminal" {
   Terminal.attached = false
   expect main() == 1 and Log.lines.any(line => line.contains("can't use the terminal"))
 }
+
+test "a key that's read along with a diary's doesn't act out of view" {
+  run_as_written()
+  Stdin.after(1s, " zLLL1f")
+  Stdin.after(2s, "q")
+  expect main() == 0
+  expect Stdout.out.contains("Here's your hand.") and not Stdout.out.contains("6 falling")
+}

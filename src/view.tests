@@ -1,4 +1,5 @@
 // A Session runs the view with no terminal.
+import random
 import ./daylight { clock_time }
 import ./news
 import ./place { Place, place_of, side_of }
@@ -591,4 +592,57 @@ test "no key acts on a screen that's too short to show the tank" {
   (height, pinches) = each((5, 8), (6, 6))
   var game = paused_at(40, (80, height))
   expect game.press("ff").contains("▼") == (height == 6) and game.app.tank.pinches_left == pinches
+}
+
+test "from every column, f feeds exactly when the hand was on the screen" {
+  set_time_limit(120s)
+  width = each(30, 41, 55, 80, 119, 121)
+  diary = each("1", "2", "3")
+  var game = paused_at(0, (width, 24))
+  for _ in 0..columns {
+    var tried = Game { app: game.app, session: ui.Session.new((width, 24)) }
+    was_at = drawn_hand(tried.press(diary))
+    screen = tried.press("f")
+    expect tried.app.tank.pinches_left == if was_at is none { 8 } else { 7 }
+    expect if was_at is none { screen.contains("▼") } else { drawn_hand(screen) == was_at }
+    _ = game.press("l")
+  }
+}
+
+// Random keys that move the hand, use it and open diaries.
+fn random_keys(edit rng: random.Rng) -> List<Text> {
+  keys = "HHLLhl \rtpf1230\td".char_list()
+  List.filled_by(8, _ => "{keys[rng.below(keys.size)]}")
+}
+
+fn is_same_game(one: App, other: App) -> Bool {
+  one.held == other.held
+    and one.tank.scape == other.tank.scape
+    and one.tank.food == other.tank.food
+    and one.tank.fish == other.tank.fish
+}
+
+test "keys that come all at once do just what they do one at a time, and nothing unseen" {
+  set_time_limit(120s)
+  size = (each(40, 61, 80, 100), 24)
+  var slow = Game.new(size), fast = Game.new(size), rng = random.new(each(1, 2, 3))
+  var unseen = 0
+  for _ in 0..20 {
+    keys = random_keys(edit rng)
+    var screen = slow.press("")
+    for key in keys {
+      (before, was_hidden) = (copy slow.app, not screen.contains("▼"))
+      screen = slow.press(key)
+      if was_hidden and " \rtpf".contains(key) {
+        unseen += 1
+        expect is_same_game(slow.app, before)
+        expect screen.contains("▼") and screen.contains(hand_message)
+      }
+    }
+
+    expect fast.press(keys.join("")) == screen and is_same_game(fast.app, slow.app)
+    expect fast.wait(3) == slow.wait(3)
+  }
+
+  expect unseen > 0
 }

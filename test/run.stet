@@ -32,6 +32,10 @@ fn main() {
   wait_for(terminal, edit screen, "Press Space")
   terminal.add(" f".bytes)
   wait_for(terminal, edit screen, "feed 7")
+  terminal.add("LLLL1f".bytes)
+  wait_for(terminal, edit screen, "Here's your hand.")
+  terminal.add("f".bytes)
+  wait_for(terminal, edit screen, "feed 6")
   terminal.add("q".bytes)
 
   // Read to the end, since it can't end while the terminal's buffer is full.
