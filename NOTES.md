@@ -7,6 +7,8 @@ SPEC.md is a short brief, so these were decided here.
 - It doesn't say who dims the lights. Here they're on a timer, since the brief gives the player only
   rocks, plants and food.
 - It doesn't ask for saving, so each run starts a new tank and touches no file.
+- Nor is it said whether the hand is in view on a screen that's too short for any row of the tank (five
+  rows or fewer, with no diary). Here it isn't, so Space, Enter, `t`, `p` and `f` don't act there.
 
 ## Rules that must always hold
 1. A fish challenges only an intruder that it can see. It never sees through a rock or a plant.

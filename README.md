@@ -87,6 +87,11 @@ what's meant for the loaches.
   for each cichlid, two for each other fish and no more than five chases, and each cichlid ends it
   holding 40 cells. Any other day ends the run, and nothing else changes it. Showing the stars, and
   announcing peace at three, are only tested.
+- **Your hand does nothing while it's out of view.** No rock is moved or turned, even in your hand, no
+  plant is planted or pulled and no food is dropped. Trying to, like moving the hand, brings the view to
+  it if there's room for a column of the tank. A hand that's in view tries its move at once. That goes by
+  the width that the screen gives for the tank. Measuring that width, drawing just those columns, which
+  key asks for which move and the message are only tested.
 
 A proof says nothing about a call that panics. Indexes and arithmetic that aren't proved safe are checked
 at run time, and so are a few assumptions, such as that a settled cichlid has water to patrol.
@@ -97,4 +102,5 @@ Generated games, some of them two days long, check the cells and each swim, chal
 against separate code that's written from the rules. In twelve random tanks, a fish that seeks a cave or
 cover gets nearer with every step, from every cell that's open to the surface. Schooling, hiding, the
 growth of plants, favorite places, the advice and the keys have example tests. One test wins the game
-from the starting tank with the keys alone, on three seeds. That doesn't show that every seed can be won.
+from the starting tank with the keys alone, on three seeds. With screened caves and careful feeding, at
+least 14 of the seeds 1 to 20 reach peace within twelve days. That doesn't show that every seed can be won.

@@ -34,19 +34,53 @@ pub type App {
     @tank.scape.count_of(shape) + Int(@held is some(stone) and stone.shape == shape)
       == starting_count(shape)
   }
+  // Only time and `use_hand`, with its four moves, change the tank or what's in the hand.
+  claim every method except [beat, use_hand, lift_or_set_down, turn, plant_or_pull, feed] {
+    identical(@tank, old @tank) and @held == old @held
+  }
 
 pub fn App.new(seed: u64) -> App { App { tank: Tank.new(Scape.starting(), seed) } }
 
 // The hand stops at the glass.
 pub fn App.move_hand(edit self, step: Int) {
+  // Moving the hand brings it into view, and leaves any diary open.
+  claim every width: Size {
+    if width > 0 { @is_in_view(@hand, width) }
+  }
+
+  claim @diary == old @diary
+
   @notice = ""
   @is_watching_fish = false
   @hand = (@hand + step).clamp(0, columns - 1)
 }
 
+// Whether this column of the tank is drawn in a view that's this many columns wide.
+spec fn App.is_in_view(self, x: Column, width: Size) -> Bool { 0 <= @left_edge(width) + x < width }
+
 // Makes the move if the hand is in a view that's this many columns wide, and else only shows the
 // hand.
 pub fn App.use_hand(edit self, move: Move, width: Size) {
+  // A hand that's out of view is shown, and nothing else happens.
+  spec before = old self
+  spec was_in_view = before.is_in_view(before.hand, width)
+  claim if not was_in_view {
+    identical(self, App {
+      ..before,
+      is_watching_fish: false,
+      diary: if width == 0 { none } else { before.diary },
+      notice: @notice,
+    })
+  }
+
+  claim if width > 0 { @is_in_view(@hand, width) }
+
+  // A hand that's in view makes the move that was asked for, at once.
+  claim App.lift_or_set_down.calls.size == Int(was_in_view and move == :lift_or_set_down)
+  claim App.turn.calls.size == Int(was_in_view and move == :turn)
+  claim App.plant_or_pull.calls.size == Int(was_in_view and move == :plant_or_pull)
+  claim App.feed.calls.size == Int(was_in_view and move == :feed)
+
   if not (0 <= @left_edge(width) + @hand < width) { return @show_hand(width) }
 
   @notice = ""

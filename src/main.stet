@@ -18,6 +18,13 @@ claim never uses food.Food.eat except [tank.Tank.nibble]
 // In the same way, every meeting comes from `look_for_trouble`.
 claim never uses pecking.Pecking.challenge except [tank.Tank.look_for_trouble]
 
+// And every move in the tank comes from `use_hand`, which makes none that's out of view.
+claim never uses tank.Tank.lift except [app.App.use_hand]
+claim never uses tank.Tank.set_down except [app.App.use_hand]
+claim never uses tank.Tank.turn except [app.App.use_hand]
+claim never uses tank.Tank.plant_or_pull except [app.App.use_hand]
+claim never uses tank.Tank.feed except [app.App.use_hand]
+
 // Arrange rocks and plants until the fish live in peace.
 data Options is cli.Cli {
   seed: u64?,  // start the same tank each time
