@@ -103,4 +103,5 @@ against separate code that's written from the rules. In twelve random tanks, a f
 cover gets nearer with every step, from every cell that's open to the surface. Schooling, hiding, the
 growth of plants, favorite places, the advice and the keys have example tests. One test wins the game
 from the starting tank with the keys alone, on three seeds. With screened caves and careful feeding, at
-least 14 of the seeds 1 to 20 reach peace within twelve days. That doesn't show that every seed can be won.
+least 14 of the seeds 1 to 20 reach peace within twelve days. Neither test shows that every seed can
+be won.
