@@ -7,8 +7,6 @@ SPEC.md is a short brief, so these were decided here.
 - It doesn't say who dims the lights. Here they're on a timer, since the brief gives the player only
   rocks, plants and food.
 - It doesn't ask for saving, so each run starts a new tank and touches no file.
-- Nor is it said whether the hand is in view on a screen that's too short for any row of the tank (five
-  rows or fewer, with no diary). Here it isn't, so Space, Enter, `t`, `p` and `f` don't act there.
 
 ## Rules that must always hold
 1. A fish challenges only an intruder that it can see. It never sees through a rock or a plant.
@@ -27,7 +25,10 @@ SPEC.md is a short brief, so these were decided here.
 11. No fish ranks above one that it gives way to, unless some give way in a circle.
 12. A fish that's left to seek a cave or cover gets there, if there's a way.
 13. No key moves or turns a rock, plants, pulls a plant or drops food while the hand is out of view.
-14. The same seed and the same moves in the tank give the same game.
+14. The same seed and the same moves in the tank give the same game, whatever the player looks at.
+15. A day's causes add up to its chases, and nothing later changes a chase's cause.
+16. Setting a rock down gives just the trouble map that was shown while it was held.
+17. With nothing left to look ahead to, the trouble map marks exactly the water that's held.
 
 ## Other rules that a player would notice
 - Fish see 40 columns in bright light and 16 in dim. A row counts as two columns. A fish among leaves
@@ -70,4 +71,16 @@ SPEC.md is a short brief, so these were decided here.
 - While the hand's column is out of view, Space, Enter, `t`, `p` and `f` only show the hand, and say
   "Here's your hand. Press the key again." That's so with a rock in the hand, for a move that would be
   refused, and however fast the keys come. The diary stays open, unless no column of the tank is in view.
-- That message clears as a refusal does: when the hand next moves or acts, or after four seconds.
+- The hand is also out of view where no row of the tank shows (five rows or fewer, with no diary).
+- The hand's message clears as a refusal does: when the hand next moves or acts, or after four seconds.
+- A chase's cause goes by how things stood just before its challenge. It's rival if the intruder was a
+  cichlid, tetra or loach if it was one of those in the challenger's water, and otherwise temper.
+- After more than five chases, the morning report gives their causes in that order, without any that had
+  none. It ends with a tip for the commonest (the earlier, in a tie), which names the cichlid that made
+  the most challenges with that cause (the bigger, in a tie). After five or fewer there's no tip.
+- The advice is about the biggest restless cichlid. If that one would hold 40 cells by giving way to
+  nobody, it has "lost water" to the fish that it gives way to whose claim covers most of those cells
+  (the bigger, in a tie). A claim counts there even where a third fish has taken it in turn.
+- The trouble map goes by bright light at any hour, and by who gives way now. It gives out a free cave
+  even if no fish could swim to it. A loach's hiding place goes by where that loach is now, once it has
+  risen clear of the rock in the hand, so `L` can move as the loaches do.
