@@ -10,7 +10,7 @@ test "a diary has its own fish's meals and meetings, newest first, with a sittin
   }
 
   fish = Who.all.map(who => Fish.new(who, Spot { x: 0, y: 0 }))
-  _ = pecking.challenge(:otto, :pip, fish, Scape.bare(), 30, edit rng)
+  _ = pecking.challenge(:otto, :pip, :tetra, fish, Scape.bare(), 30, edit rng)
 
   expect entries(:pip, food, pecking).map(entry => (Int(entry.at), entry.event))
     == [(55, Event.ate(1)), (30, :retreated(:otto, false)), (10, :ate(2))]
@@ -35,7 +35,7 @@ test "a fish that's chased off as it bites has the retreat after the meal" {
   food.drop(7)
   food.eat(0, :pip, 30)
   fish = Who.all.map(who => Fish.new(who, Spot { x: 7, y: 0 }))
-  _ = pecking.challenge(:otto, :pip, fish, Scape.bare(), 30, edit rng)
+  _ = pecking.challenge(:otto, :pip, :tetra, fish, Scape.bare(), 30, edit rng)
   expect entries(:pip, food, pecking).map(entry => entry.event)
     == [Event.retreated(:otto, false), :ate(1)]
 }

@@ -35,8 +35,19 @@ pub proof fn an_advantage_never_scares(
   claim if backs_down(other, small, better) { backs_down(other, big, worse) }
 }
 
+// Why a cichlid made a challenge.
+pub type Cause = rival | tetra | loach | temper
+
 // `challenger` is the winner or the loser, and `spot` is where the intruder was.
-pub data Meeting { challenger: Who, winner: Who, loser: Who, was_fight: Bool, at: Tick, spot: Spot }
+pub data Meeting {
+  challenger: Who,
+  cause: Cause,
+  winner: Who,
+  loser: Who,
+  was_fight: Bool,
+  at: Tick,
+  spot: Spot,
+}
 
 pub type Pecking {
   // Oldest first.
@@ -87,6 +98,7 @@ pub fn Pecking.challenge(
   edit self,
   challenger: Who,
   intruder: Who,
+  cause: Cause,
   fish: [Fish],
   scape: Scape,
   now: Tick,
@@ -99,6 +111,7 @@ pub fn Pecking.challenge(
   claim @meetings == old @meetings + [result]
     and result.at == now
     and result.challenger == challenger
+    and result.cause == cause
   claim result.was_fight == not (old self).yields(intruder, challenger)
   claim (result.winner, result.loser) == (challenger, intruder)
     or (result.was_fight and (result.winner, result.loser) == (intruder, challenger))
@@ -113,6 +126,7 @@ pub fn Pecking.challenge(
   (winner, loser) = if is_upset { (intruder, challenger) } else { (challenger, intruder) }
   meeting = Meeting {
     challenger,
+    cause,
     winner,
     loser,
     was_fight,

@@ -9,7 +9,7 @@ test backs_down {
 
 fn Pecking.meet(edit self, challenger: Who, intruder: Who, edit rng: random.Rng) -> Meeting {
   fish = Who.all.map(who => Fish.new(who, Spot { x: 0, y: 0 }))
-  @challenge(challenger, intruder, fish, Scape.bare(), 0, edit rng)
+  @challenge(challenger, intruder, :rival, fish, Scape.bare(), 0, edit rng)
 }
 
 test "a much smaller fish backs down without a fight" {
@@ -39,6 +39,7 @@ test "an upset shows in the pecking order at once, though the loser hasn't yet g
   spot = Spot { x: 0, y: 0 }
   pecking.record(Meeting {
     challenger: :otto,
+    cause: :rival,
     winner: :otto,
     loser: :queenie,
     was_fight: true,
@@ -55,7 +56,15 @@ test "cichlids that give way in a circle are ranked from the biggest, and above 
   spot = Spot { x: 0, y: 0 }
   for (winner, loser) in [(Who.brutus, Who.otto), (:otto, :queenie), (:queenie, :brutus)] {
     while not pecking.yields(loser, winner) {
-      pecking.record(Meeting { challenger: winner, winner, loser, was_fight: true, at: 0, spot })
+      pecking.record(Meeting {
+        challenger: winner,
+        cause: :rival,
+        winner,
+        loser,
+        was_fight: true,
+        at: 0,
+        spot,
+      })
     }
   }
 

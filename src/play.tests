@@ -68,6 +68,19 @@ fn check_meeting(tank: Tank, number: Size) {
   expect meeting.was_fight == (-3 < nerve) and nerve < 3
 }
 
+// A fight can move the borders later in the tick than the challenge.
+fn check_cause(tank: Tank, number: Size) {
+  meeting = tank.pecking.meetings[number]
+  intruder = if meeting.winner == meeting.challenger { meeting.loser } else { meeting.winner }
+  expect (meeting.cause == :rival) == (intruder.kind == :cichlid)
+  if intruder.kind == :cichlid or tank.pecking.meetings[number..].any(later => later.was_fight) {
+    return
+  }
+
+  was_in_water = tank.holds(meeting.challenger, tank.of(intruder).spot)
+  expect meeting.cause.name == if was_in_water { intruder.kind.name } else { "temper" }
+}
+
 // At the end of a tick, no cichlid that's free to make a challenge has an intruder in sight.
 fn check_none_overlooked(tank: Tank) {
   for guard in tank.fish {
@@ -158,7 +171,10 @@ fn run(edit tank: Tank, ticks: Int) {
     expect tank.peaceful_days == stars
     check_tank(tank)
     check_none_overlooked(tank)
-    for number in meetings..tank.pecking.meetings.size { check_meeting(tank, number) }
+    for number in meetings..tank.pecking.meetings.size {
+      check_meeting(tank, number)
+      check_cause(tank, number)
+    }
 
     has_same_borders = tank.homes.size == homes
       and not tank.pecking.meetings[meetings..].any(meeting => meeting.was_fight)

@@ -69,6 +69,16 @@ fn Tank.intruder_for(self, who: Who) -> Who? {
   intruders.min_by(other => @of(who).spot.distance_squared(@of(other).spot))
 }
 
+fn Tank.cause_of_challenge(self, who: Who, intruder: Who) -> Cause {
+  is_trespassing = @holds(who, @of(intruder).spot)
+  match intruder.kind {
+    :cichlid => :rival
+    :tetra if is_trespassing => :tetra
+    :loach if is_trespassing => :loach
+    :tetra | :loach => :temper
+  }
+}
+
 fn Tank.look_for_trouble(edit self, who: Who) {
   // One challenge follows whenever there's an intruder, and none follows otherwise.
   spec before = old self
@@ -94,7 +104,8 @@ fn Tank.look_for_trouble(edit self, who: Who) {
   if @of(who).activity == :house_hunting { return }
 
   intruder = @intruder_for(who) else return
-  meeting = @pecking.challenge(who, intruder, @fish, @scape, @now, edit @rng)
+  cause = @cause_of_challenge(who, intruder)
+  meeting = @pecking.challenge(who, intruder, cause, @fish, @scape, @now, edit @rng)
   if meeting.was_fight {
     survey(edit @homes, @scape, @pecking)
   } else {

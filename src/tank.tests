@@ -210,6 +210,33 @@ test "a cichlid challenges a tetra in its own water, and another cichlid anywher
   expect otto_and(:queenie, Spot { x: 45, y: 10 }).intruder_for(:otto) == :queenie
 }
 
+test "a chase in a cichlid's own water is put down to the kind of intruder" {
+  (visitor, cause) =
+    each((Who.queenie, Cause.rival), (Who.pip, Cause.tetra), (Who.moss, Cause.loach))
+  var tank = otto_and(visitor, Spot { x: 22, y: 15 })
+  tank.look_for_trouble(:otto)
+  expect tank.pecking.meetings.map(meeting => meeting.cause) == [cause]
+
+  _ = tank.lift(10)
+  expect tank.pecking.meetings.map(meeting => meeting.cause) == [cause]
+}
+
+test "a cramped cichlid's chase is temper only if it's of a small fish outside its water" {
+  (visitor, x, cause) = each(
+    (Who.pip, 15, Cause.tetra),
+    (Who.moss, 15, Cause.loach),
+    (Who.pip, 22, Cause.temper),
+    (Who.moss, 22, Cause.temper),
+    (Who.queenie, 22, Cause.rival),
+  )
+  var tank = otto_and(visitor, Spot { x, y: 8 })
+  tank.set_down(Stone { shape: :pillar }, 17)
+  expect tank.is_restless(:otto)
+
+  tank.look_for_trouble(:otto)
+  expect tank.pecking.meetings.map(meeting => meeting.cause) == [cause]
+}
+
 test "an intruder goes unchallenged while a plant hides it from the owner" {
   var tank = otto_and(:pip, Spot { x: 28, y: 11 })
   tank.plant_or_pull(19)
@@ -405,7 +432,7 @@ fn Tank.serve_everyone(edit self, but: Who? = none) {
 fn Tank.stage_chases(edit self, chases: Int) {
   together = Who.all.map(who => Fish.new(who, Spot { x: 0, y: 0 }))
   for _ in 0..chases {
-    _ = @pecking.challenge(:otto, :pip, together, @scape, @now, edit @rng)
+    _ = @pecking.challenge(:otto, :pip, :tetra, together, @scape, @now, edit @rng)
   }
 }
 

@@ -38,7 +38,7 @@ test "disputed water goes to the fish that comes out on top" (seed: u64) {
   var pecking = Pecking.new(), rng = random.new(seed)
   fish = Who.all.map(who => Fish.new(who, Spot { x: 22, y: 13 }))
   while not pecking.yields(:otto, :brutus) and not pecking.yields(:brutus, :otto) {
-    _ = pecking.challenge(:brutus, :otto, fish, scape, 0, edit rng)
+    _ = pecking.challenge(:brutus, :otto, :rival, fish, scape, 0, edit rng)
   }
 
   expect holders(22, 13, homes, scape, pecking)
