@@ -1,6 +1,7 @@
 // What the game tells the player about the state of the tank.
 import ./cast { Who }
 import ./daylight { start_of_day }
+import ./pecking { Cause }
 import ./sight { can_see }
 import ./tank { Tank, Verdict, days_to_win, most_chases }
 
@@ -73,14 +74,39 @@ pub fn morning_report(tank: Tank) -> List<Text> {
 }
 
 fn troubles(verdict: Verdict) -> List<Text> {
+  had_too_many_chases = verdict.chases.size > most_chases
   var lines = List<Text>()
-  if verdict.chases > most_chases { lines.push("There were {verdict.chases} chases.") }
+  if had_too_many_chases {
+    causes = Cause.all.filter(cause => verdict.chases_for(cause) > 0)
+    lines.push("There were {verdict.chases.size} chases: {chases_by_cause(verdict, causes)}.")
+  }
+
   if not verdict.hungry.is_empty() { lines.push("{names(verdict.hungry)} went hungry.") }
   if not verdict.restless.is_empty() {
     lines.push("{names(verdict.restless)} had too little room.")
   }
 
+  if had_too_many_chases { lines.push(tip(verdict)) }
   lines
+}
+
+pub fn chases_by_cause(verdict: Verdict, causes: [Cause]) -> Text {
+  causes.map(cause => "{verdict.chases_for(cause)} {cause.name}").join(", ")
+}
+
+// What to do about the commonest cause. Of two that tie, that's the earlier.
+fn tip(verdict: Verdict) -> Text {
+  commonest = Cause.all.max_by(cause => verdict.chases_for(cause)) else panic("there are causes")
+  culprit = Who.all.max_by(who => {
+    (verdict.chases.count(chase => chase.cause == commonest and chase.challenger == who), who.size)
+  }) else panic("there are fish")
+
+  match commonest {
+    :rival => "Screen {culprit.title}'s water from the other cichlids."
+    :tetra => "Roof over {culprit.title}'s water, to keep it below the tetras."
+    :loach => "Give the loaches cover far from {culprit.title}'s water."
+    :temper => "Give {culprit.title} more room."
+  }
 }
 
 fn names(fish: [Who]) -> Text {

@@ -1,3 +1,5 @@
+import ./grid { Spot }
+import ./pecking { Meeting }
 import ./rock { Stone }
 import ./scape { Scape }
 
@@ -26,8 +28,11 @@ test "a neglected tank is troubled, and the report goes after the morning" {
   expect morning_report(tank).is_empty()
 
   run(edit tank, 1)
-  expect morning_report(tank)[..3]
-    == ["Day 1 was troubled.", "There were {chases} chases.", "10 fish went hungry."]
+  expect morning_report(tank)[..3] == [
+    "Day 1 was troubled.",
+    "There were {chases} chases: 8 rival, 6 tetra, 2 loach, 3 temper.",
+    "10 fish went hungry.",
+  ]
   run(edit tank, report_ticks)
   expect morning_report(tank).is_empty()
 }
@@ -90,12 +95,44 @@ test "the same feeding never brings peace to the starting arrangement" {
   }
 }
 
+// A day with no trouble but these chases. Each challenger lost, since it's challenges that count.
+fn day_of_chases(challenges: [(Who, Cause, Int)]) -> Verdict {
+  chases = challenges.flat_map(((challenger, cause, times)) => {
+    spot = Spot { x: 0, y: 0 }
+    List.filled(times, Meeting {
+      challenger,
+      cause,
+      winner: :moss,
+      loser: challenger,
+      was_fight: true,
+      at: 0,
+      spot,
+    })
+  })
+
+  Verdict { day: 1, chases, hungry: [], restless: [] }
+}
+
 test "the report names each trouble, and nothing that was within the rules" {
-  calm = Verdict { day: 1, chases: 5, hungry: [], restless: [] }
-  expect troubles(Verdict { ..calm, chases: 6 }) == ["There were 6 chases."]
+  calm = day_of_chases([(:otto, :temper, 5)])
+  expect troubles(day_of_chases([(:otto, :temper, 6)]))
+    == ["There were 6 chases: 6 temper.", "Give Otto more room."]
   expect troubles(Verdict { ..calm, restless: [:otto] }) == ["Otto had too little room."]
   expect troubles(Verdict { ..calm, hungry: [:pip, :moss], restless: [:brutus, :queenie, :otto] })
     == ["Pip and Moss went hungry.", "Brutus, Queenie and Otto had too little room."]
+}
+
+test "the tip names the cichlid that made the most challenges with the commonest cause" {
+  day = day_of_chases([(:otto, :loach, 3), (:brutus, :loach, 2), (:brutus, :rival, 4)])
+  expect troubles(day)
+    == ["There were 9 chases: 4 rival, 5 loach.", "Give the loaches cover far from Otto's water."]
+}
+
+test "in a tie, the tip is for the earlier cause and the bigger cichlid" {
+  expect tip(day_of_chases([(:brutus, :tetra, 3), (:otto, :rival, 3)]))
+    == "Screen Otto's water from the other cichlids."
+  expect tip(day_of_chases([(:brutus, :temper, 4), (:otto, :tetra, 2), (:queenie, :tetra, 2)]))
+    == "Roof over Queenie's water, to keep it below the tetras."
 }
 
 test "the news of a chase says who won it" {

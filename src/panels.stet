@@ -35,7 +35,7 @@ pub fn heading(app: App) {
     :fast => "fast"
   }
 
-  chases = app.tank.today().chases
+  chases = app.tank.today().chases.size
   stars = min(app.tank.peaceful_days, days_to_win)
   ui.row(() => {
     ui.styled_text(

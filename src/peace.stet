@@ -6,10 +6,14 @@ pub const most_chases = 5
 // How many peaceful days in a row it takes to win.
 pub const days_to_win = 3
 
-pub data Verdict { day: Int, chases: Size, hungry: List<Who>, restless: List<Who> }
+pub data Verdict { day: Int, chases: List<Meeting>, hungry: List<Who>, restless: List<Who> }
 
 pub fn Verdict.is_peaceful(self) -> Bool {
-  @chases <= most_chases and @hungry.is_empty() and @restless.is_empty()
+  @chases.size <= most_chases and @hungry.is_empty() and @restless.is_empty()
+}
+
+pub fn Verdict.chases_for(self, cause: Cause) -> Size {
+  @chases.count(chase => chase.cause == cause)
 }
 
 spec fn Tank.chases_today(self) -> Int {
@@ -30,7 +34,7 @@ spec fn Tank.earns_star(self) -> Bool {
 // How today would be judged if it ended now.
 pub fn Tank.today(self) -> Verdict {
   claim result.is_peaceful() == @earns_star()
-  claim result.chases == @chases_today()
+  claim result.chases.size == @chases_today()
   claim every who: Who {
     result.hungry.has(who) == @is_hungry(who) and result.restless.has(who) == @is_restless(who)
   }

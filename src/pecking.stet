@@ -74,10 +74,10 @@ pub fn Pecking.score(self, who: Who, other: Who) -> Score {
   Score { wins: @wins.get((who, other)) else 0, losses: @wins.get((other, who)) else 0 }
 }
 
-pub fn Pecking.meetings_since(self, start: Tick) -> Size {
-  claim result == @meetings.count(meeting => meeting.at >= start)
+pub fn Pecking.meetings_since(self, start: Tick) -> [Meeting] {
+  claim result.size == @meetings.count(meeting => meeting.at >= start)
 
-  @meetings.size - @meetings.partition_point(meeting => meeting.at < start)
+  @meetings[@meetings.partition_point(meeting => meeting.at < start)..]
 }
 
 pub fn Pecking.yields(self, who: Who, other: Who) -> Bool {

@@ -442,8 +442,9 @@ test "a day with five chases earns a star, and one with six doesn't" {
   tank.serve_everyone()
   tank.stage_chases(chases)
   tank.tick()
-  expect tank.peaceful_days == stars
-  expect tank.yesterday == Verdict { day: 1, chases, hungry: [], restless: [] }
+  expect tank.peaceful_days == stars and tank.pecking.meetings.size == chases
+  expect tank.yesterday
+    == Verdict { day: 1, chases: tank.pecking.meetings, hungry: [], restless: [] }
 }
 
 test "a day earns no star if any one fish is a flake short" {
@@ -452,7 +453,7 @@ test "a day earns no star if any one fish is a flake short" {
   tank.serve_everyone(but: who)
   tank.tick()
   expect tank.peaceful_days == 0
-  expect tank.yesterday == Verdict { day: 1, chases: 0, hungry: [who], restless: [] }
+  expect tank.yesterday == Verdict { day: 1, chases: [], hungry: [who], restless: [] }
 }
 
 test "a day earns no star if it ends with a cichlid that's homeless or cramped" {
@@ -461,7 +462,7 @@ test "a day earns no star if it ends with a cichlid that's homeless or cramped" 
   if each(false, true) { _ = tank.lift(56) } else { tank.set_down(Stone { shape: :pillar }, 62) }
   tank.tick()
   expect tank.peaceful_days == 0
-  expect tank.yesterday == Verdict { day: 1, chases: 0, hungry: [], restless: [:otto] }
+  expect tank.yesterday == Verdict { day: 1, chases: [], hungry: [], restless: [:otto] }
 }
 
 test "the first minute of a day counts toward that day, and the last toward no later one" {
@@ -469,12 +470,12 @@ test "the first minute of a day counts toward that day, and the last toward no l
   tank.serve_everyone()
   tank.stage_chases(5)
   tank.tick()
-  expect tank.today() == Verdict { day: 2, chases: 0, hungry: copy Who.all, restless: [] }
+  expect tank.today() == Verdict { day: 2, chases: [], hungry: copy Who.all, restless: [] }
 
   tank.serve_everyone()
   tank.stage_chases(5)
   tank.run(ticks_per_day)
-  expect tank.peaceful_days == 2 and tank.yesterday?.chases == 5
+  expect tank.peaceful_days == 2 and tank.yesterday?.chases.size == 5
 }
 
 test "cichlids move in when the way to each free cave leads nearer to the other" {

@@ -646,3 +646,53 @@ test "keys that come all at once do just what they do one at a time, and nothing
 
   expect unseen > 0
 }
+
+// Runs a paused game until the clock next shows this time, pauses it, and returns the screen.
+fn Game.run_to(edit self, time: Str) -> Text {
+  _ = @press("s")
+  loop {
+    _ = @wait(1)
+    if clock_time(@app.tank.now) == time { return @press("z") }
+  }
+}
+
+// A game that's paused at 08:00, with the two outer caves turned away from the middle.
+fn caves_turned_apart() -> Game {
+  var game = paused_at(40)
+  for x in [14, 62] { game.press_at(x, "t") }
+  game
+}
+
+test "the morning report gives the causes of the chases, and ends with a tip" {
+  var game = paused_at(40)
+  screen = game.run_to("08:00")
+  report = news.morning_report(game.app.tank)
+  expect report.all(line => screen.contains(line))
+  expect report == [
+    "Day 1 was troubled.",
+    "There were 19 chases: 8 rival, 6 tetra, 2 loach, 3 temper.",
+    "10 fish went hungry.",
+    "Queenie had too little room.",
+    "Screen Brutus's water from the other cichlids.",
+  ]
+}
+
+test "with the caves turned apart, the report blames the tetras in Queenie's water" {
+  var game = caves_turned_apart()
+  screen = game.run_to("08:00")
+  expect screen.contains("There were 11 chases: 5 rival, 6 tetra.")
+  expect screen.contains("Roof over Queenie's water, to keep it below the tetras.")
+}
+
+test "the tip names Brutus when he and Queenie have chased as many tetras" {
+  var game = caves_turned_apart()
+  game.press_at(21, "p")
+  screen = game.run_to("08:00")
+  expect screen.contains("There were 11 chases: 2 rival, 9 tetra.")
+  expect screen.contains("Roof over Brutus's water, to keep it below the tetras.")
+
+  of_tetras = game.app.tank.pecking.meetings.filter(meeting => meeting.cause == :tetra)
+  for who in [Who.brutus, :queenie] {
+    expect of_tetras.count(chase => chase.challenger == who) == 4
+  }
+}
