@@ -103,9 +103,12 @@ pub fn morning_report(edit frame: Frame, tank: Tank) {
 
   width = lines.map(((line, _)) => Int(line.char_count())).max() else return
   left = (frame.columns - width) / 2
+
+  // It moves up if its end would be lost, but leaves the top row to the hand.
+  top = (frame.rows - lines.size).clamp(1, 3)
   for at, (line, tint) in lines {
-    frame.put(left - 2, 3 + at, " ".repeat(width + 4), paper)
-    frame.put(left + (width - line.char_count()) / 2, 3 + at, line, inked("", tint).style)
+    frame.put(left - 2, top + at, " ".repeat(width + 4), paper)
+    frame.put(left + (width - line.char_count()) / 2, top + at, line, inked("", tint).style)
   }
 }
 

@@ -696,3 +696,13 @@ test "the tip names Brutus when he and Queenie have chased as many tetras" {
     expect of_tetras.count(chase => chase.challenger == who) == 4
   }
 }
+
+test "on a small screen the report moves up to show its tip, but never covers the hand" {
+  var game = paused_at(40)
+  _ = game.run_to("08:00")
+  for height in 6..=13 {
+    game.session.resize((80, height))
+    screen = game.press("")
+    expect screen.contains("▼") and screen.contains("from the other cichlids.") == (height >= 11)
+  }
+}
