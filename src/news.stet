@@ -4,6 +4,7 @@ import ./daylight { start_of_day }
 import ./pecking { Cause }
 import ./sight { can_see }
 import ./tank { Tank, Verdict, days_to_win, most_chases }
+import ./territory { usurper }
 
 // How long a chase stays in the news, and how long the morning report stays up.
 const news_ticks = 30
@@ -25,7 +26,11 @@ pub fn latest_chase(tank: Tank) -> Text? {
 pub fn advice(tank: Tank) -> Text {
   today = tank.today()
   if today.restless.first() is some(who) {
-    if tank.home_of(who) is none { return "{who.title} is looking for a cave." }
+    home = tank.home_of(who) else return "{who.title} is looking for a cave."
+    if usurper(home, tank.homes, tank.scape, tank.pecking) is some(other) {
+      return "{who.title} has lost water to {other.title}. Turn or move a cave."
+    }
+
     return "{who.title} is cramped, and picks on everyone. That cave needs more open water."
   }
 

@@ -105,6 +105,18 @@ pub fn extent(home: Home, homes: [Home], scape: Scape, pecking: Pecking) -> List
   all_spots().filter(spot => holds(home, spot, homes, scape, pecking))
 }
 
+// If the owner would have room by giving way to nobody, returns the fish that it gives way to whose
+// claim covers most of that water, or the bigger of two that tie.
+pub fn usurper(home: Home, homes: [Home], scape: Scape, pecking: Pecking) -> Who? {
+  water = all_spots().filter(spot => home.overlooks(scape, spot))
+  if water.size < room_needed { return none }
+
+  betters = homes.filter(rival => pecking.yields(home.owner, rival.owner))
+  betters.max_by(
+    rival => (water.count(spot => rival.overlooks(scape, spot)), rival.owner.size)
+  )?.owner
+}
+
 // Each home is a cichlid's, and no two have the same owner or the same place.
 spec fn are_distinct(homes: [Home]) -> Bool {
   every later, home in homes {

@@ -44,3 +44,61 @@ test "disputed water goes to the fish that comes out on top" (seed: u64) {
   expect holders(22, 13, homes, scape, pecking)
     == [pecking.meetings[pecking.meetings.size - 1].winner]
 }
+
+// A pecking order in which the first of each pair has come to give way to the second.
+fn giving_way(pairs: [(Who, Who)]) -> Pecking {
+  var pecking = Pecking.new(), rng = random.new(1)
+  fish = Who.all.map(who => Fish.new(who, Spot { x: 0, y: 0 }))
+  for (loser, winner) in pairs {
+    while not pecking.yields(loser, winner) {
+      var tried = pecking
+      meeting = tried.challenge(winner, loser, :rival, fish, Scape.bare(), 0, edit rng)
+      if meeting.winner == winner { pecking = tried }
+    }
+  }
+
+  pecking
+}
+
+// A home on the sand whose mouth is in this column.
+fn home_at(owner: Who, x: Int) -> Home {
+  Home { owner, cave: Rock { stone: Stone { shape: :cave }, left: x - 9, top: 12 } }
+}
+
+test "lost water is put down to the fish whose claim covers most, of those that it gives way to" {
+  homes = [home_at(:otto, 40), home_at(:brutus, 25), home_at(:queenie, 45)]
+  to_brutus = giving_way([(:otto, :brutus)])
+  to_both = giving_way([(:otto, :brutus), (:otto, :queenie)])
+  in_a_chain = giving_way([(:otto, :brutus), (:otto, :queenie), (:queenie, :brutus)])
+  expect usurper(homes[0], homes, Scape.bare(), Pecking.new()) is none
+  expect usurper(homes[0], homes, Scape.bare(), to_brutus) == :brutus
+  expect usurper(homes[0], homes, Scape.bare(), to_both) == :queenie
+  expect usurper(homes[0], homes, Scape.bare(), in_a_chain) == :queenie
+}
+
+test "of two claims that cover as much of the lost water, the bigger fish's is blamed" {
+  homes = [home_at(:otto, 40), home_at(:queenie, 41), home_at(:brutus, 39)]
+  pecking = giving_way([(:otto, :brutus), (:otto, :queenie)])
+  expect usurper(homes[0], homes, Scape.bare(), pecking) == :brutus
+}
+
+test "nobody is blamed unless the cave overlooks 40 cells" {
+  homes = [home_at(:otto, 40), home_at(:brutus, 40)]
+  pecking = giving_way([(:otto, :brutus)])
+  var rooms = Set<Int>()
+  for left in 34..40 {
+    for right in 42..47 {
+      var scape = Scape.bare()
+      scape.set_down(Stone { shape: :cave }, 35)
+      for x in [left, right] { scape.plant_or_pull(x) }
+      for _ in 0..7 {
+        scape.grow()
+        room = extent(homes[0], homes, scape, Pecking.new()).size
+        _ = rooms.add(room)
+        expect (usurper(homes[0], homes, scape, pecking) is none) == (room < 40)
+      }
+    }
+  }
+
+  expect rooms.has(39) and rooms.has(40)
+}

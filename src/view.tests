@@ -706,3 +706,9 @@ test "on a small screen the report moves up to show its tip, but never covers th
     expect screen.contains("▼") and screen.contains("from the other cichlids.") == (height >= 11)
   }
 }
+
+test "the advice says who has taken a cramped cichlid's water" {
+  var game = paused_at(40)
+  expect game.run_to("12:30").lines()[22]
+    == "Queenie has lost water to Brutus. Turn or move a cave."
+}
