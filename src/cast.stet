@@ -21,3 +21,6 @@ pub table Who | title: Str | kind: Kind | size: Int {
   noodle      | "Noodle"   | :loach     | 3
   moss        | "Moss"     | :loach     | 3
 }
+
+// From the biggest to the smallest.
+pub const cichlids = [Who.brutus, :queenie, :otto]

@@ -54,9 +54,13 @@ fn Tank.cichlid_plan(edit self, who: Who) -> Plan {
   Plan { activity: :patrolling, goal: @of(who).waypoint }
 }
 
-fn Tank.nearest_free_cave(self, who: Who) -> Rock? {
-  free = @scape.rocks.filter(
+fn Tank.free_caves(self) -> List<Rock> {
+  @scape.rocks.filter(
     rock => rock.stone.shape == :cave and not @homes.any(home => home.cave == rock)
   )
+}
+
+fn Tank.nearest_free_cave(self, who: Who) -> Rock? {
+  free = @free_caves()
   free[try find_nearest(@scape, @of(who).spot, free.map(cave => cave.den()))]
 }

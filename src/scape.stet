@@ -207,6 +207,11 @@ pub fn Scape.grow(edit self) {
   @cells = cells_of(@rocks, @plants)
 }
 
+pub fn Scape.grow_fully(edit self) {
+  for edit plant in @plants { plant.height = full_height }
+  @cells = cells_of(@rocks, @plants)
+}
+
 // The cells that a plant fills. It grows around rocks, and stops at the surface.
 pub fn Scape.leaves(self, plant: Plant) -> List<Spot> {
   plant.spread(@ground(plant.root)).filter(spot => @cell(spot) != :rock)

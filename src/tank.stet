@@ -1,8 +1,8 @@
 // The living tank, which moves on a tick at a time.
-part caves, feeding, habits, peace, quarrels
+part caves, feeding, habits, outlook, peace, quarrels
 
 import random
-import ./cast { Who }
+import ./cast { Who, cichlids }
 import ./daylight { Light, Tick, day_of, light_at, start_of_day }
 import ./fish { Fish, Plan, Quarrel }
 import ./food { Food }

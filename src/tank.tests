@@ -556,3 +556,46 @@ test "wherever a fish seeks a cave or cover from, it has less far to go after a 
     expect trips.get(next) is some((_, steps_after)) and steps_after < steps
   }
 }
+
+// The left column and top row of each cichlid's cave, from the biggest fish to the smallest.
+fn Tank.addresses(self) -> List<(Int, Int)?> {
+  [Who.brutus, :queenie, :otto].map(
+    who => @home_of(who).map(home => (Int(home.cave.left), Int(home.cave.top)))
+  )
+}
+
+test "the outlook has the plants as they'll be when they've stopped growing" {
+  var tank = Tank.new(Scape.starting(), 1)
+  for x in [1, 21] { tank.plant_or_pull(x) }
+  ahead = tank.outlook()
+  tank.run(400)
+  expect ahead.scape == tank.scape
+}
+
+test "in the outlook the biggest cichlid takes the leftmost cave, or the upper of two" {
+  var tank = Tank.new(Scape.bare(), 1)
+  for x in [60, 30] { tank.set_down(Stone { shape: :cave }, x) }
+  expect tank.outlook().addresses() == [(26, 12), (56, 12), none]
+
+  tank.set_down(Stone { shape: :cave }, 30)
+  expect tank.outlook().addresses() == [(26, 8), (26, 12), (56, 12)]
+}
+
+test "in the outlook a cichlid keeps the cave that it has" {
+  var tank = settled_tank(1)
+  tank.set_down(tank.lift(14), 72)
+  expect tank.outlook().addresses() == [(68, 9), (39, 12), (58, 12)]
+}
+
+test "each loach has a hideout of its own" {
+  var tank = Tank.new(Scape.bare(), 1)
+  tank.fish[Int(Who.moss)].spot = Spot { x: 76, y: 15 }
+  expect tank.hideouts() == [2, 77]
+
+  tank.plant_or_pull(60)
+  expect tank.hideouts() == [60, 60]
+
+  // This walls Moss in.
+  tank.set_down(Stone { shape: :cave }, 79)
+  expect tank.hideouts() == [60, 76]
+}
