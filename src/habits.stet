@@ -8,7 +8,7 @@ const leader = Who.pip
 const wary_ticks = 50
 
 // How many columns from its cover a loach will forage.
-const foray = 8
+pub const foray = 8
 
 table place_in_school(who: Who) -> (Int, Int) {
   :dot  => (-4, -1)
