@@ -4,6 +4,7 @@ import ./grid { Column, columns }
 import ./rock { Rock, Shape, Stone }
 import ./scape { Scape, starting_count }
 import ./tank { Tank }
+import ./trouble { TroubleMap, map_holding }
 
 // How many ticks pass at each beat when the game is sped up.
 const fast_ticks = 5
@@ -13,6 +14,9 @@ pub type Pace = paused | normal | fast
 // What the hand can do to the tank.
 pub type Move = lift_or_set_down | turn | plant_or_pull | feed
 
+// What's drawn on the water. The map is kept, since the view runs several times for each key.
+pub type Overlay = off | claims | trouble(TroubleMap)
+
 pub type App {
   pub readonly tank: Tank,
   // The column that the player's hand is above.
@@ -21,7 +25,7 @@ pub type App {
   // Why the last action was refused. The next one clears it, and so does time.
   pub readonly notice: Text = "",
   pub readonly pace: Pace = :normal,
-  pub readonly shows_claims: Bool = false,
+  pub readonly overlay: Overlay = :off,
   // The game opens on the help, and the tank stands still while that's shown.
   pub readonly shows_help: Bool = true,
   // Whose diary is open.
@@ -53,6 +57,7 @@ pub fn App.move_hand(edit self, step: Int) {
   @notice = ""
   @is_watching_fish = false
   @hand = (@hand + step).clamp(0, columns - 1)
+  if @held is not none { @refresh_map() }
 }
 
 // Whether this column of the tank is drawn in a view that's this many columns wide.
@@ -90,6 +95,8 @@ pub fn App.use_hand(edit self, move: Move, width: Size) {
     :plant_or_pull => @plant_or_pull()
     :feed => @feed()
   }
+
+  @refresh_map()
 }
 
 fn App.show_hand(edit self, width: Size) {
@@ -132,7 +139,17 @@ pub fn App.clear_notice(edit self) { @notice = "" }
 
 pub fn App.toggle_help(edit self) { @shows_help = not @shows_help }
 
-pub fn App.toggle_claims(edit self) { @shows_claims = not @shows_claims }
+pub fn App.toggle_claims(edit self) {
+  @overlay = if @overlay is :claims { :off } else { :claims }
+}
+
+pub fn App.toggle_map(edit self) {
+  @overlay = if @overlay is :trouble(_) { :off } else { :trouble(map_holding(@tank, @held, @hand)) }
+}
+
+fn App.refresh_map(edit self) {
+  if @overlay is :trouble(_) { @overlay = :trouble(map_holding(@tank, @held, @hand)) }
+}
 
 pub fn App.open_diary(edit self, who: Who) { (@diary, @is_watching_fish) = (who, true) }
 pub fn App.close_diary(edit self) { @diary = none }
@@ -176,4 +193,5 @@ pub fn App.beat(edit self) {
   }
 
   for _ in 0..ticks { @tank.tick() }
+  @refresh_map()
 }

@@ -3,10 +3,11 @@ part of panels
 
 const keys_explained = [
   ("← →", "move your hand (Shift: faster)", "o", "show who claims what"),
-  ("Space", "lift a rock, or set it down", "d", "diary (Tab, 1 to 0)"),
-  ("t", "turn a rock around", "s", "speed up"),
-  ("p", "plant, or pull up a plant", "z", "pause"),
-  ("f", "drop a pinch of food", "q", "quit"),
+  ("Space", "lift a rock, or set it down", "w", "show the trouble map"),
+  ("t", "turn a rock around", "d", "diary (Tab, 1 to 0)"),
+  ("p", "plant, or pull up a plant", "s", "speed up"),
+  ("f", "drop a pinch of food", "z", "pause"),
+  ("", "", "q", "quit"),
 ]
 
 pub fn help_page() {

@@ -10,6 +10,7 @@ import ./app { App }
 import ./food
 import ./pecking
 import ./tank
+import ./trouble
 import ./view
 
 // Every meal comes from `nibble`, so its claims cover every flake that's eaten.
@@ -19,8 +20,9 @@ claim never uses food.Food.eat except [tank.Tank.nibble]
 claim never uses pecking.Pecking.challenge except [tank.Tank.look_for_trouble]
 
 // And every move in the tank comes from `use_hand`, which makes none that's out of view.
+// `map_holding` can only read the tank, and tries the rock in a copy that it throws away.
 claim never uses tank.Tank.lift except [app.App.use_hand]
-claim never uses tank.Tank.set_down except [app.App.use_hand]
+claim never uses tank.Tank.set_down except [app.App.use_hand, trouble.map_holding]
 claim never uses tank.Tank.turn except [app.App.use_hand]
 claim never uses tank.Tank.plant_or_pull except [app.App.use_hand]
 claim never uses tank.Tank.feed except [app.App.use_hand]

@@ -1,19 +1,21 @@
 // The text around the tank.
-part diary_page, help
+part diary_page, help, map_legend
 
 import extra/term_ui as ui
 import extra/tui { Frame, Run, Style }
 import unicode/wrapping
 import ./app { App }
-import ./cast { Who }
+import ./cast { Who, cichlids }
 import ./daylight { clock_time, day_of }
 import ./diary { Entry }
 import ./news
-import ./picture { Tint, rgb, tint_of }
+import ./pecking { Cause }
+import ./picture { Tint, rgb, tint_of, tint_of_mark }
 import ./place { side_of }
 import ./scape
 import ./territory
-import ./tank { Tank, days_to_win, most_chases }
+import ./tank { Tank, Verdict, days_to_win, most_chases }
+import ./trouble { Mark, TroubleMap }
 
 pub const paper = Style { color: rgb(205, 214, 222).color(), background: picture.room.color() }
 const gray = rgb(125, 138, 152)
@@ -81,13 +83,17 @@ fn status_text(app: App) -> Run {
   }
 
   if news.latest_chase(app.tank) is some(chase) { return inked(chase, red) }
-  if app.shows_claims { plain(claims_legend(app.tank)) } else { inked(news.advice(app.tank), gold) }
+  if app.overlay is :claims {
+    plain(claims_legend(app.tank))
+  } else {
+    inked(news.advice(app.tank), gold)
+  }
 }
 
 // The cichlids in their pecking order, with the size of each one's territory.
 fn claims_legend(tank: Tank) -> Text {
-  cichlids = tank.pecking.order().filter(who => who.kind == :cichlid)
-  rooms = cichlids.map(who => "{who.title} {tank.home_of(who)?.room else 0}").join(" > ")
+  ranked = tank.pecking.order().filter(who => who.kind == :cichlid)
+  rooms = ranked.map(who => "{who.title} {tank.home_of(who)?.room else 0}").join(" > ")
   "Cells held: {rooms}. Each needs {territory.room_needed}. × is disputed."
 }
 
@@ -119,12 +125,22 @@ pub fn key_line(tank: Tank) {
     ("p", "plant {scape.max_plants - tank.scape.plants.size}"),
     ("f", "feed {tank.pinches_left}"),
     ("o", "claims"),
+    ("w", "map"),
     ("d", "diary"),
     ("?", "help"),
     ("q", "quit"),
   ]
-  ui.styled_text(
-    keys.flat_map(((key, does)) => [plain(key), inked(" {does}  ", gray)]),
-    wraps: false,
-  )
+
+  // It fits 80 columns only if the last gap is narrower.
+  runs = keys.flat_map(((key, does)) => {
+    gap = match key {
+      "q" => ""
+      "?" => " "
+      else => "  "
+    }
+
+    [plain(key), inked(" {does}{gap}", gray)]
+  })
+
+  ui.styled_text(runs, wraps: false)
 }

@@ -5,10 +5,11 @@ import ./cast { Who }
 import ./daylight { Tick, bright_ticks, ticks_per_day }
 import ./fish { Fish }
 import ./food { Flake }
-import ./grid { Spot, columns, rows }
+import ./grid { Spot, all_spots, columns, rows }
 import ./rock { Rock }
 import ./scape { Scape }
 import ./tank { Tank }
+import ./trouble { Mark, TroubleMap }
 
 // The water has a row of air and a row of waves above it, and a row of sand below.
 pub const air_row = -2
@@ -200,6 +201,28 @@ pub fn Picture.paint_claims(edit self, tank: Tank) {
     glyph = if owners.size > 1 { '×' } else if is_lettered { Char(owner.name[0]) } else { '·' }
     @wash(spot.x, spot.y, tint_of(owner), 22)
     @draw(spot.x, spot.y, glyph, tint_of(owner).mix(depths, 35))
+  }
+}
+
+pub table tint_of_mark(mark: Mark) -> Tint {
+  :rival => rgb(255, 115, 160)
+  :tetra => rgb(235, 205, 95)
+  :loach => rgb(255, 150, 70)
+  :quiet => foam
+}
+
+// The marks are paler than the fish, so that those still stand out.
+pub fn Picture.paint_trouble(edit self, map: TroubleMap, scape: Scape) {
+  for water in map.waters {
+    for (spot, mark) in water.marks {
+      if mark != :quiet { @wash(spot.x, spot.y, tint_of_mark(mark), 12) }
+      @draw(spot.x, spot.y, mark.glyph, tint_of_mark(mark).mix(depths, 35))
+    }
+  }
+
+  for spot in all_spots() {
+    is_yet_to_grow = map.scape.cell(spot) == :leaf and scape.cell(spot) == :water
+    if is_yet_to_grow { @draw(spot.x, spot.y, '¦', rgb(60, 145, 105)) }
   }
 }
 

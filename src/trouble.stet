@@ -1,7 +1,8 @@
 // The trouble map, which marks the water that each cichlid would hold with what could start a chase
 // there.
 import ./cast { Who }
-import ./grid { Column, Spot, all_spots, rows }
+import ./grid { Column, Spot, rows }
+import ./rock { Stone }
 import ./scape { Scape }
 import ./sight { can_see }
 import ./tank { Tank, foray }
@@ -25,6 +26,14 @@ pub data TroubleMap {
   scape: Scape,
   // There's one for each cichlid that would have a cave.
   waters: List<Water>,
+}
+
+// The map as it would be with the stone set down at this column, unless that would be refused.
+pub fn map_holding(tank: Tank, held: Stone?, x: Column) -> TroubleMap {
+  stone = held else return map_of(tank)
+  var tried = copy tank
+  tried.set_down(stone, x) catch _ { return map_of(tank) }
+  map_of(tried)
 }
 
 pub fn map_of(tank: Tank) -> TroubleMap {

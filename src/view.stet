@@ -34,7 +34,12 @@ pub fn show(edit app: App) {
         if app.diary is some(who) { panels.diary_page(app.tank, who) }
       })
 
-      panels.roster(app.tank)
+      if app.overlay is :trouble(map) {
+        panels.map_legend(map, app.tank.today())
+      } else {
+        panels.roster(app.tank)
+      }
+
       panels.status(app)
       panels.key_line(app.tank)
     })
@@ -47,6 +52,7 @@ pub fn show(edit app: App) {
   hand_keys(edit app, view_width)
   diary_keys(edit app)
   if ui.is_pressed(:char('o')) { app.toggle_claims() }
+  if ui.is_pressed(:char('w')) { app.toggle_map() }
   if ui.is_pressed(:char('z')) { app.toggle_pace(:paused) }
   if ui.is_pressed(:char('s')) { app.toggle_pace(:fast) }
   if ui.is_pressed(:char('?')) { app.toggle_help() }
@@ -94,7 +100,12 @@ fn draw_tank(edit frame: Frame, app: App) {
   tank = app.tank
   scene.paint_water(tank.now)
   scene.paint_bubbles(tank.scape, tank.now)
-  if app.shows_claims { scene.paint_claims(tank) }
+  match app.overlay {
+    :off => {}
+    :claims => scene.paint_claims(tank)
+    :trouble(map) => scene.paint_trouble(map, tank.scape)
+  }
+
   for one in reverse tank.fish { scene.paint_fish(one) }
   for flake in tank.food.sinking {
     if tank.scape.cell(flake.spot()) != :rock { scene.paint_flake(flake) }

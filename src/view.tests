@@ -712,3 +712,80 @@ test "the advice says who has taken a cramped cichlid's water" {
   expect game.run_to("12:30").lines()[22]
     == "Queenie has lost water to Brutus. Turn or move a cave."
 }
+
+// The first of the trouble map's two lines.
+fn Game.tallies(edit self) -> Text { @press("").lines()[20] }
+
+const starting_tallies = "Brutus 272 R272 T0 L0  Queenie 222 R222 T0 L0  Otto 53 R14 T10 L26"
+
+test "w turns the map on and off, and it and the claims replace each other" {
+  var game = paused_at(40)
+  (plain, claims, map) = (game.press(""), game.press("o"), game.press("ow"))
+  expect game.app.tank.homes.is_empty() and game.tallies() == starting_tallies
+  expect map.contains("RRR") and not map.contains("○○") and map.lines()[22] == plain.lines()[22]
+  expect claims.contains("Cells held") and claims.contains("○○") and not claims.contains("RRR")
+
+  expect game.press("o") == claims
+  expect game.press("w") == map
+  expect game.press("w") == plain
+}
+
+test "the map shows at once what a turned cave and a grown plant would do" {
+  var game = paused_at(40)
+  for (x, keys) in [(14, "wt"), (62, "t")] { game.press_at(x, keys) }
+  expect game.tallies() == "Brutus 147 R118 T0 L0  Queenie 220 R215 T0 L0  Otto 101 R74 T0 L1"
+
+  for x in [53, 21] { game.press_at(x, "p") }
+  expect game.tallies() == "Brutus 147 R101 T0 L5  Queenie 193 R147 T7 L16  Otto 101 R82 T0 L0"
+}
+
+test "the map counts the rock in the hand only where it could be set down" {
+  var game = caves_turned_apart()
+  game.press_at(28, "w ")
+  game.press_at(9, "")
+  expect game.app.ghost() is none
+  expect game.tallies().starts_with("Brutus 147 R118 T0 L0  Queenie 250 R245 T0 L0  ")
+
+  game.press_at(10, "")
+  held = game.tallies()
+  expect held.starts_with("Brutus 39! R0 T0 L0  Queenie 250 R94 T24 L0  ")
+  expect not game.press(" ").contains("holding") and game.tallies() == held
+  expect game.run_to("13:00").lines()[22]
+    == "Brutus is cramped, and picks on everyone. That cave needs more open water."
+}
+
+test "a cave in the hand is on the map only where it could be set down" {
+  var game = paused_at(62)
+  expect game.press("w ").contains("holding a cave") and game.tallies() == starting_tallies
+
+  _ = game.press("t")
+  expect game.tallies().ends_with("Otto 101 R74 T0 L1")
+  game.press_at(66, "")
+  expect game.app.ghost() is none and game.tallies().ends_with("Otto would have no cave")
+}
+
+test "the map goes by who gives way now, and turning a cave changes no chase's cause" {
+  var game = paused_at(14)
+  causes = "Chases: 1 rival, 2 tetra, 0 loach, 1 temper  R=sees rival T=tetras L=loaches"
+  _ = game.press("w")
+  expect game.run_to("12:30").lines()[20..23] == [
+    "Brutus 272 R268 T0 L0  Queenie 39! R39 T0 L0  Otto 53 R14 T10 L26",
+    causes,
+    "Queenie has lost water to Brutus. Turn or move a cave.",
+  ]
+
+  expect game.press("t").lines()[21] == causes
+  expect game.tallies().contains("Queenie 220 R216 T0 L0  ")
+}
+
+test "the key line and the help have w, and fit 80 by 24" {
+  var game = Game.new()
+  expect game.press("").lines()[23]
+    == "Space rock  t turn  p plant 5  f feed 8  o claims  w map  d diary  ? help q quit"
+
+  help = game.press("?")
+  expect ["Peace in the Fish Tank", "w  show the trouble map", "q  quit", "Press Space"].all(
+    text => help.contains(text)
+  )
+  expect not help.contains("…")
+}
