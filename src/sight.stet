@@ -19,23 +19,53 @@ pub fn is_clear(scape: Scape, a: Spot, b: Spot) -> Bool {
     if touches(a, b, cell) { scape.cell(cell) == :water }
   }
 
-  (across, down) = (b.x - a.x, b.y - a.y)
+  find_obstacle(scape, a, b) is none
+}
+
+// A rock or a leaf that the line touches.
+fn find_obstacle(scape: Scape, a: Spot, b: Spot) -> Spot? {
   for y in min(a.y, b.y)..=max(a.y, b.y) {
     for x in min(a.x, b.x)..=max(a.x, b.x) {
-      offset = (x - a.x) * down - (y - a.y) * across
-      if 2 * offset.abs() <= across.abs() + down.abs() and scape.cell(Spot { x, y }) != :water {
-        return false
-      }
+      cell = Spot { x, y }
+      if is_in_line(a, b, cell) and scape.cell(cell) != :water { return cell }
     }
   }
 
-  true
+  none
+}
+
+// Whether the line would touch the cell if it ran on past both ends.
+fn is_in_line(a: Spot, b: Spot, cell: Spot) -> Bool {
+  (across, down) = (b.x - a.x, b.y - a.y)
+  offset = (cell.x - a.x) * down - (cell.y - a.y) * across
+  2 * offset.abs() <= across.abs() + down.abs()
+}
+
+fn is_between(a: Spot, b: Spot, cell: Spot) -> Bool {
+  min(a.x, b.x) <= cell.x <= max(a.x, b.x) and min(a.y, b.y) <= cell.y <= max(a.y, b.y)
 }
 
 pub fn can_see(scape: Scape, light: Light, eye: Spot, target: Spot) -> Bool {
   claim result == (is_in_range(light, eye, target) and is_clear(scape, eye, target))
 
   eye.is_within(light.sight, target) and is_clear(scape, eye, target)
+}
+
+// Targets that are side by side are mostly hidden by the same cell, so this tries the last obstacle
+// before it searches for another.
+pub fn can_see_any(scape: Scape, light: Light, eye: Spot, targets: [Spot]) -> Bool {
+  var obstacle: Spot? = none
+  for target in targets {
+    if not eye.is_within(light.sight, target) { continue }
+    if obstacle is some(cell) and is_in_line(eye, target, cell) and is_between(eye, target, cell) {
+      continue
+    }
+
+    obstacle = find_obstacle(scape, eye, target)
+    if obstacle is none { return true }
+  }
+
+  false
 }
 
 // Fish see 40 columns in bright light and 16 in dim, and a row counts as two columns.

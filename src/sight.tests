@@ -38,3 +38,13 @@ test "a ray that's traced in small steps meets nothing on a clear line" (a: Spot
     .all(spot => scape.cell(spot) == :water)
   expect is_ray_clear or not is_clear(scape, a, b)
 }
+
+test "looking for any of several cells is the same as looking for each" (
+  eye: Spot,
+  targets: List<Spot>,
+  light: Light,
+) {
+  scape = Scape.starting()
+  expect can_see_any(scape, light, eye, targets)
+    == targets.any(target => can_see(scape, light, eye, target))
+}

@@ -4,7 +4,7 @@ import ./cast { Who }
 import ./grid { Column, Spot, rows }
 import ./rock { Stone }
 import ./scape { Scape }
-import ./sight { can_see }
+import ./sight { can_see_any }
 import ./tank { Tank, foray }
 
 // The tetras school above this many rows.
@@ -52,7 +52,7 @@ pub fn map_of(tank: Tank) -> TroubleMap {
 }
 
 fn mark_for(spot: Spot, scape: Scape, rival_water: [Spot], hideouts: [Column]) -> Mark {
-  if rival_water.any(other => can_see(scape, :bright, spot, other)) { return :rival }
+  if can_see_any(scape, :bright, spot, rival_water) { return :rival }
   if spot.y < rows - bottom_rows { return :tetra }
   if hideouts.any(x => (spot.x - x).abs() <= foray) { :loach } else { :quiet }
 }

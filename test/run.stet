@@ -1,6 +1,6 @@
 // Types into the built program, PROGRAM, on a terminal of its own, and checks what it draws.
 //
-// Keep this to starting, a key or two and quitting. Test whole screens with a ui.Session.
+// Keep this to starting, a key or two, speed and quitting. Test whole screens with a ui.Session.
 import exec
 import net
 import settings
@@ -13,6 +13,21 @@ fn wait_for(terminal: net.Conn, edit screen: tui.Pane, text: Str) {
     output = tasks.limit_waits(10s, () => terminal.next()) catch _ { none }
     _ = screen.push(output else panic("it didn't show {text}, but {screen.frame(0).text()}"))
   }
+}
+
+// Stacks the caves so that much of their water is in range but out of sight, which was the slowest
+// map that a search found, and carries the boulder about. PROGRAM isn't optimized, so this catches
+// only a stall. Time the real pace on what `stet build` makes.
+fn try_slowest_map(terminal: net.Conn, edit screen: tui.Pane) {
+  moves =
+    [14, 27, 43, 25, 78, 1, 62, 54, 72].map(x => (x, ' ')) + [53, 68, 65, 29, 74].map(x => (x, 'p'))
+  terminal.add("dz".bytes)
+  for (x, key) in moves { terminal.add("{"H".repeat(10)}{"l".repeat(x)}{key}".bytes) }
+  terminal.add("w".bytes)
+  for text in ["R=sees rival", "holding a boulder"] { wait_for(terminal, edit screen, text) }
+
+  terminal.add("{"hhhlll".repeat(5)}f".bytes)
+  wait_for(terminal, edit screen, "feed 5")
 }
 
 fn main() {
@@ -36,6 +51,7 @@ fn main() {
   wait_for(terminal, edit screen, "Here's your hand.")
   terminal.add("f".bytes)
   wait_for(terminal, edit screen, "feed 6")
+  try_slowest_map(terminal, edit screen)
   terminal.add("q".bytes)
 
   // Read to the end, since it can't end while the terminal's buffer is full.
