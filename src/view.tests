@@ -3,6 +3,8 @@ import random
 import ./daylight { clock_time }
 import ./news
 import ./place { Place, place_of, side_of }
+import ./sight { can_see }
+import ./tank { Tank }
 
 type Game { app: App, session: ui.Session }
 
@@ -788,4 +790,105 @@ test "the key line and the help have w, and fit 80 by 24" {
     text => help.contains(text)
   )
   expect not help.contains("…")
+}
+
+// Tries to move a few rocks and plants at random, and may leave a rock in the hand.
+fn Game.meddle(edit self, edit rng: random.Rng) {
+  for keys in [" ", "t ", " ", "p", " ", "t"] { @press_at(rng.below(columns), keys) }
+}
+
+// The mark for each cell that's held now, worked out from the rule and without looking ahead.
+fn marks_by_rule(tank: Tank) -> Map<grid.Spot, Char> {
+  held = Who.all.flat_map(
+    who => grid.all_spots().filter(spot => tank.holds(who, spot)).map(spot => (who, spot))
+  )
+  hideouts = tank.hideouts()
+  var marks = Map<grid.Spot, Char>()
+  for (who, spot) in held {
+    is_in_sight =
+      held.any(((other, there)) => other != who and can_see(tank.scape, :bright, there, spot))
+    is_by_loach = hideouts.any(x => x - 8 <= spot.x <= x + 8)
+    marks[spot] = if is_in_sight {
+      'R'
+    } else if spot.y <= 9 {
+      'T'
+    } else if is_by_loach {
+      'L'
+    } else {
+      '·'
+    }
+  }
+
+  marks
+}
+
+test "with nothing to look ahead to, just the held water is marked, under all that's in the tank" {
+  set_time_limit(120s)
+  var game = paused_at(40), rng = random.new(u64(each(0..6)))
+  game.meddle(edit rng)
+  while game.app.held is not none { game.press_at(rng.below(columns), " ") }
+  _ = game.run_to("19:00")
+  for x in [20, 40, 60] { game.press_at(x, "f") }
+  before = game.run_to("20:00").lines().map(line => line.pad_end(200).char_list())
+  after = game.press("w").lines().map(line => line.pad_end(200).char_list())
+  expect game.app.tank.homes.size == 3
+
+  marks = marks_by_rule(game.app.tank)
+  for spot in grid.all_spots() {
+    was = before[spot.y + 3][spot.x]
+    is_water_or_bubble = was is ' ' | '∘' | 'o'
+    expect after[spot.y + 3][spot.x]
+      == if is_water_or_bubble { marks.get(spot) else was } else { was }
+  }
+}
+
+test "the map shows the leaves that have yet to grow, until they have" {
+  var game = paused_at(40)
+  expect not game.press("").contains("¦") and game.press("w").count("¦") == 7 * 3
+  promised = game.press("").lines().map(line => line.pad_end(200).char_list())
+  expect not game.run_to("11:00").contains("¦")
+  for spot in grid.all_spots() {
+    if promised[spot.y + 3][spot.x] == '¦' { expect game.app.tank.scape.cell(spot) == :leaf }
+  }
+}
+
+test "setting a rock down leaves the map as it was while the rock was held" {
+  set_time_limit(120s)
+  var game = Game.new(), rng = random.new(u64(each(0..4))), landings = 0
+  _ = game.press("sw")
+  while landings < 12 {
+    _ = game.press(["H", "L", "HH", "LL", "hh", "ll", "t", "p"][rng.below(8)])
+    _ = game.wait(rng.below(3))
+    before = copy game.app
+    _ = game.press(" ")
+    if before.held is none { continue }
+
+    landings += Int(game.app.held is none)
+    expect game.app.overlay == before.overlay
+  }
+}
+
+test "the map knows that a loach would rise clear of the rock in the hand" {
+  var game = paused_at(53)
+  _ = game.run_to("11:00")
+  for (x, keys) in [(53, "p"), (6, "p"), (14, "t"), (72, " "), (53, "w")] { game.press_at(x, keys) }
+  before = copy game.app
+  expect not game.tallies().cut_text("Queenie").0.contains(" L0")
+
+  _ = game.press(" ")
+  expect game.app.tank.of(:noodle).spot.y < before.tank.of(:noodle).spot.y
+  expect game.app.overlay == before.overlay
+}
+
+test "the same seed and moves give the same game, with the map on or off" {
+  set_time_limit(120s)
+  seed: u64 = each(1, 2)
+  var plain = Game.new(seed: seed), mapped = Game.new(seed: seed), rng = random.new(seed)
+  _ = (plain.press("s"), mapped.press("sw"))
+  while plain.app.tank.now < 1000 {
+    keys = random_keys(edit rng).join("")
+    _ = (plain.press(keys), mapped.press(keys))
+    expect plain.wait(10).lines()[22] == mapped.wait(10).lines()[22]
+    expect is_same_game(plain.app, mapped.app) and plain.app.tank.pecking == mapped.app.tank.pecking
+  }
 }
