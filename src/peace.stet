@@ -16,6 +16,10 @@ pub fn Verdict.chases_for(self, cause: Cause) -> Size {
   @chases.count(chase => chase.cause == cause)
 }
 
+pub proof fn causes_add_up(verdict: Verdict) {
+  claim Cause.all.sum(cause => verdict.chases_for(cause)) == verdict.chases.size
+}
+
 spec fn Tank.chases_today(self) -> Int {
   @pecking.meetings.count(meeting => meeting.at / 900 == @now / 900)
 }
@@ -35,6 +39,12 @@ spec fn Tank.earns_star(self) -> Bool {
 pub fn Tank.today(self) -> Verdict {
   claim result.is_peaceful() == @earns_star()
   claim result.chases.size == @chases_today()
+  claim every cause: Cause {
+    result.chases_for(cause) == @pecking.meetings.count(
+      meeting => meeting.at / 900 == @now / 900 and meeting.cause == cause
+    )
+  }
+
   claim every who: Who {
     result.hungry.has(who) == @is_hungry(who) and result.restless.has(who) == @is_restless(who)
   }

@@ -69,6 +69,17 @@ fn Tank.intruder_for(self, who: Who) -> Who? {
   intruders.min_by(other => @of(who).spot.distance_squared(@of(other).spot))
 }
 
+// Temper is never blamed on a cichlid that has room.
+spec fn Tank.is_cause(self, cause: Cause, who: Who, intruder: Who) -> Bool {
+  is_in_water = @holds(who, @of(intruder).spot)
+  match cause {
+    :rival => intruder.kind == :cichlid
+    :tetra => intruder.kind == :tetra and is_in_water
+    :loach => intruder.kind == :loach and is_in_water
+    :temper => intruder.kind != :cichlid and not is_in_water and @is_restless(who)
+  }
+}
+
 fn Tank.cause_of_challenge(self, who: Who, intruder: Who) -> Cause {
   is_trespassing = @holds(who, @of(intruder).spot)
   match intruder.kind {
@@ -96,6 +107,15 @@ fn Tank.look_for_trouble(edit self, who: Who) {
       and @of(meeting.loser).quarrel is some(quarrel)
       and quarrel.rival == meeting.winner
       and not quarrel.has_won
+  }
+
+  // Its cause goes by how things stood before it, though a fight may move the borders.
+  claim every meeting in @pecking.meetings[before.pecking.meetings.size..] {
+    before.is_cause(
+      meeting.cause,
+      who,
+      if meeting.winner == who { meeting.loser } else { meeting.winner },
+    )
   }
 
   if who.kind != :cichlid or @of(who).quarrel is not none or @now < @of(who).truce_until { return }

@@ -24,6 +24,14 @@ pub fn is_clear(scape: Scape, a: Spot, b: Spot) -> Bool {
 
 // A rock or a leaf that the line touches.
 fn find_obstacle(scape: Scape, a: Spot, b: Spot) -> Spot? {
+  claim if result is some(cell) {
+    touches(a, b, cell) and scape.cell(cell) != :water
+  } else {
+    every cell: Spot {
+      if touches(a, b, cell) { scape.cell(cell) == :water }
+    }
+  }
+
   for y in min(a.y, b.y)..=max(a.y, b.y) {
     for x in min(a.x, b.x)..=max(a.x, b.x) {
       cell = Spot { x, y }
@@ -54,8 +62,12 @@ pub fn can_see(scape: Scape, light: Light, eye: Spot, target: Spot) -> Bool {
 // Targets that are side by side are mostly hidden by the same cell, so this tries the last obstacle
 // before it searches for another.
 pub fn can_see_any(scape: Scape, light: Light, eye: Spot, targets: [Spot]) -> Bool {
+  claim result == any target in targets { can_see(scape, light, eye, target) }
+
   var obstacle: Spot? = none
   for target in targets {
+    invariant if obstacle is some(cell) { scape.cell(cell) != :water }
+
     if not eye.is_within(light.sight, target) { continue }
     if obstacle is some(cell) and is_in_line(eye, target, cell) and is_between(eye, target, cell) {
       continue
