@@ -42,6 +42,20 @@ pub type App {
   claim every method except [beat, use_hand, lift_or_set_down, turn, plant_or_pull, feed] {
     identical(@tank, old @tank) and @held == old @held
   }
+  // The map is never out of date. `use_hand` sees to that after each of its moves.
+  claim every method except [lift_or_set_down, turn, plant_or_pull, feed] {
+    if (old self).is_map_current() { @is_map_current() }
+  }
+
+spec fn App.is_map_current(self) -> Bool {
+  if @overlay is :trouble(map) {
+    if @held is none {
+      map == trouble.map_of(@tank)
+    } else {
+      map == map_holding(@tank, @held, @hand)
+    }
+  }
+}
 
 pub fn App.new(seed: u64) -> App { App { tank: Tank.new(Scape.starting(), seed) } }
 

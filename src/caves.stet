@@ -12,6 +12,10 @@ pub fn Tank.holds(self, who: Who, spot: Spot) -> Bool {
 }
 
 pub fn Tank.territory_of(self, home: Home) -> List<Spot> {
+  claim if @homes.has(home) {
+    every spot: Spot { result.has(spot) == @holds(home.owner, spot) }
+  }
+
   territory.extent(home, @homes, @scape, @pecking)
 }
 

@@ -1,18 +1,67 @@
 // What the tank would be like once the plants had grown and the caves had been taken.
 part of tank
 
+// Every plant is fully grown, and every cichlid has a cave or there's none to be had.
+pub spec fn Tank.is_settled(self) -> Bool {
+  (every plant in @scape.plants { plant.height == 9 })
+    and every who: Who { not @could_move_in(who) }
+}
+
+spec fn Tank.is_free_cave(self, rock: Rock) -> Bool {
+  rock.stone.shape == :cave and every home in @homes { home.cave != rock }
+}
+
+spec fn Tank.could_move_in(self, who: Who) -> Bool {
+  who.kind == :cichlid
+    and (every home in @homes { home.owner != who })
+    and any rock in @scape.rocks { @is_free_cave(rock) }
+}
+
 // No time passes in the tank that's returned, so no fish has moved or met another.
 pub fn Tank.outlook(self) -> Tank {
+  claim result.is_settled()
+
+  // It has the same rocks and plants, and nobody loses a cave or learns to give way.
+  claim result.scape.rocks == @scape.rocks and result.scape.plants.size == @scape.plants.size
+  claim every at, plant in result.scape.plants { plant.root == @scape.plants[at].root }
+  claim identical(result.pecking, @pecking)
+  claim every home in @homes {
+    any kept in result.homes { kept.owner == home.owner and kept.cave == home.cave }
+  }
+
+  // With nothing to look ahead to, each fish holds just what it does now.
+  claim if @is_settled() {
+    every who: Who, spot: Spot { result.holds(who, spot) == @holds(who, spot) }
+  }
+
   var ahead = copy self
   ahead.scape.grow_fully()
-  adjust(edit ahead.fish, edit ahead.homes, ahead.scape, ahead.pecking)
-  for who in cichlids { ahead.guess_home(who) }
+  survey(edit ahead.homes, ahead.scape, ahead.pecking)
+  for done, who in cichlids {
+    invariant every bigger in cichlids[..done] { not ahead.could_move_in(bigger) }
+    invariant @homes.size <= ahead.homes.size
+      and territory.have_same_caves(ahead.homes[..@homes.size], @homes)
+    invariant if @is_settled() { ahead.homes.size == @homes.size }
+
+    ahead.guess_home(who)
+  }
+
   ahead
 }
 
 // This is only a guess, since a real cichlid makes for the free cave that's nearest.
 fn Tank.guess_home(edit self, who: Who) {
   proved require who.kind == :cichlid
+
+  // It takes one cave if it can, and no free one is further left, or straight above it.
+  spec before = old self
+  claim @homes.size == before.homes.size + Int(before.could_move_in(who))
+  claim territory.have_same_caves(@homes[..before.homes.size], before.homes)
+  claim every home in @homes[before.homes.size..] {
+    home.owner == who and every rock in @scape.rocks {
+      if before.is_free_cave(rock) { (home.cave.left, home.cave.top) <= (rock.left, rock.top) }
+    }
+  }
 
   if @home_of(who) is not none { return }
 

@@ -208,8 +208,17 @@ pub fn Scape.grow(edit self) {
 }
 
 pub fn Scape.grow_fully(edit self) {
-  for edit plant in @plants { plant.height = full_height }
-  @cells = cells_of(@rocks, @plants)
+  claim @rocks == old @rocks and @plants.size == old @plants.size
+  claim every at, plant in @plants { plant.root == (old @plants)[at].root and plant.height == 9 }
+  claim if every plant in old @plants { plant.height == 9 } { identical(self, old self) }
+
+  while @plants.any(plant => plant.height < full_height) {
+    invariant @plants.size == old @plants.size
+    invariant every at, plant in @plants { plant.root == (old @plants)[at].root }
+    invariant if every plant in old @plants { plant.height == 9 } { identical(self, old self) }
+
+    @grow()
+  }
 }
 
 // The cells that a plant fills. It grows around rocks, and stops at the surface.
