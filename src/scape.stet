@@ -213,8 +213,6 @@ pub fn Scape.grow_fully(edit self) {
   claim if every plant in old @plants { plant.height == 9 } { identical(self, old self) }
 
   while @plants.any(plant => plant.height < full_height) {
-    invariant @plants.size == old @plants.size
-    invariant every at, plant in @plants { plant.root == (old @plants)[at].root }
     invariant if every plant in old @plants { plant.height == 9 } { identical(self, old self) }
 
     @grow()

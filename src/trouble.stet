@@ -101,8 +101,6 @@ fn mark_tank(tank: Tank) -> TroubleMap {
     if other != who and tank.holds(other, there) and sees_by_day(tank.scape, spot, there) {
       sees_other_territory(tank.scape, territories, who, spot)
     }
-  } by {
-    prove any one in territories { one.owner == other and one.spots.has(there) }
   }
 
   prove every who: Who, spot: Spot {
