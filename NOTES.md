@@ -7,6 +7,8 @@ SPEC.md is a short brief, so these were decided here.
 - It doesn't say who dims the lights. Here they're on a timer, since the brief gives the player only
   rocks, plants and food.
 - It doesn't ask for saving, so each run starts a new tank and touches no file.
+- Nor is it said whose trouble the advice gives when two cichlids are restless. Here it's the bigger
+  one's, even if it's the smaller that has lost water.
 
 ## Rules that must always hold
 1. A fish challenges only an intruder that it can see. It never sees through a rock or a plant.
@@ -78,6 +80,8 @@ SPEC.md is a short brief, so these were decided here.
 - After more than five chases, the morning report gives their causes in that order, without any that had
   none. It ends with a tip for the commonest (the earlier, in a tie), which names the cichlid that made
   the most challenges with that cause (the bigger, in a tie). After five or fewer there's no tip.
+- A report that's too tall for the screen moves up, but never over the hand's row. What still doesn't fit
+  is lost from its end.
 - The advice is about the biggest restless cichlid. If that one would hold 40 cells by giving way to
   nobody, it has "lost water" to the fish that it gives way to whose claim covers most of those cells
   (the bigger, in a tie). A claim counts there even where a third fish has taken it in turn.

@@ -25,6 +25,7 @@ the whole tank. Nothing is saved.
 | `p` | Plant a seedling, or pull up a plant |
 | `f` | Drop a pinch of food |
 | `o` | Show who claims what |
+| `w` | Show the trouble map. It and `o` replace each other. |
 | `d`, Tab, `1` to `0` | Open a fish's diary. ↑ and ↓ scroll it. |
 | `s`, `z` | Speed up, pause. You can rearrange the tank while it's paused. |
 | `?`, `q` | Help, quit |
@@ -34,8 +35,30 @@ is out of view, Space, Enter, `t`, `p` and `f` only bring the view back to it, a
 again to act. The diary stays open, unless it hides the whole tank. When your hand's column is in view,
 they act at once.
 
-To begin, press `o`, and turn the caves away from each other. Feed the tetras first, or they'll take
-what's meant for the loaches.
+To begin, press `w` to see where the trouble will be. Turn the caves away from each other, and then
+move rocks and plants until few letters are left. Feed the tetras first, or they'll take what's meant
+for the loaches.
+
+## The trouble map
+
+The map looks ahead. It shows the water that each cichlid would hold if you set down the rock in your
+hand (unless that would be refused), every plant were fully grown and the free caves were taken. Who
+takes which cave is a guess: the map gives them out from left to right, upper first, to the biggest
+cichlid first, but a real one swims to the nearest. Who gives way to whom stays as it is now.
+
+| Each cell's first mark that applies | What it means |
+|-|-|
+| `R` | In bright light, it's in sight of another cichlid's water, or it's disputed |
+| `T` | It's above the bottom six rows, where the tetras school |
+| `L` | It's within 8 columns of where a loach would hide or cower |
+| `·` | It's quiet |
+
+A faint `¦` is a leaf that has yet to grow. Below the tank, `Otto 53 R14 T10 L26` gives Otto's cells and
+how many have each letter, with `!` if he has fewer than the 40 that he needs.
+
+The next line gives today's chases by cause. That's *rival* if the intruder was a cichlid, *tetra* or
+*loach* if it was one of those in the challenger's water, and *temper* if a restless cichlid picked on
+it elsewhere. After more than five chases, the morning report gives their causes and a tip.
 
 ## What's proved
 
@@ -92,6 +115,16 @@ what's meant for the loaches.
   it if there's room for a column of the tank. A hand that's in view tries its move at once. That goes by
   the width that the screen gives for the tank. Measuring that width, drawing just those columns, which
   key asks for which move and the message are only tested.
+- **Each chase has one cause, and keeps it.** The cause goes by how things stood just before the
+  challenge, and temper is never blamed on a cichlid that has room. A day's causes add up to its chases.
+  Showing them, and the morning's tip, are only tested.
+- **The trouble map marks just the water that would be held.** That's in a tank with every plant fully
+  grown, in which nobody has lost a cave, and no cichlid goes without while one is free. Each cell has the
+  first mark that applies. With nothing left to look ahead to, it's exactly the water that's held now.
+  Which cichlid chooses first, where the loaches would hide, the counts and the drawing are only tested.
+- **Setting a rock down gives the map that you saw while holding it.** The map is up to date after every
+  minute and every move, and turning it on or off changes nothing in the tank. That whole games are the
+  same with it on or off is only tested.
 
 A proof says nothing about a call that panics. Indexes and arithmetic that aren't proved safe are checked
 at run time, and so are a few assumptions, such as that a settled cichlid has water to patrol.
@@ -105,3 +138,6 @@ growth of plants, favorite places, the advice and the keys have example tests. O
 from the starting tank with the keys alone, on three seeds. With screened caves and careful feeding, at
 least 14 of the seeds 1 to 20 reach peace within twelve days. Neither test shows that every seed can
 be won.
+
+The map's speed was measured by hand. It takes under 1 ms for the starting tank, and under 10 ms for the
+slowest layout that a search found. A script runs that layout, but would only catch a stall.
