@@ -7,8 +7,10 @@ SPEC.md is a short brief, so these were decided here.
 - It doesn't say who dims the lights. Here they're on a timer, since the brief gives the player only
   rocks, plants and food.
 - It doesn't ask for saving, so each run starts a new tank and touches no file.
-- Nor is it said whose trouble the advice gives when two cichlids are restless. Here it's the bigger
-  one's, even if it's the smaller that has lost water.
+
+Should `u` act while the hand is out of view? It's meant to work with a diary open, but a diary can
+scroll the hand away, and then rule 13 forbids moving a rock or a plant. Here the rule wins: `u` first
+shows the hand, as the other keys do, and takes the move back when it's pressed again.
 
 ## Rules that must always hold
 1. A fish challenges only an intruder that it can see. It never sees through a rock or a plant.
@@ -31,6 +33,9 @@ SPEC.md is a short brief, so these were decided here.
 15. A day's causes add up to its chases, and nothing later changes a chase's cause.
 16. Setting a rock down gives just the trouble map that was shown while it was held.
 17. With nothing left to look ahead to, the trouble map marks exactly the water that's held.
+18. A move that's taken back before any time passes leaves the rocks, the plants, what's in the hand and
+    each cichlid's water just as they were.
+19. Taking back never changes the clock, the jar or what a diary records.
 
 ## Other rules that a player would notice
 - Fish see 40 columns in bright light and 16 in dim. A row counts as two columns. A fish among leaves
@@ -65,14 +70,20 @@ SPEC.md is a short brief, so these were decided here.
 - Flakes sift down through rocks, and can't be eaten while they're in one, or once they've landed.
 - A rock needs support under or on both sides of its middle, can't reach the top three rows, and can't
   be lifted from under another. A fish rises clear of one that's set down on it, but can be walled in.
-- A cichlid keeps a cave that's turned, and loses one that's lifted.
+- A cichlid keeps a cave that's turned, and loses one that's lifted. If the lift is taken back, the cave
+  is at once its own again, unless it has taken another. Taking back a set-down cave evicts any owner.
 - There are six plants. They grow only in bright light, stand on whatever is highest in their column,
-  and start again as seedlings when they're replanted.
+  and start again as seedlings when they're replanted. One that `u` puts back is as tall as when it was
+  pulled.
 - A screen that's too narrow for the tank follows the fish whose diary was last opened, until the hand
   moves or is shown. Opening any diary follows its fish again.
 - While the hand's column is out of view, Space, Enter, `t`, `p` and `f` only show the hand, and say
   "Here's your hand. Press the key again." That's so with a rock in the hand, for a move that would be
   refused, and however fast the keys come. The diary stays open, unless no column of the tank is in view.
+- `u` does the same if there's a move to take back. If there's none, it says so and leaves the view
+  alone. Only the hand has to be in view, and not the rock or plant that's put back.
+- A fish rises clear of a rock that `u` puts back or turns back on it (rule 6). No other fish moves.
+- "Taken back." and "There's nothing to take back." clear as a refusal does.
 - The hand is also out of view where no row of the tank shows (five rows or fewer, with no diary).
 - The hand's message clears as a refusal does: when the hand next moves or acts, or after four seconds.
 - A chase's cause goes by how things stood just before its challenge. It's rival if the intruder was a
@@ -82,9 +93,10 @@ SPEC.md is a short brief, so these were decided here.
   the most challenges with that cause (the bigger, in a tie). After five or fewer there's no tip.
 - A report that's too tall for the screen moves up, but never over the hand's row. What still doesn't fit
   is lost from its end.
-- The advice is about the biggest restless cichlid. If that one would hold 40 cells by giving way to
-  nobody, it has "lost water" to the fish that it gives way to whose claim covers most of those cells
-  (the bigger, in a tie). A claim counts there even where a third fish has taken it in turn.
+- The advice is about the biggest restless cichlid, even if it's a smaller one that has lost water. If
+  the biggest would hold 40 cells by giving way to nobody, it has "lost water" to the fish that it gives
+  way to whose claim covers most of those cells (the bigger, in a tie). A claim counts there even where a
+  third fish has taken it in turn.
 - The trouble map goes by bright light at any hour, and by who gives way now. It gives out a free cave
   even if no fish could swim to it. A loach's hiding place goes by where that loach is now, once it has
   risen clear of the rock in the hand, so `L` can move as the loaches do.
