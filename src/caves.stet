@@ -58,11 +58,7 @@ fn Tank.cichlid_plan(edit self, who: Who) -> Plan {
   Plan { activity: :patrolling, goal: @of(who).waypoint }
 }
 
-fn Tank.free_caves(self) -> List<Rock> {
-  @scape.rocks.filter(
-    rock => rock.stone.shape == :cave and not @homes.any(home => home.cave == rock)
-  )
-}
+fn Tank.free_caves(self) -> List<Rock> { territory.free_caves(@homes, @scape.rocks) }
 
 fn Tank.nearest_free_cave(self, who: Who) -> Rock? {
   free = @free_caves()

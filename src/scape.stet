@@ -199,6 +199,14 @@ pub fn Scape.plant_or_pull(edit self, x: Column) {
   @cells = cells_of(@rocks, @plants)
 }
 
+// Goes back to the rocks and plants of an earlier scape. A plant that has stayed in keeps its
+// growth. A rock isn't lowered into place, since it may have stood under an overhang.
+pub fn Scape.restore(edit self, earlier: Scape) {
+  @rocks = earlier.rocks
+  @plants = earlier.plants.map(was => @plants.first_where(plant => plant.root == was.root) else was)
+  @cells = cells_of(@rocks, @plants)
+}
+
 pub fn Scape.grow(edit self) {
   for edit plant in @plants {
     if plant.height < full_height { plant.height += 1 }

@@ -121,3 +121,24 @@ test "a rock stays on a pillar exactly when its middle is over it" {
     }
   }
 }
+
+test "a rock is restored to its place under an overhang, where it couldn't be set down" {
+  var scape = scape_with([(boulder, 16), (pillar, 10), (slab, 10)])
+  earlier = copy scape
+  expect scape.lift(18) == boulder
+  expect scape.landing(boulder, 16) fails :unbalanced
+
+  scape.restore(earlier)
+  expect scape == earlier
+}
+
+test "a restored plant is as tall as when it was pulled, and its neighbor keeps its growth" {
+  var scape = Scape.bare()
+  for x in [10, 12] { scape.plant_or_pull(x) }
+  scape.grow()
+  earlier = copy scape
+  scape.plant_or_pull(11)
+  scape.grow()
+  scape.restore(earlier)
+  expect scape.plants == [Plant { root: 10, height: 3 }, Plant { root: 12, height: 4 }]
+}

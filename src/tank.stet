@@ -88,6 +88,18 @@ pub fn Tank.plant_or_pull(edit self, x: Column) {
   adjust(edit @fish, edit @homes, @scape, @pecking)
 }
 
+// The rocks, the plants and who had which cave, at some moment.
+pub type Layout { pub readonly scape: Scape, pub readonly homes: List<Home> }
+
+pub fn Tank.layout(self) -> Layout { Layout { scape: @scape, homes: @homes } }
+
+// Undoes the move that was made since this layout, and nothing that time has done.
+pub fn Tank.restore(edit self, earlier: Layout) {
+  @scape.restore(earlier.scape)
+  @homes = territory.restore(@homes, earlier.homes, @scape.rocks)
+  adjust(edit @fish, edit @homes, @scape, @pecking)
+}
+
 // Brings the fish and their territories into line with a change to the scape. It isn't a method,
 // since the tank's claims don't hold until it's done.
 fn adjust(edit fish: [Fish], edit homes: List<Home>, scape: Scape, pecking: Pecking) {

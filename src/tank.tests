@@ -599,3 +599,49 @@ test "each loach has a hideout of its own" {
   tank.set_down(Stone { shape: :cave }, 79)
   expect tank.hideouts() == [60, 76]
 }
+
+test "a lifted cave that's restored is at once its old owner's" {
+  var tank = settled_tank(1)
+  (earlier, addresses) = (tank.layout(), tank.addresses())
+  _ = tank.lift(each(14, 43, 62))
+  tank.run(each(0, 300))
+  tank.restore(earlier)
+  expect tank.addresses() == addresses
+}
+
+test "a restored cave is free if its old owner has taken another" {
+  var tank = Tank.new(Scape.bare(), 1)
+  for x in [10, 60] { tank.set_down(Stone { shape: :cave }, x) }
+  tank.homes.push(Home { owner: :otto, cave: tank.scape.rocks[0] })
+  survey(edit tank.homes, tank.scape, tank.pecking)
+  earlier = tank.layout()
+  _ = tank.lift(10)
+  tank.fish[Int(Who.otto)].spot = tank.scape.rocks[0].den()
+  tank.tick()
+  tank.restore(earlier)
+  expect tank.addresses() == [none, none, (56, 12)]
+}
+
+test "a fish that moved into a cave loses it if it wasn't there before, but not if it was turned" {
+  var tank = Tank.new(Scape.bare(), 1)
+  bare = tank.layout()
+  tank.set_down(Stone { shape: :cave }, 14)
+  unturned = tank.layout()
+  tank.turn(14)
+  while tank.homes.is_empty() { tank.tick() }
+  owner = tank.homes[0].owner
+
+  tank.restore(unturned)
+  expect tank.home_of(owner)?.cave == unturned.scape.rocks[0]
+  tank.restore(bare)
+  expect tank.homes.is_empty()
+}
+
+test "a fish rises clear of a rock that's restored on it" {
+  var tank = Tank.new(Scape.starting(), 1)
+  earlier = tank.layout()
+  _ = tank.lift(1)
+  tank.fish[Int(Who.moss)].spot = Spot { x: 1, y: 15 }
+  tank.restore(earlier)
+  expect tank.of(:moss).spot == Spot { x: 1, y: 9 }
+}

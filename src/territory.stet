@@ -151,6 +151,17 @@ pub fn follow_caves(homes: [Home], rocks: [Rock]) -> List<Home> {
   })
 }
 
+pub fn free_caves(homes: [Home], rocks: [Rock]) -> List<Rock> {
+  rocks.filter(rock => rock.stone.shape == :cave and not homes.any(home => home.cave == rock))
+}
+
+// The homes once the rocks are back as they stood in the time of the earlier ones. A fish keeps a
+// cave that was free then, and otherwise has the one that it had, if any.
+pub fn restore(homes: [Home], earlier: [Home], rocks: [Rock]) -> List<Home> {
+  newcomers = follow_caves(homes, free_caves(earlier, rocks))
+  earlier.filter(home => not newcomers.any(other => other.owner == home.owner)) + newcomers
+}
+
 // Call this after any change to the scape, the homes or the pecking order.
 pub fn survey(edit homes: [Home], scape: Scape, pecking: Pecking) {
   proved require are_caves(homes)
