@@ -24,6 +24,7 @@ the whole tank. Nothing is saved.
 | `t` | Turn a rock around, so that a cave faces the other way |
 | `p` | Plant a seedling, or pull up a plant |
 | `f` | Drop a pinch of food |
+| `u` | Take back your last move with a rock or a plant |
 | `o` | Show who claims what |
 | `w` | Show the trouble map. It and `o` replace each other. |
 | `d`, Tab, `1` to `0` | Open a fish's diary. ↑ and ↓ scroll it. |
@@ -34,6 +35,11 @@ Where the whole tank doesn't fit, the view follows the fish whose diary you open
 is out of view, Space, Enter, `t`, `p` and `f` only bring the view back to it, and you press the key
 again to act. The diary stays open, unless it hides the whole tank. When your hand's column is in view,
 they act at once.
+
+`u` goes back one move, however long ago it was, and from any column. Feeding, moving your hand and a
+refused move don't count as moves. Time doesn't go back, but a pulled plant returns as tall as it was,
+and a lifted cave is its old owner's again, unless that fish has taken another. If there's a move to
+take back and your hand is out of view, `u` too shows the hand first.
 
 To begin, press `w` to see where the trouble will be. Turn the caves away from each other, and then
 move rocks and plants until few letters are left. Feed the tetras first, or they'll take what's meant

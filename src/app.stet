@@ -3,7 +3,7 @@ import ./cast { Who }
 import ./grid { Column, columns }
 import ./rock { Rock, Shape, Stone }
 import ./scape { Scape, starting_count }
-import ./tank { Tank }
+import ./tank { Layout, Tank }
 import ./trouble { TroubleMap, map_holding }
 
 // How many ticks pass at each beat when the game is sped up.
@@ -17,12 +17,18 @@ pub type Move = lift_or_set_down | turn | plant_or_pull | feed
 // What's drawn on the water. The map is kept, since the view runs several times for each key.
 pub type Overlay = off | claims | trouble(TroubleMap)
 
+// All that a move with a rock or a plant can change, and that taking it back restores.
+type Arrangement { layout: Layout, held: Stone? }
+
 pub type App {
   pub readonly tank: Tank,
   // The column that the player's hand is above.
   pub readonly hand: Column = columns / 2,
   pub readonly held: Stone? = none,
-  // Why the last action was refused. The next one clears it, and so does time.
+  // How things stood before the last move with a rock or a plant, until that's taken back.
+  before_last_move: Arrangement? = none,
+  // Why the last action was refused, or that it took a move back. The next one clears it, and so
+  // does time.
   pub readonly notice: Text = "",
   pub readonly pace: Pace = :normal,
   pub readonly overlay: Overlay = :off,
@@ -38,10 +44,17 @@ pub type App {
     @tank.scape.count_of(shape) + Int(@held is some(stone) and stone.shape == shape)
       == starting_count(shape)
   }
-  // Only time and `use_hand`, with its four moves, change the tank or what's in the hand.
-  claim every method except [beat, use_hand, lift_or_set_down, turn, plant_or_pull, feed] {
-    identical(@tank, old @tank) and @held == old @held
-  }
+  // Only time, `take_back` and `use_hand`, with its four moves, change the tank or what's in the
+  // hand.
+  claim every method except [
+    beat,
+    take_back,
+    use_hand,
+    lift_or_set_down,
+    turn,
+    plant_or_pull,
+    feed,
+  ] { identical(@tank, old @tank) and @held == old @held }
   // The map is never out of date. `use_hand` sees to that after each of its moves.
   claim every method except [lift_or_set_down, turn, plant_or_pull, feed] {
     if (old self).is_map_current() { @is_map_current() }
@@ -100,8 +113,9 @@ pub fn App.use_hand(edit self, move: Move, width: Size) {
   claim App.plant_or_pull.calls.size == Int(was_in_view and move == :plant_or_pull)
   claim App.feed.calls.size == Int(was_in_view and move == :feed)
 
-  if not (0 <= @left_edge(width) + @hand < width) { return @show_hand(width) }
+  if not @is_hand_in_view(width) { return @show_hand(width) }
 
+  earlier = Arrangement { layout: @tank.layout(), held: @held }
   @notice = ""
   match move {
     :lift_or_set_down => @lift_or_set_down()
@@ -110,8 +124,28 @@ pub fn App.use_hand(edit self, move: Move, width: Size) {
     :feed => @feed()
   }
 
+  // Feeding and a refused move change neither of these, so they leave the last move to take back.
+  if @tank.scape != earlier.layout.scape or @held != earlier.held { @before_last_move = earlier }
   @refresh_map()
 }
+
+// Takes back the last move with a rock or a plant. Like that move, it needs the hand to be in view.
+pub fn App.take_back(edit self, width: Size) {
+  earlier = @before_last_move else {
+    @notice = "There's nothing to take back."
+    return
+  }
+
+  if not @is_hand_in_view(width) { return @show_hand(width) }
+
+  @tank.restore(earlier.layout)
+  @held = earlier.held
+  @before_last_move = none
+  @notice = "Taken back."
+  @refresh_map()
+}
+
+fn App.is_hand_in_view(self, width: Size) -> Bool { 0 <= @left_edge(width) + @hand < width }
 
 fn App.show_hand(edit self, width: Size) {
   @is_watching_fish = false

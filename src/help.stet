@@ -7,7 +7,7 @@ const keys_explained = [
   ("t", "turn a rock around", "d", "diary (Tab, 1 to 0)"),
   ("p", "plant, or pull up a plant", "s", "speed up"),
   ("f", "drop a pinch of food", "z", "pause"),
-  ("", "", "q", "quit"),
+  ("u", "take back your last move", "q", "quit"),
 ]
 
 pub fn help_page() {

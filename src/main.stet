@@ -27,6 +27,9 @@ claim never uses tank.Tank.turn except [app.App.use_hand]
 claim never uses tank.Tank.plant_or_pull except [app.App.use_hand]
 claim never uses tank.Tank.feed except [app.App.use_hand]
 
+// Nor does `take_back` act out of view.
+claim never uses tank.Tank.restore except [app.App.take_back]
+
 // Arrange rocks and plants until the fish live in peace.
 data Options is cli.Cli {
   seed: u64?,  // start the same tank each time

@@ -82,6 +82,7 @@ fn hand_keys(edit app: App, view_width: Size) {
   if ui.is_pressed(:char('t')) { app.use_hand(:turn, view_width) }
   if ui.is_pressed(:char('p')) { app.use_hand(:plant_or_pull, view_width) }
   if ui.is_pressed(:char('f')) { app.use_hand(:feed, view_width) }
+  if ui.is_pressed(:char('u')) { app.take_back(view_width) }
 }
 
 fn diary_keys(edit app: App) {
