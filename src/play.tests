@@ -233,6 +233,24 @@ test "the rules hold through two busy days" {
   }
 }
 
+test "the rules hold when moves are taken back" {
+  set_time_limit(120s)
+  seed = u64(each(0..6))
+  var tank = Tank.new(Scape.starting(), seed), held: Stone? = none, player = random.new(~seed)
+  while tank.now < 900 {
+    (layout, was_held) = (tank.layout(), held)
+    move = Move.all[player.below(Move.all.size)]
+    make_move(edit tank, edit held, move, player.below(columns)) catch _ { continue }
+    run(edit tank, player.below(60))
+    if player.below(3) == 0 { continue }
+
+    tank.restore(layout)
+    held = copy was_held
+    check_tank(tank)
+    check_territories(tank)
+  }
+}
+
 test "the rules hold when food falls behind a cave and then by its mouth" {
   var tank = Tank.new(Scape.starting(), 11)
   run(edit tank, 35)

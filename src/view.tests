@@ -613,7 +613,7 @@ test "from every column, f feeds exactly when the hand was on the screen" {
 
 // Random keys that move the hand, use it and open diaries.
 fn random_keys(edit rng: random.Rng) -> List<Text> {
-  keys = "HHLLhl \rtpf1230\td".char_list()
+  keys = "HHLLhl \rtpfu1230\td".char_list()
   List.filled_by(8, _ => "{keys[rng.below(keys.size)]}")
 }
 
@@ -635,6 +635,7 @@ test "keys that come all at once do just what they do one at a time, and nothing
     for key in keys {
       (before, was_hidden) = (copy slow.app, not screen.contains("▼"))
       screen = slow.press(key)
+      if was_hidden and key == "u" { expect is_same_game(slow.app, before) }
       if was_hidden and " \rtpf".contains(key) {
         unseen += 1
         expect is_same_game(slow.app, before)
