@@ -1,9 +1,10 @@
 // The state of the game, and what the player can do to it. There are no ports here.
 import ./cast { Who }
-import ./grid { Column, columns }
+import ./grid { Column, Spot, columns }
 import ./rock { Rock, Shape, Stone }
 import ./scape { Scape, starting_count }
 import ./tank { Layout, Tank }
+import ./territory
 import ./trouble { TroubleMap, map_holding }
 
 // How many ticks pass at each beat when the game is sped up.
@@ -19,6 +20,10 @@ pub type Overlay = off | claims | trouble(TroubleMap)
 
 // All that a move with a rock or a plant can change, and that taking it back restores.
 type Arrangement { layout: Layout, held: Stone? }
+  claim every shape: Shape {
+    @layout.scape.count_of(shape) + Int(@held is some(stone) and stone.shape == shape)
+      == starting_count(shape)
+  }
 
 pub type App {
   pub readonly tank: Tank,
@@ -55,6 +60,8 @@ pub type App {
     plant_or_pull,
     feed,
   ] { identical(@tank, old @tank) and @held == old @held }
+  // The last move is remembered, however long ago it was.
+  claim every method except [take_back, use_hand] { @before_last_move == old @before_last_move }
   // The map is never out of date. `use_hand` sees to that after each of its moves.
   claim every method except [lift_or_set_down, turn, plant_or_pull, feed] {
     if (old self).is_map_current() { @is_map_current() }
@@ -113,6 +120,18 @@ pub fn App.use_hand(edit self, move: Move, width: Size) {
   claim App.plant_or_pull.calls.size == Int(was_in_view and move == :plant_or_pull)
   claim App.feed.calls.size == Int(was_in_view and move == :feed)
 
+  // A move takes no time.
+  claim @tank.has_stood_still(before.tank.layout())
+
+  // Only a move with a rock or a plant that wasn't refused becomes the one to take back.
+  claim if was_in_view and move != :feed and @notice.is_empty() {
+    @before_last_move is some(kept)
+      and kept.layout == before.tank.layout()
+      and kept.held == before.held
+  } else {
+    @before_last_move == before.before_last_move
+  }
+
   if not @is_hand_in_view(width) { return @show_hand(width) }
 
   earlier = Arrangement { layout: @tank.layout(), held: @held }
@@ -131,6 +150,28 @@ pub fn App.use_hand(edit self, move: Move, width: Size) {
 
 // Takes back the last move with a rock or a plant. Like that move, it needs the hand to be in view.
 pub fn App.take_back(edit self, width: Size) {
+  // It goes back one move only. With none to take back, or out of view, it changes nothing.
+  spec before = old self
+  claim if before.before_last_move is some(earlier) and before.is_in_view(before.hand, width) {
+    @tank.is_restored(before.tank, earlier.layout)
+      and @held == earlier.held
+      and @before_last_move is none
+  } else {
+    identical(@tank, before.tank)
+      and @held == before.held
+      and @before_last_move == before.before_last_move
+  }
+
+  // If time has changed nothing since the move, it's all exactly as it was.
+  claim if before.before_last_move is some(earlier)
+      and before.is_in_view(before.hand, width)
+      and before.tank.has_stood_still(earlier.layout) {
+    @tank.scape == earlier.layout.scape
+      and territory.have_same_caves(@tank.homes, earlier.layout.homes)
+  }
+
+  claim @hand == before.hand and @pace == before.pace
+
   earlier = @before_last_move else {
     @notice = "There's nothing to take back."
     return
@@ -143,6 +184,32 @@ pub fn App.take_back(edit self, width: Size) {
   @before_last_move = none
   @notice = "Taken back."
   @refresh_map()
+}
+
+// Nothing calls this. Its claim is that a move that's taken back before any time passes leaves the
+// rocks, the plants, what's in the hand and each cichlid's water as they were.
+pub fn is_undone_at_once(take app: App, move: Move, width: Size) -> ProofOnly<Bool> {
+  claim result
+
+  before = copy app
+  app.use_hand(move, width)
+  if move == :feed or not app.notice.is_empty() { return proof_only(true) }
+
+  prove before.is_in_view(before.hand, width) and app.is_in_view(app.hand, width)
+  prove app.tank.has_stood_still(before.tank.layout())
+  app.take_back(width)
+  prove app.held == before.held and app.tank.scape.rocks == before.tank.scape.rocks
+  prove app.tank.scape.plants == before.tank.scape.plants
+  prove identical(app.tank.scape, before.tank.scape)
+  prove identical(app.tank.pecking, before.tank.pecking)
+  prove territory.have_same_caves(app.tank.homes, before.tank.homes)
+  proof tank.same_water(app.tank, before.tank)
+  proof_only(
+    app.tank.scape == before.tank.scape and app.held == before.held and every who: Who,
+    spot: Spot {
+      app.tank.is_water_of(who, spot) == before.tank.is_water_of(who, spot)
+    },
+  )
 }
 
 fn App.is_hand_in_view(self, width: Size) -> Bool { 0 <= @left_edge(width) + @hand < width }

@@ -3,12 +3,24 @@ part of tank
 
 pub fn Tank.home_of(self, who: Who) -> Home? { @homes.first_where(home => home.owner == who) }
 
-pub fn Tank.holds(self, who: Who, spot: Spot) -> Bool {
-  claim result == any home in @homes {
+pub spec fn Tank.is_water_of(self, who: Who, spot: Spot) -> Bool {
+  any home in @homes {
     home.owner == who and territory.is_held(home, spot, @homes, @scape, @pecking)
   }
+}
+
+pub fn Tank.holds(self, who: Who, spot: Spot) -> Bool {
+  claim result == @is_water_of(who, spot)
 
   @home_of(who) is some(home) and territory.holds(home, spot, @homes, @scape, @pecking)
+}
+
+// A fish's water goes only by the scape, the caves and the pecking order.
+pub proof fn same_water(one: Tank, other: Tank) {
+  require one.scape == other.scape and identical(one.pecking, other.pecking)
+  require territory.have_same_caves(one.homes, other.homes)
+
+  claim every who: Who, spot: Spot { one.is_water_of(who, spot) == other.is_water_of(who, spot) }
 }
 
 pub fn Tank.territory_of(self, home: Home) -> List<Spot> {

@@ -83,10 +83,15 @@ pub fn Fish.favorite_places(self) -> List<(Place, Int)> {
   @haunts.map((place, ticks) => (place, ticks)).sorted_by(((_, ticks)) => -ticks)
 }
 
+// It's just as it was, but for its place if that's now in a rock.
+pub spec fn Fish.has_only_dodged(self, was: Fish, scape: Scape) -> Bool {
+  identical(self, if scape.cell(was.spot) == :rock { Fish { ..was, spot: @spot } } else { was })
+}
+
 // Rises clear of a rock that has been put where it was. There's always open water at the top.
 pub fn Fish.dodge_rocks(edit self, scape: Scape) {
   claim never panics
-  claim scape.cell(@spot) != :rock
+  claim scape.cell(@spot) != :rock and @has_only_dodged(old self, scape)
 
   while scape.cell(@spot) == :rock { @spot.y -= 1 }
 }

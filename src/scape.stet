@@ -42,6 +42,10 @@ pub type Scape {
   }
   // No rock hangs in the water.
   claim every rock in @rocks { rock.is_supported_by(@rocks) }
+  // No two plants have the same column, so a plant can be known by that.
+  claim every later, plant in @plants {
+    every other in @plants[..later] { plant.root != other.root }
+  }
 
 pub spec fn Scape.count_of(self, shape: Shape) -> Int {
   @rocks.count(rock => rock.stone.shape == shape)
@@ -189,6 +193,8 @@ pub fn Scape.turn(edit self, x: Column) {
 
 // Pulls up the plant that's in this column, or plants a seedling if there's none.
 pub fn Scape.plant_or_pull(edit self, x: Column) {
+  claim @has_not_grown(old self)
+
   if @plants.find_where(plant => (plant.root - x).abs() <= 1) is some(at) {
     _ = @plants.remove(at)
   } else {
@@ -199,12 +205,47 @@ pub fn Scape.plant_or_pull(edit self, x: Column) {
   @cells = cells_of(@rocks, @plants)
 }
 
+// It has the earlier rocks and plants. A plant that's in `latest` is as it is there, and any other
+// is as it was.
+pub spec fn Scape.is_restored(self, latest: Scape, earlier: Scape) -> Bool {
+  @rocks == earlier.rocks and @plants.size == earlier.plants.size and every at, plant in @plants {
+    plant.root == earlier.plants[at].root
+      and if any other in latest.plants { other.root == plant.root } {
+        latest.plants.has(plant)
+      } else {
+        plant == earlier.plants[at]
+      }
+  }
+}
+
+pub spec fn Scape.has_not_grown(self, earlier: Scape) -> Bool {
+  every plant in @plants {
+    every was in earlier.plants {
+      if plant.root == was.root { plant == was }
+    }
+  }
+}
+
+proof fn same_cells(one: Scape, other: Scape) {
+  claim if one.rocks == other.rocks and one.plants == other.plants { one == other } by {
+    prove every at in 0..columns * rows { one.cells[at] == other.cells[at] } by {
+      spec spot = Spot { x: at % columns, y: at / columns }
+      prove spot.index() == at
+    }
+  }
+}
+
 // Goes back to the rocks and plants of an earlier scape. A plant that has stayed in keeps its
 // growth. A rock isn't lowered into place, since it may have stood under an overhang.
 pub fn Scape.restore(edit self, earlier: Scape) {
+  claim @is_restored(old self, earlier)
+  claim if (old self).has_not_grown(earlier) { self == earlier }
+
   @rocks = earlier.rocks
   @plants = earlier.plants.map(was => @plants.first_where(plant => plant.root == was.root) else was)
   @cells = cells_of(@rocks, @plants)
+  prove if (old self).has_not_grown(earlier) { @plants == earlier.plants }
+  proof same_cells(self, earlier)
 }
 
 pub fn Scape.grow(edit self) {

@@ -68,35 +68,63 @@ pub fn Tank.sees(self, who: Who, other: Who) -> Bool {
 }
 
 pub fn Tank.lift(edit self, x: Column) -> Stone {
+  claim @has_stood_still((old self).layout())
+
   stone = @scape.lift(x)
   adjust(edit @fish, edit @homes, @scape, @pecking)
   stone
 }
 
 pub fn Tank.set_down(edit self, stone: Stone, x: Column) {
+  claim @has_stood_still((old self).layout())
+
   @scape.set_down(stone, x)
   adjust(edit @fish, edit @homes, @scape, @pecking)
 }
 
 pub fn Tank.turn(edit self, x: Column) {
+  claim @has_stood_still((old self).layout())
+
   @scape.turn(x)
   adjust(edit @fish, edit @homes, @scape, @pecking)
 }
 
 pub fn Tank.plant_or_pull(edit self, x: Column) {
+  claim @has_stood_still((old self).layout())
+
   @scape.plant_or_pull(x)
   adjust(edit @fish, edit @homes, @scape, @pecking)
 }
 
 // The rocks, the plants and who had which cave, at some moment.
 pub type Layout { pub readonly scape: Scape, pub readonly homes: List<Home> }
+  claim territory.are_caves_in(@homes, @scape.rocks)
 
 pub fn Tank.layout(self) -> Layout { Layout { scape: @scape, homes: @homes } }
 
+// No plant has grown since this layout, and no fish has moved in.
+pub spec fn Tank.has_stood_still(self, earlier: Layout) -> Bool {
+  @scape.has_not_grown(earlier.scape) and territory.has_no_newcomer(@homes, earlier.homes)
+}
+
+// The earlier layout is back, and all that time had done by `latest` stays done. A fish has moved
+// only if it was in a rock's way.
+pub spec fn Tank.is_restored(self, latest: Tank, earlier: Layout) -> Bool {
+  @scape.is_restored(latest.scape, earlier.scape)
+    and territory.gives_back(@homes, latest.homes, earlier.homes)
+    and identical(self, Tank { ..latest, scape: @scape, homes: @homes, fish: @fish })
+    and every at, one in @fish { one.has_only_dodged(latest.fish[at], @scape) }
+}
+
 // Undoes the move that was made since this layout, and nothing that time has done.
 pub fn Tank.restore(edit self, earlier: Layout) {
+  claim @is_restored(old self, earlier)
+  claim if (old self).has_stood_still(earlier) {
+    @scape == earlier.scape and territory.have_same_caves(@homes, earlier.homes)
+  }
+
   @scape.restore(earlier.scape)
-  @homes = territory.restore(@homes, earlier.homes, @scape.rocks)
+  @homes = territory.restore(@homes, earlier.homes, @scape)
   adjust(edit @fish, edit @homes, @scape, @pecking)
 }
 
@@ -109,7 +137,12 @@ fn adjust(edit fish: [Fish], edit homes: List<Home>, scape: Scape, pecking: Peck
     one.who == (old fish)[at].who and scape.cell(one.spot) != :rock
   }
 
+  claim every at, one in fish { one.has_only_dodged((old fish)[at], scape) }
   claim territory.are_caves_in(homes, scape.rocks) and territory.is_surveyed(homes, scape, pecking)
+  claim territory.has_no_newcomer(homes, old homes)
+  claim if territory.are_caves_in(old homes, scape.rocks) {
+    territory.have_same_caves(homes, old homes)
+  }
 
   for edit one in fish { one.dodge_rocks(scape) }
   homes = territory.follow_caves(homes, scape.rocks)

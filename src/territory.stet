@@ -141,10 +141,19 @@ pub spec fn can_follow(homes: [Home], rocks: [Rock]) -> Bool {
   }
 }
 
+// Every fish that has a cave had the same one earlier.
+pub spec fn has_no_newcomer(homes: [Home], earlier: [Home]) -> Bool {
+  every home in homes {
+    any was in earlier {
+      home.owner == was.owner and home.cave.is_at_place_of(was.cave)
+    }
+  }
+}
+
 // A fish keeps a cave that's turned, and loses one that's lifted.
 pub fn follow_caves(homes: [Home], rocks: [Rock]) -> List<Home> {
   proved require can_follow(homes, rocks)
-  claim are_caves_in(result, rocks)
+  claim are_caves_in(result, rocks) and has_no_newcomer(result, homes)
 
   homes.filter_map(home => {
     Home { ..home, cave: try rocks.first_where(rock => rock.is_at_place_of(home.cave)) }
@@ -155,10 +164,24 @@ pub fn free_caves(homes: [Home], rocks: [Rock]) -> List<Rock> {
   rocks.filter(rock => rock.stone.shape == :cave and not homes.any(home => home.cave == rock))
 }
 
+// Each fish that had a cave earlier has that one, unless it has since taken another.
+pub spec fn gives_back(homes: [Home], latest: [Home], earlier: [Home]) -> Bool {
+  every was in earlier {
+    (any home in homes { home.owner == was.owner and home.cave == was.cave })
+      or any home in latest {
+        home.owner == was.owner and not home.cave.is_at_place_of(was.cave)
+      }
+  }
+}
+
 // The homes once the rocks are back as they stood in the time of the earlier ones. A fish keeps a
 // cave that was free then, and otherwise has the one that it had, if any.
-pub fn restore(homes: [Home], earlier: [Home], rocks: [Rock]) -> List<Home> {
-  newcomers = follow_caves(homes, free_caves(earlier, rocks))
+pub fn restore(homes: [Home], earlier: [Home], scape: Scape) -> List<Home> {
+  proved require are_distinct(homes) and are_caves_in(earlier, scape.rocks)
+  claim are_caves_in(result, scape.rocks) and gives_back(result, homes, earlier)
+  claim if has_no_newcomer(homes, earlier) { result == earlier }
+
+  newcomers = follow_caves(homes, free_caves(earlier, scape.rocks))
   earlier.filter(home => not newcomers.any(other => other.owner == home.owner)) + newcomers
 }
 
