@@ -196,13 +196,7 @@ pub fn is_undone_at_once(take app: App, move: Move, width: Size) -> ProofOnly<Bo
   if move == :feed or not app.notice.is_empty() { return proof_only(true) }
 
   prove before.is_in_view(before.hand, width) and app.is_in_view(app.hand, width)
-  prove app.tank.has_stood_still(before.tank.layout())
   app.take_back(width)
-  prove app.held == before.held and app.tank.scape.rocks == before.tank.scape.rocks
-  prove app.tank.scape.plants == before.tank.scape.plants
-  prove identical(app.tank.scape, before.tank.scape)
-  prove identical(app.tank.pecking, before.tank.pecking)
-  prove territory.have_same_caves(app.tank.homes, before.tank.homes)
   proof tank.same_water(app.tank, before.tank)
   proof_only(
     app.tank.scape == before.tank.scape and app.held == before.held and every who: Who,

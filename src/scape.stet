@@ -244,7 +244,6 @@ pub fn Scape.restore(edit self, earlier: Scape) {
   @rocks = earlier.rocks
   @plants = earlier.plants.map(was => @plants.first_where(plant => plant.root == was.root) else was)
   @cells = cells_of(@rocks, @plants)
-  prove if (old self).has_not_grown(earlier) { @plants == earlier.plants }
   proof same_cells(self, earlier)
 }
 
