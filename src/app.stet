@@ -198,12 +198,11 @@ pub fn is_undone_at_once(take app: App, move: Move, width: Size) -> ProofOnly<Bo
   prove before.is_in_view(before.hand, width) and app.is_in_view(app.hand, width)
   app.take_back(width)
   proof tank.same_water(app.tank, before.tank)
-  proof_only(
-    app.tank.scape == before.tank.scape and app.held == before.held and every who: Who,
-    spot: Spot {
-      app.tank.is_water_of(who, spot) == before.tank.is_water_of(who, spot)
-    },
-  )
+  spec has_same_water = every who: Who, spot: Spot {
+    app.tank.is_water_of(who, spot) == before.tank.is_water_of(who, spot)
+  }
+
+  proof_only(app.tank.scape == before.tank.scape and app.held == before.held and has_same_water)
 }
 
 fn App.is_hand_in_view(self, width: Size) -> Bool { 0 <= @left_edge(width) + @hand < width }
