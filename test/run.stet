@@ -16,8 +16,8 @@ fn wait_for(terminal: net.Conn, edit screen: tui.Pane, text: Str) {
 }
 
 // Stacks the caves so that much of their water is in range but out of sight, which was the slowest
-// map that a search found, and carries the boulder about. PROGRAM isn't optimized, so this catches
-// only a stall. Time the real pace on what `stet build` makes.
+// map that a search found, carries the boulder about and takes back a move. PROGRAM isn't
+// optimized, so this catches only a stall. Time the real pace on what `stet build` makes.
 fn try_slowest_map(terminal: net.Conn, edit screen: tui.Pane) {
   moves =
     [14, 27, 43, 25, 78, 1, 62, 54, 72].map(x => (x, ' ')) + [53, 68, 65, 29, 74].map(x => (x, 'p'))
@@ -28,6 +28,8 @@ fn try_slowest_map(terminal: net.Conn, edit screen: tui.Pane) {
 
   terminal.add("{"hhhlll".repeat(5)}f".bytes)
   wait_for(terminal, edit screen, "feed 5")
+  terminal.add("u".bytes)
+  wait_for(terminal, edit screen, "Taken back.")
 }
 
 fn main() {
