@@ -120,7 +120,17 @@ it elsewhere. After more than five chases, the morning report gives their causes
   plant is planted or pulled and no food is dropped. Trying to, like moving the hand, brings the view to
   it if there's room for a column of the tank. A hand that's in view tries its move at once. That goes by
   the width that the screen gives for the tank. Measuring that width, drawing just those columns, which
-  key asks for which move and the message are only tested.
+  key asks for which move and the message are only tested. No move is taken back out of view either, but
+  that `u` then shows the hand is only tested.
+- **Taking back undoes your last move, and no more.** That's the last one with a rock or a plant that
+  wasn't refused, however long ago it was, and it's taken back only once. The rocks and what you're
+  holding are as they were before it. So are the plants, except that those that stayed in keep their
+  growth. Each cichlid has the cave that it had, unless it has taken another. That it then keeps the
+  other, or a cave that it has found in the meantime, is only tested, and so are the messages.
+- **A move that you take back before any time passes leaves things as they were.** That's the rocks, the
+  plants, what you're holding and each cichlid's water.
+- **Taking back never changes the clock, the jar or what a diary records.** Nor does it change the flakes,
+  the stars, your hand's column or any fish, except to move one that would be inside a rock.
 - **Each chase has one cause, and keeps it.** The cause goes by how things stood just before the
   challenge, and temper is never blamed on a cichlid that has room. A day's causes add up to its chases.
   Showing them, and the morning's tip, are only tested.
@@ -138,7 +148,8 @@ at run time, and so are a few assumptions, such as that a settled cichlid has wa
 ## What's only tested
 
 Generated games, some of them two days long, check the cells and each swim, challenge, meal and star
-against separate code that's written from the rules. In twelve random tanks, a fish that seeks a cave or
+against separate code that's written from the rules. Others check taking back against a model that undoes
+each kind of move by its own rule. In twelve random tanks, a fish that seeks a cave or
 cover gets nearer with every step, from every cell that's open to the surface. Schooling, hiding, the
 growth of plants, favorite places, the advice and the keys have example tests. One test wins the game
 from the starting tank with the keys alone, on three seeds. With screened caves and careful feeding, at
