@@ -68,76 +68,75 @@ it elsewhere. After more than five chases, the morning report gives their causes
 
 ## What's proved
 
-- **Only the rocks and plants that you placed block sight.** After every move and every bit of growth,
-  each cell is rock, leaf or water just as those rocks and plants say. Two fish see each other exactly
-  when the line between them touches no rock or leaf, and they're within 40 columns, or 16 in dim light.
-  That the screen draws rocks and leaves in those same cells is only tested.
-- **A fish challenges only an intruder that it can see, and doesn't miss one.** Each cichlid has a look
+The proofs are about what happens in the tank, and not about the screen. All that's drawn or written
+there, and which key asks for which move, is only tested.
+
+- **Only rocks and plants block sight.** Two fish see each other exactly when the line between them
+  touches no rock or leaf, and they're within 40 columns, or 16 in dim light. That goes by the rocks and
+  plants as they stand, after every move and every bit of growth.
+- **A fish challenges only an intruder that it can see, and doesn't miss one.** An intruder is another
+  cichlid, a fish in its water or, if it's restless, any fish within 10 columns. Each cichlid has a look
   every minute. If it's free to challenge, it does so exactly when it sees an intruder that isn't in a
-  quarrel, and that it doesn't give way to. An intruder is another cichlid, a fish in its water or, if
-  it's restless, any fish within 10 columns. When it's free to challenge, which of several intruders it
+  quarrel, and that it doesn't give way to. When it's free to challenge, which of several intruders it
   picks, and the chase itself are only tested.
-- **Backing down goes by sizes and past meetings.** An intruder's choice follows from the two sizes and
-  the pair's recorded wins and losses, and from nothing else. Being bigger or having won more never
-  makes a fish more timid, two fish never both give way, and one that backs down loses the meeting.
+- **Backing down goes by sizes and past meetings.** Whether a fish backs down (gives way) follows from
+  the two sizes and the pair's wins and losses, and from nothing else. Being bigger or having won more
+  never makes a fish more timid, two fish never both give way, and one that backs down loses the meeting.
   The exact point at which a fish gives way, and the odds in a fight, are only tested.
 - **The pecking order follows who gives way.** It lists each fish once, below all that it gives way to,
-  unless some give way in a circle. No meeting is ever forgotten. Ties, where a circle is broken and
-  showing the order are only tested.
+  unless some give way in a circle. No meeting is ever forgotten. How ties and circles are settled is
+  only tested.
 - **Each flake is eaten once or reaches the bottom.** Every flake that was dropped is in exactly one
   place: sinking, in one meal, or on the bottom. Every minute takes every flake deeper, and none counts
-  as sunk before the last row. A pinch adds six to the count, nothing else changes it, and no meal is ever
+  as sunk before the last row. A pinch adds six flakes, nothing else adds any, and no meal is ever
   forgotten. How many pinches are in the jar is only tested.
-- **A fish eats only flakes that its rules allow.** The flake is within two columns or one row of it,
-  and isn't in a rock, and the fish is neither full nor frightened. A loach's flake is in the bottom six
-  rows, and the lights are dim. A cichlid's is in water that it holds, unless it's restless, or hungry in
-  dim light. Hunger and fullness go by the day's recorded meals. What frightens a fish, and for how long,
-  is only tested.
-- **A fish does take a flake that it's allowed.** One that has an appetite and smells such a flake sets
-  out to feed, unless it's in a quarrel, a tetra that's still swallowing, a cichlid with a cave to find,
-  or a loach in bright light or in sight of a cichlid. Each minute, a feeding fish that has swallowed its
-  last flake takes one more if there's one in reach. That it swims to the flake, how long it takes to
-  swallow, and which caves are there to be found are only tested.
+- **A fish eats only flakes that its rules allow.** The fish is neither full nor frightened, and the
+  flake is in its reach (two columns or one row) and isn't in a rock. A loach eats only in dim light,
+  and only flakes in the bottom six rows. A cichlid eats only flakes in water that it holds, unless it's
+  restless, or hungry in dim light. What frightens a fish, and for how long, is only tested.
+- **A fish goes for a flake that it's allowed.** If it's neither full nor frightened, it sets out to feed
+  when there's such a flake within 20 columns. The exceptions are a fish in a quarrel, a tetra that's
+  still swallowing, a cichlid with a cave to find, and a loach in bright light or in sight of a cichlid.
+  A feeding fish takes a flake that's in its reach as soon as it has swallowed the last. That it swims
+  to the flake, how long it takes to swallow, and which caves it can find are only tested.
 - **The diaries agree exactly with the count of flakes eaten.** A diary's entries add up to its fish's
   meals, for each day and each part of the tank, and the ten diaries add up to the flakes eaten. A diary
-  is newest first, and has one retreat for each meeting that its fish lost. Where the parts of the tank
-  begin and end, an entry's exact minute and putting it all on the screen are only tested.
-- **A fish claims only water that can be seen from its cave's mouth.** It holds all such water within its
-  reach, apart from what a fish that it gives way to can claim. Its cave is one that's in the tank now,
-  and is no other fish's. It's restless exactly when it holds fewer than 40 cells. Moving in, keeping a
-  cave that's turned and the drawing of the overlay are only tested.
+  is newest first, and has as many retreats as its fish has lost meetings. The rest is only tested: how
+  flakes are grouped into entries, an entry's minute, whom it names, and where each part of the tank ends.
+- **A cichlid claims only water that can be seen from its cave's mouth.** It holds all such water within
+  its reach, except what's claimed by a fish that it gives way to. Its cave is one that's in the tank
+  now, and is no other fish's. It's restless exactly when it holds fewer than 40 cells. Moving in, and
+  keeping a cave that's turned, are only tested.
 - **No fish is ever inside a rock.** That holds after every minute and every move, and goes by the one
   cell that a fish is at, though it's drawn wider. That it swims around a rock, and doesn't skip
   across one, is only tested.
 - **No rock is ever lost.** The three caves, two pillars, slab and boulder are each in the tank or in your
-  hand. No rock overlaps another, hangs in the water or reaches the top three rows. Where a rock would
-  topple, and that there's always somewhere to put one down, are only tested.
-- **A day earns a star exactly when it should.** That's when the records of that day show three flakes
-  for each cichlid, two for each other fish and no more than five chases, and each cichlid ends it
-  holding 40 cells. Any other day ends the run, and nothing else changes it. Showing the stars, and
-  announcing peace at three, are only tested.
-- **Your hand does nothing while it's out of view.** No rock is moved or turned, even in your hand, no
-  plant is planted or pulled and no food is dropped. Trying to, like moving the hand, brings the view to
-  it if there's room for a column of the tank. A hand that's in view tries its move at once. That goes by
-  the width that the screen gives for the tank. Measuring that width, drawing just those columns, which
-  key asks for which move and the message are only tested. No move is taken back out of view either, but
-  that `u` then shows the hand is only tested.
+  hand. No rock overlaps another, hangs in the water or reaches the top three rows. That a rock lands
+  below your hand, where it would topple, and that there's always somewhere to put it are only tested.
+- **A day earns a star exactly when it should.** Each cichlid has eaten at least three flakes that day,
+  and each other fish at least two. There were no more than five chases, and each cichlid ends the day
+  holding at least 40 cells. Any other day ends the run of stars, and nothing else changes it.
+- **Your hand does nothing while its column is out of view.** No rock is moved or turned, even in your
+  hand, no plant is planted or pulled, no food is dropped and no move is taken back. Moving the hand or
+  trying a move brings it into view, if any of the tank fits. A hand that's in view tries its move at
+  once. Measuring how many columns fit, and that `u` too shows the hand, are only tested.
 - **Taking back undoes your last move, and no more.** That's the last one with a rock or a plant that
   wasn't refused, however long ago it was, and it's taken back only once. The rocks and what you're
   holding are as they were before it. So are the plants, except that those that stayed in keep their
-  growth. Each cichlid has the cave that it had, unless it has taken another. That it then keeps the
-  other, or a cave that it has found in the meantime, is only tested, and so are the messages.
+  growth. Each cichlid has the cave that it had, unless it has taken another. That a cichlid keeps a
+  cave that it has found since the move is only tested.
 - **A move that you take back before any time passes leaves things as they were.** That's the rocks, the
   plants, what you're holding and each cichlid's water.
 - **Taking back never changes the clock, the jar or what a diary records.** Nor does it change the flakes,
   the stars, your hand's column or any fish, except to move one that would be inside a rock.
 - **Each chase has one cause, and keeps it.** The cause goes by how things stood just before the
   challenge, and temper is never blamed on a cichlid that has room. A day's causes add up to its chases.
-  Showing them, and the morning's tip, are only tested.
-- **The trouble map marks just the water that would be held.** That's in a tank with every plant fully
-  grown, in which nobody has lost a cave, and no cichlid goes without while one is free. Each cell has the
-  first mark that applies. With nothing left to look ahead to, it's exactly the water that's held now.
-  Which cichlid chooses first, where the loaches would hide, the counts and the drawing are only tested.
+- **The trouble map marks just the water that would be held, if its guess came true.** It supposes that
+  every plant is fully grown, that nobody loses a cave, and that the cichlids without one take those that
+  are free. Each cell has the first mark that applies. The real water can turn out differently, since a
+  cichlid may take another cave or be unable to get in, and a fight can change who gives way. Once the
+  plants are grown, the caves are taken and your hand is empty, the map marks exactly the water that's
+  held now. Which cichlid chooses first, and where the loaches would hide, are only tested.
 - **Setting a rock down gives the map that you saw while holding it.** The map is up to date after every
   minute and every move, and turning it on or off changes nothing in the tank. That whole games are the
   same with it on or off is only tested.
