@@ -45,3 +45,50 @@ These follow README.md and NOTES.md, but could hurt a player.
   without a diary open".
 - **Should a key put the morning report away?** Pause at 08:15 on day 2, and press `w`. The report hides
   five rows of the water and the map, and stays until the clock has run on to 09:40.
+
+## 2027-01-08, at 15e0f9d
+
+The review above looked mostly at the keys and the counts, so this one followed the fish. I found two
+bugs, both with a cichlid that's shut out of its home, and no panic. I didn't try the two above again,
+and the code hasn't changed since. Each input starts as above, and no food is dropped. Rows count from 0
+at the surface.
+
+### What I tried
+- 1,200 random games of three days, watching for a fish that's stuck, or that hunts, feeds or quarrels
+  without end. Then the pillars, slab and boulder, each moved to columns 15 to 61 at six times of day.
+- The trouble map's marks against where chases then happened, in the tests' winning layout, in 24 that a
+  search made quiet, and with each way of turning the caves and planting one seedling.
+- The built program: Ctrl-Z and `fg`, Ctrl-C, piped input, `NO_COLOR`, other values of `TERM`, 300 by 90,
+  a diary on screens down to one row, and the help on small ones. The clock keeps its pace with the map on.
+
+### Bugs
+1. **A cichlid whose cave is blocked doesn't flee, and can then stay in one cell for hours.**
+   - Input: run to 10:30. Lift the pillar at 1 and set it down at 37, across the mouth of Queenie's cave,
+     while she's outside. Run to 22:50.
+   - Right answer: she swims away when Brutus chases her, since the status line says that she "backs down
+     and flees" and there's open water around her. Between chases she moves about, since she's
+     restless, and NOTES.md says that a restless cichlid "prowls the tank".
+   - What it did: from 16:02 on she stayed at column 17, row 11, on top of Brutus's cave. Her diary has
+     "Fled Brutus" at 16:02, 17:16, 18:26, 19:36 and 21:12, and she didn't move for any of them. At 22:50
+     it says "Now prowling". Each of those chases counts against the day.
+2. **A cichlid that's shut out of its water hangs motionless for days.**
+   - Input: move the cave at 62 to 60, and run to 10:30. Lift the slab at 28 and set it down at 51, where
+     it bridges two caves and roofs over Otto's water while he's outside. Run to day 5.
+   - Right answer: he goes on swimming, since he isn't walled in and most of the tank is open to him.
+     Neither README.md nor NOTES.md has a cichlid keep still, except to wait for a flake.
+   - What it did: he stayed at column 62, row 10, from 10:30 on day 1 through day 5. His diary says "Now
+     patrolling", and "98% in open water, right".
+
+### For the owner to decide
+These follow README.md and NOTES.md, but could hurt a player.
+- **Should water that a cichlid can't get to count as room?** In bug 2, Otto holds 43 cells, has no `!`
+  in the roster or on the map, and the advice doesn't name him. Yet in bright light he may eat only in
+  that water, so he can't be fed before 18:00.
+- **Should row 10 be marked `T`, or the tetras keep out of it?** Plant at 39, press `w` and run to 17:32.
+  Otto chases Zip at column 55, row 10, which the map marks as quiet. README.md says that the tetras
+  school "above the bottom six rows", but Fizz and Zip also do so in the highest of those. In the tests'
+  winning layout, that was 3 of the 33 chases of tetras in ten days.
+- **Should `q` ask first?** It's beside `w`, `1`, `2` and Tab, and quits at once, even with a rock in the
+  hand. Nothing is saved, so one slip loses the layout, the diaries and the stars.
+- **Should a key bring the morning report back?** Sped up, it shows for two seconds. After that, nothing
+  gives yesterday's tip or its chases by cause.
