@@ -8,10 +8,6 @@ SPEC.md is a short brief, so these were decided here.
   rocks, plants and food.
 - It doesn't ask for saving, so each run starts a new tank and touches no file.
 
-Should `u` act while the hand is out of view? It's meant to work with a diary open, but a diary can
-scroll the hand away, and then rule 13 forbids moving a rock or a plant. Here the rule wins: `u` first
-shows the hand, as the other keys do, and takes the move back when it's pressed again.
-
 ## Rules that must always hold
 1. A fish challenges only an intruder that it can see. It never sees through a rock or a plant.
 2. Whether a fish backs down depends only on the two sizes and on how their past meetings went.
@@ -54,8 +50,8 @@ shows the hand, as the other keys do, and takes the move back when it's pressed 
 - Of three cichlids that give way in a circle, the biggest ranks first.
 - A fish makes for the free cave, plant or corner that's fewest steps away. A loach that's walled in
   cowers where it is.
-- Flakes that are eaten within 45 minutes of the first, on the same day and in the same fifth of the
-  tank, make one entry in a diary.
+- In a diary, a flake joins only its fish's latest meal, and only if it's eaten within 45 minutes of that
+  meal's first flake, on the same day and in the same fifth of the tank. Otherwise it starts an entry.
 - A chase ends when the chaser loses sight of the loser. The loser is off its food for a while.
 - A cichlid needs 3 flakes a day and the others need 2, but all will eat more. The jar has 8 pinches of
   6 flakes each morning. Fish smell food from 20 columns, seen or not.
@@ -82,6 +78,7 @@ shows the hand, as the other keys do, and takes the move back when it's pressed 
   refused, and however fast the keys come. The diary stays open, unless no column of the tank is in view.
 - `u` does the same if there's a move to take back. If there's none, it says so and leaves the view
   alone. Only the hand has to be in view, and not the rock or plant that's put back.
+- Turning a pillar is a move, though it looks the same, so it's what `u` then takes back.
 - A fish rises clear of a rock that `u` puts back or turns back on it (rule 6). No other fish moves.
 - "Taken back." and "There's nothing to take back." clear as a refusal does.
 - The hand is also out of view where no row of the tank shows (five rows or fewer, with no diary).
@@ -91,6 +88,7 @@ shows the hand, as the other keys do, and takes the move back when it's pressed 
 - After more than five chases, the morning report gives their causes in that order, without any that had
   none. It ends with a tip for the commonest (the earlier, in a tie), which names the cichlid that made
   the most challenges with that cause (the bigger, in a tie). After five or fewer there's no tip.
+- No key hides or recalls the morning report. It's up from 08:00 until 09:40.
 - A report that's too tall for the screen moves up, but never over the hand's row. What still doesn't fit
   is lost from its end.
 - The advice is about the biggest restless cichlid, even if it's a smaller one that has lost water. If
@@ -100,3 +98,4 @@ shows the hand, as the other keys do, and takes the move back when it's pressed 
 - The trouble map goes by bright light at any hour, and by who gives way now. It gives out a free cave
   even if no fish could swim to it. A loach's hiding place goes by where that loach is now, once it has
   risen clear of the rock in the hand, so `L` can move as the loaches do.
+- Who takes which free cave is the map's guess, and the map gives no warning of that.

@@ -55,7 +55,7 @@ cichlid first, but a real one swims to the nearest. Who gives way to whom stays 
 | Each cell's first mark that applies | What it means |
 |-|-|
 | `R` | In bright light, it's in sight of another cichlid's water, or it's disputed |
-| `T` | It's above the bottom six rows, where the tetras school |
+| `T` | It's above the bottom six rows, where the tetras school. They sometimes stray lower. |
 | `L` | It's within 8 columns of where a loach would hide or cower |
 | `·` | It's quiet |
 
