@@ -645,3 +645,44 @@ test "a fish rises clear of a rock that's restored on it" {
   tank.restore(earlier)
   expect tank.of(:moss).spot == Spot { x: 1, y: 9 }
 }
+
+fn has_walled_off_water(scape: Scape) -> Bool {
+  open = steps_to(scape, Spot { x: 0, y: 0 })
+  grid.all_spots().any(spot => scape.cell(spot) != :rock and not open.has(spot))
+}
+
+// Moves a rock at random, unless that would wall off water or bury a fish's waypoint.
+fn Tank.move_a_rock_harmlessly(edit self, edit player: random.Rng) {
+  var moved = copy self
+  var stone = moved.lift(player.below(columns)) catch _ { return }
+  stone.is_turned = player.below(2) == 0
+  moved.set_down(stone, player.below(columns)) catch _ { return }
+  buries_waypoint = moved.fish.any(one => moved.scape.cell(one.waypoint) == :rock)
+  if not buries_waypoint and not has_walled_off_water(moved.scape) { self = moved }
+}
+
+// A day's chases and meals, and a hash of where each fish was in each minute.
+fn day_in_open_water(seed: u64) -> (Int, Int, Int) {
+  var tank = Tank.new(Scape.starting(), seed), player = random.new(~seed), hash = 0
+  while tank.now < ticks_per_day {
+    if tank.now % 30 == 0 { tank.move_a_rock_harmlessly(edit player) }
+    if tank.now % 120 == 0 {
+      tank.feed(player.below(columns)) catch _ { panic("there are eight") }
+    }
+
+    tank.tick()
+    for one in tank.fish { hash = (hash * 1283 + one.spot.index()) % 1_000_000_007 }
+  }
+
+  (tank.pecking.meetings.size, tank.food.meals.size, hash)
+}
+
+// These were recorded from the program. No rule about walled-off water may change them.
+test day_in_open_water {
+  1 => (18, 30, 794013506)
+  2 => (18, 35, 229420304)
+  3 => (12, 30, 783553150)
+  4 => (16, 34, 524212402)
+  5 => (14, 36, 451959292)
+  6 => (14, 34, 287939677)
+}
