@@ -1009,3 +1009,34 @@ test "the help has u, which does nothing while that's open" {
   expect game.press("p?u").contains("u      take back your last move")
   expect game.press(" ").contains("plant 4")
 }
+
+// Runs a paused game for this many minutes, pauses it, and returns the screen.
+fn Game.run_for(edit self, minutes: Int) -> Text {
+  _ = @press("z")
+  _ = @wait(minutes)
+  @press("z")
+}
+
+// It's 10:30 and Otto is out. The slab is in the hand, where it would roof over his water.
+fn about_to_shut_otto_out() -> Game {
+  var game = paused_at(62)
+  for x in [62, 60] { game.press_at(x, " ") }
+  _ = game.run_to("10:30")
+  for (x, keys) in [(28, " "), (51, "")] { game.press_at(x, keys) }
+  game
+}
+
+test "a cichlid that's shut out loses its cave in the next minute, and u gives it back" {
+  var game = about_to_shut_otto_out()
+  _ = game.press(" ")
+  outside = grid.Spot { x: 62, y: 10 }
+  expect game.app.tank.of(:otto).spot == outside and game.app.tank.home_of(:otto)?.room == 43
+
+  expect game.run_for(1).lines()[21].char_list()[16..24].has('!')
+  expect game.app.tank.home_of(:otto) is none
+  expect game.run_for(29).contains("11:00") and game.app.tank.of(:otto).spot != outside
+  expect game.press("3").contains("Now prowling")
+
+  _ = game.press("du")
+  expect game.app.held?.shape == :slab and game.app.tank.home_of(:otto)?.room == 30
+}
