@@ -1,5 +1,7 @@
 // The aquascape: where the rocks and plants are, and what fills each cell of the tank.
-import ./grid { Column, Spot, columns, rows, spot_at }
+part pools
+
+import ./grid { Column, Spot, all_spots, columns, rows, spot_at }
 import ./rock { Rock, Shape, Stone }
 
 // Rocks stay below this many rows, so that fish can always cross the tank.
@@ -29,9 +31,12 @@ pub type Scape {
   pub readonly rocks: List<Rock> = [],
   pub readonly plants: List<Plant> = [],
   cells: Cells = [Cell.water; columns * rows],
+  pools: Pools = pools_of([]),
 }
   // The cells are never out of date.
   claim every spot: Spot { @cells[spot.index()] == filling(@rocks, @plants, spot) }
+  // Nor are the pools.
+  claim @pools == pools_of(@rocks)
   // Each rock is wholly in the water, and clear of the top three rows.
   claim every rock in @rocks {
     rock.right() < columns and 3 <= rock.top and rock.bottom() < rows
@@ -156,6 +161,7 @@ pub fn Scape.set_down(edit self, stone: Stone, x: Column) {
 
   @rocks.push(@landing(stone, x))
   @cells = cells_of(@rocks, @plants)
+  @pools = pools_of(@rocks)
 }
 
 // The position in `rocks` of the highest rock in this column.
@@ -178,6 +184,7 @@ pub fn Scape.lift(edit self, x: Column) -> Stone {
 
   lifted = @rocks.remove(at)
   @cells = cells_of(@rocks, @plants)
+  @pools = pools_of(@rocks)
   lifted.stone
 }
 
@@ -189,6 +196,7 @@ pub fn Scape.turn(edit self, x: Column) {
   at = @top_rock(x) else fail Refusal.no_rock
   @rocks[at].stone.turn()
   @cells = cells_of(@rocks, @plants)
+  @pools = pools_of(@rocks)
 }
 
 // Pulls up the plant that's in this column, or plants a seedling if there's none.
@@ -244,6 +252,7 @@ pub fn Scape.restore(edit self, earlier: Scape) {
   @rocks = earlier.rocks
   @plants = earlier.plants.map(was => @plants.first_where(plant => plant.root == was.root) else was)
   @cells = cells_of(@rocks, @plants)
+  @pools = pools_of(@rocks)
   proof same_cells(self, earlier)
 }
 

@@ -533,6 +533,24 @@ fn jumbled_tank(edit rng: random.Rng) -> Tank {
   Tank.new(scape, 1)
 }
 
+test "there's a way between two cells just when a search finds one, and a fish then has a step" {
+  set_time_limit(120s)
+  var rng = random.new(1), walled_off = 0
+  for _ in 0..40 {
+    scape = jumbled_tank(edit rng).scape
+    var unvisited = grid.all_spots().filter(spot => scape.cell(spot) != :rock)
+    while rng.choice(unvisited) is some(from) {
+      steps = steps_to(scape, from)
+      expect grid.all_spots().all(to => scape.has_way(from, to) == steps.has(to))
+      for to in steps.keys()[1..].last_items(3) { expect next_step(scape, from, to) is not none }
+      walled_off += Int(not steps.has(Spot { x: 0, y: 0 }))
+      unvisited.retain(spot => not steps.has(spot))
+    }
+  }
+
+  expect walled_off >= 10
+}
+
 test "wherever a fish seeks a cave or cover from, it has less far to go after a step" {
   set_time_limit(120s)
   var rng = random.new(u64(each(0..12)))
