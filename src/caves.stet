@@ -3,6 +3,10 @@ part of tank
 
 pub fn Tank.home_of(self, who: Who) -> Home? { @homes.first_where(home => home.owner == who) }
 
+spec fn Tank.can_all_get_home(self) -> Bool {
+  every home in @homes { @can_reach(home.owner, home.cave.den()) }
+}
+
 pub spec fn Tank.is_water_of(self, who: Who, spot: Spot) -> Bool {
   any home in @homes {
     home.owner == who and territory.is_held(home, spot, @homes, @scape, @pecking)

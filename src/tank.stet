@@ -67,6 +67,8 @@ pub fn Tank.sees(self, who: Who, other: Who) -> Bool {
   can_see(@scape, @light(), @of(who).spot, @of(other).spot)
 }
 
+fn Tank.can_reach(self, who: Who, spot: Spot) -> Bool { @scape.has_way(@of(who).spot, spot) }
+
 pub fn Tank.lift(edit self, x: Column) -> Stone {
   claim @has_stood_still((old self).layout())
 
@@ -168,6 +170,14 @@ pub fn Tank.tick(edit self) {
   claim every flake in @food.sinking {
     any earlier in before.food.sinking {
       earlier.number == flake.number and earlier.depth < flake.depth
+    }
+  }
+
+  // Each cichlid that has a cave can swim to it, and none loses one that it could swim to.
+  claim @can_all_get_home()
+  claim every home in before.homes {
+    if before.can_reach(home.owner, home.cave.den()) {
+      any kept in @homes { kept.owner == home.owner and kept.cave == home.cave }
     }
   }
 
