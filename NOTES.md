@@ -32,6 +32,7 @@ SPEC.md is a short brief, so these were decided here.
 18. A move that's taken back before any time passes leaves the rocks, the plants, what's in the hand and
     each cichlid's water just as they were.
 19. Taking back never changes the clock, the jar or what a diary records.
+20. After every minute, each cichlid that has a cave can swim to it.
 
 ## Other rules that a player would notice
 - Fish see 40 columns in bright light and 16 in dim. A row counts as two columns. A fish among leaves
@@ -66,8 +67,11 @@ SPEC.md is a short brief, so these were decided here.
 - Flakes sift down through rocks, and can't be eaten while they're in one, or once they've landed.
 - A rock needs support under or on both sides of its middle, can't reach the top three rows, and can't
   be lifted from under another. A fish rises clear of one that's set down on it, but can be walled in.
-- A cichlid keeps a cave that's turned, and loses one that's lifted. If the lift is taken back, the cave
-  is at once its own again, unless it has taken another. Taking back a set-down cave evicts any owner.
+- A cichlid keeps a cave that's turned, and loses one that's lifted. It loses one that it has no way to
+  swim to in the next minute, and is then like any other without one. Walled in with its cave, it keeps it.
+- Taking a move back at once gives each cichlid the cave that it had before the move, unless that's taken
+  or the fish has another. If it still can't swim there, it loses the cave again in the next minute.
+  Taking back a set-down cave evicts any owner.
 - There are six plants. They grow only in bright light, stand on whatever is highest in their column,
   and start again as seedlings when they're replanted. One that `u` puts back is as tall as when it was
   pulled.

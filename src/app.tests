@@ -3,8 +3,11 @@
 import random
 import ./scape { Plant }
 
+// A cave is known by its left column and top row.
+type Caves = Map<Who, (Int, Int)>
+
 type Done =
-  | lifted(Rock, owner: Who?)
+  | lifted(Rock)
   | set_down(Rock)
   | turned(Rock)
   | turned_in_hand
@@ -24,10 +27,7 @@ fn App.play(edit self, move: Move, x: Column) -> Done? {
     :turn if before.held is not none => :turned_in_hand
     :turn => :turned(below else panic("nothing was turned"))
     :lift_or_set_down if before.ghost() is some(rock) => :set_down(rock)
-    :lift_or_set_down => {
-      rock = below else panic("nothing was lifted")
-      :lifted(rock, before.tank.homes.first_where(home => home.cave == rock)?.owner)
-    }
+    :lift_or_set_down => :lifted(below else panic("nothing was lifted"))
     :plant_or_pull => {
       pulled = before.tank.scape.plants.first_where(plant => not @tank.scape.plants.has(plant))
       if pulled is some(plant) { :pulled(plant) } else { :planted(x) }
@@ -41,8 +41,8 @@ fn App.play_at_random(edit self, edit rng: random.Rng) -> Done? {
   @play(move, if rng.below(2) == 0 { [14, 43, 62][rng.below(3)] } else { rng.below(columns) })
 }
 
-// All that taking back may change, in no order. A cave is known by its left column and top row.
-type Things { rocks: Set<Rock>, plants: Set<Plant>, held: Stone?, caves: Map<Who, (Int, Int)> }
+// All that taking back may change, in no order.
+type Things { rocks: Set<Rock>, plants: Set<Plant>, held: Stone?, caves: Caves }
 
 fn App.things(self) -> Things {
   Things {
@@ -53,12 +53,11 @@ fn App.things(self) -> Things {
   }
 }
 
-fn Things.undo(edit self, done: Done) {
+fn Things.undo(edit self, done: Done, had: Caves) {
   match done {
-    :lifted(rock, owner) => {
+    :lifted(rock) => {
       _ = @rocks.add(rock)
       @held = none
-      if owner is some(who) and not @caves.has(who) { @caves[who] = (rock.left, rock.top) }
     }
     :set_down(rock) => {
       @rocks.retain(other => other != rock)
@@ -72,6 +71,10 @@ fn Things.undo(edit self, done: Done) {
     :turned_in_hand => if edit @held is some(stone) { stone.turn() }
     :pulled(plant) => _ = @plants.add(plant)
     :planted(x) => @plants.retain(plant => plant.root != x)
+  }
+
+  for who, place in had {
+    if not @caves.has(who) and not @caves.values().has(place) { @caves[who] = place }
   }
 }
 
@@ -88,13 +91,17 @@ fn check_time_stays(before: Tank, after: Tank) {
 test "taking back undoes just the last move, however much time has passed" {
   set_time_limit(120s)
   seed = u64(each(0..24))
-  var app = App.new(seed), rng = random.new(~seed), last: Done? = none
+  var app = App.new(seed), rng = random.new(~seed), last: (Done, Caves)? = none
   while app.tank.now < 1200 {
-    for _ in 0..rng.below(5) { last = app.play_at_random(edit rng) else last }
+    for _ in 0..rng.below(5) {
+      had = app.things().caves
+      if app.play_at_random(edit rng) is some(done) { last = (done, had) }
+    }
+
     for _ in 0..[0, 5, 120][rng.below(3)] { app.beat() }
     before = copy app
     var expected = app.things()
-    if last is some(done) { expected.undo(done) }
+    if last is some((done, had)) { expected.undo(done, had) }
 
     app.take_back(columns)
     expect app.things() == expected and app.hand == before.hand

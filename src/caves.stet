@@ -48,6 +48,15 @@ pub fn Tank.is_restless(self, who: Who) -> Bool {
   who.kind == :cichlid and not (@home_of(who) is some(home) and home.room >= territory.room_needed)
 }
 
+// A cichlid loses a cave that it has no way to swim to.
+fn Tank.evict_the_stranded(edit self) {
+  kept = @homes.filter(home => @can_reach(home.owner, home.cave.den()))
+  if kept.size == @homes.size { return }
+
+  @homes = kept
+  survey(edit @homes, @scape, @pecking)
+}
+
 fn Tank.cichlid_plan(edit self, who: Who) -> Plan {
   proved require who.kind == :cichlid
 

@@ -204,6 +204,7 @@ pub fn Tank.tick(edit self) {
     adjust(edit @fish, edit @homes, @scape, @pecking)
   }
 
+  @evict_the_stranded()
   @food.sink(edit @rng)
 
   for who in Who.all {

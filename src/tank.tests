@@ -704,3 +704,43 @@ test day_in_open_water {
   5 => (14, 36, 451959292)
   6 => (14, 34, 287939677)
 }
+
+// Otto is outside his cave, and the visitor is in its hollow.
+fn otto_with_guest(visitor: Who) -> Tank {
+  var tank = otto_and(visitor, Spot { x: 13, y: 14 })
+  tank.fish[Int(Who.otto)].spot = Spot { x: 30, y: 15 }
+  tank
+}
+
+test "a cichlid that was shut out gets its cave back, unless another has taken it" {
+  (visitor, owner) = each((Who.pip, Who.otto), (Who.queenie, Who.queenie))
+  var tank = otto_with_guest(visitor)
+  earlier = tank.layout()
+  tank.set_down(Stone { shape: :pillar }, 16)
+  tank.run(20)
+  expect tank.home_of(:otto) is none
+
+  tank.restore(earlier)
+  expect tank.homes.map(home => home.owner) == [owner]
+}
+
+test "a cichlid that's shut out takes another cave, and keeps that when the way opens" {
+  var tank = otto_with_guest(:pip)
+  tank.set_down(Stone { shape: :cave, is_turned: true }, 36)
+  earlier = tank.layout()
+  tank.set_down(Stone { shape: :pillar }, 16)
+  tank.run(40)
+  tank.restore(earlier)
+  expect tank.addresses() == [none, none, (32, 12)]
+}
+
+test "a cichlid loses a cave that's turned to face the glass, unless it's inside" {
+  (x, homes) = each((20, 0), (4, 1))
+  var tank = Tank.new(Scape.bare(), 1)
+  tank.set_down(Stone { shape: :cave }, 4)
+  while tank.homes.is_empty() { tank.tick() }
+  tank.fish[Int(tank.homes[0].owner)].spot = Spot { x, y: 14 }
+  tank.turn(4)
+  tank.tick()
+  expect tank.homes.size == homes
+}

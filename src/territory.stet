@@ -164,25 +164,32 @@ pub fn free_caves(homes: [Home], rocks: [Rock]) -> List<Rock> {
   rocks.filter(rock => rock.stone.shape == :cave and not homes.any(home => home.cave == rock))
 }
 
-// Each fish that had a cave earlier has that one, unless it has since taken another.
+// Each fish that had a cave earlier has that one, unless it has since taken another or another fish
+// has taken that one.
 pub spec fn gives_back(homes: [Home], latest: [Home], earlier: [Home]) -> Bool {
   every was in earlier {
     (any home in homes { home.owner == was.owner and home.cave == was.cave })
       or any home in latest {
-        home.owner == was.owner and not home.cave.is_at_place_of(was.cave)
+        is_same_cave = home.cave.is_at_place_of(was.cave)
+        if home.owner == was.owner { not is_same_cave } else { is_same_cave }
       }
   }
 }
 
 // The homes once the rocks are back as they stood in the time of the earlier ones. A fish keeps a
-// cave that was free then, and otherwise has the one that it had, if any.
+// cave that it has taken since, and otherwise has the one that it had, unless that's taken.
 pub fn restore(homes: [Home], earlier: [Home], scape: Scape) -> List<Home> {
   proved require are_distinct(homes) and are_caves_in(earlier, scape.rocks)
   claim are_caves_in(result, scape.rocks) and gives_back(result, homes, earlier)
   claim if has_no_newcomer(homes, earlier) { result == earlier }
 
-  newcomers = follow_caves(homes, free_caves(earlier, scape.rocks))
-  earlier.filter(home => not newcomers.any(other => other.owner == home.owner)) + newcomers
+  caves = scape.rocks.filter(rock => rock.stone.shape == :cave)
+  newcomers = follow_caves(homes, caves)
+    .filter(home => not earlier.any(was => was.owner == home.owner and was.cave == home.cave))
+  returning = earlier.filter(
+    was => not newcomers.any(home => home.owner == was.owner or home.cave == was.cave)
+  )
+  returning + newcomers
 }
 
 // Call this after any change to the scape, the homes or the pecking order.
