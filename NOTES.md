@@ -99,6 +99,8 @@ SPEC.md is a short brief, so these were decided here.
   the biggest would hold 40 cells by giving way to nobody, it has "lost water" to the fish that it gives
   way to whose claim covers most of those cells (the bigger, in a tie). A claim counts there even where a
   third fish has taken it in turn.
+- If the advice is about a cichlid with no cave, and the tank has a free one but it can swim to none, it
+  says "Otto can't get to a cave. Move or turn a rock to open the way.", with that fish's name.
 - The trouble map goes by bright light at any hour, and by who gives way now. It gives out a free cave
   even if no fish could swim to it. A loach's hiding place goes by where that loach is now, once it has
   risen clear of the rock in the hand, so `L` can move as the loaches do.

@@ -85,6 +85,14 @@ fn Tank.cichlid_plan(edit self, who: Who) -> Plan {
 
 fn Tank.free_caves(self) -> List<Rock> { territory.free_caves(@homes, @scape.rocks) }
 
+// Whether this cichlid has no cave, and the tank has a free one but it can swim to none.
+pub fn Tank.is_shut_out(self, who: Who) -> Bool {
+  free = @free_caves()
+  @home_of(who) is none
+    and not free.is_empty()
+    and not free.any(cave => @can_reach(who, cave.den()))
+}
+
 fn Tank.nearest_free_cave(self, who: Who) -> Rock? {
   free = @free_caves()
   free[try find_nearest(@scape, @of(who).spot, free.map(cave => cave.den()))]

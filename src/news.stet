@@ -26,6 +26,10 @@ pub fn latest_chase(tank: Tank) -> Text? {
 pub fn advice(tank: Tank) -> Text {
   today = tank.today()
   if today.restless.first() is some(who) {
+    if tank.is_shut_out(who) {
+      return "{who.title} can't get to a cave. Move or turn a rock to open the way."
+    }
+
     home = tank.home_of(who) else return "{who.title} is looking for a cave."
     if usurper(home, tank.homes, tank.scape, tank.pecking) is some(other) {
       return "{who.title} has lost water to {other.title}. Turn or move a cave."

@@ -1040,3 +1040,15 @@ test "a cichlid that's shut out loses its cave in the next minute, and u gives i
   _ = game.press("du")
   expect game.app.held?.shape == :slab and game.app.tank.home_of(:otto)?.room == 30
 }
+
+test "the advice says when a cichlid can get to none of the free caves" {
+  var game = paused_at(14)
+  for x in [14, 72] { game.press_at(x, " ") }
+  expect game.status_after("") == "Brutus is looking for a cave."
+  expect game.run_to("09:55").lines()[22]
+    == "Brutus can't get to a cave. Move or turn a rock to open the way."
+
+  // Turned, the cave is open. Lifted, it isn't in the tank.
+  _ = game.press(each("t", " "))
+  expect news.advice(game.app.tank) == "Brutus is looking for a cave."
+}
