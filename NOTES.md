@@ -101,7 +101,9 @@ SPEC.md is a short brief, so these were decided here.
   third fish has taken it in turn.
 - If the advice is about a cichlid with no cave, and the tank has a free one but it can swim to none, it
   says "Otto can't get to a cave. Move or turn a rock to open the way.", with that fish's name.
-- The trouble map goes by bright light at any hour, and by who gives way now. It gives out a free cave
-  even if no fish could swim to it. A loach's hiding place goes by where that loach is now, once it has
-  risen clear of the rock in the hand, so `L` can move as the loaches do.
+- The trouble map goes by bright light at any hour, and by who gives way now. A loach's hiding place
+  goes by where that loach is now, once it has risen clear of the rock in the hand, so `L` can move as
+  the loaches do.
+- The map gives no cichlid a cave that it couldn't swim to, even its own. One that's shut out of every free
+  cave is shown as `0! R0 T0 L0`, and "would have no cave" means that none would be free.
 - Who takes which free cave is the map's guess, and the map gives no warning of that.

@@ -1,32 +1,39 @@
 // What the tank would be like once the plants had grown and the caves had been taken.
 part of tank
 
-// Every plant is fully grown, and every cichlid has a cave or there's none to be had.
+// Every plant is fully grown, and every cichlid has a cave that it can swim to or there's none for
+// it.
 pub spec fn Tank.is_settled(self) -> Bool {
   (every plant in @scape.plants { plant.height == 9 })
+    and @can_all_get_home()
     and every who: Who { not @could_move_in(who) }
 }
 
-spec fn Tank.is_free_cave(self, rock: Rock) -> Bool {
-  rock.stone.shape == :cave and every home in @homes { home.cave != rock }
+spec fn Tank.is_free_cave_for(self, who: Who, rock: Rock) -> Bool {
+  rock.stone.shape == :cave
+    and @can_reach(who, rock.den())
+    and every home in @homes { home.cave != rock }
 }
 
 spec fn Tank.could_move_in(self, who: Who) -> Bool {
   who.kind == :cichlid
     and (every home in @homes { home.owner != who })
-    and any rock in @scape.rocks { @is_free_cave(rock) }
+    and any rock in @scape.rocks { @is_free_cave_for(who, rock) }
 }
 
 // No time passes in the tank that's returned, so no fish has moved or met another.
 pub fn Tank.outlook(self) -> Tank {
   claim result.is_settled()
 
-  // It has the same rocks and plants, and nobody loses a cave or learns to give way.
+  // It has the same rocks and plants, and nobody learns to give way or loses a cave that it can
+  // swim to.
   claim result.scape.rocks == @scape.rocks and result.scape.plants.size == @scape.plants.size
   claim every at, plant in result.scape.plants { plant.root == @scape.plants[at].root }
   claim identical(result.pecking, @pecking)
   claim every home in @homes {
-    any kept in result.homes { kept.owner == home.owner and kept.cave == home.cave }
+    if @can_reach(home.owner, home.cave.den()) {
+      any kept in result.homes { kept.owner == home.owner and kept.cave == home.cave }
+    }
   }
 
   // With nothing to look ahead to, each fish holds just what it does now.
@@ -35,12 +42,14 @@ pub fn Tank.outlook(self) -> Tank {
   }
 
   var ahead = copy self
+  ahead.evict_the_stranded()
+  spec kept = ahead.homes
   ahead.scape.grow_fully()
   survey(edit ahead.homes, ahead.scape, ahead.pecking)
   for done, who in cichlids {
     invariant every bigger in cichlids[..done] { not ahead.could_move_in(bigger) }
-    invariant @homes.size <= ahead.homes.size
-      and territory.have_same_caves(ahead.homes[..@homes.size], @homes)
+    invariant kept.size <= ahead.homes.size
+      and territory.have_same_caves(ahead.homes[..kept.size], kept)
     invariant if @is_settled() { ahead.homes.size == @homes.size }
 
     ahead.guess_home(who)
@@ -53,19 +62,22 @@ pub fn Tank.outlook(self) -> Tank {
 fn Tank.guess_home(edit self, who: Who) {
   proved require who.kind == :cichlid
 
-  // It takes one cave if it can, and no free one is further left, or straight above it.
+  // It takes one cave if it can, and none that it could take is further left, or straight above it.
   spec before = old self
   claim @homes.size == before.homes.size + Int(before.could_move_in(who))
   claim territory.have_same_caves(@homes[..before.homes.size], before.homes)
   claim every home in @homes[before.homes.size..] {
     home.owner == who and every rock in @scape.rocks {
-      if before.is_free_cave(rock) { (home.cave.left, home.cave.top) <= (rock.left, rock.top) }
+      if before.is_free_cave_for(who, rock) {
+        (home.cave.left, home.cave.top) <= (rock.left, rock.top)
+      }
     }
   }
 
   if @home_of(who) is not none { return }
 
-  cave = @free_caves().min_by(cave => (cave.left, cave.top)) else return
+  open = @free_caves().filter(cave => @can_reach(who, cave.den()))
+  cave = open.min_by(cave => (cave.left, cave.top)) else return
   @homes.push(Home { owner: who, cave })
   survey(edit @homes, @scape, @pecking)
 }

@@ -15,7 +15,7 @@ import ./place { side_of }
 import ./scape
 import ./territory
 import ./tank { Tank, Verdict, days_to_win, most_chases }
-import ./trouble { Mark, TroubleMap }
+import ./trouble { Mark, TroubleMap, Water }
 
 pub const paper = Style { color: rgb(205, 214, 222).color(), background: picture.room.color() }
 const gray = rgb(125, 138, 152)

@@ -602,6 +602,10 @@ test "in the outlook the biggest cichlid takes the leftmost cave, or the upper o
 test "in the outlook a cichlid keeps the cave that it has" {
   var tank = settled_tank(1)
   tank.set_down(tank.lift(14), 72)
+  expect tank.outlook().addresses() == [none, (39, 12), (58, 12)]
+
+  // The pillar blocked that cave.
+  tank.turn(72)
   expect tank.outlook().addresses() == [(68, 9), (39, 12), (58, 12)]
 }
 
@@ -743,4 +747,11 @@ test "a cichlid loses a cave that's turned to face the glass, unless it's inside
   tank.turn(4)
   tank.tick()
   expect tank.homes.size == homes
+}
+
+test "in the outlook a cave goes to the biggest cichlid that can swim to it" {
+  var tank = otto_with_guest(:queenie)
+  tank.set_down(Stone { shape: :pillar }, 16)
+  tank.set_down(Stone { shape: :cave }, 40)
+  expect tank.outlook().addresses() == [(36, 12), (6, 12), none]
 }

@@ -1,6 +1,6 @@
 // The trouble map, which marks the water that each cichlid would hold with what could start a chase
 // there.
-import ./cast { Who }
+import ./cast { Who, cichlids }
 import ./grid { Column, Spot, rows }
 import ./rock { Stone }
 import ./scape { Scape }
@@ -26,6 +26,8 @@ pub data TroubleMap {
   scape: Scape,
   // There's one for each cichlid that would have a cave.
   waters: List<Water>,
+  // The cichlids that would have none, though one would be free.
+  shut_out: List<Who> = [],
 }
 
 // The map as it would be with the stone set down at this column, unless that would be refused.
@@ -109,7 +111,7 @@ fn mark_tank(tank: Tank) -> TroubleMap {
   }
 
   waters = territories.map(own => mark_water(own, territories, tank.scape, hideouts))
-  TroubleMap { scape: tank.scape, waters }
+  TroubleMap { scape: tank.scape, waters, shut_out: cichlids.filter(who => tank.is_shut_out(who)) }
 }
 
 data Territory { owner: Who, spots: List<Spot> }

@@ -1052,3 +1052,13 @@ test "the advice says when a cichlid can get to none of the free caves" {
   _ = game.press(each("t", " "))
   expect news.advice(game.app.tank) == "Brutus is looking for a cave."
 }
+
+test "the map looks ahead to a cichlid's being shut out" {
+  var game = about_to_shut_otto_out()
+  _ = game.press("w")
+  held = game.tallies()
+  expect held.starts_with("Brutus 308 ") and held.contains("  Queenie 253 ")
+  expect held.ends_with("  Otto 0! R0 T0 L0")
+  expect not game.press(" ").contains("holding") and game.tallies() == held
+  expect game.run_for(1).lines()[20].ends_with("  Otto 0! R0 T0 L0")
+}
