@@ -1062,3 +1062,29 @@ test "the map looks ahead to a cichlid's being shut out" {
   expect not game.press(" ").contains("holding") and game.tallies() == held
   expect game.run_for(1).lines()[20].ends_with("  Otto 0! R0 T0 L0")
 }
+
+test "a cichlid whose cave is blocked while it spars swims each time that it flees" {
+  var game = paused_at(1)
+  _ = game.run_to("10:30")
+  ring = grid.Spot { x: 32, y: 13 }
+  expect game.app.tank.of(:queenie).spot == ring
+  expect game.app.tank.of(:queenie).activity == :sparring
+  for x in [1, 37] { game.press_at(x, " ") }
+  expect game.run_for(1).contains("10:31") and game.app.tank.home_of(:queenie) is none
+  expect game.run_for(5).contains("10:36") and game.app.tank.of(:queenie).activity == :sparring
+  expect game.run_for(1).contains("10:37") and game.app.tank.of(:queenie).activity == :fleeing
+  expect game.run_for(8).contains("10:45") and game.app.tank.of(:queenie).spot != ring
+
+  // The cells that she's seen in while she flees, by when each chase began.
+  var tank = copy game.app.tank, flights = Map<Int, Set<grid.Spot>>()
+  while clock_time(tank.now) != "22:50" {
+    was_at = tank.of(:queenie).spot
+    tank.tick()
+    queenie = tank.of(:queenie)
+    if queenie.activity == :fleeing and queenie.quarrel is some(quarrel) {
+      flights.get_or_insert(quarrel.chase_at, Set()).extend([was_at, queenie.spot])
+    }
+  }
+
+  expect flights.size > 1 and flights.all((_, cells) => cells.size > 1)
+}
