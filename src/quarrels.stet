@@ -163,6 +163,8 @@ fn Tank.refuge(edit self, who: Who, danger: Spot) -> Spot {
 
 // A chase ends early if the winner loses sight of the loser.
 fn Tank.quarrel_plan(edit self, who: Who) -> Plan? {
+  claim if result is some(plan) { @can_reach(who, plan.goal) }
+
   quarrel = try @of(who).quarrel
   (here, there) = (@of(who).spot, @of(quarrel.rival).spot)
 
