@@ -53,6 +53,9 @@ SPEC.md is a short brief, so these were decided here.
   cowers where it is.
 - In a diary, a flake joins only its fish's latest meal, and only if it's eaten within 45 minutes of that
   meal's first flake, on the same day and in the same fifth of the tank. Otherwise it starts an entry.
+- A loser flees to somewhere that it can reach, and picks again if its way is then blocked. A wall that
+  parts two sparring fish ends the sparring, and the loser flees at once. A tetra that flees takes the
+  school with it, unless it's cut off from Pip.
 - A chase ends when the chaser loses sight of the loser. The loser is off its food for a while.
 - A cichlid needs 3 flakes a day and the others need 2, but all will eat more. The jar has 8 pinches of
   6 flakes each morning. Fish smell food from 20 columns, seen or not.

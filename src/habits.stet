@@ -112,11 +112,23 @@ fn Tank.wander(edit self, who: Who) -> Spot {
   @of(who).waypoint
 }
 
-fn Tank.head_for(edit self, who: Who, waypoint: Spot) {
+fn Tank.head_for(edit self, who: Who, wish: Spot) {
+  waypoint = @within_reach(who, wish)
   edit one = @fish[Int(who)]
   travel_ticks = one.spot.distance_squared(waypoint).isqrt() * 10 / who.kind.cruise
   one.waypoint = waypoint
   one.bored_at = @now + travel_ticks + @rng.between(10, 40)
+}
+
+// Returns the wish if the fish can swim there, and otherwise some other cell of the water that it
+// has. That's its own cell only if it has no other.
+fn Tank.within_reach(edit self, who: Who, wish: Spot) -> Spot {
+  claim @can_reach(who, result)
+
+  if @can_reach(who, wish) { return wish }
+
+  here = @of(who).spot
+  @rng.choice(all_spots().filter(spot => spot != here and @can_reach(who, spot))) else here
 }
 
 // A spot between these rows, or just above any rock that's in the way.

@@ -144,9 +144,14 @@ fn Tank.start_chase(edit self, meeting: Meeting) {
   }
 
   @fish[Int(loser)].frighten(chase_at + fright_ticks)
-  refuge = @refuge(loser, @of(winner).spot)
-  @head_for(loser, refuge)
-  if loser.kind == :tetra { @head_for(leader, refuge) }
+  @flee(loser, @of(winner).spot)
+}
+
+// A tetra takes the school with it, unless it's cut off from the leader.
+fn Tank.flee(edit self, who: Who, danger: Spot) {
+  refuge = @refuge(who, danger)
+  @head_for(who, refuge)
+  if who.kind == :tetra and @can_reach(leader, refuge) { @head_for(leader, refuge) }
 }
 
 // A loach makes for its cover and a cichlid for its cave. A tetra takes the best of a few spots.
@@ -156,7 +161,7 @@ fn Tank.refuge(edit self, who: Who, danger: Spot) -> Spot {
   if who.kind == :cichlid and @nearest_free_cave(who) is some(cave) { return cave.den() }
 
   here = @of(who).spot
-  spots = List.filled_by(6, _ => @random_spot(1, 9))
+  spots = List.filled_by(6, _ => @within_reach(who, @random_spot(1, 9)))
   spots.max_by(spot => spot.distance_squared(danger) - spot.distance_squared(here) * 3 / 4)
     else panic("there are six")
 }
@@ -165,16 +170,29 @@ fn Tank.refuge(edit self, who: Who, danger: Spot) -> Spot {
 fn Tank.quarrel_plan(edit self, who: Who) -> Plan? {
   claim if result is some(plan) { @can_reach(who, plan.goal) }
 
-  quarrel = try @of(who).quarrel
+  var quarrel = try @of(who).quarrel
   (here, there) = (@of(who).spot, @of(quarrel.rival).spot)
+
+  // A wall that parts the two ends their sparring.
+  is_parted = not @can_reach(who, there)
+  if is_parted and @now < quarrel.chase_at {
+    quarrel.chase_at = @now
+    @fish[Int(who)].quarrel = quarrel
+  }
 
   // It stops a body's length short.
   approach = if here.is_within(6, there) { here } else { there }
   if @now < quarrel.chase_at { return Plan { activity: :sparring, goal: approach } }
 
   if @now < quarrel.chase_at + chase_ticks {
-    if not quarrel.has_won { return Plan { activity: :fleeing, goal: @of(who).waypoint } }
-    if @sees(who, quarrel.rival) { return Plan { activity: :chasing, goal: approach } }
+    if not quarrel.has_won {
+      if not @can_reach(who, @of(who).waypoint) { @flee(who, there) }
+      return Plan { activity: :fleeing, goal: @of(who).waypoint }
+    }
+
+    if not is_parted and @sees(who, quarrel.rival) {
+      return Plan { activity: :chasing, goal: approach }
+    }
   }
 
   @fish[Int(who)].quarrel = none

@@ -755,3 +755,47 @@ test "in the outlook a cave goes to the biggest cichlid that can swim to it" {
   tank.set_down(Stone { shape: :cave }, 40)
   expect tank.outlook().addresses() == [(36, 12), (6, 12), none]
 }
+
+test "a loser that's walled in with the winner flees within the water that it has" {
+  who = each(Who.pip, Who.zip, Who.queenie)
+  var tank = otto_and(who, Spot { x: 13, y: 14 })
+  tank.fish[Int(Who.otto)].spot = Spot { x: 14, y: 14 }
+  tank.set_down(Stone { shape: :pillar }, 16)
+  tank.start_chase(lost_to_otto(tank, who, was_fight: false))
+  tank.run(3)
+  expect tank.of(who).activity == :fleeing and tank.of(who).spot.x < 13
+}
+
+fn lost_to_otto(tank: Tank, loser: Who, was_fight: Bool) -> Meeting {
+  cause = tank.cause_of_challenge(:otto, loser)
+  Meeting {
+    challenger: :otto,
+    cause,
+    winner: :otto,
+    loser,
+    was_fight,
+    at: tank.now,
+    spot: tank.of(loser).spot,
+  }
+}
+
+test "a loser flees elsewhere if a rock is set down on its refuge" {
+  var tank = otto_and(:moss, Spot { x: 28, y: 15 })
+  tank.plant_or_pull(50)
+  tank.look_for_trouble(:otto)
+  expect tank.plan(:moss) == Plan { activity: :fleeing, goal: Spot { x: 50, y: 14 } }
+  tank.set_down(Stone { shape: :slab }, 50)
+  expect tank.plan(:moss) == Plan { activity: :fleeing, goal: Spot { x: 50, y: 12 } }
+}
+
+test "a wall between two fish ends their sparring for good, and the loser flees" {
+  var tank = otto_with_guest(:queenie)
+  tank.start_chase(lost_to_otto(tank, :queenie, was_fight: true))
+  tank.set_down(Stone { shape: :pillar }, 16)
+  tank.tick()
+  expect (tank.of(:otto).activity, tank.of(:queenie).activity) == (:prowling, :fleeing)
+
+  _ = tank.lift(16)
+  tank.tick()
+  expect tank.of(:otto).quarrel is none and tank.of(:queenie).activity == :fleeing
+}
