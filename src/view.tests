@@ -1088,3 +1088,35 @@ test "a cichlid whose cave is blocked while it spars swims each time that it fle
 
   expect flights.size > 1 and flights.all((_, cells) => cells.size > 1)
 }
+
+test "tetras that are cut off from Pip roam, and rejoin him when the way opens" {
+  var game = paused_at(62)
+  for x in [62, 60, 28] { game.press_at(x, " ") }
+  _ = game.run_to("12:00")
+  game.press_at(56, "f")
+  _ = game.run_to("13:20")
+  game.press_at(51, " ")
+
+  var tank = copy game.app.tank, seen_in = Who.all.map(_ => Set<grid.Spot>())
+  expect Who.all.filter(who => tank.scape.has_way(tank.of(who).spot, tank.of(:pip).spot))
+    == [Who.otto, :pip, :fizz, :noodle, :moss]
+  while clock_time(tank.now) != "22:00" {
+    tank.tick()
+    expect tank.home_of(:otto)?.room == 43
+    if clock_time(tank.now) < "15:00" { continue }
+
+    for at, one in tank.fish { _ = seen_in[at].add(one.spot) }
+  }
+
+  for who in [Who.dot, :zip, :blip] { expect seen_in[Int(who)].size >= 10 }
+  expect seen_in[Int(Who.pip)].size > 1
+
+  _ = tank.lift(51)
+  var strays: List<Who> = [:dot, :zip, :blip]
+  for _ in 0..200 {
+    tank.tick()
+    strays.retain(who => not tank.of(who).spot.is_within(6, tank.of(:pip).spot))
+  }
+
+  expect strays.is_empty()
+}
