@@ -23,6 +23,9 @@ spec fn Tank.sees_cichlid(self, who: Who) -> Bool {
 }
 
 fn Tank.plan(edit self, who: Who) -> Plan {
+  // A fish with no way to its goal keeps still, and only a flake is worth that wait.
+  claim result.activity == :feeding or @can_reach(who, result.goal)
+
   claim if result.activity == :feeding { @is_mealtime(who) }
   claim if result.activity == :feeding and who.kind == :loach { not @sees_cichlid(who) }
 

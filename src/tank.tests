@@ -799,3 +799,51 @@ test "a wall between two fish ends their sparring for good, and the loser flees"
   tank.tick()
   expect tank.of(:otto).quarrel is none and tank.of(:queenie).activity == :fleeing
 }
+
+fn Tank.walled_in(self) -> List<Who> {
+  Who.all.filter(who => not @can_reach(who, Spot { x: 0, y: 0 }))
+}
+
+// Tries a rock in several places, and leaves it in the one that walls in most fish.
+fn Tank.move_a_rock_spitefully(edit self, edit player: random.Rng) {
+  var lifted = copy self, tries = List<Tank>()
+  var stone = lifted.lift(player.below(columns)) catch _ { return }
+  for _ in 0..20 {
+    var tried = copy lifted
+    stone.turn()
+    tried.set_down(stone, player.below(columns)) catch _ { continue }
+    tries.push(tried)
+  }
+
+  if tries.max_by(tried => tried.walled_in().size) is some(worst) { self = copy worst }
+}
+
+test "however the rocks are moved, every fish has a way to where it's going, and swims" {
+  set_time_limit(120s)
+  var was_walled_in = Set<Who>()
+  for seed in 0..12 {
+    var tank = Tank.new(Scape.starting(), u64(seed)), player = random.new(~u64(seed))
+    var still_for = Who.all.map(_ => 0)
+    while tank.now < 2 * ticks_per_day {
+      if player.below(if tank.walled_in().is_empty() { 15 } else { 100 }) == 0 {
+        tank.move_a_rock_spitefully(edit player)
+      }
+
+      spots = tank.fish.map(one => one.spot)
+      tank.tick()
+      was_walled_in.extend(tank.walled_in())
+      var asked = copy tank
+      for at, one in tank.fish {
+        may_rest = one.activity is :hiding | :cowering | :patrolling
+        still_for[at] = if one.spot != spots[at] { 0 } else { still_for[at] + Int(not may_rest) }
+        expect still_for[at] < 180
+        if tank.now % 10 != 0 { continue }
+
+        goal = asked.plan(one.who).goal
+        expect one.spot == goal or next_step(tank.scape, one.spot, goal) is not none
+      }
+    }
+  }
+
+  expect was_walled_in.size == Who.all.size
+}
