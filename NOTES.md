@@ -8,6 +8,10 @@ SPEC.md is a short brief, so these were decided here.
   rocks, plants and food.
 - It doesn't ask for saving, so each run starts a new tank and touches no file.
 
+Should a fish wait when a rock lands on the very cell that it was making for, but walls off no water? It
+used to keep still until it thought of somewhere else, and a game with no water walled off is meant to play
+as it always did. But rule 21 forbids keeping still. Here that rule wins, and the fish picks again at once.
+
 ## Rules that must always hold
 1. A fish challenges only an intruder that it can see. It never sees through a rock or a plant.
 2. Whether a fish backs down depends only on the two sizes and on how their past meetings went.
@@ -33,6 +37,8 @@ SPEC.md is a short brief, so these were decided here.
     each cichlid's water just as they were.
 19. Taking back never changes the clock, the jar or what a diary records.
 20. After every minute, each cichlid that has a cave can swim to it.
+21. No fish keeps still because it's making for a place that it can't reach, unless it's waiting for a flake.
+22. The rules for walled-off water change nothing in a game that has none (but see the open question).
 
 ## Other rules that a player would notice
 - Fish see 40 columns in bright light and 16 in dim. A row counts as two columns. A fish among leaves
@@ -50,7 +56,9 @@ SPEC.md is a short brief, so these were decided here.
   the one that has a losing score against fewer, and then the bigger.
 - Of three cichlids that give way in a circle, the biggest ranks first.
 - A fish makes for the free cave, plant or corner that's fewest steps away. A loach that's walled in
-  cowers where it is.
+  cowers where it is, but flees and forages in the water that it has.
+- Tetras that are cut off from Pip each roam the water that's open to them, and rejoin him when the way
+  opens. Pip, or a restless cichlid, swims about in the water that he has.
 - In a diary, a flake joins only its fish's latest meal, and only if it's eaten within 45 minutes of that
   meal's first flake, on the same day and in the same fifth of the tank. Otherwise it starts an entry.
 - A loser flees to somewhere that it can reach, and picks again if its way is then blocked. A wall that

@@ -72,7 +72,7 @@ fn Tank.cichlid_plan(edit self, who: Who) -> Plan {
   if @is_restless(who) { return Plan { activity: :prowling, goal: @wander(who) } }
 
   home = @home_of(who) else panic("a cichlid with no cave is restless")
-  if @now >= @of(who).bored_at or not @holds(who, @of(who).waypoint) {
+  if @needs_waypoint(who) or not @holds(who, @of(who).waypoint) {
     post = @rng.choice(@territory_of(home)) else panic("a cichlid with no water is restless")
     @head_for(
       who,

@@ -49,27 +49,28 @@ fn Tank.plan(edit self, who: Who) -> Plan {
   }
 }
 
+// A tetra that's cut off from the leader roams as he does.
 fn Tank.tetra_plan(edit self, who: Who) -> Plan {
-  if who == leader {
-    return Plan { activity: :schooling, goal: @school_waypoint() }
+  center = @of(leader).spot
+  if who == leader or not @can_reach(who, center) {
+    return Plan { activity: :schooling, goal: @school_waypoint(who) }
   }
 
-  center = @of(leader).spot
   (across, down) = place_in_school(who)
   place = spot_at(center.x + across, center.y + down)
-  is_free = place is some(spot) and @scape.cell(spot) != :rock
+  is_free = place is some(spot) and @can_reach(who, spot)
   Plan { activity: :schooling, goal: if is_free { place else center } else { center } }
 }
 
 // The school prefers water that nobody claims, but doesn't look far for it.
-fn Tank.school_waypoint(edit self) -> Spot {
-  if @now >= @of(leader).bored_at {
+fn Tank.school_waypoint(edit self, who: Who) -> Spot {
+  if @needs_waypoint(who) {
     (first, second) = (@random_spot(1, 9), @random_spot(1, 9))
     is_claimed = @homes.any(home => @holds(home.owner, first))
-    @head_for(leader, if is_claimed { second } else { first })
+    @head_for(who, if is_claimed { second } else { first })
   }
 
-  @of(leader).waypoint
+  @of(who).waypoint
 }
 
 // A loach comes out only when the lights are dim and there's no cichlid in sight.
@@ -82,7 +83,7 @@ fn Tank.loach_plan(edit self, who: Who) -> Plan {
   if @feeding_plan(who) is some(plan) { return plan }
 
   // It keeps close to its cover.
-  if @now >= @of(who).bored_at {
+  if @needs_waypoint(who) {
     x = (@hiding_plan(who).goal.x + @rng.between(-foray, foray)).clamp(2, columns - 3)
     @head_for(who, Spot { x, y: @scape.ground(x) - 1 })
   }
@@ -90,9 +91,13 @@ fn Tank.loach_plan(edit self, who: Who) -> Plan {
   Plan { activity: :foraging, goal: @of(who).waypoint }
 }
 
-// Heads for the foot of the nearest plant, or for a corner if there's none. A loach that's walled
-// in cowers where it is.
+// A loach that's walled in cowers where it is.
 fn Tank.hiding_plan(self, who: Who) -> Plan {
+  @cover_plan(who) else Plan { activity: :cowering, goal: @of(who).spot }
+}
+
+// Heads for the foot of the nearest plant, or for a corner if there's none.
+fn Tank.cover_plan(self, who: Who) -> Plan? {
   here = @of(who).spot
   roots = @scape.plants.map(plant => @bed(who, plant.root))
   if find_nearest(@scape, here, roots) is some(at) {
@@ -100,8 +105,7 @@ fn Tank.hiding_plan(self, who: Who) -> Plan {
   }
 
   corners = [@bed(who, 2), @bed(who, columns - 3)]
-  corner = find_nearest(@scape, here, corners).map(at => corners[at])
-  Plan { activity: :cowering, goal: corner else here }
+  Plan { activity: :cowering, goal: corners[try find_nearest(@scape, here, corners)] }
 }
 
 // Where a loach lies in this column. The two share a plant by lying one above the other.
@@ -109,9 +113,14 @@ fn Tank.bed(self, who: Who, x: Column) -> Spot {
   Spot { x, y: @scape.ground(x) - if who == :moss { 2 } else { 1 } }
 }
 
-// Returns the fish's waypoint. Once it has had time to get there and linger, it picks another.
+// A fish picks another waypoint once it has had time to get there and linger, or if a rock has
+// barred the way.
+fn Tank.needs_waypoint(self, who: Who) -> Bool {
+  @now >= @of(who).bored_at or not @can_reach(who, @of(who).waypoint)
+}
+
 fn Tank.wander(edit self, who: Who) -> Spot {
-  if @now >= @of(who).bored_at { @head_for(who, @random_spot(4, rows - 1)) }
+  if @needs_waypoint(who) { @head_for(who, @random_spot(4, rows - 1)) }
   @of(who).waypoint
 }
 

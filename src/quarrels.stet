@@ -154,9 +154,10 @@ fn Tank.flee(edit self, who: Who, danger: Spot) {
   if who.kind == :tetra and @can_reach(leader, refuge) { @head_for(leader, refuge) }
 }
 
-// A loach makes for its cover and a cichlid for its cave. A tetra takes the best of a few spots.
+// A loach makes for its cover and a cichlid for its cave. A fish with neither takes the best of a
+// few spots.
 fn Tank.refuge(edit self, who: Who, danger: Spot) -> Spot {
-  if who.kind == :loach { return @hiding_plan(who).goal }
+  if who.kind == :loach and @cover_plan(who) is some(plan) { return plan.goal }
   if @home_of(who) is some(home) { return home.cave.den() }
   if who.kind == :cichlid and @nearest_free_cave(who) is some(cave) { return cave.den() }
 

@@ -757,7 +757,7 @@ test "in the outlook a cave goes to the biggest cichlid that can swim to it" {
 }
 
 test "a loser that's walled in with the winner flees within the water that it has" {
-  who = each(Who.pip, Who.zip, Who.queenie)
+  who = each(Who.pip, Who.zip, Who.queenie, Who.moss)
   var tank = otto_and(who, Spot { x: 13, y: 14 })
   tank.fish[Int(Who.otto)].spot = Spot { x: 14, y: 14 }
   tank.set_down(Stone { shape: :pillar }, 16)
@@ -804,18 +804,27 @@ fn Tank.walled_in(self) -> List<Who> {
   Who.all.filter(who => not @can_reach(who, Spot { x: 0, y: 0 }))
 }
 
-// Tries a rock in several places, and leaves it in the one that walls in most fish.
+fn Tank.walled_off_water(self) -> List<Spot> {
+  all_spots()
+    .filter(spot => @scape.cell(spot) != :rock and not @scape.has_way(spot, Spot { x: 0, y: 0 }))
+}
+
+// Tries a rock in several places, and leaves it in the one that walls off most water. Tetras are
+// seldom that low, so any fish may be moved in, as if it had been caught there.
 fn Tank.move_a_rock_spitefully(edit self, edit player: random.Rng) {
   var lifted = copy self, tries = List<Tank>()
   var stone = lifted.lift(player.below(columns)) catch _ { return }
-  for _ in 0..20 {
+  for _ in 0..8 {
     var tried = copy lifted
     stone.turn()
     tried.set_down(stone, player.below(columns)) catch _ { continue }
     tries.push(tried)
   }
 
-  if tries.max_by(tried => tried.walled_in().size) is some(worst) { self = copy worst }
+  if tries.max_by(tried => tried.walled_off_water().size) is some(worst) { self = copy worst }
+  if player.choice(@walled_off_water()) is some(spot) {
+    @fish[player.below(@fish.size)].spot = spot
+  }
 }
 
 test "however the rocks are moved, every fish has a way to where it's going, and swims" {
@@ -846,4 +855,44 @@ test "however the rocks are moved, every fish has a way to where it's going, and
   }
 
   expect was_walled_in.size == Who.all.size
+}
+
+test "a fish goes elsewhere at once if a rock is set down on its waypoint" {
+  who = each(Who.otto, Who.pip, Who.moss)
+  var tank = Tank.new(Scape.bare(), 1)
+  tank.now = bright_ticks
+  start = Spot { x: 10, y: 15 }
+  tank.fish[Int(who)].spot = start
+  tank.head_for(who, Spot { x: 70, y: 15 })
+  tank.set_down(Stone { shape: :pillar }, 70)
+  tank.run(5)
+  expect tank.of(who).spot != start
+}
+
+test "a walled-in loach forages in the water that it has" {
+  var tank = Tank.new(Scape.bare(), 1), cells = Set<Spot>()
+  tank.now = bright_ticks
+  tank.fish[Int(Who.moss)].spot = Spot { x: 77, y: 15 }
+  tank.set_down(Stone { shape: :cave }, 79)
+  for _ in 0..100 {
+    tank.tick()
+    _ = cells.add(tank.of(:moss).spot)
+    expect tank.of(:moss).activity == :foraging
+  }
+
+  expect cells.size > 1
+}
+
+test "a fish that has only one cell stays in it" {
+  who = each(Who.otto, Who.pip, Who.zip, Who.moss)
+  var tank = Tank.new(Scape.bare(), 1)
+  for (shape, x) in [(rock.Shape.slab, 6), (:boulder, 15), (:pillar, 9), (:boulder, 14)] {
+    tank.set_down(Stone { shape }, x)
+  }
+
+  gap = Spot { x: 11, y: 13 }
+  expect steps_to(tank.scape, gap).size == 1 and tank.scape.cell(gap) == :water
+  tank.fish[Int(who)].spot = gap
+  tank.run(ticks_per_day)
+  expect tank.of(who).spot == gap
 }
