@@ -1120,3 +1120,13 @@ test "tetras that are cut off from Pip roam, and rejoin him when the way opens" 
 
   expect strays.is_empty()
 }
+
+test "a message that's repeated has its four seconds again" {
+  (key, message) = each((" ", "There's no rock below your hand."), ("u", nothing_to_take_back))
+  var game = paused_at(50)
+  for _ in 0..2 {
+    expect game.status_after(key) == message and game.wait(35).contains(message)
+  }
+
+  expect not game.wait(10).contains(message)
+}
