@@ -1130,3 +1130,26 @@ test "a message that's repeated has its four seconds again" {
 
   expect not game.wait(10).contains(message)
 }
+
+test "whatever keys came before, a message stands for four seconds from the press that gave it" {
+  set_time_limit(120s)
+  var game = paused_at(50), rng = random.new(u64(each(0..4))), repeats = 0
+  for key in List.filled_by(10, _ => random_keys(edit rng)).join([]) {
+    for _ in 0..rng.between(1, 3) {
+      // With no message standing, it's plain whether the key gives one.
+      var silent = Game { app: game.app, session: ui.Session.new((80, 24)) }
+      silent.app.clear_notice()
+      was_standing = game.status_after("")
+      message = game.status_after(key)
+      _ = silent.press(key)
+      if silent.app.notice.is_empty() { continue }
+
+      repeats += Int(message == was_standing)
+      game.session.advance(3.9s)
+      expect game.status_after("") == message
+      if rng.below(3) == 0 { expect not game.wait(1).contains(message) }
+    }
+  }
+
+  expect repeats > 0
+}
