@@ -98,6 +98,7 @@ as it always did. But rule 21 forbids keeping still. Here that rule wins, and th
 - "Taken back." and "There's nothing to take back." clear as a refusal does.
 - The hand is also out of view where no row of the tank shows (five rows or fewer, with no diary).
 - The hand's message clears as a refusal does: when the hand next moves or acts, or after four seconds.
+  Those count from the latest press that gave the message, and start again after the help has been open.
 - A chase's cause goes by how things stood just before its challenge. It's rival if the intruder was a
   cichlid, tetra or loach if it was one of those in the challenger's water, and otherwise temper.
 - After more than five chases, the morning report gives their causes in that order, without any that had

@@ -1,6 +1,7 @@
 // The state of the game, and what the player can do to it. There are no ports here.
 import ./cast { Who }
 import ./grid { Column, Spot, columns }
+import ./notice { Notice }
 import ./rock { Rock, Shape, Stone }
 import ./scape { Scape, starting_count }
 import ./tank { Layout, Tank }
@@ -34,7 +35,7 @@ pub type App {
   before_last_move: Arrangement? = none,
   // Why the last action was refused, or that it took a move back. The next one clears it, and so
   // does time.
-  pub readonly notice: Text = "",
+  pub readonly notice: Notice = Notice.new(),
   pub readonly pace: Pace = :normal,
   pub readonly overlay: Overlay = :off,
   // The game opens on the help, and the tank stands still while that's shown.
@@ -88,7 +89,7 @@ pub fn App.move_hand(edit self, step: Int) {
 
   claim @diary == old @diary
 
-  @notice = ""
+  @notice.clear()
   @is_watching_fish = false
   @hand = (@hand + step).clamp(0, columns - 1)
   if @held is not none { @refresh_map() }
@@ -135,7 +136,7 @@ pub fn App.use_hand(edit self, move: Move, width: Size) {
   if not @is_hand_in_view(width) { return @show_hand(width) }
 
   earlier = Arrangement { layout: @tank.layout(), held: @held }
-  @notice = ""
+  @notice.clear()
   match move {
     :lift_or_set_down => @lift_or_set_down()
     :turn => @turn()
@@ -173,7 +174,7 @@ pub fn App.take_back(edit self, width: Size) {
   claim @hand == before.hand and @pace == before.pace
 
   earlier = @before_last_move else {
-    @notice = "There's nothing to take back."
+    @notice.say("There's nothing to take back.")
     return
   }
 
@@ -182,7 +183,7 @@ pub fn App.take_back(edit self, width: Size) {
   @tank.restore(earlier.layout)
   @held = earlier.held
   @before_last_move = none
-  @notice = "Taken back."
+  @notice.say("Taken back.")
   @refresh_map()
 }
 
@@ -210,22 +211,22 @@ fn App.is_hand_in_view(self, width: Size) -> Bool { 0 <= @left_edge(width) + @ha
 fn App.show_hand(edit self, width: Size) {
   @is_watching_fish = false
   if width == 0 { @close_diary() }
-  @notice = "Here's your hand. Press the key again."
+  @notice.say("Here's your hand. Press the key again.")
 }
 
 fn App.lift_or_set_down(edit self) {
   if @held is some(stone) {
-    @tank.set_down(stone, @hand) catch refusal { return @notice.add(refusal.message) }
+    @tank.set_down(stone, @hand) catch refusal { return @notice.say(refusal.message) }
     @held = none
   } else {
-    @held = @tank.lift(@hand) catch refusal { return @notice.add(refusal.message) }
+    @held = @tank.lift(@hand) catch refusal { return @notice.say(refusal.message) }
   }
 }
 
 // Turns the rock that's in the hand, or else the one below it.
 fn App.turn(edit self) {
   if edit @held is some(stone) { return stone.turn() }
-  @tank.turn(@hand) catch refusal { @notice = refusal.message }
+  @tank.turn(@hand) catch refusal { @notice.say(refusal.message) }
 }
 
 // Where the rock in the hand would land, if it can be set down here.
@@ -234,16 +235,16 @@ pub fn App.ghost(self) -> Rock? {
 }
 
 fn App.plant_or_pull(edit self) {
-  @tank.plant_or_pull(@hand) catch refusal { @notice = refusal.message }
+  @tank.plant_or_pull(@hand) catch refusal { @notice.say(refusal.message) }
 }
 
 fn App.feed(edit self) {
   @tank.feed(@hand) catch _ {
-    @notice = "That was all of today's food. There's more at 08:00."
+    @notice.say("That was all of today's food. There's more at 08:00.")
   }
 }
 
-pub fn App.clear_notice(edit self) { @notice = "" }
+pub fn App.clear_notice(edit self) { @notice.clear() }
 
 pub fn App.toggle_help(edit self) { @shows_help = not @shows_help }
 

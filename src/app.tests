@@ -105,7 +105,8 @@ test "taking back undoes just the last move, however much time has passed" {
 
     app.take_back(columns)
     expect app.things() == expected and app.hand == before.hand
-    expect app.notice == if last is none { "There's nothing to take back." } else { "Taken back." }
+    expect app.notice.text
+      == if last is none { "There's nothing to take back." } else { "Taken back." }
     check_time_stays(before.tank, app.tank)
     last = none
   }

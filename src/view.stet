@@ -48,7 +48,10 @@ pub fn show(edit app: App) {
   if app.shows_help { return help_dialog(edit app) }
 
   if app.pace != :paused and ui.every("beat", beat) { app.beat() }
-  if not app.notice.is_empty() and ui.after(app.notice, notice_time) { app.clear_notice() }
+  if not app.notice.is_empty() and ui.after("notice {app.notice.number}", notice_time) {
+    app.clear_notice()
+  }
+
   hand_keys(edit app, view_width)
   diary_keys(edit app)
   if ui.is_pressed(:char('o')) { app.toggle_claims() }
