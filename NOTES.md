@@ -99,6 +99,9 @@ as it always did. But rule 21 forbids keeping still. Here that rule wins, and th
 - The hand is also out of view where no row of the tank shows (five rows or fewer, with no diary).
 - The hand's message clears as a refusal does: when the hand next moves or acts, or after four seconds.
   Those count from the latest press that gave the message, and start again after the help has been open.
+- `q` says "Nothing is saved. Press q again to quit.", and quits only if it's pressed while that stands.
+  It clears after four seconds or at any other of the game's keys, which does its usual job. Esc and the
+  keys that scroll a diary count, even with none open, and a key that the game never uses doesn't.
 - A chase's cause goes by how things stood just before its challenge. It's rival if the intruder was a
   cichlid, tetra or loach if it was one of those in the challenger's water, and otherwise temper.
 - After more than five chases, the morning report gives their causes in that order, without any that had

@@ -29,7 +29,8 @@ the whole tank. Nothing is saved.
 | `w` | Show the trouble map. It and `o` replace each other. |
 | `d`, Tab, `1` to `0` | Open a fish's diary. ↑ and ↓ scroll it. |
 | `s`, `z` | Speed up, pause. You can rearrange the tank while it's paused. |
-| `?`, `q` | Help, quit |
+| `?` | Help |
+| `q` | Quit. It asks first, so press it again within four seconds. In the help it quits at once, as Ctrl-C does anywhere. |
 
 Where the whole tank doesn't fit, the view follows the fish whose diary you open. If your hand's column
 is out of view, Space, Enter, `t`, `p` and `f` only bring the view back to it, and you press the key

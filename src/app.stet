@@ -11,6 +11,8 @@ import ./trouble { TroubleMap, map_holding }
 // How many ticks pass at each beat when the game is sped up.
 const fast_ticks = 5
 
+const quit_question = "Nothing is saved. Press q again to quit."
+
 pub type Pace = paused | normal | fast
 
 // What the hand can do to the tank.
@@ -33,8 +35,8 @@ pub type App {
   pub readonly held: Stone? = none,
   // How things stood before the last move with a rock or a plant, until that's taken back.
   before_last_move: Arrangement? = none,
-  // Why the last action was refused, or that it took a move back. The next one clears it, and so
-  // does time.
+  // Why the last action was refused, that it took a move back, or the question before quitting. The
+  // next action clears it, and so does time.
   pub readonly notice: Notice = Notice.new(),
   pub readonly pace: Pace = :normal,
   pub readonly overlay: Overlay = :off,
@@ -245,6 +247,9 @@ fn App.feed(edit self) {
 }
 
 pub fn App.clear_notice(edit self) { @notice.clear() }
+
+pub fn App.ask_to_quit(edit self) { @notice.say(quit_question) }
+pub fn App.is_asking_to_quit(self) -> Bool { @notice.text == quit_question }
 
 pub fn App.toggle_help(edit self) { @shows_help = not @shows_help }
 

@@ -10,17 +10,17 @@ with Env = FakeEnv.new(),
   Stdout, Console = FakeStdout.new(),
   Terminal = FakeTerminal.new()
 
-test "q quits, and the terminal is put back" {
+test "q quits in the help, as does a second q in the game, and the terminal is put back" {
   // If the q were lost, the program would rightly keep running.
   run_as_written()
-  Stdin.after(2s, "q")
+  Stdin.after(2s, each("q", " qq"))
   expect main() == 0 and Terminal.mode is :normal
   expect Stdout.out.contains("Brutus")
 }
 
 test "Ctrl-C isn't a success" {
   run_as_written()
-  Stdin.after(1s, "\x03")
+  Stdin.after(1s, each("\x03", " \x03", " q\x03"))
   expect main() == 130
 }
 
@@ -39,7 +39,7 @@ test "it says so if there's no terminal" {
 test "a key that's read along with a diary's doesn't act out of view" {
   run_as_written()
   Stdin.after(1s, " zLLL1f")
-  Stdin.after(2s, "q")
+  Stdin.after(2s, "qq")
   expect main() == 0
   expect Stdout.out.contains("Here's your hand.") and not Stdout.out.contains("6 falling")
 }

@@ -1,6 +1,6 @@
 // What the screen shows, and what each key does.
 import extra/term_ui as ui
-import extra/tui { Frame, Key }
+import extra/tui { Event, Frame, Key }
 import ./app { App }
 import ./cast { Who }
 import ./grid { columns }
@@ -52,6 +52,7 @@ pub fn show(edit app: App) {
     app.clear_notice()
   }
 
+  quit_keys(edit app)
   hand_keys(edit app, view_width)
   diary_keys(edit app)
   if ui.is_pressed(:char('o')) { app.toggle_claims() }
@@ -59,7 +60,28 @@ pub fn show(edit app: App) {
   if ui.is_pressed(:char('z')) { app.toggle_pace(:paused) }
   if ui.is_pressed(:char('s')) { app.toggle_pace(:fast) }
   if ui.is_pressed(:char('?')) { app.toggle_help() }
-  if ui.is_pressed(:char('q')) { ui.quit() }
+}
+
+// q asks first. Any other of the game's keys drops the question, and goes on to do its usual job.
+fn quit_keys(edit app: App) {
+  if ui.is_pressed(:char('q')) {
+    if app.is_asking_to_quit() { ui.quit() } else { app.ask_to_quit() }
+  }
+
+  ui.intercept_keys(event => {
+    if app.is_asking_to_quit() and is_playing_key(event) { app.clear_notice() }
+    false
+  })
+}
+
+// Every key but q that the game uses, including those that scroll a diary.
+fn is_playing_key(event: Event) -> Bool {
+  match event {
+    :key(:char(letter), :plain) => "hlHL tpfuowzs?d1234567890jk".char_list().has(letter)
+    :key(:left | :right, :plain | :shift) => true
+    :key(:enter | :tab | :escape | :up | :down | :page_up | :page_down, :plain) => true
+    else => false
+  }
 }
 
 fn help_dialog(edit app: App) {

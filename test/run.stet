@@ -55,6 +55,8 @@ fn main() {
   wait_for(terminal, edit screen, "feed 6")
   try_slowest_map(terminal, edit screen)
   terminal.add("q".bytes)
+  wait_for(terminal, edit screen, "Press q again to quit.")
+  terminal.add("q".bytes)
 
   // Read to the end, since it can't end while the terminal's buffer is full.
   while tasks.limit_waits(10s, () => terminal.next()) is not none {}
