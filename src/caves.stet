@@ -7,6 +7,16 @@ spec fn Tank.can_all_get_home(self) -> Bool {
   every home in @homes { @can_reach(home.owner, home.cave.den()) }
 }
 
+spec fn Tank.has_kept(self, home: Home) -> Bool {
+  any kept in @homes { kept.owner == home.owner and kept.cave == home.cave }
+}
+
+// Since the earlier tank, no cichlid has lost its cave or its way there.
+spec fn Tank.unsettles_nobody(self, earlier: Tank) -> Bool {
+  (every home in earlier.homes { @has_kept(home) })
+    and if earlier.can_all_get_home() { @can_all_get_home() }
+}
+
 pub spec fn Tank.is_water_of(self, who: Who, spot: Spot) -> Bool {
   any home in @homes {
     home.owner == who and territory.is_held(home, spot, @homes, @scape, @pecking)
@@ -50,6 +60,13 @@ pub fn Tank.is_restless(self, who: Who) -> Bool {
 
 // A cichlid loses a cave that it has no way to swim to.
 fn Tank.evict_the_stranded(edit self) {
+  claim @can_all_get_home()
+  claim every home in old @homes {
+    if @can_reach(home.owner, home.cave.den()) { @has_kept(home) }
+  }
+
+  claim if (old self).can_all_get_home() { identical(self, old self) }
+
   kept = @homes.filter(home => @can_reach(home.owner, home.cave.den()))
   if kept.size == @homes.size { return }
 
@@ -59,6 +76,14 @@ fn Tank.evict_the_stranded(edit self) {
 
 fn Tank.cichlid_plan(edit self, who: Who) -> Plan {
   proved require who.kind == :cichlid
+
+  spec before = old self
+  claim result.activity == :feeding or @can_reach(who, result.goal)
+  claim if before.smells_food(who) and result.activity != :feeding {
+    before.home_of(who) is none and before.nearest_free_cave(who) is not none
+  }
+
+  claim @unsettles_nobody(before)
 
   if @home_of(who) is none and @nearest_free_cave(who) is some(cave) {
     if @of(who).spot != cave.den() { return Plan { activity: :house_hunting, goal: cave.den() } }

@@ -125,6 +125,8 @@ fn Tank.nibble(edit self, who: Who) {
         and any flake in before.food.sinking { before.can_bite(who, flake.spot()) }
     )
 
+  claim every flake in @food.sinking { before.food.sinking.has(flake) }
+
   one = @of(who)
   if one.activity != :feeding or @now < one.swallowed_at { return }
 

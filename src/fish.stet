@@ -61,6 +61,7 @@ pub fn Fish.frighten(edit self, until: Tick) { @wary_until = max(@wary_until, un
 pub fn Fish.swim(edit self, scape: Scape, plan: Plan) {
   claim @activity == plan.activity and @wary_until == old @wary_until
   claim if scape.cell(old @spot) != :rock { scape.cell(@spot) != :rock }
+  claim if scape.cell(old @spot) != :rock { scape.has_way(old @spot, @spot) }
 
   @activity = plan.activity
   @effort += if plan.activity.is_hurried { @who.kind.dash } else { @who.kind.cruise }

@@ -40,6 +40,8 @@ fn Tank.plan(edit self, who: Who) -> Plan {
     }
   }
 
+  claim @unsettles_nobody(before)
+
   if @quarrel_plan(who) is some(plan) { return plan }
 
   match who.kind {
@@ -51,6 +53,8 @@ fn Tank.plan(edit self, who: Who) -> Plan {
 
 // A tetra that's cut off from the leader roams as he does.
 fn Tank.tetra_plan(edit self, who: Who) -> Plan {
+  claim result.activity == :schooling and @can_reach(who, result.goal)
+
   center = @of(leader).spot
   if who == leader or not @can_reach(who, center) {
     return Plan { activity: :schooling, goal: @school_waypoint(who) }
@@ -75,6 +79,17 @@ fn Tank.school_waypoint(edit self, who: Who) -> Spot {
 
 // A loach comes out only when the lights are dim and there's no cichlid in sight.
 fn Tank.loach_plan(edit self, who: Who) -> Plan {
+  claim if result.activity == :feeding {
+    not @sees_cichlid(who)
+  } else {
+    @can_reach(who, result.goal)
+  }
+
+  spec before = old self
+  claim if before.smells_food(who) and result.activity != :feeding {
+    before.light() == :bright or before.sees_cichlid(who)
+  }
+
   if Who.all.any(other => other.kind == :cichlid and @sees(who, other)) {
     @fish[Int(who)].frighten(@now + wary_ticks)
   }
@@ -125,6 +140,12 @@ fn Tank.wander(edit self, who: Who) -> Spot {
 }
 
 fn Tank.head_for(edit self, who: Who, wish: Spot) {
+  claim @can_reach(who, @of(who).waypoint)
+  claim every other: Who { @of(other).spot == (old self).of(other).spot }
+  claim every other: Who {
+    if other != who { @of(other).waypoint == (old self).of(other).waypoint }
+  }
+
   waypoint = @within_reach(who, wish)
   edit one = @fish[Int(who)]
   travel_ticks = one.spot.distance_squared(waypoint).isqrt() * 10 / who.kind.cruise

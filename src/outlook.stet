@@ -31,9 +31,7 @@ pub fn Tank.outlook(self) -> Tank {
   claim every at, plant in result.scape.plants { plant.root == @scape.plants[at].root }
   claim identical(result.pecking, @pecking)
   claim every home in @homes {
-    if @can_reach(home.owner, home.cave.den()) {
-      any kept in result.homes { kept.owner == home.owner and kept.cave == home.cave }
-    }
+    if @can_reach(home.owner, home.cave.den()) { result.has_kept(home) }
   }
 
   // With nothing to look ahead to, each fish holds just what it does now.
@@ -47,6 +45,7 @@ pub fn Tank.outlook(self) -> Tank {
   ahead.scape.grow_fully()
   survey(edit ahead.homes, ahead.scape, ahead.pecking)
   for done, who in cichlids {
+    invariant ahead.can_all_get_home()
     invariant every bigger in cichlids[..done] { not ahead.could_move_in(bigger) }
     invariant kept.size <= ahead.homes.size
       and territory.have_same_caves(ahead.homes[..kept.size], kept)
@@ -55,6 +54,15 @@ pub fn Tank.outlook(self) -> Tank {
     ahead.guess_home(who)
   }
 
+  prove if @is_settled() {
+    identical(ahead.scape, @scape) and territory.have_same_caves(ahead.homes, @homes)
+  }
+
+  prove if @is_settled() { ahead.homes == @homes } by {
+    territory.same_rooms(ahead.homes, @homes, @scape, @pecking, @pecking)
+  }
+
+  prove if @is_settled() { identical(ahead, self) }
   ahead
 }
 
@@ -73,6 +81,8 @@ fn Tank.guess_home(edit self, who: Who) {
       }
     }
   }
+
+  claim if before.can_all_get_home() { @can_all_get_home() }
 
   if @home_of(who) is not none { return }
 

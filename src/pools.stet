@@ -38,6 +38,14 @@ pub proof fn only_walls_bar_the_way(scape: Scape, from: Spot, to: Spot) {
   prove is_walled_off(scape.rocks, pool)
 }
 
+pub proof fn neighbors_are_joined(scape: Scape, one: Spot, other: Spot) {
+  claim if (one.x - other.x).abs() + (one.y - other.y).abs() <= 1
+      and scape.cell(one) != :rock
+      and scape.cell(other) != :rock {
+    scape.has_way(one, other)
+  }
+}
+
 // Each cell starts by standing for itself, and the earliest spreads through each pool.
 fn pools_of(rocks: [Rock]) -> Pools {
   claim every one: Spot, other: Spot {

@@ -118,6 +118,8 @@ fn Tank.look_for_trouble(edit self, who: Who) {
     )
   }
 
+  claim @unsettles_nobody(before)
+
   if who.kind != :cichlid or @of(who).quarrel is not none or @now < @of(who).truce_until { return }
 
   // It would never move in if it stopped for every rival on the way.
@@ -149,6 +151,9 @@ fn Tank.start_chase(edit self, meeting: Meeting) {
 
 // A tetra takes the school with it, unless it's cut off from the leader.
 fn Tank.flee(edit self, who: Who, danger: Spot) {
+  claim @can_reach(who, @of(who).waypoint)
+  claim every other: Who { @of(other).spot == (old self).of(other).spot }
+
   refuge = @refuge(who, danger)
   @head_for(who, refuge)
   if who.kind == :tetra and @can_reach(leader, refuge) { @head_for(leader, refuge) }
@@ -170,6 +175,8 @@ fn Tank.refuge(edit self, who: Who, danger: Spot) -> Spot {
 // A chase ends early if the winner loses sight of the loser.
 fn Tank.quarrel_plan(edit self, who: Who) -> Plan? {
   claim if result is some(plan) { @can_reach(who, plan.goal) }
+  claim if (old self).of(who).quarrel is none { result is none and identical(self, old self) }
+  claim every other: Who { @of(other).spot == (old self).of(other).spot }
 
   var quarrel = try @of(who).quarrel
   (here, there) = (@of(who).spot, @of(quarrel.rival).spot)

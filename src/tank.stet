@@ -176,9 +176,7 @@ pub fn Tank.tick(edit self) {
   // Each cichlid that has a cave can swim to it, and none loses one that it could swim to.
   claim @can_all_get_home()
   claim every home in before.homes {
-    if before.can_reach(home.owner, home.cave.den()) {
-      any kept in @homes { kept.owner == home.owner and kept.cave == home.cave }
-    }
+    if before.can_reach(home.owner, home.cave.den()) { @has_kept(home) }
   }
 
   // Every fish makes a plan, acts on it, and then gets its chance to bite.
@@ -199,15 +197,20 @@ pub fn Tank.tick(edit self) {
 
   if day_of(@now + 1) != day_of(@now) { @end_day() }
   @now += 1
+  @evict_the_stranded()
+  spec settled = self
   if @light() == :bright and @now % ticks_per_leaf == 0 {
     @scape.grow()
     adjust(edit @fish, edit @homes, @scape, @pecking)
   }
 
-  @evict_the_stranded()
   @food.sink(edit @rng)
 
+  spec sunk = @food.sinking
   for who in Who.all {
+    invariant every flake in @food.sinking { sunk.has(flake) }
+    invariant @unsettles_nobody(settled)
+
     plan = @plan(who)
     @fish[Int(who)].swim(@scape, plan)
     @fish[Int(who)].remember_place(@scape)
@@ -215,5 +218,9 @@ pub fn Tank.tick(edit self) {
   }
 
   // This comes last, so that a challenge goes by the positions that are about to be drawn.
-  for who in Who.all { @look_for_trouble(who) }
+  for who in Who.all {
+    invariant @unsettles_nobody(settled)
+
+    @look_for_trouble(who)
+  }
 }
