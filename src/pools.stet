@@ -60,12 +60,9 @@ fn pools_of(rocks: [Rock]) -> Pools {
     invariant every spot: Spot { is_joined(rocks, spot, pools[spot.index()]) }
 
     for (one, other) in passages {
-      invariant every spot: Spot { is_joined(rocks, spot, pools[spot.index()]) }
-
       (first, second) = (pools[one.index()], pools[other.index()])
       prove is_passage(rocks, one, other)
       prove is_joined(rocks, one, first) and is_joined(rocks, other, second)
-      prove is_joined(rocks, other, first) and is_joined(rocks, one, second)
       if first.index() < second.index() {
         pools[other.index()] = first
       } else {

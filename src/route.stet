@@ -18,8 +18,8 @@ proof fn stays_in_pool(scape: Scape, from: Spot) {
     if scape.cell(from) != :rock and is_open_step(scape, from, to) { scape.has_way(from, to) }
   } by {
     spec via = Spot { x: from.x, y: to.y }
-    neighbors_are_joined(scape, from, via)
-    neighbors_are_joined(scape, via, to)
+    neighbors_are_joined(scape, from, via)  // It could go up or down,
+    neighbors_are_joined(scape, via, to)    // and then across.
   }
 }
 

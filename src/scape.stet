@@ -269,11 +269,7 @@ pub fn Scape.grow_fully(edit self) {
   claim every at, plant in @plants { plant.root == (old @plants)[at].root and plant.height == 9 }
   claim if every plant in old @plants { plant.height == 9 } { identical(self, old self) }
 
-  while @plants.any(plant => plant.height < full_height) {
-    invariant if every plant in old @plants { plant.height == 9 } { identical(self, old self) }
-
-    @grow()
-  }
+  while @plants.any(plant => plant.height < full_height) { @grow() }
 }
 
 // The cells that a plant fills. It grows around rocks, and stops at the surface.
