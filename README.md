@@ -39,8 +39,11 @@ they act at once.
 
 `u` goes back one move, however long ago it was, and from any column. Feeding, moving your hand and a
 refused move don't count as moves. Time doesn't go back, but a pulled plant returns as tall as it was,
-and a lifted cave is its old owner's again, unless that fish has taken another. If there's a move to
-take back and your hand is out of view, `u` too shows the hand first.
+and a cave that was lifted or blocked is its old owner's again, unless it's taken or that fish has
+another. If there's a move to take back and your hand is out of view, `u` too shows the hand first.
+
+Rocks can wall water off. A cichlid that can't swim to its cave loses it, and tetras that are cut off
+from Pip roam by themselves until the way opens.
 
 To begin, press `w` to see where the trouble will be. Turn the caves away from each other, and then
 move rocks and plants until few letters are left. Feed the tetras first, or they'll take what's meant
@@ -51,7 +54,8 @@ for the loaches.
 The map looks ahead. It shows the water that each cichlid would hold if you set down the rock in your
 hand (unless that would be refused), every plant were fully grown and the free caves were taken. Who
 takes which cave is a guess: the map gives them out from left to right, upper first, to the biggest
-cichlid first, but a real one swims to the nearest. Who gives way to whom stays as it is now.
+cichlid first, but a real one swims to the nearest. None keeps or gets a cave that it couldn't swim to.
+Who gives way to whom stays as it is now.
 
 | Each cell's first mark that applies | What it means |
 |-|-|
@@ -108,6 +112,11 @@ there, and which key asks for which move, is only tested.
   its reach, except what's claimed by a fish that it gives way to. Its cave is one that's in the tank
   now, and is no other fish's. It's restless exactly when it holds fewer than 40 cells. Moving in, and
   keeping a cave that's turned, are only tested.
+- **After every minute, each cichlid that has a cave can swim to it.** That means that no wall of rock
+  parts the two. No minute takes a cave from one that can, so one that's walled in with its cave keeps it.
+- **No fish makes for a place that it can't reach, except for a flake.** Wherever else it's going, even
+  as it flees, is in no rock and behind no wall. That it then finds the way and swims, and doesn't just
+  choose to stay where it is, is only tested.
 - **No fish is ever inside a rock.** That holds after every minute and every move, and goes by the one
   cell that a fish is at, though it's drawn wider. That it swims around a rock, and doesn't skip
   across one, is only tested.
@@ -124,8 +133,8 @@ there, and which key asks for which move, is only tested.
 - **Taking back undoes your last move, and no more.** That's the last one with a rock or a plant that
   wasn't refused, however long ago it was, and it's taken back only once. The rocks and what you're
   holding are as they were before it. So are the plants, except that those that stayed in keep their
-  growth. Each cichlid has the cave that it had, unless it has taken another. That a cichlid keeps a
-  cave that it has found since the move is only tested.
+  growth. Each cichlid has the cave that it had, unless it has taken another or another fish has taken
+  that one. That a cichlid keeps a cave that it has found since the move is only tested.
 - **A move that you take back before any time passes leaves things as they were.** That's the rocks, the
   plants, what you're holding and each cichlid's water.
 - **Taking back never changes the clock, the jar or what a diary records.** Nor does it change the flakes,
@@ -133,11 +142,12 @@ there, and which key asks for which move, is only tested.
 - **Each chase has one cause, and keeps it.** The cause goes by how things stood just before the
   challenge, and temper is never blamed on a cichlid that has room. A day's causes add up to its chases.
 - **The trouble map marks just the water that would be held, if its guess came true.** It supposes that
-  every plant is fully grown, that nobody loses a cave, and that the cichlids without one take those that
-  are free. Each cell has the first mark that applies. The real water can turn out differently, since a
-  cichlid may take another cave or be unable to get in, and a fight can change who gives way. Once the
-  plants are grown, the caves are taken and your hand is empty, the map marks exactly the water that's
-  held now. Which cichlid chooses first, and where the loaches would hide, are only tested.
+  every plant is fully grown, that a cichlid loses just a cave that it can't swim to, and that those
+  without one take the free ones that they can swim to. Each cell has the first mark that applies. The
+  real water can turn out differently, since a cichlid may take another cave, and a fight can change who
+  gives way. Once the plants are grown, no cave is left to lose or take and your hand is empty, the map
+  marks exactly the water that's held now. Which cichlid chooses first, and where the loaches would hide,
+  are only tested.
 - **Setting a rock down gives the map that you saw while holding it.** The map is up to date after every
   minute and every move, and turning it on or off changes nothing in the tank. That whole games are the
   same with it on or off is only tested.
@@ -156,5 +166,9 @@ from the starting tank with the keys alone, on three seeds. With screened caves 
 least 14 of the seeds 1 to 20 reach peace within twelve days. Neither test shows that every seed can
 be won.
 
-The map's speed was measured by hand. It takes under 1 ms for the starting tank, and under 10 ms for the
+In twelve games in which fish keep being walled in, no fish keeps still for three hours, not counting
+time spent hiding, cowering or patrolling. Six recorded games with no water walled off check that the
+rules for walls change nothing there.
+
+The map's speed was measured by hand. It takes about 1 ms for the starting tank, and under 10 ms for the
 slowest layout that a search found. A script runs that layout, but would only catch a stall.
