@@ -1,17 +1,5 @@
 # Notes
 
-## Open questions
-SPEC.md is a short brief, so these were decided here.
-- It doesn't say whether the game can be won. Here a day is peaceful if every fish eats its fill and
-  chases are rare, and the aim is a run of such days. No fish dies, and the game never ends by itself.
-- It doesn't say who dims the lights. Here they're on a timer, since the brief gives the player only
-  rocks, plants and food.
-- It doesn't ask for saving, so each run starts a new tank and touches no file.
-
-Should a fish wait when a rock lands on the very cell that it was making for, but walls off no water? It
-used to keep still until it thought of somewhere else, and a game with no water walled off is meant to play
-as it always did. But rule 21 forbids keeping still. Here that rule wins, and the fish picks again at once.
-
 ## Rules that must always hold
 1. A fish challenges only an intruder that it can see. It never sees through a rock or a plant.
 2. Whether a fish backs down depends only on the two sizes and on how their past meetings went.
@@ -38,9 +26,10 @@ as it always did. But rule 21 forbids keeping still. Here that rule wins, and th
 19. Taking back never changes the clock, the jar or what a diary records.
 20. After every minute, each cichlid that has a cave can swim to it.
 21. No fish keeps still because it's making for a place that it can't reach, unless it's waiting for a flake.
-22. The rules for walled-off water change nothing in a game that has none (but see the open question).
 
 ## Other rules that a player would notice
+- No fish dies, and the game never ends by itself. The lights are on a timer, and a run touches no file.
+- A fish picks again at once when a rock lands on the cell that it was making for.
 - Fish see 40 columns in bright light and 16 in dim. A row counts as two columns. A fish among leaves
   neither sees nor is seen.
 - A cave's owner claims up to three columns from its mouth for each point of its size. Where claims
