@@ -43,3 +43,9 @@ test "a key that's read along with a diary's doesn't act out of view" {
   expect main() == 0
   expect Stdout.out.contains("Here's your hand.") and not Stdout.out.contains("6 falling")
 }
+
+test "a seed that isn't a number starts no game" {
+  Env.arguments = ["--seed", "fish"]
+  expect main() == 2 and Stdout.out.is_empty()
+  expect Log.lines == ["fishtank: --seed has to be an integer (see --help)"]
+}

@@ -1090,13 +1090,7 @@ test "a cichlid whose cave is blocked while it spars swims each time that it fle
 }
 
 test "tetras that are cut off from Pip roam, and rejoin him when the way opens" {
-  var game = paused_at(62)
-  for x in [62, 60, 28] { game.press_at(x, " ") }
-  _ = game.run_to("12:00")
-  game.press_at(56, "f")
-  _ = game.run_to("13:20")
-  game.press_at(51, " ")
-
+  game = pip_walled_in()
   var tank = copy game.app.tank, seen_in = Who.all.map(_ => Set<grid.Spot>())
   expect Who.all.filter(who => tank.scape.has_way(tank.of(who).spot, tank.of(:pip).spot))
     == [Who.otto, :pip, :fizz, :noodle, :moss]
@@ -1196,4 +1190,70 @@ test "any other of the game's keys drops the question, and does its usual job" {
 test "a key that the game doesn't use leaves the question standing" {
   var game = paused_at(40)
   expect game.status_after("qx") == quit_message
+}
+
+test "p is refused once all six plants are in" {
+  var game = paused_at(5)
+  for x in [5, 21, 35, 50, 56, 67] { game.press_at(x, "p") }
+  expect game.status_after("") == "All of your plants are in. Press p above one to pull it up."
+  expect game.press("").lines()[23].contains("plant 0")
+}
+
+test "a rock can't be lifted from under another, or piled up near the surface" {
+  var game = paused_at(1)
+  for x in [1, 28, 24] { game.press_at(x, " ") }
+  expect game.status_after("") == "Another rock is resting on that one."
+
+  for x in [78, 28] { game.press_at(x, " ") }
+  expect game.status_after("") == "That would be too near the surface."
+  expect game.app.held?.shape == :pillar
+}
+
+test "d opens the nearest fish's diary, a digit or Tab turns to another, and Esc closes it" {
+  var game = paused_at(62)
+  expect game.press("d").contains("Otto's diary")
+  expect game.press("0").contains("Moss's diary")
+  expect game.press("\t").contains("Brutus's diary")
+  expect not game.press("\x1b").contains("'s diary")
+}
+
+test "the advice says when the loaches have no plant" {
+  var game = caves_turned_apart()
+  game.press_at(53, "p")
+  expect game.run_to("09:55").lines()[22] == "The loaches have no plant to hide in."
+}
+
+test "a message has its four seconds again after the help has been open" {
+  var game = paused_at(50)
+  for (keys, beats) in [(" ", 30), ("?", 50), ("\x1b", 35)] {
+    _ = game.press(keys)
+    _ = game.wait(beats)
+  }
+
+  expect game.status_after("") == "There's no rock below your hand."
+  expect game.wait(10).lines()[22] == "Brutus is looking for a cave."
+}
+
+// It's 13:20, and the slab has just roofed over the water where Pip was feeding.
+fn pip_walled_in() -> Game {
+  var game = paused_at(62)
+  for x in [62, 60, 28] { game.press_at(x, " ") }
+  _ = game.run_to("12:00")
+  game.press_at(56, "f")
+  _ = game.run_to("13:20")
+  game.press_at(51, " ")
+  game
+}
+
+test "a tetra that's cut off from Pip doesn't take the school with it when it flees" {
+  var game = pip_walled_in()
+  waypoint = grid.Spot { x: 55, y: 12 }
+  _ = game.run_to("17:10")
+  expect game.app.tank.of(:pip).waypoint == waypoint
+
+  expect game.run_for(1).contains("Brutus spots Zip, who backs down and flees.")
+  tank = game.app.tank
+  expect tank.pecking.meetings.last()?.at == tank.now
+  expect not tank.scape.has_way(tank.of(:zip).spot, tank.of(:pip).spot)
+  expect tank.of(:pip).waypoint == waypoint
 }
