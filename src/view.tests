@@ -3,6 +3,7 @@ import random
 import ./daylight { clock_time }
 import ./news
 import ./place { Place, place_of, side_of }
+import ./screen { Screen, number_before }
 import ./sight { can_see }
 import ./tank { Tank }
 
@@ -15,12 +16,15 @@ fn Game.new(size: (Int, Int) = (80, 24), seed: u64 = 1) -> Game {
   game
 }
 
-// Types these keys, and returns the text on the screen.
-fn Game.press(edit self, keys: Str) -> Text {
+// Types these keys, and returns the screen.
+fn Game.press(edit self, keys: Str) -> Screen {
   @session.send_keys(keys)
   edit app = @app
-  @session.render((edit provider) => with ui.View = edit provider { show(edit app) }).text()
+  frame = @session.render((edit provider) => with ui.View = edit provider { show(edit app) })
+  Screen { text: frame.text() }
 }
+
+fn Game.screen(edit self) -> Screen { @press("") }
 
 // Moves the hand to this column, and then types these keys.
 fn Game.press_at(edit self, x: Int, keys: Str) {
@@ -28,12 +32,12 @@ fn Game.press_at(edit self, x: Int, keys: Str) {
   _ = @press((if steps < 0 { "h" } else { "l" }).repeat(steps.abs()) + keys)
 }
 
-// Lets the timer fire this many times, and returns the text on the screen.
-fn Game.wait(edit self, beats: Int) -> Text {
-  var screen = @press("")
+// Lets the timer fire this many times, and returns the screen.
+fn Game.wait(edit self, beats: Int) -> Screen {
+  var screen = @screen()
   for _ in 0..beats {
     @session.advance(beat)
-    screen = @press("")
+    screen = @screen()
   }
 
   screen
@@ -41,14 +45,14 @@ fn Game.wait(edit self, beats: Int) -> Text {
 
 test "the screen shows the rocks, the fish and the keys" {
   var game = Game.new()
-  screen = game.press("")
+  screen = game.screen()
   expect screen.contains("▄██████▄▄") and screen.contains("▄▄██████▄") and screen.contains("quit")
   expect screen.contains("><(((°>")
 }
 
 test "Space lifts a rock, t turns it, and Space sets it down somewhere else" {
   var game = Game.new()
-  expect game.press(" ").contains("You're holding a cave") and game.press("").contains("▒▒▒▒▒▒▒▒▒")
+  expect game.press(" ").contains("You're holding a cave") and game.screen().contains("▒▒▒▒▒▒▒▒▒")
   expect not game.press("tHhhhh ").contains("holding")
   expect game.app.tank.scape.rocks.last() is some(moved)
     and (moved.left, moved.top, moved.stone.is_turned) == (24, 10, false)
@@ -68,8 +72,8 @@ test "the hand stops at the glass, and stays in view on a narrow screen" {
 
 test "p plants a seedling, and pulls it up again" {
   var game = Game.new()
-  expect game.press("HHHp").contains("plant 4") and game.press("").count(")()") == 2
-  expect game.press("p").contains("plant 5") and game.press("").count(")()") == 1
+  expect game.press("HHHp").contains("plant 4") and game.screen().count(")()") == 2
+  expect game.press("p").contains("plant 5") and game.screen().count(")()") == 1
 }
 
 test "s speeds the clock up, and z stops it" {
@@ -85,31 +89,28 @@ test "s speeds the clock up, and z stops it" {
 
 test "f drops flakes, which are counted, until the day's food is gone" {
   var game = Game.new()
-  expect game.press("f").contains("0 eaten, 0 sunk, 6 falling") and game.press("").contains("*")
+  expect game.press("f").contains("0 eaten, 0 sunk, 6 falling") and game.screen().contains("*")
   expect game.press("ffffffff").contains("That was all of today's food.")
   _ = game.press("s")
-  expect game.wait(32).contains(" 0 falling") and game.press("").contains("●●")
+  expect game.wait(32).contains(" 0 falling") and game.screen().contains("●●")
 }
 
 test "o marks each cell that's claimed, and no other" {
   var game = Game.new()
   _ = game.press("s")
-  before = game.wait(each(22, 40)).lines().map(line => line.pad_end(200).char_list())
-  after = game.press("o").lines().map(line => line.pad_end(200).char_list())
+  before = game.wait(each(22, 40)).cells()
+  after = game.press("o").cells()
   tank = game.app.tank
   var marks = Set<Char>()
-  for y in 0..grid.rows {
-    for x in 0..columns {
-      // A fish or a rock covers the mark.
-      if before[y + 3][x] != ' ' { continue }
+  for spot, mark in after {
+    // A fish or a rock covers the mark.
+    if before[spot] != ' ' { continue }
 
-      mark = after[y + 3][x]
-      _ = marks.add(mark)
-      match tank.homes.filter(home => tank.holds(home.owner, grid.Spot { x, y })) {
-        [] => expect mark == ' '
-        [home] => expect mark == '·' or mark == Char(home.owner.name[0])
-        else => expect mark == '×'
-      }
+    _ = marks.add(mark)
+    match tank.homes.filter(home => tank.holds(home.owner, spot)) {
+      [] => expect mark == ' '
+      [home] => expect mark == '·' or mark == Char(home.owner.name[0])
+      else => expect mark == '×'
     }
   }
 
@@ -119,21 +120,16 @@ test "o marks each cell that's claimed, and no other" {
 test "rocks and plants are drawn in just the cells that block sight" {
   var game = Game.new()
   game.rearrange()
-  screen = game.wait(each(0, 40)).lines().map(line => line.pad_end(200).char_list())
+  cells = game.wait(each(0, 40)).cells()
   tank = game.app.tank
-  for spot in grid.all_spots() {
-    (glyph, cell) = (screen[spot.y + 3][spot.x], tank.scape.cell(spot))
+  for spot, glyph in cells {
+    cell = tank.scape.cell(spot)
     expect (glyph is '█' | '▄' | '▀') == (cell == :rock)
 
     // Cichlids are drawn with parentheses too.
     is_by_fish = tank.fish.any(one => one.spot.y == spot.y and one.spot.is_within(3, spot))
     expect (glyph is '(' | ')') == (cell == :leaf) or (is_by_fish and cell == :water)
   }
-}
-
-// The number just before this text on the screen.
-fn number_before(screen: Str, text: Str) -> Int {
-  screen.cut_text(text).0.cut_last(' ').1?.to_int() else panic("no number before {text}")
 }
 
 test "the diaries on the screen add up to the count of flakes eaten" {
@@ -143,12 +139,12 @@ test "the diaries on the screen add up to the count of flakes eaten" {
     _ = game.wait(20)
   }
 
-  eaten = number_before(game.press(""), " eaten")
+  eaten = game.screen().number_before(" eaten")
   var in_diaries = 0
   for who in Who.all {
     screen = game.press("\t")
     expect screen.contains("{who.title}'s diary")
-    in_diaries += number_before(screen, " flake")
+    in_diaries += screen.number_before(" flake")
   }
 
   expect in_diaries == eaten and eaten > 10
@@ -172,7 +168,7 @@ test "each diary on the screen lists its fish's meals and meetings" {
     and not meetings.all(meeting => meeting.was_fight)
   for who in Who.all {
     (summary, some(entries)) =
-      game.press("\t").cut_text("Meals and meetings") else panic("no diary")
+      game.press("\t").text.cut_text("Meals and meetings") else panic("no diary")
     eaten = meals.count(meal => meal.eater == who)
     expect summary.contains("Ate {eaten} flake")
     expect summary.contains("retreated {meetings.count(meeting => meeting.loser == who)} time")
@@ -198,8 +194,8 @@ test "each diary on the screen lists its fish's meals and meetings" {
 test "the counts on the screen account for every flake that was dropped" {
   var game = eventful_game()
   screen = game.press("f")
-  expect number_before(screen, " sunk") > 0 and number_before(screen, " falling") == 6
-  expect number_before(screen, " eaten") + number_before(screen, " sunk") == 6 * 6
+  expect screen.number_before(" sunk") > 0 and screen.number_before(" falling") == 6
+  expect screen.number_before(" eaten") + screen.number_before(" sunk") == 6 * 6
 }
 
 test "the roster shows who has eaten and who is restless" {
@@ -207,11 +203,11 @@ test "the roster shows who has eaten and who is restless" {
   expect game.press("sf").contains("○○○ !   ○○○ !   ○○○ !   ○○      ○○")
 
   game.press_at(20, "p")
-  roster = game.wait(50).lines()[21].pad_end(200).char_list()
+  screen = game.wait(50)
   tank = game.app.tank
   expect tank.is_restless(:brutus) and Who.all.any(who => tank.eaten_today(who) == 1)
   for who in Who.all {
-    belly = roster[8 * Int(who)..][..8]
+    belly = screen.belly(who)
     expect belly.count(glyph => glyph == '●') == min(tank.eaten_today(who), who.kind.need)
     expect belly.has('!') == tank.is_restless(who)
   }
@@ -292,7 +288,7 @@ test "a loach whose plant is on a high rock leaves the flakes above the bottom s
   game.press_at(62, "zffs")
   screen = game.wait(10)
   expect screen.contains("18:50") and screen.contains("Flakes 2 eaten, 0 sunk, 10 falling")
-  expect game.press("9").contains("Noodle's diary") and game.press("").contains("Ate 0 flakes")
+  expect game.press("9").contains("Noodle's diary") and game.screen().contains("Ate 0 flakes")
 }
 
 test "the evening advice says where loaches eat" {
@@ -331,7 +327,7 @@ fn Game.rearrange(edit self) {
 }
 
 // Feeds the school, then each cave, and then the loaches. Returns the next morning's screen.
-fn Game.keep_for_a_day(edit self) -> Text {
+fn Game.keep_for_a_day(edit self) -> Screen {
   for _ in 0..3 {
     _ = @wait(20)
     @press_at(@app.tank.of(:pip).spot.x, "f")
@@ -349,7 +345,7 @@ fn Game.keep_for_a_day(edit self) -> Text {
 
 test "a player can win from the starting tank with the keys alone" {
   set_time_limit(120s)
-  var game = Game.new(seed: each(1, 2, 3)), mornings = List<Text>()
+  var game = Game.new(seed: each(1, 2, 3)), mornings = List<Screen>()
   game.rearrange()
   expect game.app.tank.scape.rocks.size == 7
   while game.app.tank.peaceful_days < 3 and mornings.size < 12 {
@@ -375,7 +371,7 @@ test "a cichlid is ranked below a smaller one that it gives way to" {
   // The legend comes up once no chase is in the news.
   _ = game.press("do")
   while news.latest_chase(game.app.tank) is not none { _ = game.wait(1) }
-  legend = game.press("").lines()[22]
+  legend = game.screen().status()
   expect legend.words().filter(word => Who.all.any(who => who.title == word))
     == ["Otto", "Queenie", "Brutus"]
 }
@@ -406,7 +402,7 @@ fn check_report_fits(app: App) {
   for tank_width in 12..=columns by 4 {
     for (width, keys) in [(tank_width, ""), (tank_width + panels.diary_width, "1")] {
       var game = Game { app, session: ui.Session.new((width, 24)) }
-      var rest = game.press(keys)
+      var rest = game.press(keys).text
       expect width < columns or not rest.contains("…")
       for word in news.morning_report(app.tank).join(" ").words() {
         expect rest.contains(word)
@@ -464,11 +460,11 @@ test "flakes are drawn just where they are, unless a rock or a leaf hides them" 
   var game = Game.new()
   for x in [0, 14, 53] { game.press_at(x, "f") }
   for _ in 0..16 {
-    screen = game.wait(10).lines().map(line => line.pad_end(200).char_list())
+    cells = game.wait(10).cells()
     tank = game.app.tank
-    for spot in grid.all_spots() {
+    for spot, glyph in cells {
       has_flake = tank.food.sinking.any(flake => flake.spot() == spot)
-      expect (screen[spot.y + 3][spot.x] == '*') == (has_flake and tank.scape.cell(spot) == :water)
+      expect (glyph == '*') == (has_flake and tank.scape.cell(spot) == :water)
     }
   }
 }
@@ -511,22 +507,17 @@ test "f shows a hand that's out of view, and feeds when it's pressed again" {
 
   shown = game.press("f")
   expect ["▼", "Brutus's diary", "feed 8", " 0 falling"].all(text => shown.contains(text))
-  expect shown.lines()[22] == hand_message
+  expect shown.status() == hand_message
 
   fed = game.press("f")
   expect fed.contains("feed 7") and fed.contains(" 6 falling") and not fed.contains(hand_message)
-}
-
-// The column of the screen that the hand is drawn in.
-fn drawn_hand(screen: Str) -> Int? {
-  try screen.lines().filter_map(line => line.char_list().find('▼')).first()
 }
 
 test "f feeds at once in the last column that's in view, and the view stays on the fish" {
   var game = paused_at(40)
   screen = game.press("h1f")
   expect screen.contains("feed 7") and not screen.contains(hand_message)
-  expect game.app.hand == 39 and drawn_hand(screen) == 39
+  expect game.app.hand == 39 and screen.hand_column() == 39
 }
 
 test "a rock is neither lifted nor turned in the hand until the hand is in view" {
@@ -578,7 +569,7 @@ test "the hand's message clears after a few seconds, or when the hand moves" {
 test "the view stays on the hand while the fish swim, until any diary is opened" {
   var game = paused_at(79)
   _ = game.press("1fz")
-  for _ in 0..60 { expect drawn_hand(game.wait(1)) == 39 }
+  for _ in 0..60 { expect game.wait(1).hand_column() == 39 }
   expect not game.press(each("1", "4", "\t")).contains("▼")
 }
 
@@ -603,10 +594,10 @@ test "from every column, f feeds exactly when the hand was on the screen" {
   var game = paused_at(0, (width, 24))
   for _ in 0..columns {
     var tried = Game { app: game.app, session: ui.Session.new((width, 24)) }
-    was_at = drawn_hand(tried.press(diary))
+    was_at = tried.press(diary).hand_column()
     screen = tried.press("f")
     expect tried.app.tank.pinches_left == if was_at is none { 8 } else { 7 }
-    expect if was_at is none { screen.contains("▼") } else { drawn_hand(screen) == was_at }
+    expect if was_at is none { screen.contains("▼") } else { screen.hand_column() == was_at }
     _ = game.press("l")
   }
 }
@@ -631,7 +622,7 @@ test "keys that come all at once do just what they do one at a time, and nothing
   var unseen = 0
   for _ in 0..20 {
     keys = random_keys(edit rng)
-    var screen = slow.press("")
+    var screen = slow.screen()
     for key in keys {
       (before, was_hidden) = (copy slow.app, not screen.contains("▼"))
       screen = slow.press(key)
@@ -651,7 +642,7 @@ test "keys that come all at once do just what they do one at a time, and nothing
 }
 
 // Runs a paused game until the clock next shows this time, pauses it, and returns the screen.
-fn Game.run_to(edit self, time: Str) -> Text {
+fn Game.run_to(edit self, time: Str) -> Screen {
   _ = @press("s")
   loop {
     _ = @wait(1)
@@ -705,27 +696,23 @@ test "on a small screen the report moves up to show its tip, but never covers th
   _ = game.run_to("08:00")
   for height in 6..=13 {
     game.session.resize((80, height))
-    screen = game.press("")
+    screen = game.screen()
     expect screen.contains("▼") and screen.contains("from the other cichlids.") == (height >= 11)
   }
 }
 
 test "the advice says who has taken a cramped cichlid's water" {
   var game = paused_at(40)
-  expect game.run_to("12:30").lines()[22]
-    == "Queenie has lost water to Brutus. Turn or move a cave."
+  expect game.run_to("12:30").status() == "Queenie has lost water to Brutus. Turn or move a cave."
 }
-
-// The first of the trouble map's two lines.
-fn Game.tallies(edit self) -> Text { @press("").lines()[20] }
 
 const starting_tallies = "Brutus 272 R272 T0 L0  Queenie 222 R222 T0 L0  Otto 53 R14 T10 L26"
 
 test "w turns the map on and off, and it and the claims replace each other" {
   var game = paused_at(40)
-  (plain, claims, map) = (game.press(""), game.press("o"), game.press("ow"))
-  expect game.app.tank.homes.is_empty() and game.tallies() == starting_tallies
-  expect map.contains("RRR") and not map.contains("○○") and map.lines()[22] == plain.lines()[22]
+  (plain, claims, map) = (game.screen(), game.press("o"), game.press("ow"))
+  expect game.app.tank.homes.is_empty() and game.screen().tallies() == starting_tallies
+  expect map.contains("RRR") and not map.contains("○○") and map.status() == plain.status()
   expect claims.contains("Cells held") and claims.contains("○○") and not claims.contains("RRR")
 
   expect game.press("o") == claims
@@ -736,10 +723,12 @@ test "w turns the map on and off, and it and the claims replace each other" {
 test "the map shows at once what a turned cave and a grown plant would do" {
   var game = paused_at(40)
   for (x, keys) in [(14, "wt"), (62, "t")] { game.press_at(x, keys) }
-  expect game.tallies() == "Brutus 147 R118 T0 L0  Queenie 220 R215 T0 L0  Otto 101 R74 T0 L1"
+  expect game.screen().tallies()
+    == "Brutus 147 R118 T0 L0  Queenie 220 R215 T0 L0  Otto 101 R74 T0 L1"
 
   for x in [53, 21] { game.press_at(x, "p") }
-  expect game.tallies() == "Brutus 147 R101 T0 L5  Queenie 193 R147 T7 L16  Otto 101 R82 T0 L0"
+  expect game.screen().tallies()
+    == "Brutus 147 R101 T0 L5  Queenie 193 R147 T7 L16  Otto 101 R82 T0 L0"
 }
 
 test "the map counts the rock in the hand only where it could be set down" {
@@ -747,43 +736,42 @@ test "the map counts the rock in the hand only where it could be set down" {
   game.press_at(28, "w ")
   game.press_at(9, "")
   expect game.app.ghost() is none
-  expect game.tallies().starts_with("Brutus 147 R118 T0 L0  Queenie 250 R245 T0 L0  ")
+  expect game.screen().tallies().starts_with("Brutus 147 R118 T0 L0  Queenie 250 R245 T0 L0  ")
 
   game.press_at(10, "")
-  held = game.tallies()
+  held = game.screen().tallies()
   expect held.starts_with("Brutus 39! R0 T0 L0  Queenie 250 R94 T24 L0  ")
-  expect not game.press(" ").contains("holding") and game.tallies() == held
-  expect game.run_to("13:00").lines()[22]
+  expect not game.press(" ").contains("holding") and game.screen().tallies() == held
+  expect game.run_to("13:00").status()
     == "Brutus is cramped, and picks on everyone. That cave needs more open water."
 }
 
 test "a cave in the hand is on the map only where it could be set down" {
   var game = paused_at(62)
-  expect game.press("w ").contains("holding a cave") and game.tallies() == starting_tallies
+  expect game.press("w ").contains("holding a cave") and game.screen().tallies() == starting_tallies
 
   _ = game.press("t")
-  expect game.tallies().ends_with("Otto 101 R74 T0 L1")
+  expect game.screen().tallies().ends_with("Otto 101 R74 T0 L1")
   game.press_at(66, "")
-  expect game.app.ghost() is none and game.tallies().ends_with("Otto would have no cave")
+  expect game.app.ghost() is none and game.screen().tallies().ends_with("Otto would have no cave")
 }
 
 test "the map goes by who gives way now, and turning a cave changes no chase's cause" {
   var game = paused_at(14)
   causes = "Chases: 1 rival, 2 tetra, 0 loach, 1 temper  R=sees rival T=tetras L=loaches"
   _ = game.press("w")
-  expect game.run_to("12:30").lines()[20..23] == [
-    "Brutus 272 R268 T0 L0  Queenie 39! R39 T0 L0  Otto 53 R14 T10 L26",
-    causes,
-    "Queenie has lost water to Brutus. Turn or move a cave.",
-  ]
+  screen = game.run_to("12:30")
+  expect screen.tallies() == "Brutus 272 R268 T0 L0  Queenie 39! R39 T0 L0  Otto 53 R14 T10 L26"
+  expect screen.causes() == causes
+  expect screen.status() == "Queenie has lost water to Brutus. Turn or move a cave."
 
-  expect game.press("t").lines()[21] == causes
-  expect game.tallies().contains("Queenie 220 R216 T0 L0  ")
+  expect game.press("t").causes() == causes
+  expect game.screen().tallies().contains("Queenie 220 R216 T0 L0  ")
 }
 
 test "the key line and the help have w, and fit 80 by 24" {
   var game = Game.new()
-  expect game.press("").lines()[23]
+  expect game.screen().key_line()
     == "Space rock  t turn  p plant 5  f feed 8  o claims  w map  d diary  ? help q quit"
 
   help = game.press("?")
@@ -830,26 +818,24 @@ test "with nothing to look ahead to, just the held water is marked, under all th
   while game.app.held is not none { game.press_at(rng.below(columns), " ") }
   _ = game.run_to("19:00")
   for x in [20, 40, 60] { game.press_at(x, "f") }
-  before = game.run_to("20:00").lines().map(line => line.pad_end(200).char_list())
-  after = game.press("w").lines().map(line => line.pad_end(200).char_list())
+  before = game.run_to("20:00").cells()
+  after = game.press("w").cells()
   expect game.app.tank.homes.size == 3
 
   marks = marks_by_rule(game.app.tank)
-  for spot in grid.all_spots() {
-    was = before[spot.y + 3][spot.x]
+  for spot, was in before {
     is_water_or_bubble = was is ' ' | '∘' | 'o'
-    expect after[spot.y + 3][spot.x]
-      == if is_water_or_bubble { marks.get(spot) else was } else { was }
+    expect after[spot] == if is_water_or_bubble { marks.get(spot) else was } else { was }
   }
 }
 
 test "the map shows the leaves that have yet to grow, until they have" {
   var game = paused_at(40)
-  expect not game.press("").contains("¦") and game.press("w").count("¦") == 7 * 3
-  promised = game.press("").lines().map(line => line.pad_end(200).char_list())
+  expect not game.screen().contains("¦") and game.press("w").count("¦") == 7 * 3
+  promised = game.screen().cells()
   expect not game.run_to("11:00").contains("¦")
-  for spot in grid.all_spots() {
-    if promised[spot.y + 3][spot.x] == '¦' { expect game.app.tank.scape.cell(spot) == :leaf }
+  for spot, glyph in promised {
+    if glyph == '¦' { expect game.app.tank.scape.cell(spot) == :leaf }
   }
 }
 
@@ -874,7 +860,7 @@ test "the map knows that a loach would rise clear of the rock in the hand" {
   _ = game.run_to("11:00")
   for (x, keys) in [(53, "p"), (6, "p"), (14, "t"), (72, " "), (53, "w")] { game.press_at(x, keys) }
   before = copy game.app
-  expect not game.tallies().cut_text("Queenie").0.contains(" L0")
+  expect not game.screen().tallies().cut_text("Queenie").0.contains(" L0")
 
   _ = game.press(" ")
   expect game.app.tank.of(:noodle).spot.y < before.tank.of(:noodle).spot.y
@@ -889,7 +875,7 @@ test "the same seed and moves give the same game, with the map on or off" {
   while plain.app.tank.now < 1000 {
     keys = random_keys(edit rng).join("")
     _ = (plain.press(keys), mapped.press(keys))
-    expect plain.wait(10).lines()[22] == mapped.wait(10).lines()[22]
+    expect plain.wait(10).status() == mapped.wait(10).status()
     expect is_same_game(plain.app, mapped.app) and plain.app.tank.pecking == mapped.app.tank.pecking
   }
 }
@@ -897,23 +883,21 @@ test "the same seed and moves give the same game, with the map on or off" {
 const taken_back = "Taken back."
 const nothing_to_take_back = "There's nothing to take back."
 
-// Types these keys, and returns the status line.
-fn Game.status_after(edit self, keys: Str) -> Text { @press(keys).lines()[22] }
-
 fn Game.plant_heights(self) -> List<(Int, Int)> {
   @app.tank.scape.plants.map(plant => (Int(plant.root), Int(plant.height)))
 }
 
 test "u turns a rock back from any column, and goes back one move only" {
   var game = paused_at(40)
-  expect game.status_after("u") == nothing_to_take_back
+  expect game.press("u").status() == nothing_to_take_back
   game.press_at(14, "wt")
-  expect game.tallies().starts_with("Brutus 147 R118 T0 L0  ")
+  expect game.screen().tallies().starts_with("Brutus 147 R118 T0 L0  ")
 
   game.press_at(40, "")
-  expect game.status_after("u") == taken_back
-  expect game.tallies() == starting_tallies and game.app.hand == 40
-  expect game.status_after("u") == nothing_to_take_back and game.tallies() == starting_tallies
+  expect game.press("u").status() == taken_back
+  expect game.screen().tallies() == starting_tallies and game.app.hand == 40
+  expect game.press("u").status() == nothing_to_take_back
+    and game.screen().tallies() == starting_tallies
 }
 
 test "u puts a plant back as tall as when it was pulled, and time doesn't go back" {
@@ -937,24 +921,24 @@ test "u puts a lifted cave back, and it's at once its old owner's" {
   expect game.app.tank.home_of(:otto)?.room == 60
   _ = game.press(" ")
   game.press_at(30, "")
-  expect game.run_to("11:00").lines()[21].char_list()[16..24].has('!')
+  expect game.run_to("11:00").belly(:otto).has('!')
 
   screen = game.press("u")
   home = game.app.tank.home_of(:otto) else panic("Otto has no cave")
   expect game.app.held is none and game.app.tank.scape.rocks.has(home.cave)
   expect (home.cave.left, home.cave.right(), home.cave.stone.is_turned) == (58, 66, true)
   expect game.app.tank.of(:otto).spot.x == 49 and home.room == 53
-  expect not screen.lines()[21].char_list()[16..24].has('!') and screen.contains("Chases 2/5")
+  expect not screen.belly(:otto).has('!') and screen.contains("Chases 2/5")
 }
 
 test "u takes a rock that was set down back into the hand" {
   var game = caves_turned_apart()
   for (x, keys) in [(28, "w "), (10, " ")] { game.press_at(x, keys) }
-  tallies = game.tallies()
+  tallies = game.screen().tallies()
   expect tallies.starts_with("Brutus 39! R0 T0 L0  ") and game.app.held is none
 
   for message in [taken_back, nothing_to_take_back] {
-    expect game.status_after("u") == message and game.tallies() == tallies
+    expect game.press("u").status() == message and game.screen().tallies() == tallies
     expect game.app.held?.shape == :slab and game.app.hand == 10
   }
 }
@@ -963,7 +947,7 @@ test "a refused move and feeding leave the last move to be taken back" {
   var game = paused_at(21)
   _ = game.press("p")
   game.press_at(50, "")
-  expect game.status_after(" ") == "There's no rock below your hand."
+  expect game.press(" ").status() == "There's no rock below your hand."
   game.press_at(40, "f")
 
   screen = game.press("u")
@@ -974,9 +958,9 @@ test "a refused move and feeding leave the last move to be taken back" {
 test "u turns back a rock that's in the hand" {
   var game = paused_at(62)
   _ = game.press("w t")
-  expect game.tallies().ends_with("Otto 101 R74 T0 L1")
+  expect game.screen().tallies().ends_with("Otto 101 R74 T0 L1")
   _ = game.press("u")
-  expect game.app.held?.shape == :cave and game.tallies().ends_with("Otto 53 R14 T10 L26")
+  expect game.app.held?.shape == :cave and game.screen().tallies().ends_with("Otto 53 R14 T10 L26")
 }
 
 test "u's messages clear after a few seconds, or when the hand moves" {
@@ -997,11 +981,11 @@ test "u works at once while the game runs and a diary is open, if the hand is in
 
 test "u shows a hand that's out of view first, unless there's nothing to take back" {
   var game = paused_at(62)
-  expect game.status_after("1u") == nothing_to_take_back and not game.press("").contains("▼")
+  expect game.press("1u").status() == nothing_to_take_back and not game.screen().contains("▼")
 
-  expect game.status_after("l 1u") == hand_message and game.app.held is not none
-  expect game.status_after("u") == taken_back and game.app.held is none
-  expect game.press("").contains("Brutus's diary") and game.app.hand == 63
+  expect game.press("l 1u").status() == hand_message and game.app.held is not none
+  expect game.press("u").status() == taken_back and game.app.held is none
+  expect game.screen().contains("Brutus's diary") and game.app.hand == 63
 }
 
 test "the help has u, which does nothing while that's open" {
@@ -1011,7 +995,7 @@ test "the help has u, which does nothing while that's open" {
 }
 
 // Runs a paused game for this many minutes, pauses it, and returns the screen.
-fn Game.run_for(edit self, minutes: Int) -> Text {
+fn Game.run_for(edit self, minutes: Int) -> Screen {
   _ = @press("z")
   _ = @wait(minutes)
   @press("z")
@@ -1032,7 +1016,7 @@ test "a cichlid that's shut out loses its cave in the next minute, and u gives i
   outside = grid.Spot { x: 62, y: 10 }
   expect game.app.tank.of(:otto).spot == outside and game.app.tank.home_of(:otto)?.room == 43
 
-  expect game.run_for(1).lines()[21].char_list()[16..24].has('!')
+  expect game.run_for(1).belly(:otto).has('!')
   expect game.app.tank.home_of(:otto) is none
   expect game.run_for(29).contains("11:00") and game.app.tank.of(:otto).spot != outside
   expect game.press("3").contains("Now prowling")
@@ -1044,8 +1028,8 @@ test "a cichlid that's shut out loses its cave in the next minute, and u gives i
 test "the advice says when a cichlid can get to none of the free caves" {
   var game = paused_at(14)
   for x in [14, 72] { game.press_at(x, " ") }
-  expect game.status_after("") == "Brutus is looking for a cave."
-  expect game.run_to("09:55").lines()[22]
+  expect game.screen().status() == "Brutus is looking for a cave."
+  expect game.run_to("09:55").status()
     == "Brutus can't get to a cave. Move or turn a rock to open the way."
 
   // Turned, the cave is open. Lifted, it isn't in the tank.
@@ -1056,11 +1040,11 @@ test "the advice says when a cichlid can get to none of the free caves" {
 test "the map looks ahead to a cichlid's being shut out" {
   var game = about_to_shut_otto_out()
   _ = game.press("w")
-  held = game.tallies()
+  held = game.screen().tallies()
   expect held.starts_with("Brutus 308 ") and held.contains("  Queenie 253 ")
   expect held.ends_with("  Otto 0! R0 T0 L0")
-  expect not game.press(" ").contains("holding") and game.tallies() == held
-  expect game.run_for(1).lines()[20].ends_with("  Otto 0! R0 T0 L0")
+  expect not game.press(" ").contains("holding") and game.screen().tallies() == held
+  expect game.run_for(1).tallies().ends_with("  Otto 0! R0 T0 L0")
 }
 
 test "a cichlid whose cave is blocked while it spars swims each time that it flees" {
@@ -1119,7 +1103,7 @@ test "a message that's repeated has its four seconds again" {
   (key, message) = each((" ", "There's no rock below your hand."), ("u", nothing_to_take_back))
   var game = paused_at(50)
   for _ in 0..2 {
-    expect game.status_after(key) == message and game.wait(35).contains(message)
+    expect game.press(key).status() == message and game.wait(35).contains(message)
   }
 
   expect not game.wait(10).contains(message)
@@ -1133,14 +1117,14 @@ test "whatever keys came before, a message stands for four seconds from the pres
       // With no message standing, it's plain whether the key gives one.
       var silent = Game { app: game.app, session: ui.Session.new((80, 24)) }
       silent.app.clear_notice()
-      was_standing = game.status_after("")
-      message = game.status_after(key)
+      was_standing = game.screen().status()
+      message = game.press(key).status()
       _ = silent.press(key)
       if silent.app.notice.is_empty() { continue }
 
       repeats += Int(message == was_standing)
       game.session.advance(3.9s)
-      expect game.status_after("") == message
+      expect game.screen().status() == message
       if rng.below(3) == 0 { expect not game.wait(1).contains(message) }
     }
   }
@@ -1152,12 +1136,12 @@ const quit_message = "Nothing is saved. Press q again to quit."
 
 test "q asks first, and quits only while the question stands" {
   var game = paused_at(62)
-  expect game.status_after(" q") == quit_message and game.app.held?.shape == :cave
-  expect not game.press("w").contains(quit_message) and game.tallies() == starting_tallies
+  expect game.press(" q").status() == quit_message and game.app.held?.shape == :cave
+  expect not game.press("w").contains(quit_message) and game.screen().tallies() == starting_tallies
 
-  expect game.status_after("q") == quit_message and game.wait(39).contains(quit_message)
+  expect game.press("q").status() == quit_message and game.wait(39).contains(quit_message)
   expect not game.wait(each(1, 11)).contains(quit_message)
-  expect game.status_after("q") == quit_message and not game.session.has_quit()
+  expect game.press("q").status() == quit_message and not game.session.has_quit()
 
   _ = game.wait(10)
   _ = game.press("q")
@@ -1180,32 +1164,32 @@ test "any other of the game's keys drops the question, and does its usual job" {
 
     var asked = Game { app: game.app, session: ui.Session.new((120, 24)) }
     var plain = Game { app: game.app, session: ui.Session.new((120, 24)) }
-    expect asked.press("q").contains(quit_message) and not plain.press("").contains(quit_message)
+    expect asked.press("q").contains(quit_message) and not plain.screen().contains(quit_message)
     asked.session.send_event(event)
     plain.session.send_event(event)
-    expect asked.press("") == plain.press("") and not asked.app.is_asking_to_quit()
+    expect asked.screen() == plain.screen() and not asked.app.is_asking_to_quit()
   }
 }
 
 test "a key that the game doesn't use leaves the question standing" {
   var game = paused_at(40)
-  expect game.status_after("qx") == quit_message
+  expect game.press("qx").status() == quit_message
 }
 
 test "p is refused once all six plants are in" {
   var game = paused_at(5)
   for x in [5, 21, 35, 50, 56, 67] { game.press_at(x, "p") }
-  expect game.status_after("") == "All of your plants are in. Press p above one to pull it up."
-  expect game.press("").lines()[23].contains("plant 0")
+  expect game.screen().status() == "All of your plants are in. Press p above one to pull it up."
+  expect game.screen().key_line().contains("plant 0")
 }
 
 test "a rock can't be lifted from under another, or piled up near the surface" {
   var game = paused_at(1)
   for x in [1, 28, 24] { game.press_at(x, " ") }
-  expect game.status_after("") == "Another rock is resting on that one."
+  expect game.screen().status() == "Another rock is resting on that one."
 
   for x in [78, 28] { game.press_at(x, " ") }
-  expect game.status_after("") == "That would be too near the surface."
+  expect game.screen().status() == "That would be too near the surface."
   expect game.app.held?.shape == :pillar
 }
 
@@ -1220,7 +1204,7 @@ test "d opens the nearest fish's diary, a digit or Tab turns to another, and Esc
 test "the advice says when the loaches have no plant" {
   var game = caves_turned_apart()
   game.press_at(53, "p")
-  expect game.run_to("09:55").lines()[22] == "The loaches have no plant to hide in."
+  expect game.run_to("09:55").status() == "The loaches have no plant to hide in."
 }
 
 test "a message has its four seconds again after the help has been open" {
@@ -1230,8 +1214,8 @@ test "a message has its four seconds again after the help has been open" {
     _ = game.wait(beats)
   }
 
-  expect game.status_after("") == "There's no rock below your hand."
-  expect game.wait(10).lines()[22] == "Brutus is looking for a cave."
+  expect game.screen().status() == "There's no rock below your hand."
+  expect game.wait(10).status() == "Brutus is looking for a cave."
 }
 
 // It's 13:20, and the slab has just roofed over the water where Pip was feeding.
