@@ -1,47 +1,14 @@
-// A Session runs the view with no terminal.
 import random
 import ./daylight { clock_time }
+import ./game {
+  Game, about_to_shut_otto_out, caves_turned_apart, eventful_game, hand_message, is_same_game,
+  nothing_to_take_back, paused_at, random_keys, starting_tallies, taken_back,
+}
 import ./news
 import ./place { Place, place_of, side_of }
 import ./screen { Screen, number_before }
 import ./sight { can_see }
 import ./tank { Tank }
-
-type Game { app: App, session: ui.Session }
-
-// Starts a game, and closes the help.
-fn Game.new(size: (Int, Int) = (80, 24), seed: u64 = 1) -> Game {
-  var game = Game { app: App.new(seed), session: ui.Session.new(size) }
-  _ = game.press(" ")
-  game
-}
-
-// Types these keys, and returns the screen.
-fn Game.press(edit self, keys: Str) -> Screen {
-  @session.send_keys(keys)
-  edit app = @app
-  frame = @session.render((edit provider) => with ui.View = edit provider { show(edit app) })
-  Screen { text: frame.text() }
-}
-
-fn Game.screen(edit self) -> Screen { @press("") }
-
-// Moves the hand to this column, and then types these keys.
-fn Game.press_at(edit self, x: Int, keys: Str) {
-  steps = x - @app.hand
-  _ = @press((if steps < 0 { "h" } else { "l" }).repeat(steps.abs()) + keys)
-}
-
-// Lets the timer fire this many times, and returns the screen.
-fn Game.wait(edit self, beats: Int) -> Screen {
-  var screen = @screen()
-  for _ in 0..beats {
-    @session.advance(beat)
-    screen = @screen()
-  }
-
-  screen
-}
 
 test "the screen shows the rocks, the fish and the keys" {
   var game = Game.new()
@@ -96,9 +63,8 @@ test "f drops flakes, which are counted, until the day's food is gone" {
 }
 
 test "o marks each cell that's claimed, and no other" {
-  var game = Game.new()
-  _ = game.press("s")
-  before = game.wait(each(22, 40)).cells()
+  var game = paused_at(40)
+  before = game.run_to(each("09:50", "11:20")).cells()
   after = game.press("o").cells()
   tank = game.app.tank
   var marks = Set<Char>()
@@ -148,17 +114,6 @@ test "the diaries on the screen add up to the count of flakes eaten" {
   }
 
   expect in_diaries == eaten and eaten > 10
-}
-
-// A tall screen, late on a first day that has had meals, fights and retreats.
-fn eventful_game() -> Game {
-  var game = Game.new((120, 60))
-  for keys in ["sff", "HHff", "LLLLff"] {
-    _ = game.press(keys)
-    _ = game.wait(40)
-  }
-
-  game
 }
 
 test "each diary on the screen lists its fish's meals and meetings" {
@@ -214,9 +169,9 @@ test "the roster shows who has eaten and who is restless" {
 }
 
 test "the overlay's legend gives each cichlid's room" {
-  var game = Game.new()
-  _ = game.press("so")
-  screen = game.wait(22)
+  var game = paused_at(40)
+  _ = game.press("o")
+  screen = game.run_to("09:50")
   tank = game.app.tank
   expect tank.homes.size == 3
   for home in tank.homes {
@@ -245,10 +200,9 @@ test "a diary shows favorite places and scrolls back through its entries" {
 }
 
 test "the screen counts the day's chases, and reports on them in the morning" {
-  var game = Game.new()
-  _ = game.press("s")
-  expect game.wait(179).contains("Chases {game.app.tank.pecking.meetings.size}/5  ☆☆☆")
-  expect game.wait(1).contains("Day 1 was troubled.")
+  var game = paused_at(40)
+  expect game.run_to("22:55").contains("Chases {game.app.tank.pecking.meetings.size}/5  ☆☆☆")
+  expect game.run_to("08:00").contains("Day 1 was troubled.")
 }
 
 test "the help fits on the screen, and the tank waits while it's open" {
@@ -281,66 +235,23 @@ test "a refusal gives way to the news after a few seconds" {
 }
 
 test "a loach whose plant is on a high rock leaves the flakes above the bottom six rows" {
-  var game = Game.new()
-  for (x, keys) in [(53, "zp"), (72, " "), (62, " ps")] { game.press_at(x, keys) }
-  expect game.wait(120).contains("18:00")
+  var game = paused_at(53)
+  for (x, keys) in [(53, "p"), (72, " "), (62, " p")] { game.press_at(x, keys) }
+  expect game.run_to("18:00").contains("18:00")
 
-  game.press_at(62, "zffs")
-  screen = game.wait(10)
+  game.press_at(62, "ff")
+  screen = game.run_to("18:50")
   expect screen.contains("18:50") and screen.contains("Flakes 2 eaten, 0 sunk, 10 falling")
   expect game.press("9").contains("Noodle's diary") and game.screen().contains("Ate 0 flakes")
 }
 
 test "the evening advice says where loaches eat" {
-  var game = Game.new()
-  for (x, keys) in [(14, "zt"), (62, "ts")] { game.press_at(x, keys) }
-  screen = game.wait(120)
+  var game = caves_turned_apart()
+  screen = game.run_to("18:00")
   expect screen.contains("18:00")
   expect screen.contains(
     "The lights are down. Loaches eat near their plant, in the bottom six rows."
   )
-}
-
-// Faces the caves away from each other, piles rocks on them and screens them with plants.
-fn Game.rearrange(edit self) {
-  _ = @press("z")
-  @press_at(43, "t")
-
-  // The boulder waits on the middle cave until the right one is out of its way.
-  for (from, keys, to) in [
-    (1, " ", 56),
-    (14, " t", 13),
-    (28, " ", 9),
-    (78, " ", 29),
-    (72, " ", 43),
-    (62, " t", 65),
-    (43, " ", 69),
-  ] {
-    @press_at(from, keys)
-    expect @app.held is not none
-    @press_at(to, " ")
-    expect @app.held is none
-  }
-
-  for x in [53, 18, 21, 26, 28, 46, 56] { @press_at(x, "p") }
-  expect @press("s").contains("plant 0")
-}
-
-// Feeds the school, then each cave, and then the loaches. Returns the next morning's screen.
-fn Game.keep_for_a_day(edit self) -> Screen {
-  for _ in 0..3 {
-    _ = @wait(20)
-    @press_at(@app.tank.of(:pip).spot.x, "f")
-  }
-
-  _ = @wait(20)
-  for x in [5, 50, 74] { @press_at(x, "f") }
-  for (beats, loach) in [(44, Who.moss), (20, :noodle)] {
-    _ = @wait(beats)
-    @press_at(@app.tank.of(loach).spot.x, "f")
-  }
-
-  @wait(36)
 }
 
 test "a player can win from the starting tank with the keys alone" {
@@ -377,11 +288,10 @@ test "a cichlid is ranked below a smaller one that it gives way to" {
 }
 
 test "a diary puts breakfast on its own day, however late supper was" {
-  var game = Game.new()
-  _ = game.press("s")
-  _ = game.wait(177)
+  var game = paused_at(40)
+  _ = game.run_to("22:45")
   game.press_at(game.app.tank.of(:pip).spot.x, "fff")
-  _ = game.wait(8)
+  _ = game.run_to("08:25")
   tank = game.app.tank
   expect tank.food.eaten_since(:pip, 0) == 2 and tank.eaten_today(:pip) == 1
   expect game.press("4")
@@ -398,13 +308,13 @@ test "beside a diary, the morning report still says how many days are left" {
 }
 
 // Every word of the report is on the screen, in order, however much of the tank is in view.
-fn check_report_fits(app: App) {
+fn check_report_fits(game: Game) {
   for tank_width in 12..=columns by 4 {
     for (width, keys) in [(tank_width, ""), (tank_width + panels.diary_width, "1")] {
-      var game = Game { app, session: ui.Session.new((width, 24)) }
-      var rest = game.press(keys).text
+      var resized = game.fork((width, 24))
+      var rest = resized.press(keys).text
       expect width < columns or not rest.contains("…")
-      for word in news.morning_report(app.tank).join(" ").words() {
+      for word in news.morning_report(game.app.tank).join(" ").words() {
         expect rest.contains(word)
         rest = rest.cut_text(word).1 else panic("it was there")
       }
@@ -414,17 +324,16 @@ fn check_report_fits(app: App) {
 
 test "no morning's report is cut off, at any width" {
   set_time_limit(120s)
-  var winning = Game.new(), losing = Game.new()
+  var winning = Game.new(), losing = paused_at(40)
   winning.rearrange()
   while winning.app.tank.peaceful_days < 3 {
     _ = winning.keep_for_a_day()
-    check_report_fits(winning.app)
+    check_report_fits(winning)
   }
 
   for x in [20, 37, 56] { losing.press_at(x, "p") }
-  _ = losing.press("s")
-  expect losing.wait(180).contains("Brutus, Queenie and Otto had too little room.")
-  check_report_fits(losing.app)
+  expect losing.run_to("08:00").contains("Brutus, Queenie and Otto had too little room.")
+  check_report_fits(losing)
 }
 
 test "a diary shows when and where each thing happened, and the share of time in each place" {
@@ -469,14 +378,6 @@ test "flakes are drawn just where they are, unless a rock or a leaf hides them" 
   }
 }
 
-// A game that's paused at 08:00, with the hand at this column.
-fn paused_at(x: Int, size: (Int, Int) = (80, 24)) -> Game {
-  var game = Game.new(size)
-  _ = game.press("z")
-  game.press_at(x, "")
-  game
-}
-
 test "moving the hand brings the view back to it, and leaves the diary open" {
   var game = paused_at(62)
   expect not game.press("1").contains("▼")
@@ -488,18 +389,15 @@ test "moving the hand brings the view back to it, and leaves the diary open" {
 test "loaches whose plant is pulled up cower in the nearer corner" {
   var game = paused_at(53)
   loaches = [Who.noodle, :moss]
-  _ = game.press("z")
-  expect game.wait(120).contains("10:00")
+  expect game.run_for(120).contains("10:00")
   expect loaches.all(who => game.app.tank.of(who).spot.x == 53)
 
-  expect game.press("p").contains("plant 6") and game.wait(120).contains("12:00")
+  expect game.press("p").contains("plant 6") and game.run_for(120).contains("12:00")
   for who in loaches {
     loach = game.app.tank.of(who)
     expect loach.activity == :cowering and loach.spot.x == 77
   }
 }
-
-const hand_message = "Here's your hand. Press the key again."
 
 test "f shows a hand that's out of view, and feeds when it's pressed again" {
   var game = paused_at(40)
@@ -593,26 +491,13 @@ test "from every column, f feeds exactly when the hand was on the screen" {
   diary = each("1", "2", "3")
   var game = paused_at(0, (width, 24))
   for _ in 0..columns {
-    var tried = Game { app: game.app, session: ui.Session.new((width, 24)) }
+    var tried = game.fork((width, 24))
     was_at = tried.press(diary).hand_column()
     screen = tried.press("f")
     expect tried.app.tank.pinches_left == if was_at is none { 8 } else { 7 }
     expect if was_at is none { screen.contains("▼") } else { screen.hand_column() == was_at }
     _ = game.press("l")
   }
-}
-
-// Random keys that move the hand, use it and open diaries.
-fn random_keys(edit rng: random.Rng) -> List<Text> {
-  keys = "HHLLhl \rtpfu1230\td".char_list()
-  List.filled_by(8, _ => "{keys[rng.below(keys.size)]}")
-}
-
-fn is_same_game(one: App, other: App) -> Bool {
-  one.held == other.held
-    and one.tank.scape == other.tank.scape
-    and one.tank.food == other.tank.food
-    and one.tank.fish == other.tank.fish
 }
 
 test "keys that come all at once do just what they do one at a time, and nothing unseen" {
@@ -639,22 +524,6 @@ test "keys that come all at once do just what they do one at a time, and nothing
   }
 
   expect unseen > 0
-}
-
-// Runs a paused game until the clock next shows this time, pauses it, and returns the screen.
-fn Game.run_to(edit self, time: Str) -> Screen {
-  _ = @press("s")
-  loop {
-    _ = @wait(1)
-    if clock_time(@app.tank.now) == time { return @press("z") }
-  }
-}
-
-// A game that's paused at 08:00, with the two outer caves turned away from the middle.
-fn caves_turned_apart() -> Game {
-  var game = paused_at(40)
-  for x in [14, 62] { game.press_at(x, "t") }
-  game
 }
 
 test "the morning report gives the causes of the chases, and ends with a tip" {
@@ -705,8 +574,6 @@ test "the advice says who has taken a cramped cichlid's water" {
   var game = paused_at(40)
   expect game.run_to("12:30").status() == "Queenie has lost water to Brutus. Turn or move a cave."
 }
-
-const starting_tallies = "Brutus 272 R272 T0 L0  Queenie 222 R222 T0 L0  Otto 53 R14 T10 L26"
 
 test "w turns the map on and off, and it and the claims replace each other" {
   var game = paused_at(40)
@@ -880,9 +747,6 @@ test "the same seed and moves give the same game, with the map on or off" {
   }
 }
 
-const taken_back = "Taken back."
-const nothing_to_take_back = "There's nothing to take back."
-
 fn Game.plant_heights(self) -> List<(Int, Int)> {
   @app.tank.scape.plants.map(plant => (Int(plant.root), Int(plant.height)))
 }
@@ -994,22 +858,6 @@ test "the help has u, which does nothing while that's open" {
   expect game.press(" ").contains("plant 4")
 }
 
-// Runs a paused game for this many minutes, pauses it, and returns the screen.
-fn Game.run_for(edit self, minutes: Int) -> Screen {
-  _ = @press("z")
-  _ = @wait(minutes)
-  @press("z")
-}
-
-// It's 10:30 and Otto is out. The slab is in the hand, where it would roof over his water.
-fn about_to_shut_otto_out() -> Game {
-  var game = paused_at(62)
-  for x in [62, 60] { game.press_at(x, " ") }
-  _ = game.run_to("10:30")
-  for (x, keys) in [(28, " "), (51, "")] { game.press_at(x, keys) }
-  game
-}
-
 test "a cichlid that's shut out loses its cave in the next minute, and u gives it back" {
   var game = about_to_shut_otto_out()
   _ = game.press(" ")
@@ -1027,7 +875,7 @@ test "a cichlid that's shut out loses its cave in the next minute, and u gives i
 
 test "the advice says when a cichlid can get to none of the free caves" {
   var game = paused_at(14)
-  for x in [14, 72] { game.press_at(x, " ") }
+  game.move_rock(14, 72)
   expect game.screen().status() == "Brutus is looking for a cave."
   expect game.run_to("09:55").status()
     == "Brutus can't get to a cave. Move or turn a rock to open the way."
@@ -1053,7 +901,7 @@ test "a cichlid whose cave is blocked while it spars swims each time that it fle
   ring = grid.Spot { x: 32, y: 13 }
   expect game.app.tank.of(:queenie).spot == ring
   expect game.app.tank.of(:queenie).activity == :sparring
-  for x in [1, 37] { game.press_at(x, " ") }
+  game.move_rock(1, 37)
   expect game.run_for(1).contains("10:31") and game.app.tank.home_of(:queenie) is none
   expect game.run_for(5).contains("10:36") and game.app.tank.of(:queenie).activity == :sparring
   expect game.run_for(1).contains("10:37") and game.app.tank.of(:queenie).activity == :fleeing
@@ -1115,7 +963,7 @@ test "whatever keys came before, a message stands for four seconds from the pres
   for key in List.filled_by(10, _ => random_keys(edit rng)).join([]) {
     for _ in 0..rng.between(1, 3) {
       // With no message standing, it's plain whether the key gives one.
-      var silent = Game { app: game.app, session: ui.Session.new((80, 24)) }
+      var silent = game.fork()
       silent.app.clear_notice()
       was_standing = game.screen().status()
       message = game.press(key).status()
@@ -1162,8 +1010,8 @@ test "any other of the game's keys drops the question, and does its usual job" {
   for event in game.session.active_events() {
     if event is :key(:char('q'), _) or event is not :key(_, _) { continue }
 
-    var asked = Game { app: game.app, session: ui.Session.new((120, 24)) }
-    var plain = Game { app: game.app, session: ui.Session.new((120, 24)) }
+    var asked = game.fork((120, 24))
+    var plain = game.fork((120, 24))
     expect asked.press("q").contains(quit_message) and not plain.screen().contains(quit_message)
     asked.session.send_event(event)
     plain.session.send_event(event)
@@ -1185,10 +1033,11 @@ test "p is refused once all six plants are in" {
 
 test "a rock can't be lifted from under another, or piled up near the surface" {
   var game = paused_at(1)
-  for x in [1, 28, 24] { game.press_at(x, " ") }
+  game.move_rock(1, 28)
+  game.press_at(24, " ")
   expect game.screen().status() == "Another rock is resting on that one."
 
-  for x in [78, 28] { game.press_at(x, " ") }
+  game.move_rock(78, 28)
   expect game.screen().status() == "That would be too near the surface."
   expect game.app.held?.shape == :pillar
 }
@@ -1221,7 +1070,8 @@ test "a message has its four seconds again after the help has been open" {
 // It's 13:20, and the slab has just roofed over the water where Pip was feeding.
 fn pip_walled_in() -> Game {
   var game = paused_at(62)
-  for x in [62, 60, 28] { game.press_at(x, " ") }
+  game.move_rock(62, 60)
+  game.press_at(28, " ")
   _ = game.run_to("12:00")
   game.press_at(56, "f")
   _ = game.run_to("13:20")
