@@ -1,6 +1,5 @@
 import random
-import ./fish { Fish }
-import ./scape { Scape }
+import ./pecking { stage_challenge }
 
 test "a diary has its own fish's meals and meetings, newest first, with a sitting as one entry" {
   var food = Food.new(), pecking = Pecking.new(), rng = random.new(1)
@@ -9,8 +8,7 @@ test "a diary has its own fish's meals and meetings, newest first, with a sittin
     food.eat(0, eater, at)
   }
 
-  fish = Who.all.map(who => Fish.new(who, Spot { x: 0, y: 0 }))
-  _ = pecking.challenge(:otto, :pip, :tetra, fish, Scape.bare(), 30, edit rng)
+  _ = stage_challenge(edit pecking, :otto, :pip, edit rng, at: 30)
 
   expect entries(:pip, food, pecking).map(entry => (Int(entry.at), entry.event))
     == [(55, Event.ate(1)), (30, :retreated(:otto, false)), (10, :ate(2))]
@@ -34,8 +32,7 @@ test "a fish that's chased off as it bites has the retreat after the meal" {
   var food = Food.new(), pecking = Pecking.new(), rng = random.new(1)
   food.drop(7)
   food.eat(0, :pip, 30)
-  fish = Who.all.map(who => Fish.new(who, Spot { x: 7, y: 0 }))
-  _ = pecking.challenge(:otto, :pip, :tetra, fish, Scape.bare(), 30, edit rng)
+  _ = stage_challenge(edit pecking, :otto, :pip, edit rng, at: 30)
   expect entries(:pip, food, pecking).map(entry => entry.event)
     == [Event.retreated(:otto, false), :ate(1)]
 }

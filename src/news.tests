@@ -1,5 +1,4 @@
-import ./grid { Spot }
-import ./pecking { Meeting }
+import ./pecking { Meeting, fight }
 import ./rock { Stone }
 import ./scape { Scape }
 
@@ -98,16 +97,7 @@ test "the same feeding never brings peace to the starting arrangement" {
 // A day with no trouble but these chases. Each challenger lost, since it's challenges that count.
 fn day_of_chases(challenges: [(Who, Cause, Int)]) -> Verdict {
   chases = challenges.flat_map(((challenger, cause, times)) => {
-    spot = Spot { x: 0, y: 0 }
-    List.filled(times, Meeting {
-      challenger,
-      cause,
-      winner: :moss,
-      loser: challenger,
-      was_fight: true,
-      at: 0,
-      spot,
-    })
+    List.filled(times, Meeting { ..fight(:moss, challenger), challenger, cause })
   })
 
   Verdict { day: 1, chases, hungry: [], restless: [] }

@@ -1,5 +1,5 @@
 import ./grid { Spot }
-import ./pecking { Meeting }
+import ./pecking { Meeting, fight }
 import ./trouble { Water }
 
 test "a cichlid's tally has a warning below 40 cells" {
@@ -12,17 +12,7 @@ test "the map's two lines fit 80 columns, with hundreds of each mark and dozens 
   spot = Spot { x: 0, y: 0 }
   marks = Mark.all.flat_map(mark => List.filled(200, (spot, mark)))
   waters = cichlids[..each(0, 3)].map(owner => Water { owner, marks })
-  chase = Meeting {
-    challenger: :otto,
-    cause: :tetra,
-    winner: :otto,
-    loser: :pip,
-    was_fight: false,
-    at: 0,
-    spot,
-  }
-
-  chases = Cause.all.flat_map(cause => List.filled(99, Meeting { ..chase, cause }))
+  chases = Cause.all.flat_map(cause => List.filled(99, Meeting { ..fight(:otto, :pip), cause }))
 
   var session = ui.Session.new((80, 2))
   screen = session.render((edit provider) => with ui.View = edit provider {

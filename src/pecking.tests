@@ -1,3 +1,27 @@
+// The record of a fight that its challenger won, for a test to use as it is or to vary.
+pub fn fight(winner: Who, loser: Who) -> Meeting {
+  spot = Spot { x: 0, y: 0 }
+  Meeting { challenger: winner, cause: :rival, winner, loser, was_fight: true, at: 0, spot }
+}
+
+// Makes a challenge with every fish on one cell of a bare tank, so that the two see each other.
+pub fn stage_challenge(
+  edit pecking: Pecking,
+  challenger: Who,
+  intruder: Who,
+  edit rng: random.Rng,
+  at: Tick = 0,
+) -> Meeting {
+  fish = Who.all.map(who => Fish.new(who, Spot { x: 0, y: 0 }))
+  cause = match intruder.kind {
+    :cichlid => Cause.rival
+    :tetra => :tetra
+    :loach => :loach
+  }
+
+  pecking.challenge(challenger, intruder, cause, fish, Scape.bare(), at, edit rng)
+}
+
 test backs_down {
   3, 6, Score { wins: 0, losses: 0 } => true
   6, 8, Score { wins: 0, losses: 0 } => false
@@ -7,14 +31,9 @@ test backs_down {
   7, 7, Score { wins: 5, losses: 5 } => false
 }
 
-fn Pecking.meet(edit self, challenger: Who, intruder: Who, edit rng: random.Rng) -> Meeting {
-  fish = Who.all.map(who => Fish.new(who, Spot { x: 0, y: 0 }))
-  @challenge(challenger, intruder, :rival, fish, Scape.bare(), 0, edit rng)
-}
-
 test "a much smaller fish backs down without a fight" {
   var pecking = Pecking.new(), rng = random.new(1)
-  meeting = pecking.meet(:otto, each(Who.moss, Who.zip), edit rng)
+  meeting = stage_challenge(edit pecking, :otto, each(Who.moss, Who.zip), edit rng)
   expect meeting.winner == :otto and not meeting.was_fight
 }
 
@@ -23,7 +42,7 @@ test "two cichlids fight until one gives way, and it isn't always the smaller" {
   for seed in 0..30 {
     var pecking = Pecking.new(), rng = random.new(seed)
     while not pecking.yields(:brutus, :queenie) and not pecking.yields(:queenie, :brutus) {
-      expect pecking.meet(:brutus, :queenie, edit rng).was_fight
+      expect stage_challenge(edit pecking, :brutus, :queenie, edit rng).was_fight
     }
 
     first = pecking.order()[0]
@@ -36,36 +55,15 @@ test "two cichlids fight until one gives way, and it isn't always the smaller" {
 
 test "an upset shows in the pecking order at once, though the loser hasn't yet given way" {
   var pecking = Pecking.new()
-  spot = Spot { x: 0, y: 0 }
-  pecking.record(Meeting {
-    challenger: :otto,
-    cause: :rival,
-    winner: :otto,
-    loser: :queenie,
-    was_fight: true,
-    at: 0,
-    spot,
-  })
-
+  pecking.record(fight(:otto, :queenie))
   expect not pecking.yields(:queenie, :otto)
     and pecking.order()[..3] == [Who.brutus, :otto, :queenie]
 }
 
 test "cichlids that give way in a circle are ranked from the biggest, and above the other fish" {
   var pecking = Pecking.new()
-  spot = Spot { x: 0, y: 0 }
   for (winner, loser) in [(Who.brutus, Who.otto), (:otto, :queenie), (:queenie, :brutus)] {
-    while not pecking.yields(loser, winner) {
-      pecking.record(Meeting {
-        challenger: winner,
-        cause: :rival,
-        winner,
-        loser,
-        was_fight: true,
-        at: 0,
-        spot,
-      })
-    }
+    while not pecking.yields(loser, winner) { pecking.record(fight(winner, loser)) }
   }
 
   expect pecking.order()[..3] == [Who.brutus, :otto, :queenie]
@@ -76,7 +74,7 @@ test "Brutus wins about eight fights to Otto's six, whoever starts them" {
   var rng = random.new(1), wins = 0
   for _ in 0..14_000 {
     var pecking = Pecking.new()
-    wins += Int(pecking.meet(challenger, intruder, edit rng).winner == :brutus)
+    wins += Int(stage_challenge(edit pecking, challenger, intruder, edit rng).winner == :brutus)
   }
 
   expect 7800 < wins < 8200

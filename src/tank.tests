@@ -1,4 +1,5 @@
 import ./daylight { bright_ticks, clock_time, ticks_per_day }
+import ./pecking { fight, stage_challenge }
 import ./route { next_step }
 
 fn Tank.run(edit self, ticks: Int) {
@@ -430,9 +431,8 @@ fn Tank.serve_everyone(edit self, but: Who? = none) {
 }
 
 fn Tank.stage_chases(edit self, chases: Int) {
-  together = Who.all.map(who => Fish.new(who, Spot { x: 0, y: 0 }))
   for _ in 0..chases {
-    _ = @pecking.challenge(:otto, :pip, :tetra, together, @scape, @now, edit @rng)
+    _ = stage_challenge(edit @pecking, :otto, :pip, edit @rng, at: @now)
   }
 }
 
@@ -761,22 +761,9 @@ test "a loser that's walled in with the winner flees within the water that it ha
   var tank = otto_and(who, Spot { x: 13, y: 14 })
   tank.fish[Int(Who.otto)].spot = Spot { x: 14, y: 14 }
   tank.set_down(Stone { shape: :pillar }, 16)
-  tank.start_chase(lost_to_otto(tank, who, was_fight: false))
+  tank.start_chase(Meeting { ..fight(:otto, who), was_fight: false })
   tank.run(3)
   expect tank.of(who).activity == :fleeing and tank.of(who).spot.x < 13
-}
-
-fn lost_to_otto(tank: Tank, loser: Who, was_fight: Bool) -> Meeting {
-  cause = tank.cause_of_challenge(:otto, loser)
-  Meeting {
-    challenger: :otto,
-    cause,
-    winner: :otto,
-    loser,
-    was_fight,
-    at: tank.now,
-    spot: tank.of(loser).spot,
-  }
 }
 
 test "a loser flees elsewhere if a rock is set down on its refuge" {
@@ -790,7 +777,7 @@ test "a loser flees elsewhere if a rock is set down on its refuge" {
 
 test "a wall between two fish ends their sparring for good, and the loser flees" {
   var tank = otto_with_guest(:queenie)
-  tank.start_chase(lost_to_otto(tank, :queenie, was_fight: true))
+  tank.start_chase(fight(:otto, :queenie))
   tank.set_down(Stone { shape: :pillar }, 16)
   tank.tick()
   expect (tank.of(:otto).activity, tank.of(:queenie).activity) == (:prowling, :fleeing)

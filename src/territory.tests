@@ -1,5 +1,5 @@
 import random
-import ./fish { Fish }
+import ./pecking { stage_challenge }
 import ./rock { Stone }
 
 // Brutus's cave opens to the right at column 14, and Otto's opens to the left at column 30.
@@ -36,9 +36,8 @@ test "a pillar between two caves parts their territories" {
 test "disputed water goes to the fish that comes out on top" (seed: u64) {
   (scape, homes) = facing_caves()
   var pecking = Pecking.new(), rng = random.new(seed)
-  fish = Who.all.map(who => Fish.new(who, Spot { x: 22, y: 13 }))
   while not pecking.yields(:otto, :brutus) and not pecking.yields(:brutus, :otto) {
-    _ = pecking.challenge(:brutus, :otto, :rival, fish, scape, 0, edit rng)
+    _ = stage_challenge(edit pecking, :brutus, :otto, edit rng)
   }
 
   expect holders(22, 13, homes, scape, pecking)
@@ -48,11 +47,10 @@ test "disputed water goes to the fish that comes out on top" (seed: u64) {
 // A pecking order in which the first of each pair has come to give way to the second.
 fn giving_way(pairs: [(Who, Who)]) -> Pecking {
   var pecking = Pecking.new(), rng = random.new(1)
-  fish = Who.all.map(who => Fish.new(who, Spot { x: 0, y: 0 }))
   for (loser, winner) in pairs {
     while not pecking.yields(loser, winner) {
       var tried = pecking
-      meeting = tried.challenge(winner, loser, :rival, fish, Scape.bare(), 0, edit rng)
+      meeting = stage_challenge(edit tried, winner, loser, edit rng)
       if meeting.winner == winner { pecking = tried }
     }
   }
