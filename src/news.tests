@@ -1,10 +1,7 @@
 import ./pecking { Meeting, fight }
 import ./rock { Stone }
 import ./scape { Scape }
-
-fn run(edit tank: Tank, ticks: Int) {
-  for _ in 0..ticks { tank.tick() }
-}
+import ./tank { run }
 
 test "the advice moves on as each trouble is put right" {
   var tank = Tank.new(Scape.starting(), 1)

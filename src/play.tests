@@ -1,6 +1,7 @@
 // Plays generated games, and checks the rules in NOTES.md after every tick. The checks are written
 // from the rules, and work out the cells, sight, backing down and the verdict for themselves.
 import random
+import ./app { Move }
 import ./cast { Who }
 import ./daylight { bright_ticks }
 import ./food { Meal }
@@ -9,7 +10,6 @@ import ./rock { Rock, Stone }
 import ./scape { Cell, Scape }
 import ./tank { Tank }
 
-type Move = lift_or_set_down | turn | plant | feed
 type Moves = List<(Move, Column)> where it.size <= 30
 
 const cave = ["#########", "####     ", "###      ", "#########"]
@@ -157,7 +157,7 @@ fn check_territories(tank: Tank) {
   }
 }
 
-fn run(edit tank: Tank, ticks: Int) {
+fn run_checked(edit tank: Tank, ticks: Int) {
   for _ in 0..ticks {
     (meetings, meals, homes) = (tank.pecking.meetings.size, tank.food.meals.size, tank.homes.size)
     var stars = tank.peaceful_days
@@ -194,7 +194,7 @@ fn make_move(edit tank: Tank, edit held: Stone?, move: Move, x: Column) {
       held = tank.lift(x)
     }
     :turn => tank.turn(x)
-    :plant => tank.plant_or_pull(x)
+    :plant_or_pull => tank.plant_or_pull(x)
     :feed => tank.feed(x)
   }
 }
@@ -203,7 +203,7 @@ test "the rules hold whatever the player does" (seed: u64, moves: Moves) {
   set_time_limit(120s)
   var tank = Tank.new(Scape.starting(), seed), held: Stone? = none, pinches = 0
   for (move, x) in moves {
-    run(edit tank, 35)
+    run_checked(edit tank, 35)
     make_move(edit tank, edit held, move, x) catch _ { continue }
     if move == :feed { pinches += 1 }
     check_tank(tank)
@@ -211,7 +211,7 @@ test "the rules hold whatever the player does" (seed: u64, moves: Moves) {
     expect tank.scape.rocks.size + Int(held is not none) == 7
   }
 
-  run(edit tank, 160)
+  run_checked(edit tank, 160)
   expect tank.food.meals.size + tank.food.settled.size == 6 * pinches
 }
 
@@ -221,7 +221,7 @@ test "the rules hold through two busy days" {
   seed = u64(each(0..16))
   var tank = Tank.new(Scape.starting(), seed), held: Stone? = none, player = random.new(~seed)
   while tank.now < 2 * 900 {
-    run(edit tank, player.between(1, 60))
+    run_checked(edit tank, player.between(1, 60))
     move = Move.all[player.below(Move.all.size)]
     for _ in 0..10 {
       make_move(edit tank, edit held, move, player.below(columns)) catch _ { continue }
@@ -241,7 +241,7 @@ test "the rules hold when moves are taken back" {
     (layout, was_held) = (tank.layout(), held)
     move = Move.all[player.below(Move.all.size)]
     make_move(edit tank, edit held, move, player.below(columns)) catch _ { continue }
-    run(edit tank, player.below(60))
+    run_checked(edit tank, player.below(60))
     if player.below(3) == 0 { continue }
 
     tank.restore(layout)
@@ -253,24 +253,24 @@ test "the rules hold when moves are taken back" {
 
 test "the rules hold when food falls behind a cave and then by its mouth" {
   var tank = Tank.new(Scape.starting(), 11)
-  run(edit tank, 35)
+  run_checked(edit tank, 35)
   tank.feed(7)
-  run(edit tank, 35)
+  run_checked(edit tank, 35)
   tank.turn(0)
   var held: Stone? = none
   for _ in 0..7 {
-    run(edit tank, 35)
+    run_checked(edit tank, 35)
     make_move(edit tank, edit held, :lift_or_set_down, 0)
   }
 
-  run(edit tank, 35)
+  run_checked(edit tank, 35)
   tank.feed(15)
-  run(edit tank, 160)
+  run_checked(edit tank, 160)
 }
 
 test "left as it starts, the tank is full of chases and the cichlids settle their order" {
   var tank = Tank.new(Scape.starting(), each(1, 2))
-  run(edit tank, 1800)
+  run_checked(edit tank, 1800)
   expect tank.pecking.meetings.size > 25 and tank.pecking.meetings.any(meeting => meeting.was_fight)
   expect Who.all.any(
     who => who.kind == :cichlid and Who.all.any(other => tank.pecking.yields(who, other))
@@ -279,12 +279,12 @@ test "left as it starts, the tank is full of chases and the cichlids settle thei
 
 test "a fish that's walled in stays there until the wall is lifted" {
   var tank = Tank.new(Scape.starting(), 1)
-  while tank.home_of(:brutus) is none { run(edit tank, 1) }
+  while tank.home_of(:brutus) is none { run_checked(edit tank, 1) }
   tank.set_down(tank.lift(1), 20)
-  run(edit tank, 900)
+  run_checked(edit tank, 900)
   expect tank.home_of(:brutus) is some(home) and home.cave.is_within(0, tank.of(:brutus).spot)
 
   _ = tank.lift(20)
-  while tank.of(:brutus).spot.x < 19 and tank.now < 1800 { run(edit tank, 1) }
+  while tank.of(:brutus).spot.x < 19 and tank.now < 1800 { run_checked(edit tank, 1) }
   expect tank.of(:brutus).spot.x >= 19
 }

@@ -2,28 +2,32 @@ import ./daylight { bright_ticks, clock_time, ticks_per_day }
 import ./pecking { fight, stage_challenge }
 import ./route { next_step }
 
-fn Tank.run(edit self, ticks: Int) {
-  for _ in 0..ticks { @tick() }
+pub fn run(edit tank: Tank, ticks: Int) {
+  for _ in 0..ticks { tank.tick() }
+}
+
+fn run_to(edit tank: Tank, time: Str) {
+  while clock_time(tank.now) != time { tank.tick() }
 }
 
 test "plants grow only while the lights are bright" {
   var tank = Tank.new(Scape.bare(), 1)
   tank.plant_or_pull(10)
-  tank.run(50)
+  run(edit tank, 50)
   expect tank.scape.plants[0].height == 4
 
-  tank.run(bright_ticks - 50)
+  run(edit tank, bright_ticks - 50)
   tank.plant_or_pull(20)
-  tank.run(299)
+  run(edit tank, 299)
   expect tank.scape.plants.map(plant => Int(plant.height)) == [9, 2]
 }
 
 test "tetras that aren't chased gather into a school, which moves about" {
   var tank = Tank.new(Scape.starting(), each(1, 2, 3)), visited = Set<Int>()
   for edit one in tank.fish { one.truce_until = 1000 }
-  tank.run(100)
+  run(edit tank, 100)
   for _ in 0..40 {
-    tank.run(10)
+    run(edit tank, 10)
     center = tank.of(:pip).spot
     _ = visited.add(center.x)
     expect tank.fish.all(one => one.who.kind != :tetra or one.spot.is_within(14, center))
@@ -51,10 +55,10 @@ test "fish eat what they smell until they're full, and the rest reaches the bott
   var tank = Tank.new(Scape.bare(), each(1, 2, 3))
   for _ in 0..pinches_per_day {
     tank.feed(tank.of(:pip).spot.x)
-    tank.run(60)
+    run(edit tank, 60)
   }
 
-  tank.run(160)
+  run(edit tank, 160)
   expect tank.eaten_today(:pip) == 4
     and Who.all.all(who => tank.eaten_today(who) <= who.kind.appetite)
   expect tank.food.meals.size + tank.food.settled.size == 48
@@ -63,7 +67,7 @@ test "fish eat what they smell until they're full, and the rest reaches the bott
 test "each morning the jar is full and the fish are hungry again" {
   var tank = Tank.new(Scape.bare(), 1)
   for _ in 0..pinches_per_day { tank.feed(20) }
-  tank.run(ticks_per_day - 1)
+  run(edit tank, ticks_per_day - 1)
   expect tank.feed(20) fails JarEmpty {}
   expect tank.eaten_today(:pip) > 0
 
@@ -74,13 +78,13 @@ test "each morning the jar is full and the fish are hungry again" {
 test "food that's left in the jar isn't carried over" {
   var tank = Tank.new(Scape.bare(), 1)
   tank.feed(20)
-  tank.run(ticks_per_day)
+  run(edit tank, ticks_per_day)
   expect tank.pinches_left == 8
 }
 
 test "loaches stay hidden while it's bright, even from food, and eat when it's dim" {
   var tank = Tank.new(Scape.starting(), each(1, 2, 3))
-  tank.run(300)
+  run(edit tank, 300)
   tank.feed(53)
   for _ in 300..bright_ticks - 1 {
     tank.tick()
@@ -161,7 +165,7 @@ test "a cichlid passes over a nearer cave that it can't get into" {
 // A tank in which each cichlid has had time to move in.
 fn settled_tank(seed: u64) -> Tank {
   var tank = Tank.new(Scape.starting(), seed)
-  tank.run(200)
+  run(edit tank, 200)
   tank
 }
 
@@ -180,7 +184,7 @@ test "a cichlid keeps a cave that's turned, and loses one that's lifted until it
   stone = tank.lift(14)
   expect tank.home_of(:brutus) is none and tank.is_restless(:brutus)
   tank.set_down(stone, 16)
-  tank.run(300)
+  run(edit tank, 300)
   expect tank.homes.any(other => other.cave.left == 12)
 }
 
@@ -188,7 +192,7 @@ test "a plant across the mouth of a cave leaves its owner cramped" {
   var tank = settled_tank(1)
   expect not tank.is_restless(:brutus)
   tank.plant_or_pull(20)
-  tank.run(100)
+  run(edit tank, 100)
   expect tank.is_restless(:brutus)
 }
 
@@ -284,10 +288,6 @@ test "a tetra that has taken a flake rejoins the school until it has swallowed" 
   expect tank.plan(:pip).activity == :schooling
 }
 
-fn Tank.run_until(edit self, time: Str) {
-  while clock_time(@now) != time { @tick() }
-}
-
 // Where the flake was, if this fish ate one in the last tick.
 fn Tank.just_ate(self, who: Who) -> Spot? {
   @food.meals.last_where(meal => meal.eater == who and meal.at == @now)?.spot
@@ -295,7 +295,7 @@ fn Tank.just_ate(self, who: Who) -> Spot? {
 
 test "a settled cichlid leaves a flake that's just outside its water" {
   var tank = Tank.new(Scape.starting(), 7)
-  tank.run_until("10:00")
+  run_to(edit tank, "10:00")
   for _ in 0..2 { tank.feed(16) }
   while tank.light() == :bright {
     tank.tick()
@@ -313,9 +313,9 @@ test "a settled cichlid leaves a flake that's just outside its water" {
 
 test "a settled cichlid that's still hungry in the evening eats outside its water" {
   var tank = Tank.new(Scape.starting(), 1)
-  tank.run_until("18:00")
+  run_to(edit tank, "18:00")
   tank.feed(10)
-  tank.run_until("18:21")
+  run_to(edit tank, "18:21")
   spot = Spot { x: 13, y: 3 }
   expect not tank.is_restless(:brutus) and tank.is_hungry(:brutus)
   expect tank.just_ate(:brutus) == spot and not tank.holds(:brutus, spot)
@@ -326,10 +326,10 @@ test "a restless cichlid eats outside its water" {
   tank.plant_or_pull(53)
   tank.set_down(tank.lift(72), 62)
   tank.plant_or_pull(62)
-  tank.run_until("18:00")
+  run_to(edit tank, "18:00")
   for _ in 0..2 { tank.feed(62) }
   for time in ["18:39", "18:45"] {
-    tank.run_until(time)
+    run_to(edit tank, time)
     expect tank.home_of(:queenie)?.room == 39 and tank.is_restless(:queenie)
     expect tank.just_ate(:queenie) is some(spot) and not tank.holds(:queenie, spot)
   }
@@ -339,9 +339,9 @@ test "a loach that's above the bottom six rows can take a flake that's in them" 
   var tank = Tank.new(Scape.starting(), 2)
   tank.plant_or_pull(53)
   tank.plant_or_pull(1)
-  tank.run_until("18:00")
+  run_to(edit tank, "18:00")
   for _ in 0..2 { tank.feed(1) }
-  tank.run_until("18:50")
+  run_to(edit tank, "18:50")
   expect tank.of(:noodle).spot.y == 9 and tank.just_ate(:noodle)?.y == 10
 }
 
@@ -474,15 +474,15 @@ test "the first minute of a day counts toward that day, and the last toward no l
 
   tank.serve_everyone()
   tank.stage_chases(5)
-  tank.run(ticks_per_day)
+  run(edit tank, ticks_per_day)
   expect tank.peaceful_days == 2 and tank.yesterday?.chases.size == 5
 }
 
 test "cichlids move in when the way to each free cave leads nearer to the other" {
   var tank = Tank.new(Scape.starting(), 1)
-  tank.run_until("16:40")
+  run_to(edit tank, "16:40")
   for (from, to) in [(43, 43), (72, 33), (62, 35)] { tank.set_down(tank.lift(from), to) }
-  tank.run(ticks_per_day)
+  run(edit tank, ticks_per_day)
   expect tank.homes.size == 3
 }
 
@@ -491,7 +491,7 @@ test "a loach finds cover when the way to each plant leads nearer to the other" 
   for (from, to) in [(43, 25), (78, 12)] { tank.set_down(tank.lift(from), to) }
   for x in [29, 8] { tank.plant_or_pull(x) }
   tank.fish[Int(Who.moss)].spot = Spot { x: 14, y: 7 }
-  tank.run(110)
+  run(edit tank, 110)
   expect tank.scape.cell(tank.of(:moss).spot) == :leaf
 }
 
@@ -517,20 +517,25 @@ fn steps_to(scape: Scape, goal: Spot) -> Map<Spot, Int> {
   steps
 }
 
+// The tank with the rock at this column turned and set down at random, unless that's refused.
+fn Tank.with_rock_moved(self, from: Column, edit rng: random.Rng) -> Tank? {
+  var moved = copy self
+  var stone = moved.lift(from) catch _ { return none }
+  stone.is_turned = rng.below(2) == 0
+  moved.set_down(stone, rng.below(columns)) catch _ { return none }
+  moved
+}
+
 // The starting tank with its rocks piled up at random, and up to six plants.
 fn jumbled_tank(edit rng: random.Rng) -> Tank {
-  var scape = Scape.starting()
+  var tank = Tank.new(Scape.starting(), 1)
   for _ in 0..40 {
-    var moved = scape
-    var stone = moved.lift(rng.below(columns)) catch _ { continue }
-    stone.is_turned = rng.below(2) == 0
-    moved.set_down(stone, rng.below(columns)) catch _ { continue }
-    scape = moved
+    tank = tank.with_rock_moved(rng.below(columns), edit rng) else continue
   }
 
-  scape.plant_or_pull(53)
-  for _ in 0..rng.below(7) { scape.plant_or_pull(rng.below(columns)) }
-  Tank.new(scape, 1)
+  tank.plant_or_pull(53)
+  for _ in 0..rng.below(7) { tank.plant_or_pull(rng.below(columns)) }
+  tank
 }
 
 test "there's a way between two cells just when a search finds one, and a fish then has a step" {
@@ -586,7 +591,7 @@ test "the outlook has the plants as they'll be when they've stopped growing" {
   var tank = Tank.new(Scape.starting(), 1)
   for x in [1, 21] { tank.plant_or_pull(x) }
   ahead = tank.outlook()
-  tank.run(400)
+  run(edit tank, 400)
   expect ahead.scape == tank.scape
 }
 
@@ -626,7 +631,7 @@ test "a lifted cave that's restored is at once its old owner's" {
   var tank = settled_tank(1)
   (earlier, addresses) = (tank.layout(), tank.addresses())
   _ = tank.lift(each(14, 43, 62))
-  tank.run(each(0, 300))
+  run(edit tank, each(0, 300))
   tank.restore(earlier)
   expect tank.addresses() == addresses
 }
@@ -675,10 +680,7 @@ fn has_walled_off_water(scape: Scape) -> Bool {
 
 // Moves a rock at random, unless that would wall off water or bury a fish's waypoint.
 fn Tank.move_a_rock_harmlessly(edit self, edit player: random.Rng) {
-  var moved = copy self
-  var stone = moved.lift(player.below(columns)) catch _ { return }
-  stone.is_turned = player.below(2) == 0
-  moved.set_down(stone, player.below(columns)) catch _ { return }
+  moved = @with_rock_moved(player.below(columns), edit player) else return
   buries_waypoint = moved.fish.any(one => moved.scape.cell(one.waypoint) == :rock)
   if not buries_waypoint and not has_walled_off_water(moved.scape) { self = moved }
 }
@@ -721,7 +723,7 @@ test "a cichlid that was shut out gets its cave back, unless another has taken i
   var tank = otto_with_guest(visitor)
   earlier = tank.layout()
   tank.set_down(Stone { shape: :pillar }, 16)
-  tank.run(20)
+  run(edit tank, 20)
   expect tank.home_of(:otto) is none
 
   tank.restore(earlier)
@@ -733,7 +735,7 @@ test "a cichlid that's shut out takes another cave, and keeps that when the way 
   tank.set_down(Stone { shape: :cave, is_turned: true }, 36)
   earlier = tank.layout()
   tank.set_down(Stone { shape: :pillar }, 16)
-  tank.run(40)
+  run(edit tank, 40)
   tank.restore(earlier)
   expect tank.addresses() == [none, none, (32, 12)]
 }
@@ -762,7 +764,7 @@ test "a loser that's walled in with the winner flees within the water that it ha
   tank.fish[Int(Who.otto)].spot = Spot { x: 14, y: 14 }
   tank.set_down(Stone { shape: :pillar }, 16)
   tank.start_chase(Meeting { ..fight(:otto, who), was_fight: false })
-  tank.run(3)
+  run(edit tank, 3)
   expect tank.of(who).activity == :fleeing and tank.of(who).spot.x < 13
 }
 
@@ -799,15 +801,8 @@ fn Tank.walled_off_water(self) -> List<Spot> {
 // Tries a rock in several places, and leaves it in the one that walls off most water. Tetras are
 // seldom that low, so any fish may be moved in, as if it had been caught there.
 fn Tank.move_a_rock_spitefully(edit self, edit player: random.Rng) {
-  var lifted = copy self, tries = List<Tank>()
-  var stone = lifted.lift(player.below(columns)) catch _ { return }
-  for _ in 0..8 {
-    var tried = copy lifted
-    stone.turn()
-    tried.set_down(stone, player.below(columns)) catch _ { continue }
-    tries.push(tried)
-  }
-
+  from = player.below(columns)
+  tries = List.filled_by(8, _ => @with_rock_moved(from, edit player)).filter_map(tried => tried)
   if tries.max_by(tried => tried.walled_off_water().size) is some(worst) { self = copy worst }
   if player.choice(@walled_off_water()) is some(spot) {
     @fish[player.below(@fish.size)].spot = spot
@@ -852,7 +847,7 @@ test "a fish goes elsewhere at once if a rock is set down on its waypoint" {
   tank.fish[Int(who)].spot = start
   tank.head_for(who, Spot { x: 70, y: 15 })
   tank.set_down(Stone { shape: :pillar }, 70)
-  tank.run(5)
+  run(edit tank, 5)
   expect tank.of(who).spot != start
 }
 
@@ -880,6 +875,6 @@ test "a fish that has only one cell stays in it" {
   gap = Spot { x: 11, y: 13 }
   expect steps_to(tank.scape, gap).size == 1 and tank.scape.cell(gap) == :water
   tank.fish[Int(who)].spot = gap
-  tank.run(ticks_per_day)
+  run(edit tank, ticks_per_day)
   expect tank.of(who).spot == gap
 }
