@@ -1,3 +1,6 @@
+import ./game { Game }
+import ./news
+
 // The record of a fight that its challenger won, for a test to use as it is or to vary.
 pub fn fight(winner: Who, loser: Who) -> Meeting {
   spot = Spot { x: 0, y: 0 }
@@ -78,4 +81,22 @@ test "Brutus wins about eight fights to Otto's six, whoever starts them" {
   }
 
   expect 7800 < wins < 8200
+}
+
+test "a cichlid is ranked below a smaller one that it gives way to" {
+  var game = Game.new(seed: 72)
+  _ = game.press("s")
+  _ = game.wait(326)
+  pecking = game.app.tank.pecking
+  expect pecking.yields(:brutus, :queenie) and pecking.yields(:queenie, :otto)
+  expect game.press("3").contains("no. 1 in pecking order")
+  expect game.press("2").contains("no. 2 in pecking order")
+  expect game.press("1").contains("no. 3 in pecking order")
+
+  // The legend comes up once no chase is in the news.
+  _ = game.press("do")
+  while news.latest_chase(game.app.tank) is not none { _ = game.wait(1) }
+  legend = game.screen().status()
+  expect legend.words().filter(word => Who.all.any(who => who.title == word))
+    == ["Otto", "Queenie", "Brutus"]
 }

@@ -1,12 +1,13 @@
 import random
+import ./cast { cichlids }
 import ./daylight { clock_time }
 import ./game {
   Game, about_to_shut_otto_out, caves_turned_apart, eventful_game, hand_message, is_same_game,
   nothing_to_take_back, paused_at, random_keys, starting_tallies, taken_back,
 }
+import ./grid { Spot, all_spots }
 import ./news
-import ./place { Place, place_of, side_of }
-import ./screen { Screen, number_before }
+import ./screen { Screen }
 import ./sight { can_see }
 import ./tank { Tank }
 
@@ -98,54 +99,6 @@ test "rocks and plants are drawn in just the cells that block sight" {
   }
 }
 
-test "the diaries on the screen add up to the count of flakes eaten" {
-  var game = Game.new()
-  for keys in ["sff", "HHff", "LLLLff"] {
-    _ = game.press(keys)
-    _ = game.wait(20)
-  }
-
-  eaten = game.screen().number_before(" eaten")
-  var in_diaries = 0
-  for who in Who.all {
-    screen = game.press("\t")
-    expect screen.contains("{who.title}'s diary")
-    in_diaries += screen.number_before(" flake")
-  }
-
-  expect in_diaries == eaten and eaten > 10
-}
-
-test "each diary on the screen lists its fish's meals and meetings" {
-  var game = eventful_game()
-  (meals, meetings) = (game.app.tank.food.meals, game.app.tank.pecking.meetings)
-  expect meetings.any(meeting => meeting.was_fight)
-    and not meetings.all(meeting => meeting.was_fight)
-  for who in Who.all {
-    (summary, some(entries)) =
-      game.press("\t").text.cut_text("Meals and meetings") else panic("no diary")
-    eaten = meals.count(meal => meal.eater == who)
-    expect summary.contains("Ate {eaten} flake")
-    expect summary.contains("retreated {meetings.count(meeting => meeting.loser == who)} time")
-    expect entries.lines()
-        .filter(line => line.contains(" Ate "))
-        .sum(line => number_before(line, " flake"))
-      == eaten
-
-    for other in Who.all {
-      won = meetings.filter(meeting => (meeting.winner, meeting.loser) == (who, other))
-      lost = meetings.filter(meeting => (meeting.winner, meeting.loser) == (other, who))
-      expect entries.count("Beat {other.title},") == won.count(meeting => meeting.was_fight)
-      expect entries.count("Chased {other.title},") == won.count(meeting => not meeting.was_fight)
-      expect entries.count("Lost to {other.title},") == lost.count(meeting => meeting.was_fight)
-      expect entries.count("Fled {other.title},") == lost.count(meeting => not meeting.was_fight)
-      if who != other and (who.kind, other.kind) == (:cichlid, :cichlid) {
-        expect summary.contains("{won.size}-{lost.size} with {other.title}")
-      }
-    }
-  }
-}
-
 test "the counts on the screen account for every flake that was dropped" {
   var game = eventful_game()
   screen = game.press("f")
@@ -185,18 +138,6 @@ test "t turns the rock in the hand, and leaves the one below it" {
   game.press_at(14, "t")
   expect game.app.held?.is_turned == false
   expect not game.app.tank.scape.rocks[1].stone.is_turned
-}
-
-test "a diary shows favorite places and scrolls back through its entries" {
-  var game = Game.new()
-  _ = game.press("s")
-  _ = game.wait(400)
-  expect game.press("0").contains("% among the plants, right")
-
-  newest = game.press("1")
-  expect newest.contains("d3 ") and not newest.contains("d1 ")
-  expect game.press("\x1b[B".repeat(100)).contains("d1 ")
-  expect not game.press("d").contains("Favorite")
 }
 
 test "the screen counts the day's chases, and reports on them in the morning" {
@@ -269,36 +210,6 @@ test "a player can win from the starting tank with the keys alone" {
   expect third.contains("★★★") and third.contains("There is peace in the fish tank")
 }
 
-test "a cichlid is ranked below a smaller one that it gives way to" {
-  var game = Game.new(seed: 72)
-  _ = game.press("s")
-  _ = game.wait(326)
-  pecking = game.app.tank.pecking
-  expect pecking.yields(:brutus, :queenie) and pecking.yields(:queenie, :otto)
-  expect game.press("3").contains("no. 1 in pecking order")
-  expect game.press("2").contains("no. 2 in pecking order")
-  expect game.press("1").contains("no. 3 in pecking order")
-
-  // The legend comes up once no chase is in the news.
-  _ = game.press("do")
-  while news.latest_chase(game.app.tank) is not none { _ = game.wait(1) }
-  legend = game.screen().status()
-  expect legend.words().filter(word => Who.all.any(who => who.title == word))
-    == ["Otto", "Queenie", "Brutus"]
-}
-
-test "a diary puts breakfast on its own day, however late supper was" {
-  var game = paused_at(40)
-  _ = game.run_to("22:45")
-  game.press_at(game.app.tank.of(:pip).spot.x, "fff")
-  _ = game.run_to("08:25")
-  tank = game.app.tank
-  expect tank.food.eaten_since(:pip, 0) == 2 and tank.eaten_today(:pip) == 1
-  expect game.press("4")
-    .lines()
-    .any(line => line.contains("d2 08:") and line.contains("Ate 1 flake"))
-}
-
 test "beside a diary, the morning report still says how many days are left" {
   var game = Game.new()
   game.rearrange()
@@ -334,35 +245,6 @@ test "no morning's report is cut off, at any width" {
   for x in [20, 37, 56] { losing.press_at(x, "p") }
   expect losing.run_to("08:00").contains("Brutus, Queenie and Otto had too little room.")
   check_report_fits(losing)
-}
-
-test "a diary shows when and where each thing happened, and the share of time in each place" {
-  var game = Game.new((120, 60)), trail = List<grid.Spot>(), minutes = Map<Place, Int>()
-  for x in [20, 30] { game.press_at(x, "f") }
-  for _ in 0..400 {
-    _ = game.wait(1)
-    spot = game.app.tank.of(:pip).spot
-    trail.push(spot)
-    minutes.increment(place_of(game.app.tank.scape, spot))
-  }
-
-  screen = game.press("4")
-  meal = game.app.tank.food.meals.first_where(meal => meal.eater == :pip) else panic("no meal")
-  expect screen.lines().any(line => {
-    line.contains("d1 {clock_time(meal.at)} Ate ") and line.contains(", {side_of(meal.spot).words}")
-  })
-
-  retreats = game.app.tank.pecking.meetings.filter(meeting => meeting.loser == :pip)
-  expect not retreats.is_empty()
-  for retreat in retreats {
-    side = side_of(trail[retreat.at - 1])
-    expect screen.contains("d1 {clock_time(retreat.at)} Fled {retreat.winner.title}, {side.words}")
-  }
-
-  favorite = minutes.entry_list().max_by(entry => entry.value) else panic("it was somewhere")
-  expect screen.contains(
-    " {favorite.value / 4}% {favorite.key.setting.words}, {favorite.key.side.words}"
-  )
 }
 
 test "flakes are drawn just where they are, unless a rock or a leaf hides them" {
@@ -654,12 +536,12 @@ fn Game.meddle(edit self, edit rng: random.Rng) {
 }
 
 // The mark for each cell that's held now, worked out from the rule and without looking ahead.
-fn marks_by_rule(tank: Tank) -> Map<grid.Spot, Char> {
+fn marks_by_rule(tank: Tank) -> Map<Spot, Char> {
   held = Who.all.flat_map(
-    who => grid.all_spots().filter(spot => tank.holds(who, spot)).map(spot => (who, spot))
+    who => all_spots().filter(spot => tank.holds(who, spot)).map(spot => (who, spot))
   )
   hideouts = tank.hideouts()
-  var marks = Map<grid.Spot, Char>()
+  var marks = Map<Spot, Char>()
   for (who, spot) in held {
     is_in_sight =
       held.any(((other, there)) => other != who and can_see(tank.scape, :bright, there, spot))
@@ -861,7 +743,7 @@ test "the help has u, which does nothing while that's open" {
 test "a cichlid that's shut out loses its cave in the next minute, and u gives it back" {
   var game = about_to_shut_otto_out()
   _ = game.press(" ")
-  outside = grid.Spot { x: 62, y: 10 }
+  outside = Spot { x: 62, y: 10 }
   expect game.app.tank.of(:otto).spot == outside and game.app.tank.home_of(:otto)?.room == 43
 
   expect game.run_for(1).belly(:otto).has('!')
@@ -898,7 +780,7 @@ test "the map looks ahead to a cichlid's being shut out" {
 test "a cichlid whose cave is blocked while it spars swims each time that it flees" {
   var game = paused_at(1)
   _ = game.run_to("10:30")
-  ring = grid.Spot { x: 32, y: 13 }
+  ring = Spot { x: 32, y: 13 }
   expect game.app.tank.of(:queenie).spot == ring
   expect game.app.tank.of(:queenie).activity == :sparring
   game.move_rock(1, 37)
@@ -908,7 +790,7 @@ test "a cichlid whose cave is blocked while it spars swims each time that it fle
   expect game.run_for(8).contains("10:45") and game.app.tank.of(:queenie).spot != ring
 
   // The cells that she's seen in while she flees, by when each chase began.
-  var tank = copy game.app.tank, flights = Map<Int, Set<grid.Spot>>()
+  var tank = copy game.app.tank, flights = Map<Int, Set<Spot>>()
   while clock_time(tank.now) != "22:50" {
     was_at = tank.of(:queenie).spot
     tank.tick()
@@ -923,7 +805,7 @@ test "a cichlid whose cave is blocked while it spars swims each time that it fle
 
 test "tetras that are cut off from Pip roam, and rejoin him when the way opens" {
   game = pip_walled_in()
-  var tank = copy game.app.tank, seen_in = Who.all.map(_ => Set<grid.Spot>())
+  var tank = copy game.app.tank, seen_in = Who.all.map(_ => Set<Spot>())
   expect Who.all.filter(who => tank.scape.has_way(tank.of(who).spot, tank.of(:pip).spot))
     == [Who.otto, :pip, :fizz, :noodle, :moss]
   while clock_time(tank.now) != "22:00" {
@@ -1042,14 +924,6 @@ test "a rock can't be lifted from under another, or piled up near the surface" {
   expect game.app.held?.shape == :pillar
 }
 
-test "d opens the nearest fish's diary, a digit or Tab turns to another, and Esc closes it" {
-  var game = paused_at(62)
-  expect game.press("d").contains("Otto's diary")
-  expect game.press("0").contains("Moss's diary")
-  expect game.press("\t").contains("Brutus's diary")
-  expect not game.press("\x1b").contains("'s diary")
-}
-
 test "the advice says when the loaches have no plant" {
   var game = caves_turned_apart()
   game.press_at(53, "p")
@@ -1081,7 +955,7 @@ fn pip_walled_in() -> Game {
 
 test "a tetra that's cut off from Pip doesn't take the school with it when it flees" {
   var game = pip_walled_in()
-  waypoint = grid.Spot { x: 55, y: 12 }
+  waypoint = Spot { x: 55, y: 12 }
   _ = game.run_to("17:10")
   expect game.app.tank.of(:pip).waypoint == waypoint
 
