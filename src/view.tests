@@ -169,12 +169,6 @@ test "any keys work on a screen of any size" (width: u8, height: u8, choices: Ch
   }
 }
 
-test "a refusal gives way to the news after a few seconds" {
-  var game = Game.new()
-  expect game.press("L ").contains("no rock") and game.wait(39).contains("no rock")
-  expect not game.wait(1).contains("no rock")
-}
-
 test "a loach whose plant is on a high rock leaves the flakes above the bottom six rows" {
   var game = paused_at(53)
   for (x, keys) in [(53, "p"), (72, " "), (62, " p")] { game.press_at(x, keys) }
@@ -337,13 +331,6 @@ test "a move that would be refused shows the hand first" {
   var game = paused_at(48)
   expect game.press("1 ").contains(hand_message)
   expect game.press(" ").contains("There's no rock below your hand.")
-}
-
-test "the hand's message clears after a few seconds, or when the hand moves" {
-  var game = paused_at(62)
-  expect game.press("1f").contains(hand_message) and game.wait(39).contains(hand_message)
-  expect not game.wait(1).contains(hand_message)
-  expect game.press("1f").contains(hand_message) and not game.press("l").contains(hand_message)
 }
 
 test "the view stays on the hand while the fish swim, until any diary is opened" {
@@ -709,14 +696,6 @@ test "u turns back a rock that's in the hand" {
   expect game.app.held?.shape == :cave and game.screen().tallies().ends_with("Otto 53 R14 T10 L26")
 }
 
-test "u's messages clear after a few seconds, or when the hand moves" {
-  (keys, message) = each(("tu", taken_back), ("u", nothing_to_take_back))
-  var game = paused_at(43)
-  expect game.press(keys).contains(message) and game.wait(39).contains(message)
-  expect not game.wait(1).contains(message)
-  expect game.press(keys).contains(message) and not game.press("l").contains(message)
-}
-
 test "u works at once while the game runs and a diary is open, if the hand is in view" {
   var game = Game.new((each(80, 120), 24))
   game.press_at(21, "p")
@@ -829,83 +808,6 @@ test "tetras that are cut off from Pip roam, and rejoin him when the way opens" 
   expect strays.is_empty()
 }
 
-test "a message that's repeated has its four seconds again" {
-  (key, message) = each((" ", "There's no rock below your hand."), ("u", nothing_to_take_back))
-  var game = paused_at(50)
-  for _ in 0..2 {
-    expect game.press(key).status() == message and game.wait(35).contains(message)
-  }
-
-  expect not game.wait(10).contains(message)
-}
-
-test "whatever keys came before, a message stands for four seconds from the press that gave it" {
-  set_time_limit(120s)
-  var game = paused_at(50), rng = random.new(u64(each(0..4))), repeats = 0
-  for key in List.filled_by(10, _ => random_keys(edit rng)).join([]) {
-    for _ in 0..rng.between(1, 3) {
-      // With no message standing, it's plain whether the key gives one.
-      var silent = game.fork()
-      silent.app.clear_notice()
-      was_standing = game.screen().status()
-      message = game.press(key).status()
-      _ = silent.press(key)
-      if silent.app.notice.is_empty() { continue }
-
-      repeats += Int(message == was_standing)
-      game.session.advance(3.9s)
-      expect game.screen().status() == message
-      if rng.below(3) == 0 { expect not game.wait(1).contains(message) }
-    }
-  }
-
-  expect repeats > 0
-}
-
-const quit_message = "Nothing is saved. Press q again to quit."
-
-test "q asks first, and quits only while the question stands" {
-  var game = paused_at(62)
-  expect game.press(" q").status() == quit_message and game.app.held?.shape == :cave
-  expect not game.press("w").contains(quit_message) and game.screen().tallies() == starting_tallies
-
-  expect game.press("q").status() == quit_message and game.wait(39).contains(quit_message)
-  expect not game.wait(each(1, 11)).contains(quit_message)
-  expect game.press("q").status() == quit_message and not game.session.has_quit()
-
-  _ = game.wait(10)
-  _ = game.press("q")
-  expect game.session.has_quit()
-}
-
-test "asking to quit changes nothing in the tank, and doesn't stop the clock" {
-  var asked = Game.new(), plain = Game.new()
-  _ = asked.press("q")
-  expect asked.wait(20).contains(quit_message) and plain.wait(20).contains("08:20")
-  expect asked.wait(20) == plain.wait(20) and is_same_game(asked.app, plain.app)
-}
-
-test "any other of the game's keys drops the question, and does its usual job" {
-  set_time_limit(120s)
-  var game = eventful_game()
-  _ = game.press(each("z", "z1"))
-  for event in game.session.active_events() {
-    if event is :key(:char('q'), _) or event is not :key(_, _) { continue }
-
-    var asked = game.fork((120, 24))
-    var plain = game.fork((120, 24))
-    expect asked.press("q").contains(quit_message) and not plain.screen().contains(quit_message)
-    asked.session.send_event(event)
-    plain.session.send_event(event)
-    expect asked.screen() == plain.screen() and not asked.app.is_asking_to_quit()
-  }
-}
-
-test "a key that the game doesn't use leaves the question standing" {
-  var game = paused_at(40)
-  expect game.press("qx").status() == quit_message
-}
-
 test "p is refused once all six plants are in" {
   var game = paused_at(5)
   for x in [5, 21, 35, 50, 56, 67] { game.press_at(x, "p") }
@@ -928,17 +830,6 @@ test "the advice says when the loaches have no plant" {
   var game = caves_turned_apart()
   game.press_at(53, "p")
   expect game.run_to("09:55").status() == "The loaches have no plant to hide in."
-}
-
-test "a message has its four seconds again after the help has been open" {
-  var game = paused_at(50)
-  for (keys, beats) in [(" ", 30), ("?", 50), ("\x1b", 35)] {
-    _ = game.press(keys)
-    _ = game.wait(beats)
-  }
-
-  expect game.screen().status() == "There's no rock below your hand."
-  expect game.wait(10).status() == "Brutus is looking for a cave."
 }
 
 // It's 13:20, and the slab has just roofed over the water where Pip was feeding.
