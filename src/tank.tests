@@ -2,6 +2,8 @@ import ./daylight { bright_ticks, clock_time, ticks_per_day }
 import ./pecking { fight, stage_challenge }
 import ./route { next_step }
 
+// ## Setups for the tests of the tank's parts, and of other modules
+
 pub fn run(edit tank: Tank, ticks: Int) {
   for _ in 0..ticks { tank.tick() }
 }
@@ -9,6 +11,91 @@ pub fn run(edit tank: Tank, ticks: Int) {
 fn run_to(edit tank: Tank, time: Str) {
   while clock_time(tank.now) != time { tank.tick() }
 }
+
+pub fn put_fish(edit tank: Tank, who: Who, spot: Spot) { tank.fish[Int(who)].spot = spot }
+
+pub fn give_cave(edit tank: Tank, owner: Who, cave: Rock) {
+  tank.homes.push(Home { owner, cave })
+  survey(edit tank.homes, tank.scape, tank.pecking)
+}
+
+// The left column and top row of each cichlid's cave, from the biggest fish to the smallest.
+pub fn addresses(tank: Tank) -> List<(Int, Int)?> {
+  [Who.brutus, :queenie, :otto].map(
+    who => tank.home_of(who).map(home => (Int(home.cave.left), Int(home.cave.top)))
+  )
+}
+
+// A tank in which each cichlid has had time to move in.
+pub fn tank_with_homes(seed: u64) -> Tank {
+  var tank = Tank.new(Scape.starting(), seed)
+  run(edit tank, 200)
+  tank
+}
+
+// Otto has a cave that opens to the right at column 14. The others are in the far corner.
+fn otto_and(visitor: Who, spot: Spot) -> Tank {
+  var tank = Tank.new(Scape.bare(), 1)
+  tank.set_down(Stone { shape: :cave }, 10) catch _ { panic("there's room") }
+  give_cave(edit tank, :otto, tank.scape.rocks[0])
+  tank.now = 200
+  for edit one in tank.fish { one.spot = Spot { x: 79, y: 0 } }
+  put_fish(edit tank, :otto, Spot { x: 16, y: 15 })
+  put_fish(edit tank, visitor, spot)
+  tank
+}
+
+// Otto is outside his cave, and the visitor is in its hollow.
+pub fn otto_with_guest(visitor: Who) -> Tank {
+  var tank = otto_and(visitor, Spot { x: 13, y: 14 })
+  put_fish(edit tank, :otto, Spot { x: 30, y: 15 })
+  tank
+}
+
+// The fewest steps to the goal from each cell that has a way there, apart from the program's
+// search.
+fn steps_to(scape: Scape, goal: Spot) -> Map<Spot, Int> {
+  var steps = Map<Spot, Int>(), queue = Deque<(Spot, Int)>()
+  steps[goal] = 0
+  queue.push_back((goal, 0))
+  while queue.pop_front() is some((here, taken)) {
+    for x in here.x - 1..=here.x + 1 {
+      for y in here.y - 1..=here.y + 1 {
+        next = spot_at(x, y) else continue
+        passed = [next, Spot { x: here.x, y: next.y }, Spot { x: next.x, y: here.y }]
+        if steps.has(next) or passed.any(spot => scape.cell(spot) == :rock) { continue }
+
+        steps[next] = taken + 1
+        queue.push_back((next, taken + 1))
+      }
+    }
+  }
+
+  steps
+}
+
+// The tank with the rock at this column turned and set down at random, unless that's refused.
+fn Tank.with_rock_moved(self, from: Column, edit rng: random.Rng) -> Tank? {
+  var moved = copy self
+  var stone = moved.lift(from) catch _ { return none }
+  stone.is_turned = rng.below(2) == 0
+  moved.set_down(stone, rng.below(columns)) catch _ { return none }
+  moved
+}
+
+// The starting tank with its rocks piled up at random, and up to six plants.
+fn jumbled_tank(edit rng: random.Rng) -> Tank {
+  var tank = Tank.new(Scape.starting(), 1)
+  for _ in 0..40 {
+    tank = tank.with_rock_moved(rng.below(columns), edit rng) else continue
+  }
+
+  tank.plant_or_pull(53)
+  for _ in 0..rng.below(7) { tank.plant_or_pull(rng.below(columns)) }
+  tank
+}
+
+// ## Plants and rocks
 
 test "plants grow only while the lights are bright" {
   var tank = Tank.new(Scape.bare(), 1)
@@ -38,7 +125,7 @@ test "tetras that aren't chased gather into a school, which moves about" {
 
 test "a fish rises clear of a rock that's set down on it" {
   var tank = Tank.new(Scape.bare(), 1)
-  tank.fish[Int(Who.moss)].spot = Spot { x: 10, y: 15 }
+  put_fish(edit tank, :moss, Spot { x: 10, y: 15 })
   tank.set_down(Stone { shape: :pillar }, 10)
   expect tank.of(:moss).spot == Spot { x: 10, y: 9 }
 }
@@ -46,7 +133,7 @@ test "a fish rises clear of a rock that's set down on it" {
 test "a fish in a cave that's turned rises clear of the wall" {
   var tank = Tank.new(Scape.bare(), 1)
   tank.set_down(Stone { shape: :cave }, 14)
-  tank.fish[Int(Who.otto)].spot = Spot { x: 17, y: 14 }
+  put_fish(edit tank, :otto, Spot { x: 17, y: 14 })
   tank.turn(14)
   expect tank.of(:otto).spot == Spot { x: 17, y: 11 }
 }
@@ -109,10 +196,10 @@ test "loaches stay hidden while it's bright, even from food, and eat when it's d
 test "a loach that sees a cichlid goes back into hiding, or cowers if it has no cover" {
   var tank = Tank.new(Scape.bare(), 1)
   tank.now = bright_ticks
-  tank.fish[Int(Who.moss)].spot = Spot { x: 30, y: 15 }
+  put_fish(edit tank, :moss, Spot { x: 30, y: 15 })
   expect tank.plan(:moss).activity == :foraging
 
-  tank.fish[Int(Who.otto)].spot = Spot { x: 40, y: 15 }
+  put_fish(edit tank, :otto, Spot { x: 40, y: 15 })
   expect tank.plan(:moss).activity == :cowering
   tank.plant_or_pull(20)
   expect tank.plan(:moss) == Plan { activity: :hiding, goal: Spot { x: 20, y: 14 } }
@@ -121,21 +208,21 @@ test "a loach that sees a cichlid goes back into hiding, or cowers if it has no 
 test "a loach with no plant makes for the corner that's fewest steps away" {
   (x, corner) = each((39, 2), (40, 77))
   var tank = Tank.new(Scape.bare(), 1)
-  tank.fish[Int(Who.noodle)].spot = Spot { x, y: 15 }
+  put_fish(edit tank, :noodle, Spot { x, y: 15 })
   expect tank.plan(:noodle) == Plan { activity: :cowering, goal: Spot { x: corner, y: 15 } }
 }
 
 test "a loach passes over a nearer corner that's a longer swim" {
   var tank = Tank.new(Scape.bare(), 1)
   tank.set_down(Stone { shape: :cave }, 39)
-  tank.fish[Int(Who.noodle)].spot = Spot { x: 38, y: 14 }
+  put_fish(edit tank, :noodle, Spot { x: 38, y: 14 })
   expect tank.plan(:noodle).goal.x == 77
 }
 
 test "a loach that's walled in cowers where it is" {
   var tank = Tank.new(Scape.bare(), 1)
   tank.plant_or_pull(60)
-  tank.fish[Int(Who.moss)].spot = Spot { x: 77, y: 15 }
+  put_fish(edit tank, :moss, Spot { x: 77, y: 15 })
   tank.set_down(Stone { shape: :cave }, 79)
   expect tank.plan(:moss) == Plan { activity: :cowering, goal: Spot { x: 77, y: 14 } }
 }
@@ -144,12 +231,12 @@ test "a loach stays wary for 50 minutes after it sees a cichlid, or until a wors
   (frightened_for, wary_for) = each((0, 50), (90, 90))
   var tank = Tank.new(Scape.bare(), 1)
   tank.now = bright_ticks
-  tank.fish[Int(Who.moss)].spot = Spot { x: 30, y: 15 }
+  put_fish(edit tank, :moss, Spot { x: 30, y: 15 })
   tank.fish[Int(Who.moss)].frighten(tank.now + frightened_for)
-  tank.fish[Int(Who.otto)].spot = Spot { x: 40, y: 15 }
+  put_fish(edit tank, :otto, Spot { x: 40, y: 15 })
   _ = tank.plan(:moss)
 
-  tank.fish[Int(Who.otto)].spot = Spot { x: 79, y: 0 }
+  put_fish(edit tank, :otto, Spot { x: 79, y: 0 })
   tank.now += wary_for - 1
   expect tank.plan(:moss).activity == :cowering and not tank.has_appetite(:moss)
   tank.now += 1
@@ -162,22 +249,15 @@ test "a cichlid passes over a nearer cave that it can't get into" {
   expect tank.nearest_free_cave(:otto)?.left == 6
 }
 
-// A tank in which each cichlid has had time to move in.
-fn settled_tank(seed: u64) -> Tank {
-  var tank = Tank.new(Scape.starting(), seed)
-  run(edit tank, 200)
-  tank
-}
-
 test "each cichlid moves into a cave of its own" {
-  tank = settled_tank(each(1, 2, 3))
+  tank = tank_with_homes(each(1, 2, 3))
   expect tank.homes.map(home => home.owner).sorted_by(who => Int(who))
     == [Who.brutus, :queenie, :otto]
   expect Set.of(tank.homes.map(home => home.cave.left)).size == 3
 }
 
 test "a cichlid keeps a cave that's turned, and loses one that's lifted until it's put back" {
-  var tank = settled_tank(1)
+  var tank = tank_with_homes(1)
   tank.turn(14)
   expect tank.home_of(:brutus) is some(home) and home.cave.stone.is_turned
 
@@ -189,24 +269,11 @@ test "a cichlid keeps a cave that's turned, and loses one that's lifted until it
 }
 
 test "a plant across the mouth of a cave leaves its owner cramped" {
-  var tank = settled_tank(1)
+  var tank = tank_with_homes(1)
   expect not tank.is_restless(:brutus)
   tank.plant_or_pull(20)
   run(edit tank, 100)
   expect tank.is_restless(:brutus)
-}
-
-// Otto has a cave that opens to the right at column 14. The others are in the far corner.
-fn otto_and(visitor: Who, spot: Spot) -> Tank {
-  var tank = Tank.new(Scape.bare(), 1)
-  tank.set_down(Stone { shape: :cave }, 10) catch _ { panic("there's room") }
-  tank.homes.push(Home { owner: :otto, cave: tank.scape.rocks[0] })
-  survey(edit tank.homes, tank.scape, tank.pecking)
-  tank.now = 200
-  for edit one in tank.fish { one.spot = Spot { x: 79, y: 0 } }
-  tank.fish[Int(Who.otto)].spot = Spot { x: 16, y: 15 }
-  tank.fish[Int(visitor)].spot = spot
-  tank
 }
 
 test "a cichlid challenges a tetra in its own water, and another cichlid anywhere in sight" {
@@ -262,7 +329,7 @@ test "the loser flees and is off its food, and the chase ends when it's out of s
 test "of two intruders, the nearer is challenged" {
   (near, far) = each((Who.pip, Who.zip), (Who.zip, Who.pip))
   var tank = otto_and(near, Spot { x: 22, y: 15 })
-  tank.fish[Int(far)].spot = Spot { x: 28, y: 15 }
+  put_fish(edit tank, far, Spot { x: 28, y: 15 })
   expect tank.intruder_for(:otto) == near
 }
 
@@ -397,8 +464,7 @@ test "a cichlid eats away from home only if it's restless, or hungry in dim ligh
 test "both cichlids eat in water that they dispute" {
   var tank = otto_and(:pip, Spot { x: 79, y: 0 })
   tank.set_down(Stone { shape: :cave, is_turned: true }, 35)
-  tank.homes.push(Home { owner: :queenie, cave: tank.scape.rocks[1] })
-  survey(edit tank.homes, tank.scape, tank.pecking)
+  give_cave(edit tank, :queenie, tank.scape.rocks[1])
   disputed = Spot { x: 22, y: 12 }
   for who in [Who.otto, :queenie] {
     expect tank.holds(who, disputed) and not tank.is_restless(who)
@@ -411,10 +477,9 @@ fn quiet_evening() -> Tank {
   var tank = Tank.new(Scape.bare(), 1)
   for (owner, x) in [(Who.brutus, 4), (:queenie, 30), (:otto, 56)] {
     tank.set_down(Stone { shape: :cave }, x) catch _ { panic("there's room") }
-    tank.homes.push(Home { owner, cave: tank.scape.rocks[tank.homes.size] })
+    give_cave(edit tank, owner, tank.scape.rocks[tank.homes.size])
   }
 
-  survey(edit tank.homes, tank.scape, tank.pecking)
   tank.now = ticks_per_day - 1
   for edit one in tank.fish { one.truce_until = 10 * ticks_per_day }
   tank
@@ -490,52 +555,9 @@ test "a loach finds cover when the way to each plant leads nearer to the other" 
   var tank = Tank.new(Scape.starting(), 1)
   for (from, to) in [(43, 25), (78, 12)] { tank.set_down(tank.lift(from), to) }
   for x in [29, 8] { tank.plant_or_pull(x) }
-  tank.fish[Int(Who.moss)].spot = Spot { x: 14, y: 7 }
+  put_fish(edit tank, :moss, Spot { x: 14, y: 7 })
   run(edit tank, 110)
   expect tank.scape.cell(tank.of(:moss).spot) == :leaf
-}
-
-// The fewest steps to the goal from each cell that has a way there, apart from the program's
-// search.
-fn steps_to(scape: Scape, goal: Spot) -> Map<Spot, Int> {
-  var steps = Map<Spot, Int>(), queue = Deque<(Spot, Int)>()
-  steps[goal] = 0
-  queue.push_back((goal, 0))
-  while queue.pop_front() is some((here, taken)) {
-    for x in here.x - 1..=here.x + 1 {
-      for y in here.y - 1..=here.y + 1 {
-        next = spot_at(x, y) else continue
-        passed = [next, Spot { x: here.x, y: next.y }, Spot { x: next.x, y: here.y }]
-        if steps.has(next) or passed.any(spot => scape.cell(spot) == :rock) { continue }
-
-        steps[next] = taken + 1
-        queue.push_back((next, taken + 1))
-      }
-    }
-  }
-
-  steps
-}
-
-// The tank with the rock at this column turned and set down at random, unless that's refused.
-fn Tank.with_rock_moved(self, from: Column, edit rng: random.Rng) -> Tank? {
-  var moved = copy self
-  var stone = moved.lift(from) catch _ { return none }
-  stone.is_turned = rng.below(2) == 0
-  moved.set_down(stone, rng.below(columns)) catch _ { return none }
-  moved
-}
-
-// The starting tank with its rocks piled up at random, and up to six plants.
-fn jumbled_tank(edit rng: random.Rng) -> Tank {
-  var tank = Tank.new(Scape.starting(), 1)
-  for _ in 0..40 {
-    tank = tank.with_rock_moved(rng.below(columns), edit rng) else continue
-  }
-
-  tank.plant_or_pull(53)
-  for _ in 0..rng.below(7) { tank.plant_or_pull(rng.below(columns)) }
-  tank
 }
 
 test "there's a way between two cells just when a search finds one, and a fish then has a step" {
@@ -543,10 +565,10 @@ test "there's a way between two cells just when a search finds one, and a fish t
   var rng = random.new(1), walled_off = 0
   for _ in 0..40 {
     scape = jumbled_tank(edit rng).scape
-    var unvisited = grid.all_spots().filter(spot => scape.cell(spot) != :rock)
+    var unvisited = all_spots().filter(spot => scape.cell(spot) != :rock)
     while rng.choice(unvisited) is some(from) {
       steps = steps_to(scape, from)
-      expect grid.all_spots().all(to => scape.has_way(from, to) == steps.has(to))
+      expect all_spots().all(to => scape.has_way(from, to) == steps.has(to))
       for to in steps.keys()[1..].last_items(3) { expect next_step(scape, from, to) is not none }
       walled_off += Int(not steps.has(Spot { x: 0, y: 0 }))
       unvisited.retain(spot => not steps.has(spot))
@@ -580,13 +602,6 @@ test "wherever a fish seeks a cave or cover from, it has less far to go after a 
   }
 }
 
-// The left column and top row of each cichlid's cave, from the biggest fish to the smallest.
-fn Tank.addresses(self) -> List<(Int, Int)?> {
-  [Who.brutus, :queenie, :otto].map(
-    who => @home_of(who).map(home => (Int(home.cave.left), Int(home.cave.top)))
-  )
-}
-
 test "the outlook has the plants as they'll be when they've stopped growing" {
   var tank = Tank.new(Scape.starting(), 1)
   for x in [1, 21] { tank.plant_or_pull(x) }
@@ -598,25 +613,25 @@ test "the outlook has the plants as they'll be when they've stopped growing" {
 test "in the outlook the biggest cichlid takes the leftmost cave, or the upper of two" {
   var tank = Tank.new(Scape.bare(), 1)
   for x in [60, 30] { tank.set_down(Stone { shape: :cave }, x) }
-  expect tank.outlook().addresses() == [(26, 12), (56, 12), none]
+  expect addresses(tank.outlook()) == [(26, 12), (56, 12), none]
 
   tank.set_down(Stone { shape: :cave }, 30)
-  expect tank.outlook().addresses() == [(26, 8), (26, 12), (56, 12)]
+  expect addresses(tank.outlook()) == [(26, 8), (26, 12), (56, 12)]
 }
 
 test "in the outlook a cichlid keeps the cave that it has" {
-  var tank = settled_tank(1)
+  var tank = tank_with_homes(1)
   tank.set_down(tank.lift(14), 72)
-  expect tank.outlook().addresses() == [none, (39, 12), (58, 12)]
+  expect addresses(tank.outlook()) == [none, (39, 12), (58, 12)]
 
   // The pillar blocked that cave.
   tank.turn(72)
-  expect tank.outlook().addresses() == [(68, 9), (39, 12), (58, 12)]
+  expect addresses(tank.outlook()) == [(68, 9), (39, 12), (58, 12)]
 }
 
 test "each loach has a hideout of its own" {
   var tank = Tank.new(Scape.bare(), 1)
-  tank.fish[Int(Who.moss)].spot = Spot { x: 76, y: 15 }
+  put_fish(edit tank, :moss, Spot { x: 76, y: 15 })
   expect tank.hideouts() == [2, 77]
 
   tank.plant_or_pull(60)
@@ -627,55 +642,9 @@ test "each loach has a hideout of its own" {
   expect tank.hideouts() == [60, 76]
 }
 
-test "a lifted cave that's restored is at once its old owner's" {
-  var tank = settled_tank(1)
-  (earlier, addresses) = (tank.layout(), tank.addresses())
-  _ = tank.lift(each(14, 43, 62))
-  run(edit tank, each(0, 300))
-  tank.restore(earlier)
-  expect tank.addresses() == addresses
-}
-
-test "a restored cave is free if its old owner has taken another" {
-  var tank = Tank.new(Scape.bare(), 1)
-  for x in [10, 60] { tank.set_down(Stone { shape: :cave }, x) }
-  tank.homes.push(Home { owner: :otto, cave: tank.scape.rocks[0] })
-  survey(edit tank.homes, tank.scape, tank.pecking)
-  earlier = tank.layout()
-  _ = tank.lift(10)
-  tank.fish[Int(Who.otto)].spot = tank.scape.rocks[0].den()
-  tank.tick()
-  tank.restore(earlier)
-  expect tank.addresses() == [none, none, (56, 12)]
-}
-
-test "a fish that moved into a cave loses it if it wasn't there before, but not if it was turned" {
-  var tank = Tank.new(Scape.bare(), 1)
-  bare = tank.layout()
-  tank.set_down(Stone { shape: :cave }, 14)
-  unturned = tank.layout()
-  tank.turn(14)
-  while tank.homes.is_empty() { tank.tick() }
-  owner = tank.homes[0].owner
-
-  tank.restore(unturned)
-  expect tank.home_of(owner)?.cave == unturned.scape.rocks[0]
-  tank.restore(bare)
-  expect tank.homes.is_empty()
-}
-
-test "a fish rises clear of a rock that's restored on it" {
-  var tank = Tank.new(Scape.starting(), 1)
-  earlier = tank.layout()
-  _ = tank.lift(1)
-  tank.fish[Int(Who.moss)].spot = Spot { x: 1, y: 15 }
-  tank.restore(earlier)
-  expect tank.of(:moss).spot == Spot { x: 1, y: 9 }
-}
-
 fn has_walled_off_water(scape: Scape) -> Bool {
   open = steps_to(scape, Spot { x: 0, y: 0 })
-  grid.all_spots().any(spot => scape.cell(spot) != :rock and not open.has(spot))
+  all_spots().any(spot => scape.cell(spot) != :rock and not open.has(spot))
 }
 
 // Moves a rock at random, unless that would wall off water or bury a fish's waypoint.
@@ -711,41 +680,12 @@ test day_in_open_water {
   6 => (14, 34, 287939677)
 }
 
-// Otto is outside his cave, and the visitor is in its hollow.
-fn otto_with_guest(visitor: Who) -> Tank {
-  var tank = otto_and(visitor, Spot { x: 13, y: 14 })
-  tank.fish[Int(Who.otto)].spot = Spot { x: 30, y: 15 }
-  tank
-}
-
-test "a cichlid that was shut out gets its cave back, unless another has taken it" {
-  (visitor, owner) = each((Who.pip, Who.otto), (Who.queenie, Who.queenie))
-  var tank = otto_with_guest(visitor)
-  earlier = tank.layout()
-  tank.set_down(Stone { shape: :pillar }, 16)
-  run(edit tank, 20)
-  expect tank.home_of(:otto) is none
-
-  tank.restore(earlier)
-  expect tank.homes.map(home => home.owner) == [owner]
-}
-
-test "a cichlid that's shut out takes another cave, and keeps that when the way opens" {
-  var tank = otto_with_guest(:pip)
-  tank.set_down(Stone { shape: :cave, is_turned: true }, 36)
-  earlier = tank.layout()
-  tank.set_down(Stone { shape: :pillar }, 16)
-  run(edit tank, 40)
-  tank.restore(earlier)
-  expect tank.addresses() == [none, none, (32, 12)]
-}
-
 test "a cichlid loses a cave that's turned to face the glass, unless it's inside" {
   (x, homes) = each((20, 0), (4, 1))
   var tank = Tank.new(Scape.bare(), 1)
   tank.set_down(Stone { shape: :cave }, 4)
   while tank.homes.is_empty() { tank.tick() }
-  tank.fish[Int(tank.homes[0].owner)].spot = Spot { x, y: 14 }
+  put_fish(edit tank, tank.homes[0].owner, Spot { x, y: 14 })
   tank.turn(4)
   tank.tick()
   expect tank.homes.size == homes
@@ -755,13 +695,13 @@ test "in the outlook a cave goes to the biggest cichlid that can swim to it" {
   var tank = otto_with_guest(:queenie)
   tank.set_down(Stone { shape: :pillar }, 16)
   tank.set_down(Stone { shape: :cave }, 40)
-  expect tank.outlook().addresses() == [(36, 12), (6, 12), none]
+  expect addresses(tank.outlook()) == [(36, 12), (6, 12), none]
 }
 
 test "a loser that's walled in with the winner flees within the water that it has" {
   who = each(Who.pip, Who.zip, Who.queenie, Who.moss)
   var tank = otto_and(who, Spot { x: 13, y: 14 })
-  tank.fish[Int(Who.otto)].spot = Spot { x: 14, y: 14 }
+  put_fish(edit tank, :otto, Spot { x: 14, y: 14 })
   tank.set_down(Stone { shape: :pillar }, 16)
   tank.start_chase(Meeting { ..fight(:otto, who), was_fight: false })
   run(edit tank, 3)
@@ -844,7 +784,7 @@ test "a fish goes elsewhere at once if a rock is set down on its waypoint" {
   var tank = Tank.new(Scape.bare(), 1)
   tank.now = bright_ticks
   start = Spot { x: 10, y: 15 }
-  tank.fish[Int(who)].spot = start
+  put_fish(edit tank, who, start)
   tank.head_for(who, Spot { x: 70, y: 15 })
   tank.set_down(Stone { shape: :pillar }, 70)
   run(edit tank, 5)
@@ -854,7 +794,7 @@ test "a fish goes elsewhere at once if a rock is set down on its waypoint" {
 test "a walled-in loach forages in the water that it has" {
   var tank = Tank.new(Scape.bare(), 1), cells = Set<Spot>()
   tank.now = bright_ticks
-  tank.fish[Int(Who.moss)].spot = Spot { x: 77, y: 15 }
+  put_fish(edit tank, :moss, Spot { x: 77, y: 15 })
   tank.set_down(Stone { shape: :cave }, 79)
   for _ in 0..100 {
     tank.tick()
@@ -874,7 +814,7 @@ test "a fish that has only one cell stays in it" {
 
   gap = Spot { x: 11, y: 13 }
   expect steps_to(tank.scape, gap).size == 1 and tank.scape.cell(gap) == :water
-  tank.fish[Int(who)].spot = gap
+  put_fish(edit tank, who, gap)
   run(edit tank, ticks_per_day)
   expect tank.of(who).spot == gap
 }

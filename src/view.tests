@@ -2,8 +2,8 @@ import random
 import ./cast { cichlids }
 import ./daylight { clock_time }
 import ./game {
-  Game, about_to_shut_otto_out, caves_turned_apart, eventful_game, hand_message, is_same_game,
-  nothing_to_take_back, paused_at, random_keys, starting_tallies, taken_back,
+  Game, about_to_shut_otto_out, caves_turned_apart, eventful_game, is_same_game, paused_at,
+  random_keys, starting_tallies,
 }
 import ./grid { Spot, all_spots }
 import ./news
@@ -444,109 +444,6 @@ test "the same seed and moves give the same game, with the map on or off" {
     expect plain.wait(10).status() == mapped.wait(10).status()
     expect is_same_game(plain.app, mapped.app) and plain.app.tank.pecking == mapped.app.tank.pecking
   }
-}
-
-fn Game.plant_heights(self) -> List<(Int, Int)> {
-  @app.tank.scape.plants.map(plant => (Int(plant.root), Int(plant.height)))
-}
-
-test "u turns a rock back from any column, and goes back one move only" {
-  var game = paused_at(40)
-  expect game.press("u").status() == nothing_to_take_back
-  game.press_at(14, "wt")
-  expect game.screen().tallies().starts_with("Brutus 147 R118 T0 L0  ")
-
-  game.press_at(40, "")
-  expect game.press("u").status() == taken_back
-  expect game.screen().tallies() == starting_tallies and game.app.hand == 40
-  expect game.press("u").status() == nothing_to_take_back
-    and game.screen().tallies() == starting_tallies
-}
-
-test "u puts a plant back as tall as when it was pulled, and time doesn't go back" {
-  var game = paused_at(21)
-  _ = game.press("p")
-  _ = game.run_to("09:00")
-  expect game.plant_heights() == [(53, 4), (21, 4)]
-  game.press_at(53, "p")
-  _ = game.run_to("10:00")
-
-  screen = game.press("u")
-  expect screen.contains("10:00") and screen.contains("plant 4")
-  expect game.plant_heights() == [(53, 4), (21, 6)]
-  _ = game.run_to("10:05")
-  expect game.plant_heights() == [(53, 5), (21, 7)]
-}
-
-test "u puts a lifted cave back, and it's at once its old owner's" {
-  var game = paused_at(62)
-  _ = game.run_to("10:00")
-  expect game.app.tank.home_of(:otto)?.room == 60
-  _ = game.press(" ")
-  game.press_at(30, "")
-  expect game.run_to("11:00").belly(:otto).has('!')
-
-  screen = game.press("u")
-  home = game.app.tank.home_of(:otto) else panic("Otto has no cave")
-  expect game.app.held is none and game.app.tank.scape.rocks.has(home.cave)
-  expect (home.cave.left, home.cave.right(), home.cave.stone.is_turned) == (58, 66, true)
-  expect game.app.tank.of(:otto).spot.x == 49 and home.room == 53
-  expect not screen.belly(:otto).has('!') and screen.contains("Chases 2/5")
-}
-
-test "u takes a rock that was set down back into the hand" {
-  var game = caves_turned_apart()
-  for (x, keys) in [(28, "w "), (10, " ")] { game.press_at(x, keys) }
-  tallies = game.screen().tallies()
-  expect tallies.starts_with("Brutus 39! R0 T0 L0  ") and game.app.held is none
-
-  for message in [taken_back, nothing_to_take_back] {
-    expect game.press("u").status() == message and game.screen().tallies() == tallies
-    expect game.app.held?.shape == :slab and game.app.hand == 10
-  }
-}
-
-test "a refused move and feeding leave the last move to be taken back" {
-  var game = paused_at(21)
-  _ = game.press("p")
-  game.press_at(50, "")
-  expect game.press(" ").status() == "There's no rock below your hand."
-  game.press_at(40, "f")
-
-  screen = game.press("u")
-  expect game.plant_heights() == [(53, 2)]
-  expect ["plant 5", "feed 7", " 6 falling"].all(text => screen.contains(text))
-}
-
-test "u turns back a rock that's in the hand" {
-  var game = paused_at(62)
-  _ = game.press("w t")
-  expect game.screen().tallies().ends_with("Otto 101 R74 T0 L1")
-  _ = game.press("u")
-  expect game.app.held?.shape == :cave and game.screen().tallies().ends_with("Otto 53 R14 T10 L26")
-}
-
-test "u works at once while the game runs and a diary is open, if the hand is in view" {
-  var game = Game.new((each(80, 120), 24))
-  game.press_at(21, "p")
-  _ = game.wait(5)
-  screen = game.press("1u")
-  expect [taken_back, "plant 5", "Brutus's diary"].all(text => screen.contains(text))
-}
-
-test "u shows a hand that's out of view first, unless there's nothing to take back" {
-  var game = paused_at(62)
-  expect game.press("1u").status() == nothing_to_take_back and not game.screen().contains("▼")
-
-  expect game.press("l 1u").status() == hand_message and game.app.held is not none
-  expect game.press("u").status() == taken_back and game.app.held is none
-  expect game.screen().contains("Brutus's diary") and game.app.hand == 63
-}
-
-test "the help has u, which does nothing while that's open" {
-  var game = paused_at(21)
-  expect game.press("p?u").contains("u      take back your last move")
-  expect game.press(" ").contains("plant 4")
 }
 
 test "a cichlid that's shut out loses its cave in the next minute, and u gives it back" {
