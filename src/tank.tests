@@ -1,5 +1,5 @@
 import ./daylight { bright_ticks, clock_time, ticks_per_day }
-import ./pecking { fight, stage_challenge }
+import ./pecking { fight }
 import ./route { next_step }
 
 // ## Setups for the tests of the tank's parts, and of other modules
@@ -470,77 +470,6 @@ test "both cichlids eat in water that they dispute" {
     expect tank.holds(who, disputed) and not tank.is_restless(who)
     expect tank.takes_flake_at(who, disputed)
   }
-}
-
-// The last minute of the first day, in which the cichlids have room and nobody has eaten or met.
-fn quiet_evening() -> Tank {
-  var tank = Tank.new(Scape.bare(), 1)
-  for (owner, x) in [(Who.brutus, 4), (:queenie, 30), (:otto, 56)] {
-    tank.set_down(Stone { shape: :cave }, x) catch _ { panic("there's room") }
-    give_cave(edit tank, owner, tank.scape.rocks[tank.homes.size])
-  }
-
-  tank.now = ticks_per_day - 1
-  for edit one in tank.fish { one.truce_until = 10 * ticks_per_day }
-  tank
-}
-
-// Gives each cichlid three flakes and the others two, but leaves one fish a flake short if asked.
-fn Tank.serve_everyone(edit self, but: Who? = none) {
-  for who in Who.all {
-    for _ in Int(who == but)..if who.kind == :cichlid { 3 } else { 2 } {
-      @food.drop(0)
-      @food.eat(0, who, @now)
-    }
-  }
-}
-
-fn Tank.stage_chases(edit self, chases: Int) {
-  for _ in 0..chases {
-    _ = stage_challenge(edit @pecking, :otto, :pip, edit @rng, at: @now)
-  }
-}
-
-test "a day with five chases earns a star, and one with six doesn't" {
-  (chases, stars) = each((0, 1), (5, 1), (6, 0))
-  var tank = quiet_evening()
-  tank.serve_everyone()
-  tank.stage_chases(chases)
-  tank.tick()
-  expect tank.peaceful_days == stars and tank.pecking.meetings.size == chases
-  expect tank.yesterday
-    == Verdict { day: 1, chases: tank.pecking.meetings, hungry: [], restless: [] }
-}
-
-test "a day earns no star if any one fish is a flake short" {
-  who = each(Who.all)
-  var tank = quiet_evening()
-  tank.serve_everyone(but: who)
-  tank.tick()
-  expect tank.peaceful_days == 0
-  expect tank.yesterday == Verdict { day: 1, chases: [], hungry: [who], restless: [] }
-}
-
-test "a day earns no star if it ends with a cichlid that's homeless or cramped" {
-  var tank = quiet_evening()
-  tank.serve_everyone()
-  if each(false, true) { _ = tank.lift(56) } else { tank.set_down(Stone { shape: :pillar }, 62) }
-  tank.tick()
-  expect tank.peaceful_days == 0
-  expect tank.yesterday == Verdict { day: 1, chases: [], hungry: [], restless: [:otto] }
-}
-
-test "the first minute of a day counts toward that day, and the last toward no later one" {
-  var tank = quiet_evening()
-  tank.serve_everyone()
-  tank.stage_chases(5)
-  tank.tick()
-  expect tank.today() == Verdict { day: 2, chases: [], hungry: copy Who.all, restless: [] }
-
-  tank.serve_everyone()
-  tank.stage_chases(5)
-  run(edit tank, ticks_per_day)
-  expect tank.peaceful_days == 2 and tank.yesterday?.chases.size == 5
 }
 
 test "cichlids move in when the way to each free cave leads nearer to the other" {

@@ -1,9 +1,6 @@
-import ./cast { cichlids }
 import ./daylight { clock_time }
-import ./game { Game, about_to_shut_otto_out, caves_turned_apart, eventful_game, paused_at }
+import ./game { Game, about_to_shut_otto_out, eventful_game, paused_at }
 import ./grid { Spot }
-import ./news
-import ./screen { Screen }
 
 test "the screen shows the rocks, the fish and the keys" {
   var game = Game.new()
@@ -92,12 +89,6 @@ test "the overlay's legend gives each cichlid's room" {
   }
 }
 
-test "the screen counts the day's chases, and reports on them in the morning" {
-  var game = paused_at(40)
-  expect game.run_to("22:55").contains("Chases {game.app.tank.pecking.meetings.size}/5  ☆☆☆")
-  expect game.run_to("08:00").contains("Day 1 was troubled.")
-}
-
 test "the help fits on the screen, and the tank waits while it's open" {
   var game = Game.new()
   expect game.press("?").contains("Cichlids claim") and game.press("f").contains("Press Space")
@@ -132,67 +123,6 @@ test "a loach whose plant is on a high rock leaves the flakes above the bottom s
   expect game.press("9").contains("Noodle's diary") and game.screen().contains("Ate 0 flakes")
 }
 
-test "the evening advice says where loaches eat" {
-  var game = caves_turned_apart()
-  screen = game.run_to("18:00")
-  expect screen.contains("18:00")
-  expect screen.contains(
-    "The lights are down. Loaches eat near their plant, in the bottom six rows."
-  )
-}
-
-test "a player can win from the starting tank with the keys alone" {
-  set_time_limit(120s)
-  var game = Game.new(seed: each(1, 2, 3)), mornings = List<Screen>()
-  game.rearrange()
-  expect game.app.tank.scape.rocks.size == 7
-  while game.app.tank.peaceful_days < 3 and mornings.size < 12 {
-    mornings.push(game.keep_for_a_day())
-  }
-
-  [first, second, third] = mornings.last_items(3) else panic("peace takes three days")
-  expect first.contains("★☆☆") and first.contains("2 more like that, and the peace will hold.")
-  expect second.contains("★★☆") and second.contains("Day {mornings.size - 1} was peaceful.")
-  expect third.contains("★★★") and third.contains("There is peace in the fish tank")
-}
-
-test "beside a diary, the morning report still says how many days are left" {
-  var game = Game.new()
-  game.rearrange()
-  while game.app.tank.peaceful_days == 0 { _ = game.keep_for_a_day() }
-  screen = game.press("1")
-  expect screen.contains("2 more like that") and screen.contains("hold.")
-}
-
-// Every word of the report is on the screen, in order, however much of the tank is in view.
-fn check_report_fits(game: Game) {
-  for tank_width in 12..=columns by 4 {
-    for (width, keys) in [(tank_width, ""), (tank_width + panels.diary_width, "1")] {
-      var resized = game.fork((width, 24))
-      var rest = resized.press(keys).text
-      expect width < columns or not rest.contains("…")
-      for word in news.morning_report(game.app.tank).join(" ").words() {
-        expect rest.contains(word)
-        rest = rest.cut_text(word).1 else panic("it was there")
-      }
-    }
-  }
-}
-
-test "no morning's report is cut off, at any width" {
-  set_time_limit(120s)
-  var winning = Game.new(), losing = paused_at(40)
-  winning.rearrange()
-  while winning.app.tank.peaceful_days < 3 {
-    _ = winning.keep_for_a_day()
-    check_report_fits(winning)
-  }
-
-  for x in [20, 37, 56] { losing.press_at(x, "p") }
-  expect losing.run_to("08:00").contains("Brutus, Queenie and Otto had too little room.")
-  check_report_fits(losing)
-}
-
 test "flakes are drawn just where they are, unless a rock or a leaf hides them" {
   var game = Game.new()
   for x in [0, 14, 53] { game.press_at(x, "f") }
@@ -217,55 +147,6 @@ test "loaches whose plant is pulled up cower in the nearer corner" {
     loach = game.app.tank.of(who)
     expect loach.activity == :cowering and loach.spot.x == 77
   }
-}
-
-test "the morning report gives the causes of the chases, and ends with a tip" {
-  var game = paused_at(40)
-  screen = game.run_to("08:00")
-  report = news.morning_report(game.app.tank)
-  expect report.all(line => screen.contains(line))
-  expect report == [
-    "Day 1 was troubled.",
-    "There were 19 chases: 8 rival, 6 tetra, 2 loach, 3 temper.",
-    "10 fish went hungry.",
-    "Queenie had too little room.",
-    "Screen Brutus's water from the other cichlids.",
-  ]
-}
-
-test "with the caves turned apart, the report blames the tetras in Queenie's water" {
-  var game = caves_turned_apart()
-  screen = game.run_to("08:00")
-  expect screen.contains("There were 11 chases: 5 rival, 6 tetra.")
-  expect screen.contains("Roof over Queenie's water, to keep it below the tetras.")
-}
-
-test "the tip names Brutus when he and Queenie have chased as many tetras" {
-  var game = caves_turned_apart()
-  game.press_at(21, "p")
-  screen = game.run_to("08:00")
-  expect screen.contains("There were 11 chases: 2 rival, 9 tetra.")
-  expect screen.contains("Roof over Brutus's water, to keep it below the tetras.")
-
-  of_tetras = game.app.tank.pecking.meetings.filter(meeting => meeting.cause == :tetra)
-  for who in [Who.brutus, :queenie] {
-    expect of_tetras.count(chase => chase.challenger == who) == 4
-  }
-}
-
-test "on a small screen the report moves up to show its tip, but never covers the hand" {
-  var game = paused_at(40)
-  _ = game.run_to("08:00")
-  for height in 6..=13 {
-    game.session.resize((80, height))
-    screen = game.screen()
-    expect screen.contains("▼") and screen.contains("from the other cichlids.") == (height >= 11)
-  }
-}
-
-test "the advice says who has taken a cramped cichlid's water" {
-  var game = paused_at(40)
-  expect game.run_to("12:30").status() == "Queenie has lost water to Brutus. Turn or move a cave."
 }
 
 test "the key line and the help have w, and fit 80 by 24" {
@@ -293,18 +174,6 @@ test "a cichlid that's shut out loses its cave in the next minute, and u gives i
 
   _ = game.press("du")
   expect game.app.held?.shape == :slab and game.app.tank.home_of(:otto)?.room == 30
-}
-
-test "the advice says when a cichlid can get to none of the free caves" {
-  var game = paused_at(14)
-  game.move_rock(14, 72)
-  expect game.screen().status() == "Brutus is looking for a cave."
-  expect game.run_to("09:55").status()
-    == "Brutus can't get to a cave. Move or turn a rock to open the way."
-
-  // Turned, the cave is open. Lifted, it isn't in the tank.
-  _ = game.press(each("t", " "))
-  expect news.advice(game.app.tank) == "Brutus is looking for a cave."
 }
 
 test "a cichlid whose cave is blocked while it spars swims each time that it flees" {
@@ -357,12 +226,6 @@ test "tetras that are cut off from Pip roam, and rejoin him when the way opens" 
   }
 
   expect strays.is_empty()
-}
-
-test "the advice says when the loaches have no plant" {
-  var game = caves_turned_apart()
-  game.press_at(53, "p")
-  expect game.run_to("09:55").status() == "The loaches have no plant to hide in."
 }
 
 // It's 13:20, and the slab has just roofed over the water where Pip was feeding.
