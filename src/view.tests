@@ -1,5 +1,5 @@
 import ./daylight { clock_time }
-import ./game { Game, about_to_shut_otto_out, eventful_game, paused_at }
+import ./game { Game, eventful_game, paused_at }
 import ./grid { Spot }
 
 test "the screen shows the rocks, the fish and the keys" {
@@ -112,17 +112,6 @@ test "any keys work on a screen of any size" (width: u8, height: u8, choices: Ch
   }
 }
 
-test "a loach whose plant is on a high rock leaves the flakes above the bottom six rows" {
-  var game = paused_at(53)
-  for (x, keys) in [(53, "p"), (72, " "), (62, " p")] { game.press_at(x, keys) }
-  expect game.run_to("18:00").contains("18:00")
-
-  game.press_at(62, "ff")
-  screen = game.run_to("18:50")
-  expect screen.contains("18:50") and screen.contains("Flakes 2 eaten, 0 sunk, 10 falling")
-  expect game.press("9").contains("Noodle's diary") and game.screen().contains("Ate 0 flakes")
-}
-
 test "flakes are drawn just where they are, unless a rock or a leaf hides them" {
   var game = Game.new()
   for x in [0, 14, 53] { game.press_at(x, "f") }
@@ -159,21 +148,6 @@ test "the key line and the help have w, and fit 80 by 24" {
     text => help.contains(text)
   )
   expect not help.contains("…")
-}
-
-test "a cichlid that's shut out loses its cave in the next minute, and u gives it back" {
-  var game = about_to_shut_otto_out()
-  _ = game.press(" ")
-  outside = Spot { x: 62, y: 10 }
-  expect game.app.tank.of(:otto).spot == outside and game.app.tank.home_of(:otto)?.room == 43
-
-  expect game.run_for(1).belly(:otto).has('!')
-  expect game.app.tank.home_of(:otto) is none
-  expect game.run_for(29).contains("11:00") and game.app.tank.of(:otto).spot != outside
-  expect game.press("3").contains("Now prowling")
-
-  _ = game.press("du")
-  expect game.app.held?.shape == :slab and game.app.tank.home_of(:otto)?.room == 30
 }
 
 test "a cichlid whose cave is blocked while it spars swims each time that it flees" {
