@@ -121,6 +121,18 @@ pub fn about_to_shut_otto_out() -> Game {
   game
 }
 
+// It's 13:20, and the slab has just roofed over the water where Pip was feeding.
+pub fn pip_walled_in() -> Game {
+  var game = paused_at(62)
+  game.move_rock(62, 60)
+  game.press_at(28, " ")
+  _ = game.run_to("12:00")
+  game.press_at(56, "f")
+  _ = game.run_to("13:20")
+  game.press_at(51, " ")
+  game
+}
+
 // Faces the caves away from each other, piles rocks on them and screens them with plants.
 pub fn Game.rearrange(edit self) {
   _ = @press("z")

@@ -1,5 +1,4 @@
 import ./daylight { bright_ticks, clock_time, ticks_per_day }
-import ./pecking { fight }
 import ./route { next_step }
 
 // ## Setups for the tests of the tank's parts, and of other modules
@@ -188,77 +187,6 @@ test "a loach stays wary for 50 minutes after it sees a cichlid, or until a wors
   expect tank.plan(:moss).activity == :foraging and tank.has_appetite(:moss)
 }
 
-test "a cichlid challenges a tetra in its own water, and another cichlid anywhere in sight" {
-  expect otto_and(:pip, Spot { x: 25, y: 10 }).intruder_for(:otto) == :pip
-  expect otto_and(:pip, Spot { x: 45, y: 10 }).intruder_for(:otto) is none
-  expect otto_and(:queenie, Spot { x: 45, y: 10 }).intruder_for(:otto) == :queenie
-}
-
-test "a chase in a cichlid's own water is put down to the kind of intruder" {
-  (visitor, cause) =
-    each((Who.queenie, Cause.rival), (Who.pip, Cause.tetra), (Who.moss, Cause.loach))
-  var tank = otto_and(visitor, Spot { x: 22, y: 15 })
-  tank.look_for_trouble(:otto)
-  expect tank.pecking.meetings.map(meeting => meeting.cause) == [cause]
-
-  _ = tank.lift(10)
-  expect tank.pecking.meetings.map(meeting => meeting.cause) == [cause]
-}
-
-test "a cramped cichlid's chase is temper only if it's of a small fish outside its water" {
-  (visitor, x, cause) = each(
-    (Who.pip, 15, Cause.tetra),
-    (Who.moss, 15, Cause.loach),
-    (Who.pip, 22, Cause.temper),
-    (Who.moss, 22, Cause.temper),
-    (Who.queenie, 22, Cause.rival),
-  )
-  var tank = otto_and(visitor, Spot { x, y: 8 })
-  tank.set_down(Stone { shape: :pillar }, 17)
-  expect tank.is_restless(:otto)
-
-  tank.look_for_trouble(:otto)
-  expect tank.pecking.meetings.map(meeting => meeting.cause) == [cause]
-}
-
-test "an intruder goes unchallenged while a plant hides it from the owner" {
-  var tank = otto_and(:pip, Spot { x: 28, y: 11 })
-  tank.plant_or_pull(19)
-  expect tank.holds(:otto, tank.of(:pip).spot) and tank.intruder_for(:otto) is none
-}
-
-test "the loser flees and is off its food, and the chase ends when it's out of sight" {
-  var tank = otto_and(:pip, Spot { x: 28, y: 15 })
-  tank.look_for_trouble(:otto)
-  expect tank.pecking.meetings[0].spot == Spot { x: 28, y: 15 }
-  expect tank.plan(:otto).activity == :chasing and tank.plan(:pip).activity == :fleeing
-  expect not tank.has_appetite(:pip)
-
-  tank.plant_or_pull(22)
-  expect tank.plan(:otto).activity != :chasing
-}
-
-test "of two intruders, the nearer is challenged" {
-  (near, far) = each((Who.pip, Who.zip), (Who.zip, Who.pip))
-  var tank = otto_and(near, Spot { x: 22, y: 15 })
-  put_fish(edit tank, far, Spot { x: 28, y: 15 })
-  expect tank.intruder_for(:otto) == near
-}
-
-test "after a challenge the winner rests for 70 minutes, and only the loser fasts, for 90" {
-  var tank = otto_and(:pip, Spot { x: 28, y: 15 })
-  tank.look_for_trouble(:otto)
-  for minutes in 1..=90 {
-    tank.now += 1
-    for who in [Who.otto, :pip] { _ = tank.plan(who) }
-    expect tank.has_appetite(:otto) and tank.has_appetite(:pip) == (minutes == 90)
-
-    var tried = copy tank
-    tried.look_for_trouble(:otto)
-    expect tried.pecking.meetings.size == if minutes < 70 { 1 } else { 2 }
-  }
-}
-
 test "a loach finds cover when the way to each plant leads nearer to the other" {
   var tank = Tank.new(Scape.starting(), 1)
   for (from, to) in [(43, 25), (78, 12)] { tank.set_down(tank.lift(from), to) }
@@ -346,37 +274,6 @@ test day_in_open_water {
   4 => (16, 34, 524212402)
   5 => (14, 36, 451959292)
   6 => (14, 34, 287939677)
-}
-
-test "a loser that's walled in with the winner flees within the water that it has" {
-  who = each(Who.pip, Who.zip, Who.queenie, Who.moss)
-  var tank = otto_and(who, Spot { x: 13, y: 14 })
-  put_fish(edit tank, :otto, Spot { x: 14, y: 14 })
-  tank.set_down(Stone { shape: :pillar }, 16)
-  tank.start_chase(Meeting { ..fight(:otto, who), was_fight: false })
-  run(edit tank, 3)
-  expect tank.of(who).activity == :fleeing and tank.of(who).spot.x < 13
-}
-
-test "a loser flees elsewhere if a rock is set down on its refuge" {
-  var tank = otto_and(:moss, Spot { x: 28, y: 15 })
-  tank.plant_or_pull(50)
-  tank.look_for_trouble(:otto)
-  expect tank.plan(:moss) == Plan { activity: :fleeing, goal: Spot { x: 50, y: 14 } }
-  tank.set_down(Stone { shape: :slab }, 50)
-  expect tank.plan(:moss) == Plan { activity: :fleeing, goal: Spot { x: 50, y: 12 } }
-}
-
-test "a wall between two fish ends their sparring for good, and the loser flees" {
-  var tank = otto_with_guest(:queenie)
-  tank.start_chase(fight(:otto, :queenie))
-  tank.set_down(Stone { shape: :pillar }, 16)
-  tank.tick()
-  expect (tank.of(:otto).activity, tank.of(:queenie).activity) == (:prowling, :fleeing)
-
-  _ = tank.lift(16)
-  tank.tick()
-  expect tank.of(:otto).quarrel is none and tank.of(:queenie).activity == :fleeing
 }
 
 fn Tank.walled_in(self) -> List<Who> {

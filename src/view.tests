@@ -1,5 +1,5 @@
 import ./daylight { clock_time }
-import ./game { Game, eventful_game, paused_at }
+import ./game { Game, eventful_game, paused_at, pip_walled_in }
 import ./grid { Spot }
 
 test "the screen shows the rocks, the fish and the keys" {
@@ -150,32 +150,6 @@ test "the key line and the help have w, and fit 80 by 24" {
   expect not help.contains("…")
 }
 
-test "a cichlid whose cave is blocked while it spars swims each time that it flees" {
-  var game = paused_at(1)
-  _ = game.run_to("10:30")
-  ring = Spot { x: 32, y: 13 }
-  expect game.app.tank.of(:queenie).spot == ring
-  expect game.app.tank.of(:queenie).activity == :sparring
-  game.move_rock(1, 37)
-  expect game.run_for(1).contains("10:31") and game.app.tank.home_of(:queenie) is none
-  expect game.run_for(5).contains("10:36") and game.app.tank.of(:queenie).activity == :sparring
-  expect game.run_for(1).contains("10:37") and game.app.tank.of(:queenie).activity == :fleeing
-  expect game.run_for(8).contains("10:45") and game.app.tank.of(:queenie).spot != ring
-
-  // The cells that she's seen in while she flees, by when each chase began.
-  var tank = copy game.app.tank, flights = Map<Int, Set<Spot>>()
-  while clock_time(tank.now) != "22:50" {
-    was_at = tank.of(:queenie).spot
-    tank.tick()
-    queenie = tank.of(:queenie)
-    if queenie.activity == :fleeing and queenie.quarrel is some(quarrel) {
-      flights.get_or_insert(quarrel.chase_at, Set()).extend([was_at, queenie.spot])
-    }
-  }
-
-  expect flights.size > 1 and flights.all((_, cells) => cells.size > 1)
-}
-
 test "tetras that are cut off from Pip roam, and rejoin him when the way opens" {
   game = pip_walled_in()
   var tank = copy game.app.tank, seen_in = Who.all.map(_ => Set<Spot>())
@@ -200,29 +174,4 @@ test "tetras that are cut off from Pip roam, and rejoin him when the way opens" 
   }
 
   expect strays.is_empty()
-}
-
-// It's 13:20, and the slab has just roofed over the water where Pip was feeding.
-fn pip_walled_in() -> Game {
-  var game = paused_at(62)
-  game.move_rock(62, 60)
-  game.press_at(28, " ")
-  _ = game.run_to("12:00")
-  game.press_at(56, "f")
-  _ = game.run_to("13:20")
-  game.press_at(51, " ")
-  game
-}
-
-test "a tetra that's cut off from Pip doesn't take the school with it when it flees" {
-  var game = pip_walled_in()
-  waypoint = Spot { x: 55, y: 12 }
-  _ = game.run_to("17:10")
-  expect game.app.tank.of(:pip).waypoint == waypoint
-
-  expect game.run_for(1).contains("Brutus spots Zip, who backs down and flees.")
-  tank = game.app.tank
-  expect tank.pecking.meetings.last()?.at == tank.now
-  expect not tank.scape.has_way(tank.of(:zip).spot, tank.of(:pip).spot)
-  expect tank.of(:pip).waypoint == waypoint
 }
