@@ -86,6 +86,8 @@ pub fn random_keys(edit rng: random.Rng) -> List<Text> {
   List.filled_by(8, _ => "{keys[rng.below(keys.size)]}")
 }
 
+// ## Games to start from
+
 // A game that's paused at 08:00, with the hand at this column.
 pub fn paused_at(x: Int, size: (Int, Int) = (80, 24)) -> Game {
   var game = Game.new(size)
@@ -133,6 +135,8 @@ pub fn pip_walled_in() -> Game {
   game
 }
 
+// ## Playing to win
+
 // Faces the caves away from each other, piles rocks on them and screens them with plants.
 pub fn Game.rearrange(edit self) {
   _ = @press("z")
@@ -174,6 +178,8 @@ pub fn Game.keep_for_a_day(edit self) -> Screen {
 
   @wait(36)
 }
+
+// ## Lines that several tests look for
 
 pub const hand_message = "Here's your hand. Press the key again."
 pub const taken_back = "Taken back."

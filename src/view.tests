@@ -1,44 +1,13 @@
-import ./daylight { clock_time }
-import ./game { Game, eventful_game, paused_at, pip_walled_in }
-import ./grid { Spot }
+// The screen as a whole. The tests of any one rule, on the screen too, are in that rule's file.
+import ./game { Game, eventful_game, paused_at }
+
+// ## What's drawn
 
 test "the screen shows the rocks, the fish and the keys" {
   var game = Game.new()
   screen = game.screen()
   expect screen.contains("▄██████▄▄") and screen.contains("▄▄██████▄") and screen.contains("quit")
   expect screen.contains("><(((°>")
-}
-
-test "s speeds the clock up, and z stops it" {
-  var game = Game.new()
-  expect game.wait(3).contains("Day 1 08:03")
-  _ = game.press("s")
-  expect game.wait(2).contains("08:13")
-  _ = game.press("z")
-  expect game.wait(2).contains("08:13")
-  _ = game.press("z")
-  expect game.wait(2).contains("08:15")
-}
-
-test "o marks each cell that's claimed, and no other" {
-  var game = paused_at(40)
-  before = game.run_to(each("09:50", "11:20")).cells()
-  after = game.press("o").cells()
-  tank = game.app.tank
-  var marks = Set<Char>()
-  for spot, mark in after {
-    // A fish or a rock covers the mark.
-    if before[spot] != ' ' { continue }
-
-    _ = marks.add(mark)
-    match tank.homes.filter(home => tank.holds(home.owner, spot)) {
-      [] => expect mark == ' '
-      [home] => expect mark == '·' or mark == Char(home.owner.name[0])
-      else => expect mark == '×'
-    }
-  }
-
-  expect marks.has('b') and marks.has('q')
 }
 
 test "rocks and plants are drawn in just the cells that block sight" {
@@ -53,6 +22,19 @@ test "rocks and plants are drawn in just the cells that block sight" {
     // Cichlids are drawn with parentheses too.
     is_by_fish = tank.fish.any(one => one.spot.y == spot.y and one.spot.is_within(3, spot))
     expect (glyph is '(' | ')') == (cell == :leaf) or (is_by_fish and cell == :water)
+  }
+}
+
+test "flakes are drawn just where they are, unless a rock or a leaf hides them" {
+  var game = Game.new()
+  for x in [0, 14, 53] { game.press_at(x, "f") }
+  for _ in 0..16 {
+    cells = game.wait(10).cells()
+    tank = game.app.tank
+    for spot, glyph in cells {
+      has_flake = tank.food.sinking.any(flake => flake.spot() == spot)
+      expect (glyph == '*') == (has_flake and tank.scape.cell(spot) == :water)
+    }
   }
 }
 
@@ -78,6 +60,27 @@ test "the roster shows who has eaten and who is restless" {
   }
 }
 
+test "o marks each cell that's claimed, and no other" {
+  var game = paused_at(40)
+  before = game.run_to(each("09:50", "11:20")).cells()
+  after = game.press("o").cells()
+  tank = game.app.tank
+  var marks = Set<Char>()
+  for spot, mark in after {
+    // A fish or a rock covers the mark.
+    if before[spot] != ' ' { continue }
+
+    _ = marks.add(mark)
+    match tank.homes.filter(home => tank.holds(home.owner, spot)) {
+      [] => expect mark == ' '
+      [home] => expect mark == '·' or mark == Char(home.owner.name[0])
+      else => expect mark == '×'
+    }
+  }
+
+  expect marks.has('b') and marks.has('q')
+}
+
 test "the overlay's legend gives each cichlid's room" {
   var game = paused_at(40)
   _ = game.press("o")
@@ -89,11 +92,36 @@ test "the overlay's legend gives each cichlid's room" {
   }
 }
 
+// ## The pace, the help and the keys
+
+test "s speeds the clock up, and z stops it" {
+  var game = Game.new()
+  expect game.wait(3).contains("Day 1 08:03")
+  _ = game.press("s")
+  expect game.wait(2).contains("08:13")
+  _ = game.press("z")
+  expect game.wait(2).contains("08:13")
+  _ = game.press("z")
+  expect game.wait(2).contains("08:15")
+}
+
 test "the help fits on the screen, and the tank waits while it's open" {
   var game = Game.new()
   expect game.press("?").contains("Cichlids claim") and game.press("f").contains("Press Space")
   expect game.wait(5).contains("08:00") and game.app.tank.food.dropped == 0
   expect not game.press(" ").contains("Cichlids claim") and game.app.held is none
+}
+
+test "the key line and the help have w, and fit 80 by 24" {
+  var game = Game.new()
+  expect game.screen().key_line()
+    == "Space rock  t turn  p plant 5  f feed 8  o claims  w map  d diary  ? help q quit"
+
+  help = game.press("?")
+  expect ["Peace in the Fish Tank", "w  show the trouble map", "q  quit", "Press Space"].all(
+    text => help.contains(text)
+  )
+  expect not help.contains("…")
 }
 
 type Choices = List<u8> where it.size <= 60
@@ -110,68 +138,4 @@ test "any keys work on a screen of any size" (width: u8, height: u8, choices: Ch
     _ = game.wait(1)
     expect game.app.tank.scape.rocks.size + Int(game.app.held is not none) == 7
   }
-}
-
-test "flakes are drawn just where they are, unless a rock or a leaf hides them" {
-  var game = Game.new()
-  for x in [0, 14, 53] { game.press_at(x, "f") }
-  for _ in 0..16 {
-    cells = game.wait(10).cells()
-    tank = game.app.tank
-    for spot, glyph in cells {
-      has_flake = tank.food.sinking.any(flake => flake.spot() == spot)
-      expect (glyph == '*') == (has_flake and tank.scape.cell(spot) == :water)
-    }
-  }
-}
-
-test "loaches whose plant is pulled up cower in the nearer corner" {
-  var game = paused_at(53)
-  loaches = [Who.noodle, :moss]
-  expect game.run_for(120).contains("10:00")
-  expect loaches.all(who => game.app.tank.of(who).spot.x == 53)
-
-  expect game.press("p").contains("plant 6") and game.run_for(120).contains("12:00")
-  for who in loaches {
-    loach = game.app.tank.of(who)
-    expect loach.activity == :cowering and loach.spot.x == 77
-  }
-}
-
-test "the key line and the help have w, and fit 80 by 24" {
-  var game = Game.new()
-  expect game.screen().key_line()
-    == "Space rock  t turn  p plant 5  f feed 8  o claims  w map  d diary  ? help q quit"
-
-  help = game.press("?")
-  expect ["Peace in the Fish Tank", "w  show the trouble map", "q  quit", "Press Space"].all(
-    text => help.contains(text)
-  )
-  expect not help.contains("…")
-}
-
-test "tetras that are cut off from Pip roam, and rejoin him when the way opens" {
-  game = pip_walled_in()
-  var tank = copy game.app.tank, seen_in = Who.all.map(_ => Set<Spot>())
-  expect Who.all.filter(who => tank.scape.has_way(tank.of(who).spot, tank.of(:pip).spot))
-    == [Who.otto, :pip, :fizz, :noodle, :moss]
-  while clock_time(tank.now) != "22:00" {
-    tank.tick()
-    expect tank.home_of(:otto)?.room == 43
-    if clock_time(tank.now) < "15:00" { continue }
-
-    for at, one in tank.fish { _ = seen_in[at].add(one.spot) }
-  }
-
-  for who in [Who.dot, :zip, :blip] { expect seen_in[Int(who)].size >= 10 }
-  expect seen_in[Int(Who.pip)].size > 1
-
-  _ = tank.lift(51)
-  var strays: List<Who> = [:dot, :zip, :blip]
-  for _ in 0..200 {
-    tank.tick()
-    strays.retain(who => not tank.of(who).spot.is_within(6, tank.of(:pip).spot))
-  }
-
-  expect strays.is_empty()
 }
