@@ -57,8 +57,7 @@ fn entry_list(entries: [Entry]) {
     ui.styled_text([time, describe(entry)], wraps: false)
   })
 
-  if ui.is_pressed(:up) or ui.is_pressed(:char('k')) { ui.scroll_by("entries", -1) }
-  if ui.is_pressed(:down) or ui.is_pressed(:char('j')) { ui.scroll_by("entries", 1) }
+  keys.on_scroll(rows => ui.scroll_by("entries", rows))
 }
 
 fn describe(entry: Entry) -> Run {

@@ -8,6 +8,7 @@ import ./app { App }
 import ./cast { Who, cichlids }
 import ./daylight { clock_time, day_of }
 import ./diary { Entry }
+import ./keys
 import ./news
 import ./pecking { Cause }
 import ./picture { Tint, rgb, tint_of, tint_of_mark }
@@ -119,7 +120,7 @@ pub fn morning_report(edit frame: Frame, tank: Tank) {
 }
 
 pub fn key_line(tank: Tank) {
-  keys: List<(Str, Text)> = [
+  hints: List<(Str, Text)> = [
     ("Space", "rock"),
     ("t", "turn"),
     ("p", "plant {scape.max_plants - tank.scape.plants.size}"),
@@ -132,7 +133,7 @@ pub fn key_line(tank: Tank) {
   ]
 
   // It fits 80 columns only if the last gap is narrower.
-  runs = keys.flat_map(((key, does)) => {
+  runs = hints.flat_map(((key, does)) => {
     gap = match key {
       "q" => ""
       "?" => " "

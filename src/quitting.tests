@@ -40,6 +40,12 @@ test "any other of the game's keys drops the question, and does its usual job" {
   }
 }
 
+test "a key that scrolls a diary drops the question, even with none open" {
+  key = each("j", "k", "\x1b[A", "\x1b[B", "\x1b[5~", "\x1b[6~")
+  var game = paused_at(40)
+  expect game.press("q").status() == quit_message and not game.press(key).contains(quit_message)
+}
+
 test "a key that the game doesn't use leaves the question standing" {
   var game = paused_at(40)
   expect game.press("qx").status() == quit_message

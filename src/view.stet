@@ -1,9 +1,10 @@
-// What the screen shows, and what each key does.
+// What the screen shows, and what each key's command does.
 import extra/term_ui as ui
-import extra/tui { Event, Frame, Key }
+import extra/tui { Frame, Key }
 import ./app { App }
 import ./cast { Who }
 import ./grid { columns }
+import ./keys { Command }
 import ./panels
 import ./picture { Picture }
 
@@ -12,9 +13,6 @@ const full_height = picture.height + 5
 
 const beat = 100ms
 const notice_time = 4s
-
-// How many columns the hand moves with Shift.
-const stride = 8
 
 // This runs again after every key or timer, so the state changes only inside a handler.
 pub fn show(edit app: App) {
@@ -53,13 +51,23 @@ pub fn show(edit app: App) {
   }
 
   quit_keys(edit app)
-  hand_keys(edit app, view_width)
-  diary_keys(edit app)
-  if ui.is_pressed(:char('o')) { app.toggle_claims() }
-  if ui.is_pressed(:char('w')) { app.toggle_map() }
-  if ui.is_pressed(:char('z')) { app.toggle_pace(:paused) }
-  if ui.is_pressed(:char('s')) { app.toggle_pace(:fast) }
-  if ui.is_pressed(:char('?')) { app.toggle_help() }
+  keys.on_command(command => obey(edit app, command, view_width))
+}
+
+fn obey(edit app: App, command: Command, view_width: Size) {
+  match command {
+    :move_hand(step) => app.move_hand(step)
+    :use_hand(move) => app.use_hand(move, view_width)
+    :take_back => app.take_back(view_width)
+    :toggle_claims => app.toggle_claims()
+    :toggle_map => app.toggle_map()
+    :toggle_pace(pace) => app.toggle_pace(pace)
+    :toggle_help => app.toggle_help()
+    :toggle_diary => app.toggle_diary()
+    :next_diary => app.next_diary()
+    :open_diary(who) => app.open_diary(who)
+    :close_diary => app.close_diary()
+  }
 }
 
 // q asks first. Any other of the game's keys drops the question, and goes on to do its usual job.
@@ -69,19 +77,9 @@ fn quit_keys(edit app: App) {
   }
 
   ui.intercept_keys(event => {
-    if app.is_asking_to_quit() and is_playing_key(event) { app.clear_notice() }
+    if app.is_asking_to_quit() and keys.is_playing_key(event) { app.clear_notice() }
     false
   })
-}
-
-// Every key but q that the game uses, including those that scroll a diary.
-fn is_playing_key(event: Event) -> Bool {
-  match event {
-    :key(:char(letter), :plain) => "hlHL tpfuowzs?d1234567890jk".char_list().has(letter)
-    :key(:left | :right, :plain | :shift) => true
-    :key(:enter | :tab | :escape | :up | :down | :page_up | :page_down, :plain) => true
-    else => false
-  }
 }
 
 fn help_dialog(edit app: App) {
@@ -93,30 +91,6 @@ fn help_dialog(edit app: App) {
 
     if ui.is_pressed(:char('q')) { ui.quit() }
   })
-}
-
-fn hand_keys(edit app: App, view_width: Size) {
-  if ui.is_pressed(:left) or ui.is_pressed(:char('h')) { app.move_hand(-1) }
-  if ui.is_pressed(:right) or ui.is_pressed(:char('l')) { app.move_hand(1) }
-  if ui.is_pressed(:left, mods: :shift) or ui.is_pressed(:char('H')) { app.move_hand(-stride) }
-  if ui.is_pressed(:right, mods: :shift) or ui.is_pressed(:char('L')) { app.move_hand(stride) }
-  if ui.is_pressed(:char(' ')) or ui.is_pressed(:enter) {
-    app.use_hand(:lift_or_set_down, view_width)
-  }
-
-  if ui.is_pressed(:char('t')) { app.use_hand(:turn, view_width) }
-  if ui.is_pressed(:char('p')) { app.use_hand(:plant_or_pull, view_width) }
-  if ui.is_pressed(:char('f')) { app.use_hand(:feed, view_width) }
-  if ui.is_pressed(:char('u')) { app.take_back(view_width) }
-}
-
-fn diary_keys(edit app: App) {
-  if ui.is_pressed(:char('d')) { app.toggle_diary() }
-  if ui.is_pressed(:tab) { app.next_diary() }
-  if ui.is_pressed(:escape) { app.close_diary() }
-  for at, digit in "1234567890".char_list() {
-    if ui.is_pressed(:char(digit)) { app.open_diary(Who.all[at]) }
-  }
 }
 
 fn draw_tank(edit frame: Frame, app: App) {
