@@ -3,20 +3,21 @@ import ./cast { Who }
 import ./grid { Column, Spot, columns }
 import ./notice { Notice }
 import ./rock { Rock, Shape, Stone }
-import ./scape { Scape, starting_count }
-import ./tank { Layout, Tank }
+import ./scape { Refusal, Scape, starting_count }
+import ./tank { JarEmpty, Layout, Tank }
 import ./territory
 import ./trouble { TroubleMap, map_holding }
 
 // How many ticks pass at each beat when the game is sped up.
 const fast_ticks = 5
 
-const quit_question = "Nothing is saved. Press q again to quit."
-
 pub type Pace = paused | normal | fast
 
 // What the hand can do to the tank.
 pub type Move = lift_or_set_down | turn | plant_or_pull | feed
+
+// What came of asking for a move.
+pub type Outcome = made | refused | out_of_view
 
 // What's drawn on the water. The map is kept, since the view runs several times for each key.
 pub type Overlay = off | claims | trouble(TroubleMap)
@@ -102,7 +103,7 @@ spec fn App.is_in_view(self, x: Column, width: Size) -> Bool { 0 <= @left_edge(w
 
 // Makes the move if the hand is in a view that's this many columns wide, and else only shows the
 // hand.
-pub fn App.use_hand(edit self, move: Move, width: Size) {
+pub fn App.use_hand(edit self, move: Move, width: Size) -> Outcome {
   // A hand that's out of view is shown, and nothing else happens.
   spec before = old self
   spec was_in_view = before.is_in_view(before.hand, width)
@@ -123,11 +124,15 @@ pub fn App.use_hand(edit self, move: Move, width: Size) {
   claim App.plant_or_pull.calls.size == Int(was_in_view and move == :plant_or_pull)
   claim App.feed.calls.size == Int(was_in_view and move == :feed)
 
+  // The player is told whenever the move isn't made, and only then.
+  claim (result == :out_of_view) == not was_in_view
+  claim (result == :made) == (@notice.message is none)
+
   // A move takes no time.
   claim @tank.has_stood_still(before.tank.layout())
 
   // Only a move with a rock or a plant that wasn't refused becomes the one to take back.
-  claim if was_in_view and move != :feed and @notice.is_empty() {
+  claim if result == :made and move != :feed {
     @before_last_move is some(kept)
       and kept.layout == before.tank.layout()
       and kept.held == before.held
@@ -135,20 +140,32 @@ pub fn App.use_hand(edit self, move: Move, width: Size) {
     @before_last_move == before.before_last_move
   }
 
-  if not @is_hand_in_view(width) { return @show_hand(width) }
-
-  earlier = Arrangement { layout: @tank.layout(), held: @held }
-  @notice.clear()
-  match move {
-    :lift_or_set_down => @lift_or_set_down()
-    :turn => @turn()
-    :plant_or_pull => @plant_or_pull()
-    :feed => @feed()
+  if not @is_hand_in_view(width) {
+    @show_hand(width)
+    return :out_of_view
   }
 
-  // Feeding and a refused move change neither of these, so they leave the last move to take back.
-  if @tank.scape != earlier.layout.scape or @held != earlier.held { @before_last_move = earlier }
+  earlier = Arrangement { layout: @tank.layout(), held: @held }
+  {
+    match move {
+      :lift_or_set_down => @lift_or_set_down()
+      :turn => @turn()
+      :plant_or_pull => @plant_or_pull()
+      :feed => @feed()
+    }
+  } catch e {
+    match e {
+      Refusal(refusal) => @notice.say(:refused(refusal))
+      JarEmpty(_) => @notice.say(:jar_empty)
+    }
+
+    return :refused
+  }
+
+  if move != :feed { @before_last_move = earlier }
+  @notice.clear()
   @refresh_map()
+  :made
 }
 
 // Takes back the last move with a rock or a plant. Like that move, it needs the hand to be in view.
@@ -176,7 +193,7 @@ pub fn App.take_back(edit self, width: Size) {
   claim @hand == before.hand and @pace == before.pace
 
   earlier = @before_last_move else {
-    @notice.say("There's nothing to take back.")
+    @notice.say(:nothing_to_take_back)
     return
   }
 
@@ -185,7 +202,7 @@ pub fn App.take_back(edit self, width: Size) {
   @tank.restore(earlier.layout)
   @held = earlier.held
   @before_last_move = none
-  @notice.say("Taken back.")
+  @notice.say(:taken_back)
   @refresh_map()
 }
 
@@ -195,8 +212,8 @@ pub fn is_undone_at_once(take app: App, move: Move, width: Size) -> ProofOnly<Bo
   claim result
 
   before = copy app
-  app.use_hand(move, width)
-  if move == :feed or not app.notice.is_empty() { return proof_only(true) }
+  outcome = app.use_hand(move, width)
+  if move == :feed or outcome != :made { return proof_only(true) }
 
   prove before.is_in_view(before.hand, width) and app.is_in_view(app.hand, width)
   app.take_back(width)
@@ -213,22 +230,22 @@ fn App.is_hand_in_view(self, width: Size) -> Bool { 0 <= @left_edge(width) + @ha
 fn App.show_hand(edit self, width: Size) {
   @is_watching_fish = false
   if width == 0 { @close_diary() }
-  @notice.say("Here's your hand. Press the key again.")
+  @notice.say(:hand_shown)
 }
 
 fn App.lift_or_set_down(edit self) {
   if @held is some(stone) {
-    @tank.set_down(stone, @hand) catch refusal { return @notice.say(refusal.message) }
+    @tank.set_down(stone, @hand)
     @held = none
   } else {
-    @held = @tank.lift(@hand) catch refusal { return @notice.say(refusal.message) }
+    @held = @tank.lift(@hand)
   }
 }
 
 // Turns the rock that's in the hand, or else the one below it.
 fn App.turn(edit self) {
   if edit @held is some(stone) { return stone.turn() }
-  @tank.turn(@hand) catch refusal { @notice.say(refusal.message) }
+  @tank.turn(@hand)
 }
 
 // Where the rock in the hand would land, if it can be set down here.
@@ -236,20 +253,14 @@ pub fn App.ghost(self) -> Rock? {
   @tank.scape.landing(try @held, @hand) catch _ { none }
 }
 
-fn App.plant_or_pull(edit self) {
-  @tank.plant_or_pull(@hand) catch refusal { @notice.say(refusal.message) }
-}
+fn App.plant_or_pull(edit self) { @tank.plant_or_pull(@hand) }
 
-fn App.feed(edit self) {
-  @tank.feed(@hand) catch _ {
-    @notice.say("That was all of today's food. There's more at 08:00.")
-  }
-}
+fn App.feed(edit self) { @tank.feed(@hand) }
 
 pub fn App.clear_notice(edit self) { @notice.clear() }
 
-pub fn App.ask_to_quit(edit self) { @notice.say(quit_question) }
-pub fn App.is_asking_to_quit(self) -> Bool { @notice.text == quit_question }
+pub fn App.ask_to_quit(edit self) { @notice.say(:quit_question) }
+pub fn App.is_asking_to_quit(self) -> Bool { @notice.message == :quit_question }
 
 pub fn App.toggle_help(edit self) { @shows_help = not @shows_help }
 

@@ -55,7 +55,7 @@ test "whatever keys came before, a message stands for four seconds from the pres
       was_standing = game.screen().status()
       message = game.press(key).status()
       _ = silent.press(key)
-      if silent.app.notice.is_empty() { continue }
+      if silent.app.notice.message is none { continue }
 
       repeats += Int(message == was_standing)
       game.session.advance(3.9s)

@@ -72,7 +72,7 @@ fn belly(tank: Tank, who: Who) -> Run {
 pub fn status(app: App) { ui.styled_text([status_text(app)], wraps: false) }
 
 fn status_text(app: App) -> Run {
-  if not app.notice.is_empty() { return plain(app.notice.text) }
+  if app.notice.message is some(message) { return plain(message.words()) }
   if app.held is some(stone) {
     return plain(
       "You're holding a {stone.shape.name}. ←→ moves it, t turns it and Space sets it down."

@@ -202,8 +202,7 @@ type Done =
 fn App.play(edit self, move: Move, x: Column) -> Done? {
   @move_hand(x - @hand)
   before = copy self
-  @use_hand(move, columns)
-  if not @notice.is_empty() { return none }
+  if @use_hand(move, columns) != :made { return none }
 
   below = before.tank.scape.rocks.filter(rock => rock.spans(x)).min_by(rock => rock.top)
   match move {
@@ -289,8 +288,8 @@ test "taking back undoes just the last move, however much time has passed" {
 
     app.take_back(columns)
     expect app.things() == expected and app.hand == before.hand
-    expect app.notice.text
-      == if last is none { "There's nothing to take back." } else { "Taken back." }
+    expect app.notice.message is some(message)
+      and message.words() == if last is none { nothing_to_take_back } else { taken_back }
     check_time_stays(before.tank, app.tank)
     last = none
   }

@@ -46,7 +46,7 @@ pub fn show(edit app: App) {
   if app.shows_help { return help_dialog(edit app) }
 
   if app.pace != :paused and ui.every("beat", beat) { app.beat() }
-  if not app.notice.is_empty() and ui.after("notice {app.notice.number}", notice_time) {
+  if app.notice.message is not none and ui.after("notice {app.notice.number}", notice_time) {
     app.clear_notice()
   }
 
@@ -57,7 +57,7 @@ pub fn show(edit app: App) {
 fn obey(edit app: App, command: Command, view_width: Size) {
   match command {
     :move_hand(step) => app.move_hand(step)
-    :use_hand(move) => app.use_hand(move, view_width)
+    :use_hand(move) => _ = app.use_hand(move, view_width)
     :take_back => app.take_back(view_width)
     :toggle_claims => app.toggle_claims()
     :toggle_map => app.toggle_map()
