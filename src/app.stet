@@ -22,12 +22,17 @@ pub type Outcome = made | refused | out_of_view
 // What's drawn on the water. The map is kept, since the view runs several times for each key.
 pub type Overlay = off | claims | trouble(TroubleMap)
 
-// All that a move with a rock or a plant can change, and that taking it back restores.
-type Arrangement { layout: Layout, held: Stone? }
-  claim every shape: Shape {
-    @layout.scape.count_of(shape) + Int(@held is some(stone) and stone.shape == shape)
+// Each rock that the game began with is in the tank or in the hand, and there are no others.
+spec fn has_every_rock(scape: Scape, held: Stone?) -> Bool {
+  every shape: Shape {
+    scape.count_of(shape) + Int(held is some(stone) and stone.shape == shape)
       == starting_count(shape)
   }
+}
+
+// All that a move with a rock or a plant can change, and that taking it back restores.
+type Arrangement { layout: Layout, held: Stone? }
+  claim has_every_rock(@layout.scape, @held)
 
 pub type App {
   pub readonly tank: Tank,
@@ -48,11 +53,7 @@ pub type App {
   // A screen that's too narrow for the tank follows that fish, until the hand is moved or shown.
   is_watching_fish: Bool = false,
 }
-  // Each rock that the game began with is in the tank or in the hand, and there are no others.
-  claim every shape: Shape {
-    @tank.scape.count_of(shape) + Int(@held is some(stone) and stone.shape == shape)
-      == starting_count(shape)
-  }
+  claim has_every_rock(@tank.scape, @held)
   // Only time, `take_back` and `use_hand`, with its four moves, change the tank or what's in the
   // hand.
   claim every method except [
