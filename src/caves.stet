@@ -3,8 +3,15 @@ part of tank
 
 pub fn Tank.home_of(self, who: Who) -> Home? { @homes.first_where(home => home.owner == who) }
 
+fn Tank.can_reach_cave(self, who: Who, cave: Rock) -> Bool {
+  // The claims about caves go by this too, so it's pinned down here.
+  claim result == @scape.has_way(@of(who).spot, cave.den())
+
+  @can_reach(who, cave.den())
+}
+
 spec fn Tank.can_all_get_home(self) -> Bool {
-  every home in @homes { @can_reach(home.owner, home.cave.den()) }
+  every home in @homes { @can_reach_cave(home.owner, home.cave) }
 }
 
 spec fn Tank.has_kept(self, home: Home) -> Bool {
@@ -62,12 +69,12 @@ pub fn Tank.is_restless(self, who: Who) -> Bool {
 fn Tank.evict_the_stranded(edit self) {
   claim @can_all_get_home()
   claim every home in old @homes {
-    if @can_reach(home.owner, home.cave.den()) { @has_kept(home) }
+    if @can_reach_cave(home.owner, home.cave) { @has_kept(home) }
   }
 
   claim if (old self).can_all_get_home() { identical(self, old self) }
 
-  kept = @homes.filter(home => @can_reach(home.owner, home.cave.den()))
+  kept = @homes.filter(home => @can_reach_cave(home.owner, home.cave))
   if kept.size == @homes.size { return }
 
   @homes = kept
@@ -113,9 +120,7 @@ fn Tank.free_caves(self) -> List<Rock> { territory.free_caves(@homes, @scape.roc
 // Whether this cichlid has no cave, and the tank has a free one but it can swim to none.
 pub fn Tank.is_shut_out(self, who: Who) -> Bool {
   free = @free_caves()
-  @home_of(who) is none
-    and not free.is_empty()
-    and not free.any(cave => @can_reach(who, cave.den()))
+  @home_of(who) is none and not free.is_empty() and not free.any(cave => @can_reach_cave(who, cave))
 }
 
 fn Tank.nearest_free_cave(self, who: Who) -> Rock? {

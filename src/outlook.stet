@@ -11,7 +11,7 @@ pub spec fn Tank.is_settled(self) -> Bool {
 
 spec fn Tank.is_free_cave_for(self, who: Who, rock: Rock) -> Bool {
   rock.stone.shape == :cave
-    and @can_reach(who, rock.den())
+    and @can_reach_cave(who, rock)
     and every home in @homes { home.cave != rock }
 }
 
@@ -31,7 +31,7 @@ pub fn Tank.outlook(self) -> Tank {
   claim every at, plant in result.scape.plants { plant.root == @scape.plants[at].root }
   claim identical(result.pecking, @pecking)
   claim every home in @homes {
-    if @can_reach(home.owner, home.cave.den()) { result.has_kept(home) }
+    if @can_reach_cave(home.owner, home.cave) { result.has_kept(home) }
   }
 
   // With nothing to look ahead to, each fish holds just what it does now.
@@ -86,7 +86,7 @@ fn Tank.guess_home(edit self, who: Who) {
 
   if @home_of(who) is not none { return }
 
-  open = @free_caves().filter(cave => @can_reach(who, cave.den()))
+  open = @free_caves().filter(cave => @can_reach_cave(who, cave))
   cave = open.min_by(cave => (cave.left, cave.top)) else return
   @homes.push(Home { owner: who, cave })
   survey(edit @homes, @scape, @pecking)

@@ -176,7 +176,7 @@ pub fn Tank.tick(edit self) {
   // Each cichlid that has a cave can swim to it, and none loses one that it could swim to.
   claim @can_all_get_home()
   claim every home in before.homes {
-    if before.can_reach(home.owner, home.cave.den()) { @has_kept(home) }
+    if before.can_reach_cave(home.owner, home.cave) { @has_kept(home) }
   }
 
   // Every fish makes a plan, acts on it, and then gets its chance to bite.
