@@ -42,7 +42,8 @@ fn Tank.plan(edit self, who: Who) -> Plan {
 
   claim @unsettles_nobody(before)
 
-  if @quarrel_plan(who) is some(plan) { return plan }
+  @update_quarrel(who)
+  if @of(who).quarrel is some(quarrel) { return @quarrel_plan(who, quarrel) }
 
   match who.kind {
     :cichlid => @cichlid_plan(who)

@@ -172,37 +172,45 @@ fn Tank.refuge(edit self, who: Who, danger: Spot) -> Spot {
     else panic("there are six")
 }
 
-// A chase ends early if the winner loses sight of the loser.
-fn Tank.quarrel_plan(edit self, who: Who) -> Plan? {
-  claim if result is some(plan) { @can_reach(who, plan.goal) }
-  claim if (old self).of(who).quarrel is none { result is none and identical(self, old self) }
+// Moves a fish's quarrel on, as time and the rocks require.
+fn Tank.update_quarrel(edit self, who: Who) {
+  claim if @of(who).quarrel is some(quarrel) { @can_reach(who, @quarrel_plan(who, quarrel).goal) }
+  claim if (old self).of(who).quarrel is none { identical(self, old self) }
   claim every other: Who { @of(other).spot == (old self).of(other).spot }
 
-  var quarrel = try @of(who).quarrel
-  (here, there) = (@of(who).spot, @of(quarrel.rival).spot)
+  @end_sparring_if_parted(who)
+  quarrel = @of(who).quarrel else return
+  if @now < quarrel.chase_at { return }
 
-  // A wall that parts the two ends their sparring.
-  is_parted = not @can_reach(who, there)
-  if is_parted and @now < quarrel.chase_at {
-    quarrel.chase_at = @now
-    @fish[Int(who)].quarrel = quarrel
+  if @is_chase_over(who, quarrel) {
+    @fish[Int(who)].quarrel = none
+  } else if not quarrel.has_won and not @can_reach(who, @of(who).waypoint) {
+    @flee(who, @of(quarrel.rival).spot)
   }
+}
+
+// Whether there's a wall between the two.
+fn Tank.is_parted(self, who: Who, other: Who) -> Bool { not @can_reach(who, @of(other).spot) }
+
+fn Tank.end_sparring_if_parted(edit self, who: Who) {
+  quarrel = @of(who).quarrel else return
+  if @now < quarrel.chase_at and @is_parted(who, quarrel.rival) {
+    @fish[Int(who)].quarrel = Quarrel { ..quarrel, chase_at: @now }
+  }
+}
+
+// The winner gives up early if it loses sight of the loser, or has no way to it.
+fn Tank.is_chase_over(self, who: Who, quarrel: Quarrel) -> Bool {
+  @now >= quarrel.chase_at + chase_ticks
+    or (quarrel.has_won and (@is_parted(who, quarrel.rival) or not @sees(who, quarrel.rival)))
+}
+
+fn Tank.quarrel_plan(self, who: Who, quarrel: Quarrel) -> Plan {
+  (here, there) = (@of(who).spot, @of(quarrel.rival).spot)
 
   // It stops a body's length short.
   approach = if here.is_within(6, there) { here } else { there }
   if @now < quarrel.chase_at { return Plan { activity: :sparring, goal: approach } }
-
-  if @now < quarrel.chase_at + chase_ticks {
-    if not quarrel.has_won {
-      if not @can_reach(who, @of(who).waypoint) { @flee(who, there) }
-      return Plan { activity: :fleeing, goal: @of(who).waypoint }
-    }
-
-    if not is_parted and @sees(who, quarrel.rival) {
-      return Plan { activity: :chasing, goal: approach }
-    }
-  }
-
-  @fish[Int(who)].quarrel = none
-  none
+  if quarrel.has_won { return Plan { activity: :chasing, goal: approach } }
+  Plan { activity: :fleeing, goal: @of(who).waypoint }
 }
