@@ -81,24 +81,22 @@ fn Tank.evict_the_stranded(edit self) {
   survey(edit @homes, @scape, @pecking)
 }
 
+fn Tank.move_in(edit self, who: Who, cave: Rock) {
+  proved require who.kind == :cichlid and @home_of(who) is none and @free_caves().has(cave)
+
+  @homes.push(Home { owner: who, cave })
+  survey(edit @homes, @scape, @pecking)
+}
+
+// The plan of a cichlid that has no cave to seek.
 fn Tank.cichlid_plan(edit self, who: Who) -> Plan {
   proved require who.kind == :cichlid
 
   spec before = old self
   claim result.activity == :feeding or @can_reach(who, result.goal)
-  claim if before.smells_food(who) and result.activity != :feeding {
-    before.home_of(who) is none and before.nearest_free_cave(who) is not none
-  }
-
+  claim if result.activity == :feeding { @is_mealtime(who) }
+  claim if before.smells_food(who) { result.activity == :feeding }
   claim @unsettles_nobody(before)
-
-  if @home_of(who) is none and @nearest_free_cave(who) is some(cave) {
-    if @of(who).spot != cave.den() { return Plan { activity: :house_hunting, goal: cave.den() } }
-
-    @homes.push(Home { owner: who, cave })
-    survey(edit @homes, @scape, @pecking)
-    @head_for(who, cave.den())
-  }
 
   if @feeding_plan(who) is some(plan) { return plan }
   if @is_restless(who) { return Plan { activity: :prowling, goal: @wander(who) } }
@@ -121,6 +119,11 @@ fn Tank.free_caves(self) -> List<Rock> { territory.free_caves(@homes, @scape.roc
 pub fn Tank.is_shut_out(self, who: Who) -> Bool {
   free = @free_caves()
   @home_of(who) is none and not free.is_empty() and not free.any(cave => @can_reach_cave(who, cave))
+}
+
+// The cave that a cichlid with none is making for.
+fn Tank.sought_cave(self, who: Who) -> Rock? {
+  if who.kind == :cichlid and @home_of(who) is none { @nearest_free_cave(who) } else { none }
 }
 
 fn Tank.nearest_free_cave(self, who: Who) -> Rock? {

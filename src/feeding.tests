@@ -38,7 +38,7 @@ test "a tetra that has taken a flake rejoins the school until it has swallowed" 
   tank.feed(tank.of(:pip).spot.x)
   while tank.eaten_today(:pip) == 0 { tank.tick() }
   tank.feed(tank.of(:pip).spot.x)
-  expect tank.plan(:pip).activity == :schooling
+  expect tank.decide(:pip).activity == :schooling
 }
 
 // ## Which flakes a fish may take

@@ -22,7 +22,9 @@ spec fn Tank.sees_cichlid(self, who: Who) -> Bool {
   any other: Who { other.kind == :cichlid and @sees(who, other) }
 }
 
-fn Tank.plan(edit self, who: Who) -> Plan {
+// Moves the fish's quarrel on, moves it into a cave that it has got to, and returns its plan.
+// Planning itself changes only where a fish is heading, and how wary it is.
+fn Tank.decide(edit self, who: Who) -> Plan {
   // A fish with no way to its goal keeps still, and only a flake is worth that wait.
   claim result.activity == :feeding or @can_reach(who, result.goal)
 
@@ -44,6 +46,13 @@ fn Tank.plan(edit self, who: Who) -> Plan {
 
   @update_quarrel(who)
   if @of(who).quarrel is some(quarrel) { return @quarrel_plan(who, quarrel) }
+
+  if @sought_cave(who) is some(cave) {
+    if @of(who).spot != cave.den() { return Plan { activity: :house_hunting, goal: cave.den() } }
+
+    @move_in(who, cave)
+    @head_for(who, cave.den())
+  }
 
   match who.kind {
     :cichlid => @cichlid_plan(who)
@@ -81,7 +90,7 @@ fn Tank.school_waypoint(edit self, who: Who) -> Spot {
 // A loach comes out only when the lights are dim and there's no cichlid in sight.
 fn Tank.loach_plan(edit self, who: Who) -> Plan {
   claim if result.activity == :feeding {
-    not @sees_cichlid(who)
+    @is_mealtime(who) and not @sees_cichlid(who)
   } else {
     @can_reach(who, result.goal)
   }

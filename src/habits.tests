@@ -49,12 +49,12 @@ test "a loach that sees a cichlid goes back into hiding, or cowers if it has no 
   var tank = Tank.new(Scape.bare(), 1)
   tank.now = bright_ticks
   put_fish(edit tank, :moss, Spot { x: 30, y: 15 })
-  expect tank.plan(:moss).activity == :foraging
+  expect tank.decide(:moss).activity == :foraging
 
   put_fish(edit tank, :otto, Spot { x: 40, y: 15 })
-  expect tank.plan(:moss).activity == :cowering
+  expect tank.decide(:moss).activity == :cowering
   tank.plant_or_pull(20)
-  expect tank.plan(:moss) == Plan { activity: :hiding, goal: Spot { x: 20, y: 14 } }
+  expect tank.decide(:moss) == Plan { activity: :hiding, goal: Spot { x: 20, y: 14 } }
 }
 
 test "a loach stays wary for 50 minutes after it sees a cichlid, or until a worse fright is over" {
@@ -64,13 +64,13 @@ test "a loach stays wary for 50 minutes after it sees a cichlid, or until a wors
   put_fish(edit tank, :moss, Spot { x: 30, y: 15 })
   tank.fish[Int(Who.moss)].frighten(tank.now + frightened_for)
   put_fish(edit tank, :otto, Spot { x: 40, y: 15 })
-  _ = tank.plan(:moss)
+  _ = tank.decide(:moss)
 
   put_fish(edit tank, :otto, Spot { x: 79, y: 0 })
   tank.now += wary_for - 1
-  expect tank.plan(:moss).activity == :cowering and not tank.has_appetite(:moss)
+  expect tank.decide(:moss).activity == :cowering and not tank.has_appetite(:moss)
   tank.now += 1
-  expect tank.plan(:moss).activity == :foraging and tank.has_appetite(:moss)
+  expect tank.decide(:moss).activity == :foraging and tank.has_appetite(:moss)
 }
 
 test "a loach finds cover when the way to each plant leads nearer to the other" {
@@ -86,14 +86,14 @@ test "a loach with no plant makes for the corner that's fewest steps away" {
   (x, corner) = each((39, 2), (40, 77))
   var tank = Tank.new(Scape.bare(), 1)
   put_fish(edit tank, :noodle, Spot { x, y: 15 })
-  expect tank.plan(:noodle) == Plan { activity: :cowering, goal: Spot { x: corner, y: 15 } }
+  expect tank.decide(:noodle) == Plan { activity: :cowering, goal: Spot { x: corner, y: 15 } }
 }
 
 test "a loach passes over a nearer corner that's a longer swim" {
   var tank = Tank.new(Scape.bare(), 1)
   tank.set_down(Stone { shape: :cave }, 39)
   put_fish(edit tank, :noodle, Spot { x: 38, y: 14 })
-  expect tank.plan(:noodle).goal.x == 77
+  expect tank.decide(:noodle).goal.x == 77
 }
 
 test "loaches whose plant is pulled up cower in the nearer corner" {
@@ -114,7 +114,7 @@ test "a loach that's walled in cowers where it is" {
   tank.plant_or_pull(60)
   put_fish(edit tank, :moss, Spot { x: 77, y: 15 })
   tank.set_down(Stone { shape: :cave }, 79)
-  expect tank.plan(:moss) == Plan { activity: :cowering, goal: Spot { x: 77, y: 14 } }
+  expect tank.decide(:moss) == Plan { activity: :cowering, goal: Spot { x: 77, y: 14 } }
 }
 
 test "a walled-in loach forages in the water that it has" {
@@ -219,7 +219,7 @@ test "wherever a fish seeks a cave or cover from, it has less far to go after a 
   for here in steps_to(tank.scape, Spot { x: 0, y: 0 }).keys() {
     var placed = copy tank
     placed.fish[Int(who)].spot = here
-    plan = placed.plan(who)
+    plan = placed.decide(who)
     goal = if placed.home_of(who) is none { plan.goal } else { here }
     steps = charts.get_or_insert_by(goal, () => steps_to(tank.scape, goal)).get(here)
     trips[here] = (goal, steps else panic("it can't get to its goal"))
@@ -254,7 +254,7 @@ test "however the rocks are moved, every fish has a way to where it's going, and
         expect still_for[at] < 180
         if tank.now % 10 != 0 { continue }
 
-        goal = asked.plan(one.who).goal
+        goal = asked.decide(one.who).goal
         expect one.spot == goal or next_step(tank.scape, one.spot, goal) is not none
       }
     }

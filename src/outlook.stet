@@ -88,8 +88,7 @@ fn Tank.guess_home(edit self, who: Who) {
 
   open = @free_caves().filter(cave => @can_reach_cave(who, cave))
   cave = open.min_by(cave => (cave.left, cave.top)) else return
-  @homes.push(Home { owner: who, cave })
-  survey(edit @homes, @scape, @pecking)
+  @move_in(who, cave)
 }
 
 // The columns in which the loaches would hide or cower, if they set off now.

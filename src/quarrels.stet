@@ -164,7 +164,7 @@ fn Tank.flee(edit self, who: Who, danger: Spot) {
 fn Tank.refuge(edit self, who: Who, danger: Spot) -> Spot {
   if who.kind == :loach and @cover_plan(who) is some(plan) { return plan.goal }
   if @home_of(who) is some(home) { return home.cave.den() }
-  if who.kind == :cichlid and @nearest_free_cave(who) is some(cave) { return cave.den() }
+  if @sought_cave(who) is some(cave) { return cave.den() }
 
   here = @of(who).spot
   spots = List.filled_by(6, _ => @within_reach(who, @random_spot(1, 9)))

@@ -55,11 +55,11 @@ test "the loser flees and is off its food, and the chase ends when it's out of s
   var tank = otto_and(:pip, Spot { x: 28, y: 15 })
   tank.look_for_trouble(:otto)
   expect tank.pecking.meetings[0].spot == Spot { x: 28, y: 15 }
-  expect tank.plan(:otto).activity == :chasing and tank.plan(:pip).activity == :fleeing
+  expect tank.decide(:otto).activity == :chasing and tank.decide(:pip).activity == :fleeing
   expect not tank.has_appetite(:pip)
 
   tank.plant_or_pull(22)
-  expect tank.plan(:otto).activity != :chasing
+  expect tank.decide(:otto).activity != :chasing
 }
 
 test "after a challenge the winner rests for 70 minutes, and only the loser fasts, for 90" {
@@ -67,7 +67,7 @@ test "after a challenge the winner rests for 70 minutes, and only the loser fast
   tank.look_for_trouble(:otto)
   for minutes in 1..=90 {
     tank.now += 1
-    for who in [Who.otto, :pip] { _ = tank.plan(who) }
+    for who in [Who.otto, :pip] { _ = tank.decide(who) }
     expect tank.has_appetite(:otto) and tank.has_appetite(:pip) == (minutes == 90)
 
     var tried = copy tank
@@ -82,9 +82,9 @@ test "a loser flees elsewhere if a rock is set down on its refuge" {
   var tank = otto_and(:moss, Spot { x: 28, y: 15 })
   tank.plant_or_pull(50)
   tank.look_for_trouble(:otto)
-  expect tank.plan(:moss) == Plan { activity: :fleeing, goal: Spot { x: 50, y: 14 } }
+  expect tank.decide(:moss) == Plan { activity: :fleeing, goal: Spot { x: 50, y: 14 } }
   tank.set_down(Stone { shape: :slab }, 50)
-  expect tank.plan(:moss) == Plan { activity: :fleeing, goal: Spot { x: 50, y: 12 } }
+  expect tank.decide(:moss) == Plan { activity: :fleeing, goal: Spot { x: 50, y: 12 } }
 }
 
 test "a loser that's walled in with the winner flees within the water that it has" {

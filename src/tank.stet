@@ -182,7 +182,7 @@ pub fn Tank.tick(edit self) {
   // Every fish makes a plan, acts on it, and then gets its chance to bite.
   claim before Tank.nibble(tank, who) {
     Int(who) == Tank.nibble.calls.size
-      and last Tank.plan(_, who) returned plan
+      and last Tank.decide(_, who) returned plan
       and tank.of(who).activity == plan.activity
   }
 
@@ -202,6 +202,8 @@ pub fn Tank.tick(edit self) {
   if @light() == :bright and @now % ticks_per_leaf == 0 {
     @scape.grow()
     adjust(edit @fish, edit @homes, @scape, @pecking)
+    prove every who: Who { @of(who).spot == settled.of(who).spot }
+    prove @can_all_get_home()
   }
 
   @food.sink(edit @rng)
@@ -211,7 +213,7 @@ pub fn Tank.tick(edit self) {
     invariant every flake in @food.sinking { sunk.has(flake) }
     invariant @unsettles_nobody(settled)
 
-    plan = @plan(who)
+    plan = @decide(who)
     @fish[Int(who)].swim(@scape, plan)
     @fish[Int(who)].remember_place(@scape)
     @nibble(who)

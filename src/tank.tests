@@ -12,10 +12,7 @@ fn run_to(edit tank: Tank, time: Str) {
 
 pub fn put_fish(edit tank: Tank, who: Who, spot: Spot) { tank.fish[Int(who)].spot = spot }
 
-pub fn give_cave(edit tank: Tank, owner: Who, cave: Rock) {
-  tank.homes.push(Home { owner, cave })
-  survey(edit tank.homes, tank.scape, tank.pecking)
-}
+pub fn give_cave(edit tank: Tank, owner: Who, cave: Rock) { tank.move_in(owner, cave) }
 
 // The left column and top row of each cichlid's cave, from the biggest fish to the smallest.
 pub fn addresses(tank: Tank) -> List<(Int, Int)?> {
