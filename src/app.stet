@@ -235,6 +235,8 @@ fn App.show_hand(edit self, width: Size) {
 }
 
 fn App.lift_or_set_down(edit self) {
+  claim if fails { identical(self, old self) }
+
   if @held is some(stone) {
     @tank.set_down(stone, @hand)
     @held = none
@@ -245,6 +247,8 @@ fn App.lift_or_set_down(edit self) {
 
 // Turns the rock that's in the hand, or else the one below it.
 fn App.turn(edit self) {
+  claim if fails { identical(self, old self) }
+
   if edit @held is some(stone) { return stone.turn() }
   @tank.turn(@hand)
 }
@@ -254,9 +258,17 @@ pub fn App.ghost(self) -> Rock? {
   @tank.scape.landing(try @held, @hand) catch _ { none }
 }
 
-fn App.plant_or_pull(edit self) { @tank.plant_or_pull(@hand) }
+fn App.plant_or_pull(edit self) {
+  claim if fails { identical(self, old self) }
 
-fn App.feed(edit self) { @tank.feed(@hand) }
+  @tank.plant_or_pull(@hand)
+}
+
+fn App.feed(edit self) {
+  claim if fails { identical(self, old self) }
+
+  @tank.feed(@hand)
+}
 
 pub fn App.clear_notice(edit self) { @notice.clear() }
 
@@ -274,6 +286,8 @@ pub fn App.toggle_map(edit self) {
 }
 
 fn App.refresh_map(edit self) {
+  claim @is_map_current()
+
   if @overlay is :trouble(_) { @overlay = :trouble(map_holding(@tank, @held, @hand)) }
 }
 

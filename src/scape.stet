@@ -37,20 +37,34 @@ pub type Scape {
   claim every spot: Spot { @cells[spot.index()] == filling(@rocks, @plants, spot) }
   // Nor are the pools.
   claim @pools == pools_of(@rocks)
-  // Each rock is wholly in the water, and clear of the top three rows.
-  claim every rock in @rocks {
+  claim are_in_water(@rocks) and are_apart(@rocks) and are_supported(@rocks)
+  claim have_own_columns(@plants)
+
+// Each rock is wholly in the water, and clear of the top three rows.
+spec fn are_in_water(rocks: [Rock]) -> Bool {
+  every rock in rocks {
     rock.right() < columns and 3 <= rock.top and rock.bottom() < rows
   }
-  // No rock is inside another.
-  claim every later, rock in @rocks {
-    every other in @rocks[..later] { rock.is_apart_from(other) }
+}
+
+// No rock is inside another.
+spec fn are_apart(rocks: [Rock]) -> Bool {
+  every later, rock in rocks {
+    every other in rocks[..later] { rock.is_apart_from(other) }
   }
-  // No rock hangs in the water.
-  claim every rock in @rocks { rock.is_supported_by(@rocks) }
-  // No two plants have the same column, so a plant can be known by that.
-  claim every later, plant in @plants {
-    every other in @plants[..later] { plant.root != other.root }
+}
+
+// No rock hangs in the water.
+spec fn are_supported(rocks: [Rock]) -> Bool {
+  every rock in rocks { rock.is_supported_by(rocks) }
+}
+
+// No two plants have the same column, so a plant can be known by that.
+spec fn have_own_columns(plants: [Plant]) -> Bool {
+  every later, plant in plants {
+    every other in plants[..later] { plant.root != other.root }
   }
+}
 
 pub spec fn Scape.count_of(self, shape: Shape) -> Int {
   @rocks.count(rock => rock.stone.shape == shape)
@@ -110,6 +124,18 @@ pub spec fn starting_count(shape: Shape) -> Int {
   }
 }
 
+// Every change to the rocks or the plants is made here, so that the cells and the pools follow it.
+fn Scape.arrange(edit self, take rocks: List<Rock>, take plants: List<Plant>) {
+  proved require are_in_water(rocks) and are_apart(rocks) and are_supported(rocks)
+  proved require have_own_columns(plants)
+  claim @rocks == old rocks and @plants == old plants
+
+  // The pools are slow to work out, and plants make no difference to them.
+  if rocks != @rocks { @pools = pools_of(rocks) }
+  @cells = cells_of(rocks, plants)
+  (@rocks, @plants) = (rocks, plants)
+}
+
 pub fn Scape.cell(self, spot: Spot) -> Cell { @cells[spot.index()] }
 
 // The row of the highest rock in this column, or `rows` where there's only sand.
@@ -159,9 +185,13 @@ pub fn Scape.set_down(edit self, stone: Stone, x: Column) {
     self == old self
   }
 
-  @rocks.push(@landing(stone, x))
-  @cells = cells_of(@rocks, @plants)
-  @pools = pools_of(@rocks)
+  claim if succeeds {
+    every shape: Shape {
+      @count_of(shape) == (old self).count_of(shape) + Int(stone.shape == shape)
+    }
+  }
+
+  @arrange(@rocks + [@landing(stone, x)], @plants)
 }
 
 // The position in `rocks` of the highest rock in this column.
@@ -182,9 +212,9 @@ pub fn Scape.lift(edit self, x: Column) -> Stone {
   at = @top_rock(x) else fail Refusal.no_rock
   if @rocks.any(other => other.rests_on(@rocks[at])) { fail Refusal.weighed_down }
 
-  lifted = @rocks.remove(at)
-  @cells = cells_of(@rocks, @plants)
-  @pools = pools_of(@rocks)
+  var rocks = @rocks
+  lifted = rocks.remove(at)
+  @arrange(rocks, @plants)
   lifted.stone
 }
 
@@ -194,23 +224,24 @@ pub fn Scape.turn(edit self, x: Column) {
   claim every shape: Shape { @count_of(shape) == (old self).count_of(shape) }
 
   at = @top_rock(x) else fail Refusal.no_rock
-  @rocks[at].stone.turn()
-  @cells = cells_of(@rocks, @plants)
-  @pools = pools_of(@rocks)
+  var rocks = @rocks
+  rocks[at].stone.turn()
+  @arrange(rocks, @plants)
 }
 
 // Pulls up the plant that's in this column, or plants a seedling if there's none.
 pub fn Scape.plant_or_pull(edit self, x: Column) {
-  claim @has_not_grown(old self)
+  claim @rocks == old @rocks and @has_not_grown(old self)
 
-  if @plants.find_where(plant => (plant.root - x).abs() <= 1) is some(at) {
-    _ = @plants.remove(at)
+  var plants = @plants
+  if plants.find_where(plant => (plant.root - x).abs() <= 1) is some(at) {
+    _ = plants.remove(at)
   } else {
-    if @plants.size == max_plants { fail Refusal.no_cuttings }
-    @plants.push(Plant { root: x })
+    if plants.size == max_plants { fail Refusal.no_cuttings }
+    plants.push(Plant { root: x })
   }
 
-  @cells = cells_of(@rocks, @plants)
+  @arrange(@rocks, plants)
 }
 
 // It has the earlier rocks and plants. A plant that's in `latest` is as it is there, and any other
@@ -249,19 +280,16 @@ pub fn Scape.restore(edit self, earlier: Scape) {
   claim @is_restored(old self, earlier)
   claim if (old self).has_not_grown(earlier) { self == earlier }
 
-  @rocks = earlier.rocks
-  @plants = earlier.plants.map(was => @plants.first_where(plant => plant.root == was.root) else was)
-  @cells = cells_of(@rocks, @plants)
-  @pools = pools_of(@rocks)
+  plants = earlier.plants.map(was => @plants.first_where(plant => plant.root == was.root) else was)
+  @arrange(earlier.rocks, plants)
   proof same_cells(self, earlier)
 }
 
 pub fn Scape.grow(edit self) {
-  for edit plant in @plants {
-    if plant.height < full_height { plant.height += 1 }
-  }
+  claim @rocks == old @rocks
 
-  @cells = cells_of(@rocks, @plants)
+  grown = @plants.map(plant => Plant { ..plant, height: min(plant.height + 1, full_height) })
+  @arrange(@rocks, grown)
 }
 
 pub fn Scape.grow_fully(edit self) {
