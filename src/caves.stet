@@ -19,7 +19,7 @@ spec fn Tank.has_kept(self, home: Home) -> Bool {
 }
 
 // Since the earlier tank, no cichlid has lost its cave or its way there.
-spec fn Tank.unsettles_nobody(self, earlier: Tank) -> Bool {
+spec fn Tank.keeps_homes_of(self, earlier: Tank) -> Bool {
   (every home in earlier.homes { @has_kept(home) })
     and if earlier.can_all_get_home() { @can_all_get_home() }
 }
@@ -96,7 +96,7 @@ fn Tank.cichlid_plan(edit self, who: Who) -> Plan {
   claim result.activity == :feeding or @can_reach(who, result.goal)
   claim if result.activity == :feeding { @is_mealtime(who) }
   claim if before.smells_food(who) { result.activity == :feeding }
-  claim @unsettles_nobody(before)
+  claim @keeps_homes_of(before)
 
   if @feeding_plan(who) is some(plan) { return plan }
   if @is_restless(who) { return Plan { activity: :prowling, goal: @wander(who) } }

@@ -61,7 +61,7 @@ pub fn entries(who: Who, food: Food, pecking: Pecking) -> List<Entry> {
 // or on the bottom. Each diary's share is the count that `entries` claims.
 pub proof fn diaries_agree(food: Food) {
   claim Who.all.sum(who => food.meals.count(meal => meal.eater == who))
-    == food.dropped - food.sinking.size - food.settled.size
+    == food.dropped - food.sinking.size - food.sunk.size
 }
 
 fn meal_entries(who: Who, meals: [Meal]) -> List<Entry> {

@@ -3,7 +3,10 @@ part of tank
 
 pub const pinches_per_day = 8
 const pinch_spread = [0, -2, 1, -1, 2, 0]
+
+// In columns.
 const smell_distance = 20
+const bite_distance = 2
 
 pub type JarEmpty {}
 
@@ -53,7 +56,7 @@ spec fn Tank.allows(self, who: Who, spot: Spot) -> Bool {
   }
 }
 
-// A fish reaches two columns to either side, or one row straight up or down.
+// A fish can bite two columns to either side, or one row straight up or down.
 spec fn Tank.can_bite(self, who: Who, spot: Spot) -> Bool {
   (across, down) = (spot.x - @of(who).spot.x, spot.y - @of(who).spot.y)
   across * across + 4 * down * down <= 4 and @allows(who, spot)
@@ -68,7 +71,8 @@ spec fn Tank.smells_food(self, who: Who) -> Bool {
     }
 }
 
-// A settled cichlid eats only what falls in its own water, unless it's still hungry in the evening.
+// A cichlid with room eats only what falls in its own water, unless it's still hungry in the
+// evening.
 fn Tank.stays_home(self, who: Who) -> Bool {
   who.kind == :cichlid and not @is_restless(who) and (@light() == :bright or not @is_hungry(who))
 }
@@ -131,7 +135,7 @@ fn Tank.nibble(edit self, who: Who) {
   if one.activity != :feeding or @now < one.swallowed_at { return }
 
   index = @food.sinking.find_where(flake => {
-    one.spot.is_within(2, flake.spot()) and @may_take(who, flake.spot())
+    one.spot.is_within(bite_distance, flake.spot()) and @may_take(who, flake.spot())
   }) else return
 
   @food.eat(index, who, @now)

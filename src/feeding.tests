@@ -12,7 +12,7 @@ test "fish eat what they smell until they're full, and the rest reaches the bott
   run(edit tank, 160)
   expect tank.eaten_today(:pip) == 4
     and Who.all.all(who => tank.eaten_today(who) <= who.kind.appetite)
-  expect tank.food.meals.size + tank.food.settled.size == 48
+  expect tank.food.meals.size + tank.food.sunk.size == 48
 }
 
 test "each morning the jar is full and the fish are hungry again" {
@@ -78,7 +78,7 @@ test "a cichlid eats away from home only if it's restless, or hungry in dim ligh
   expect not tank.takes_flake_at(:otto, away)
 }
 
-test "a settled cichlid leaves a flake that's just outside its water" {
+test "a cichlid with room leaves a flake that's just outside its water" {
   var tank = Tank.new(Scape.starting(), 7)
   run_to(edit tank, "10:00")
   for _ in 0..2 { tank.feed(16) }
@@ -96,7 +96,7 @@ test "a settled cichlid leaves a flake that's just outside its water" {
   expect tank.eaten_today(:brutus) > 0
 }
 
-test "a settled cichlid that's still hungry in the evening eats outside its water" {
+test "a cichlid with room eats outside its water if it's still hungry in the evening" {
   var tank = Tank.new(Scape.starting(), 1)
   run_to(edit tank, "18:00")
   tank.feed(10)
@@ -176,7 +176,7 @@ test "a loach whose plant is on a high rock leaves the flakes above the bottom s
   expect game.press("9").contains("Noodle's diary") and game.screen().contains("Ate 0 flakes")
 }
 
-test "a fish reaches past a flake that it may not take, and leaves that one for others" {
+test "a fish bites past a flake that it may not take, and leaves that one for others" {
   var tank = Tank.new(Scape.bare(), 1)
   tank.now = bright_ticks
   for ticks in [30, 67] {

@@ -10,7 +10,7 @@ import ./scape { Scape }
 const stroke = 10
 
 // Fish that are new to the tank find their caves before they start any trouble.
-const settling_ticks = 120
+const first_truce_ticks = 120
 
 pub table Activity | is_hurried: Bool {
   exploring        | false
@@ -43,7 +43,7 @@ pub data Fish {
   bored_at: Tick = 0,
   quarrel: Quarrel? = none,
   // When it will next be ready to make a challenge.
-  truce_until: Tick = settling_ticks,
+  truce_until: Tick = first_truce_ticks,
   // When it will be over its last fright. Until then it won't eat, or come out of hiding.
   wary_until: Tick = 0,
   // When it can take another flake.

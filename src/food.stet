@@ -24,18 +24,18 @@ pub type Food {
   // Oldest first.
   pub readonly meals: List<Meal> = [],
   // Each flake that reached the bottom, as it was just before.
-  pub readonly settled: List<Flake> = [],
+  pub readonly sunk: List<Flake> = [],
 }
   // Each flake that was dropped is in exactly one place, and no other flake is anywhere.
   claim every number: Int {
     @sinking.count(flake => flake.number == number)
         + @meals.count(meal => meal.flake == number)
-        + @settled.count(flake => flake.number == number)
+        + @sunk.count(flake => flake.number == number)
       == if 0 <= number < @dropped { 1 } else { 0 }
   }
-  claim @dropped == @sinking.size + @meals.size + @settled.size
+  claim @dropped == @sinking.size + @meals.size + @sunk.size
   // None is written off before it gets to the last row.
-  claim every flake in @settled { flake.spot().y == rows - 1 }
+  claim every flake in @sunk { flake.spot().y == rows - 1 }
   // `eaten_since` relies on this order.
   claim every later, meal in @meals {
     every other in @meals[..later] { other.at <= meal.at }
@@ -45,7 +45,7 @@ pub fn Food.new() -> Food { Food {} }
 
 pub fn Food.drop(edit self, x: Column) {
   claim @sinking == old @sinking + [Flake { number: old @dropped, x, depth: 0 }]
-  claim @meals == old @meals and @settled == old @settled
+  claim @meals == old @meals and @sunk == old @sunk
 
   @sinking.push(Flake { number: @dropped, x, depth: 0 })
   @dropped += 1
@@ -57,7 +57,7 @@ pub fn Food.eat(edit self, index: Size, eater: Who, now: Tick) {
   proved require every meal in @meals { meal.at <= now }
 
   claim @meals == old @meals + [meal_of((old @sinking)[index], eater, now)]
-  claim @dropped == old @dropped and @settled == old @settled
+  claim @dropped == old @dropped and @sunk == old @sunk
 
   @meals.push(meal_of(@sinking.remove(index), eater, now))
 }
@@ -78,18 +78,18 @@ pub fn Food.sink(edit self, edit rng: random.Rng) {
 
   var still_sinking = List<Flake>()
   for done, flake in @sinking {
-    invariant still_sinking.size + @settled.size == done + (old @settled).size
+    invariant still_sinking.size + @sunk.size == done + (old @sunk).size
     invariant every number: Int {
       still_sinking.count(other => other.number == number)
-          + @settled.count(other => other.number == number)
+          + @sunk.count(other => other.number == number)
         == @sinking[..done].count(other => other.number == number)
-          + (old @settled).count(other => other.number == number)
+          + (old @sunk).count(other => other.number == number)
     }
 
     if flutter(flake, edit rng) is some(lower) {
       still_sinking.push(lower)
     } else {
-      @settled.push(flake)
+      @sunk.push(flake)
     }
   }
 

@@ -5,7 +5,7 @@ test "flakes that nobody eats all reach the bottom, even beside the glass" (seed
   expect food.sinking.size == 3
 
   for _ in 79..160 { food.sink(edit rng) }
-  expect food.sinking.is_empty() and food.settled.size == 3
+  expect food.sinking.is_empty() and food.sunk.size == 3
 }
 
 test "a flake that's eaten leaves the water, and counts for its eater from that tick on" {

@@ -42,7 +42,7 @@ fn Tank.decide(edit self, who: Who) -> Plan {
     }
   }
 
-  claim @unsettles_nobody(before)
+  claim @keeps_homes_of(before)
 
   @update_quarrel(who)
   if @of(who).quarrel is some(quarrel) { return @quarrel_plan(who, quarrel) }

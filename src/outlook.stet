@@ -3,7 +3,7 @@ part of tank
 
 // Every plant is fully grown, and every cichlid has a cave that it can swim to or there's none for
 // it.
-pub spec fn Tank.is_settled(self) -> Bool {
+pub spec fn Tank.has_nothing_ahead(self) -> Bool {
   (every plant in @scape.plants { plant.height == 9 })
     and @can_all_get_home()
     and every who: Who { not @could_move_in(who) }
@@ -23,7 +23,7 @@ spec fn Tank.could_move_in(self, who: Who) -> Bool {
 
 // No time passes in the tank that's returned, so no fish has moved or met another.
 pub fn Tank.outlook(self) -> Tank {
-  claim result.is_settled()
+  claim result.has_nothing_ahead()
 
   // It has the same rocks and plants, and nobody learns to give way or loses a cave that it can
   // swim to.
@@ -35,7 +35,7 @@ pub fn Tank.outlook(self) -> Tank {
   }
 
   // With nothing to look ahead to, each fish holds just what it does now.
-  claim if @is_settled() {
+  claim if @has_nothing_ahead() {
     every who: Who, spot: Spot { result.holds(who, spot) == @holds(who, spot) }
   }
 
@@ -49,20 +49,20 @@ pub fn Tank.outlook(self) -> Tank {
     invariant every bigger in cichlids[..done] { not ahead.could_move_in(bigger) }
     invariant kept.size <= ahead.homes.size
       and territory.have_same_caves(ahead.homes[..kept.size], kept)
-    invariant if @is_settled() { ahead.homes.size == @homes.size }
+    invariant if @has_nothing_ahead() { ahead.homes.size == @homes.size }
 
     ahead.guess_home(who)
   }
 
-  prove if @is_settled() {
+  prove if @has_nothing_ahead() {
     identical(ahead.scape, @scape) and territory.have_same_caves(ahead.homes, @homes)
   }
 
-  prove if @is_settled() { ahead.homes == @homes } by {
+  prove if @has_nothing_ahead() { ahead.homes == @homes } by {
     territory.same_rooms(ahead.homes, @homes, @scape, @pecking, @pecking)
   }
 
-  prove if @is_settled() { identical(ahead, self) }
+  prove if @has_nothing_ahead() { identical(ahead, self) }
   ahead
 }
 

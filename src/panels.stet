@@ -18,7 +18,7 @@ import ./territory
 import ./tank { Tank, Verdict, days_to_win, most_chases }
 import ./trouble { Mark, TroubleMap, Water }
 
-pub const paper = Style { color: rgb(205, 214, 222).color(), background: picture.room.color() }
+pub const paper = Style { color: rgb(205, 214, 222).color(), background: picture.backdrop.color() }
 const gray = rgb(125, 138, 152)
 const red = rgb(255, 130, 120)
 const gold = rgb(255, 214, 70)
@@ -50,9 +50,7 @@ pub fn heading(app: App) {
       wraps: false,
     )
     ui.spacer()
-    ui.label(
-      "Flakes {food.meals.size} eaten, {food.settled.size} sunk, {food.sinking.size} falling"
-    )
+    ui.label("Flakes {food.meals.size} eaten, {food.sunk.size} sunk, {food.sinking.size} falling")
   })
 }
 

@@ -1,4 +1,4 @@
-// Challenges between fish, and the pecking order that they settle.
+// Challenges between fish, and the pecking order that comes of them.
 import random
 import ./cast { Who }
 import ./daylight { Tick, light_at }
@@ -92,7 +92,7 @@ pub fn Pecking.yields(self, who: Who, other: Who) -> Bool {
   backs_down(who.size, other.size, @score(who, other))
 }
 
-// Settles a challenge, and is the only way to add a meeting. If the intruder doesn't back down they
+// Decides a challenge, and is the only way to add a meeting. If the intruder doesn't back down they
 // fight, and each one's chance of winning goes by its size. `fish` is in the order of `Who.all`.
 pub fn Pecking.challenge(
   edit self,

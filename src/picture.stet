@@ -33,7 +33,7 @@ pub fn Tint.mix(self, other: Tint, percent: Int) -> Tint {
 
 pub fn Tint.color(self) -> Color { :rgb(@red, @green, @blue) }
 
-pub const room = rgb(10, 13, 20)
+pub const backdrop = rgb(10, 13, 20)
 const shallows = rgb(22, 96, 128)
 const depths = rgb(8, 42, 76)
 const foam = rgb(130, 200, 225)
@@ -47,7 +47,7 @@ const waves = ['▂', '▂', '▃', '▃', '▄', '▄', '▄', '▃', '▃', '�
 // How long the lights take to go down or come up.
 const fade_ticks = 15
 
-data Pixel { glyph: Char = ' ', ink: Tint = room, paper: Tint = room }
+data Pixel { glyph: Char = ' ', ink: Tint = backdrop, paper: Tint = backdrop }
 
 pub type Picture { pixels: List<Pixel> }
 
@@ -92,7 +92,9 @@ pub fn Picture.paint_water(edit self, now: Tick) {
     }
 
     @wash(x, rows, sand, 100)
-    if grain(x, rows) < 40 { @draw(x, rows, ['.', '·', ':'][x % 3], sand.mix(room, 40)) }
+    if grain(x, rows) < 40 {
+      @draw(x, rows, ['.', '·', ':'][x % 3], sand.mix(backdrop, 40))
+    }
   }
 }
 
@@ -117,7 +119,7 @@ pub fn Picture.paint_rocks(edit self, scape: Scape) {
     }
 
     for (spot, glyph) in rock.cells() {
-      @draw(spot.x, spot.y, glyph, tint.mix(room, shade(spot, rock.top)))
+      @draw(spot.x, spot.y, glyph, tint.mix(backdrop, shade(spot, rock.top)))
     }
   }
 }
@@ -182,7 +184,7 @@ pub fn Picture.paint_name(edit self, one: Fish) {
   left = (one.spot.x - name.size / 2).clamp(0, columns - name.size)
   y = if one.spot.y == 0 { 1 } else { one.spot.y - 1 }
   for at, letter in name.char_list() {
-    @wash(left + at, y, room, 70)
+    @wash(left + at, y, backdrop, 70)
     @draw(left + at, y, letter, tint_of(one.who))
   }
 }
@@ -237,7 +239,7 @@ pub fn Picture.dim(edit self, now: Tick) {
   fade = min(time - bright_ticks, ticks_per_day - time).clamp(0, fade_ticks)
   for edit pixel in @pixels[columns..] {
     pixel.ink = pixel.ink.mix(night, fade * 25 / fade_ticks)
-    if pixel.paper != room { pixel.paper = pixel.paper.mix(night, fade * 60 / fade_ticks) }
+    if pixel.paper != backdrop { pixel.paper = pixel.paper.mix(night, fade * 60 / fade_ticks) }
   }
 }
 

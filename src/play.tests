@@ -212,7 +212,7 @@ test "the rules hold whatever the player does" (seed: u64, moves: Moves) {
   }
 
   run_checked(edit tank, 160)
-  expect tank.food.meals.size + tank.food.settled.size == 6 * pinches
+  expect tank.food.meals.size + tank.food.sunk.size == 6 * pinches
 }
 
 // The games above seldom last until the evening, and most of their moves are refused.
@@ -268,7 +268,7 @@ test "the rules hold when food falls behind a cave and then by its mouth" {
   run_checked(edit tank, 160)
 }
 
-test "left as it starts, the tank is full of chases and the cichlids settle their order" {
+test "left as it starts, the tank is full of chases and the cichlids work out their order" {
   var tank = Tank.new(Scape.starting(), each(1, 2))
   run_checked(edit tank, 1800)
   expect tank.pecking.meetings.size > 25 and tank.pecking.meetings.any(meeting => meeting.was_fight)

@@ -118,7 +118,7 @@ fn Tank.look_for_trouble(edit self, who: Who) {
     )
   }
 
-  claim @unsettles_nobody(before)
+  claim @keeps_homes_of(before)
 
   if who.kind != :cichlid or @of(who).quarrel is not none or @now < @of(who).truce_until { return }
 

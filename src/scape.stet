@@ -82,14 +82,14 @@ spec fn keeps_shapes(before: [Rock], after: [Rock]) -> Bool {
 // What's at a spot, going by the rocks and plants alone. A plant grows around a rock.
 pub spec fn filling(rocks: [Rock], plants: [Plant], spot: Spot) -> Cell {
   if any rock in rocks { rock.covers(spot) } { return :rock }
-  if any plant in plants { plant.reaches(ground_of(rocks, plant.root), spot) } {
+  if any plant in plants { plant.covers(ground_of(rocks, plant.root), spot) } {
     :leaf
   } else {
     :water
   }
 }
 
-spec fn Plant.reaches(self, ground: Int, spot: Spot) -> Bool {
+spec fn Plant.covers(self, ground: Int, spot: Spot) -> Bool {
   (spot.x - @root).abs() <= 1 and 1 <= ground - spot.y <= @height
 }
 
@@ -307,13 +307,13 @@ pub fn Scape.leaves(self, plant: Plant) -> List<Spot> {
 
 // The cells that a plant would fill if no rock were in its way.
 fn Plant.spread(self, ground: Int) -> List<Spot> {
-  claim every spot: Spot { result.has(spot) == @reaches(ground, spot) }
+  claim every spot: Spot { result.has(spot) == @covers(ground, spot) }
 
   var spots = List<Spot>()
   for y in ground - @height..ground {
     for x in @root - 1..@root + 2 {
       invariant every spot: Spot {
-        spots.has(spot) == (@reaches(ground, spot) and (spot.y < y or (spot.y == y and spot.x < x)))
+        spots.has(spot) == (@covers(ground, spot) and (spot.y < y or (spot.y == y and spot.x < x)))
       }
 
       if spot_at(x, y) is some(spot) { spots.push(spot) }
@@ -331,7 +331,7 @@ fn cells_of(rocks: [Rock], plants: [Plant]) -> Cells {
   for done, plant in plants {
     invariant every spot: Spot {
       cells[spot.index()]
-        == if any other in plants[..done] { other.reaches(ground_of(rocks, other.root), spot) } {
+        == if any other in plants[..done] { other.covers(ground_of(rocks, other.root), spot) } {
           Cell.leaf
         } else {
           :water

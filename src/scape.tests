@@ -112,8 +112,8 @@ test "there are six plants, and one that's pulled up can be planted again" {
 
 test "a rock stays on a pillar exactly when its middle is over it" {
   stone = Stone { shape: each(Shape.all) }
-  (scape, reach) = (scape_with([(pillar, 40)]), stone.shape.width / 2 + 1)
-  for x in 40 - reach..=40 + reach {
+  (scape, span) = (scape_with([(pillar, 40)]), stone.shape.width / 2 + 1)
+  for x in 40 - span..=40 + span {
     if 39 <= x <= 41 {
       expect scape.landing(stone, x).bottom() == 9
     } else {

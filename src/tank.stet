@@ -198,20 +198,20 @@ pub fn Tank.tick(edit self) {
   if day_of(@now + 1) != day_of(@now) { @end_day() }
   @now += 1
   @evict_the_stranded()
-  spec settled = self
+  spec after_evictions = self
   if @light() == :bright and @now % ticks_per_leaf == 0 {
     @scape.grow()
     adjust(edit @fish, edit @homes, @scape, @pecking)
-    prove every who: Who { @of(who).spot == settled.of(who).spot }
+    prove every who: Who { @of(who).spot == after_evictions.of(who).spot }
     prove @can_all_get_home()
   }
 
   @food.sink(edit @rng)
 
-  spec sunk = @food.sinking
+  spec lowered = @food.sinking
   for who in Who.all {
-    invariant every flake in @food.sinking { sunk.has(flake) }
-    invariant @unsettles_nobody(settled)
+    invariant every flake in @food.sinking { lowered.has(flake) }
+    invariant @keeps_homes_of(after_evictions)
 
     plan = @decide(who)
     @fish[Int(who)].swim(@scape, plan)
@@ -221,7 +221,7 @@ pub fn Tank.tick(edit self) {
 
   // This comes last, so that a challenge goes by the positions that are about to be drawn.
   for who in Who.all {
-    invariant @unsettles_nobody(settled)
+    invariant @keeps_homes_of(after_evictions)
 
     @look_for_trouble(who)
   }

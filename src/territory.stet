@@ -1,5 +1,5 @@
-// Who claims what. A cichlid that has a cave claims the water that can be seen from its mouth, as
-// far as its reach.
+// Who claims what. A cichlid that has a cave claims the water that can be seen from its mouth,
+// within a radius that goes by its size.
 import ./cast { Who }
 import ./grid { Spot, all_spots }
 import ./pecking { Pecking }
@@ -14,10 +14,10 @@ pub const room_needed = 40
 pub data Home { owner: Who, cave: Rock, room: Size = 0 }
 
 // In columns.
-fn reach(owner: Who) -> Int { 3 * owner.size }
+fn radius(owner: Who) -> Int { 3 * owner.size }
 
 fn Home.overlooks(self, scape: Scape, spot: Spot) -> Bool {
-  @cave.mouth().is_within(reach(@owner), spot) and is_clear(scape, @cave.mouth(), spot)
+  @cave.mouth().is_within(radius(@owner), spot) and is_clear(scape, @cave.mouth(), spot)
 }
 
 // An owner can see the spot from its cave, within three columns for each point of its size.

@@ -17,7 +17,7 @@ fn holders(x: Int, y: Int, homes: [Home], scape: Scape, pecking: Pecking) -> Lis
   homes.filter(home => holds(home, Spot { x, y }, homes, scape, pecking)).map(home => home.owner)
 }
 
-test "a territory fans out from the mouth of the cave, as far as its owner's reach" {
+test "a territory fans out from the mouth of the cave, as far as its owner's radius" {
   (scape, homes) = facing_caves()
   expect holders(22, 13, homes, scape, Pecking.new()) == [Who.brutus, :otto]
   expect holders(33, 6, homes, scape, Pecking.new()) == [Who.brutus]

@@ -73,7 +73,7 @@ spec fn first_mark(spot: Spot, hideouts: [Column], is_in_sight: Bool) -> Mark {
 
 pub fn map_of(tank: Tank) -> TroubleMap {
   claim every who: Who, spot: Spot { result.shows(who, spot) == tank.outlook().holds(who, spot) }
-  claim if tank.is_settled() {
+  claim if tank.has_nothing_ahead() {
     every who: Who, spot: Spot { result.shows(who, spot) == tank.holds(who, spot) }
   }
 
