@@ -1,4 +1,5 @@
 // The ten fish that live in the tank.
+import ./grid { first_deep_row }
 
 // A speed is in tenths of a column for each tick. A fish has to eat `need` flakes a day, and will
 // eat up to `appetite` if it gets the chance. It ignores any that are above `highest_row`.
@@ -6,7 +7,7 @@ pub table Kind | cruise: Int | dash: Int | need: Int | appetite: Int | swallow_t
     | highest_row: Int {
   cichlid | 3 | 11 | 3 | 7 | 6  | 0
   tetra   | 4 | 13 | 2 | 4 | 20 | 0
-  loach   | 3 | 12 | 2 | 4 | 10 | 10
+  loach   | 3 | 12 | 2 | 4 | 10 | first_deep_row
 }
 
 pub table Who | title: Str | kind: Kind | size: Int {

@@ -3,6 +3,9 @@
 pub const columns = 80
 pub const rows = 16
 
+// The first of the bottom six rows. The loaches eat in those, and the tetras school above them.
+pub const first_deep_row = rows - 6
+
 pub type Column = Int where 0 <= it < columns
 pub type Row = Int where 0 <= it < rows
 

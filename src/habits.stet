@@ -79,7 +79,7 @@ fn Tank.tetra_plan(edit self, who: Who) -> Plan {
 // The school prefers water that nobody claims, but doesn't look far for it.
 fn Tank.school_waypoint(edit self, who: Who) -> Spot {
   if @needs_waypoint(who) {
-    (first, second) = (@random_spot(1, 9), @random_spot(1, 9))
+    (first, second) = (@random_shallow_spot(), @random_shallow_spot())
     is_claimed = @homes.any(home => @holds(home.owner, first))
     @head_for(who, if is_claimed { second } else { first })
   }
@@ -179,3 +179,5 @@ fn Tank.random_spot(edit self, highest: Row, lowest: Row) -> Spot {
   x = @rng.between(3, columns - 4)
   Spot { x, y: min(@rng.between(highest, lowest), @scape.ground(x) - 1) }
 }
+
+fn Tank.random_shallow_spot(edit self) -> Spot { @random_spot(1, first_deep_row - 1) }

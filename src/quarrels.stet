@@ -167,7 +167,7 @@ fn Tank.refuge(edit self, who: Who, danger: Spot) -> Spot {
   if @sought_cave(who) is some(cave) { return cave.den() }
 
   here = @of(who).spot
-  spots = List.filled_by(6, _ => @within_reach(who, @random_spot(1, 9)))
+  spots = List.filled_by(6, _ => @within_reach(who, @random_shallow_spot()))
   spots.max_by(spot => spot.distance_squared(danger) - spot.distance_squared(here) * 3 / 4)
     else panic("there are six")
 }

@@ -6,7 +6,7 @@ import ./cast { Who, cichlids }
 import ./daylight { Light, Tick, day_of, light_at, start_of_day }
 import ./fish { Fish, Plan, Quarrel }
 import ./food { Food }
-import ./grid { Column, Row, Spot, all_spots, columns, rows, spot_at }
+import ./grid { Column, Row, Spot, all_spots, columns, first_deep_row, rows, spot_at }
 import ./pecking { Cause, Meeting, Pecking }
 import ./rock { Rock, Stone }
 import ./route { find_nearest }

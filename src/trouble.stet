@@ -1,14 +1,11 @@
 // The trouble map, which marks the water that each cichlid would hold with what could start a chase
 // there.
 import ./cast { Who, cichlids }
-import ./grid { Column, Spot, rows }
+import ./grid { Column, Spot, first_deep_row }
 import ./rock { Stone }
 import ./scape { Scape }
 import ./sight { can_see, can_see_any }
 import ./tank { Tank, foray }
-
-// The tetras school above this many rows.
-const bottom_rows = 6
 
 pub table Mark | glyph: Char {
   rival        | 'R'
@@ -158,6 +155,6 @@ fn mark_water(own: Territory, territories: [Territory], scape: Scape, hideouts: 
 
 fn mark_for(spot: Spot, hideouts: [Column], is_in_sight: Bool) -> Mark {
   if is_in_sight { return :rival }
-  if spot.y < rows - bottom_rows { return :tetra }
+  if spot.y < first_deep_row { return :tetra }
   if hideouts.any(x => (spot.x - x).abs() <= foray) { :loach } else { :quiet }
 }
