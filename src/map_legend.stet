@@ -13,13 +13,9 @@ pub fn map_legend(map: TroubleMap, today: Verdict) {
 }
 
 fn tally(map: TroubleMap, who: Who) -> List<Run> {
-  if map.waters.first_where(water => water.owner == who) is some(water) { return tally_of(water) }
-  if map.shut_out.has(who) { return tally_of(Water { owner: who, marks: [] }) }
-  [inked("{who.title} would have no cave", tint_of(who))]
-}
+  water = map.waters.first_where(one => one.owner == who)
+    else return [inked("{who.title} would have no cave", tint_of(who))]
 
-fn tally_of(water: Water) -> List<Run> {
-  who = water.owner
   warning = if water.marks.size < territory.room_needed { "!" } else { "" }
   counts = marks_explained.map(
     ((mark, _)) => inked(" {mark.glyph}{water.count_of(mark)}", tint_of_mark(mark))

@@ -16,7 +16,7 @@ import ./place { side_of }
 import ./scape
 import ./territory
 import ./tank { Tank, Verdict, days_to_win, most_chases }
-import ./trouble { Mark, TroubleMap, Water }
+import ./trouble { Mark, TroubleMap }
 
 pub const paper = Style { color: rgb(205, 214, 222).color(), background: picture.backdrop.color() }
 const gray = rgb(125, 138, 152)

@@ -21,10 +21,9 @@ pub fn Water.count_of(self, mark: Mark) -> Size { @marks.count(cell => cell.1 ==
 pub data TroubleMap {
   // The rocks and plants that the map looks ahead to.
   scape: Scape,
-  // There's one for each cichlid that would have a cave.
+  // There's one for each cichlid that would have a cave, and an empty one for each that would be
+  // shut out of every free cave.
   waters: List<Water>,
-  // The cichlids that would have none, though one would be free.
-  shut_out: List<Who> = [],
 }
 
 // The map as it would be with the stone set down at this column, unless that would be refused.
@@ -108,7 +107,7 @@ fn mark_tank(tank: Tank) -> TroubleMap {
   }
 
   waters = territories.map(own => mark_water(own, territories, tank.scape, hideouts))
-  TroubleMap { scape: tank.scape, waters, shut_out: cichlids.filter(who => tank.is_shut_out(who)) }
+  TroubleMap { scape: tank.scape, waters }
 }
 
 data Territory { owner: Who, spots: List<Spot> }
@@ -122,7 +121,9 @@ fn territories_of(tank: Tank) -> List<Territory> {
     every spot in one.spots { tank.holds(one.owner, spot) }
   }
 
-  tank.homes.map(home => Territory { owner: home.owner, spots: tank.territory_of(home) })
+  housed = tank.homes.map(home => Territory { owner: home.owner, spots: tank.territory_of(home) })
+  shut_out = cichlids.filter(who => tank.is_shut_out(who))
+  housed + shut_out.map(owner => Territory { owner, spots: [] })
 }
 
 spec fn sees_other_territory(scape: Scape, territories: [Territory], who: Who, spot: Spot) -> Bool {
