@@ -5,12 +5,11 @@ pub const diary_width = 40
 
 pub fn diary_page(tank: Tank, who: Who) {
   entries = diary.entries(who, tank.food, tank.pecking)
-  border = Style { ..paper, color: tint_of(who).color() }
   ui.panel(
     "{who.title}'s diary",
     width: :fixed(diary_width),
     height: :fill,
-    border_style: border,
+    border_style: ink(tint_of(who)),
     () => {
       rank = tank.pecking.order().find(who) else panic("every fish is in the order")
       ui.label("Size {who.size} {who.kind.name}, no. {rank + 1} in pecking order")

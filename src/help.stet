@@ -23,7 +23,7 @@ pub fn help_page() {
   ui.text(
     "A day earns a ★ if every fish eats its fill (●●), every cichlid has room, and there are "
       + "no more than {most_chases} chases. Earn {days_to_win} in a row.",
-    style: inked("", gold).style,
+    style: ink(gold),
   )
   ui.label("")
   for (key, does, other_key, other_does) in keys_explained {

@@ -26,9 +26,9 @@ const green = rgb(130, 225, 130)
 
 fn plain(text: Str) -> Run { Run { text, style: paper } }
 
-fn inked(text: Str, tint: Tint) -> Run {
-  Run { text, style: Style { ..paper, color: tint.color() } }
-}
+fn ink(tint: Tint) -> Style { Style { ..paper, color: tint.color() } }
+
+fn inked(text: Str, tint: Tint) -> Run { Run { text, style: ink(tint) } }
 
 pub fn heading(app: App) {
   (now, food) = (app.tank.now, app.tank.food)
@@ -113,7 +113,7 @@ pub fn morning_report(edit frame: Frame, tank: Tank) {
   top = (frame.rows - lines.size).clamp(1, 3)
   for at, (line, tint) in lines {
     frame.put(left - 2, top + at, " ".repeat(width + 4), paper)
-    frame.put(left + (width - line.char_count()) / 2, top + at, line, inked("", tint).style)
+    frame.put(left + (width - line.char_count()) / 2, top + at, line, ink(tint))
   }
 }
 

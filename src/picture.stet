@@ -237,6 +237,8 @@ pub fn Picture.paint_flake(edit self, flake: Flake) {
 pub fn Picture.dim(edit self, now: Tick) {
   time = now % ticks_per_day
   fade = min(time - bright_ticks, ticks_per_day - time).clamp(0, fade_ticks)
+
+  // The first row is the air above the tank, which the tank's lights don't shine on.
   for edit pixel in @pixels[columns..] {
     pixel.ink = pixel.ink.mix(night, fade * 25 / fade_ticks)
     if pixel.paper != backdrop { pixel.paper = pixel.paper.mix(night, fade * 60 / fade_ticks) }
