@@ -45,9 +45,8 @@ pub proof fn same_water(one: Tank, other: Tank) {
 }
 
 pub fn Tank.territory_of(self, home: Home) -> List<Spot> {
-  claim if @homes.has(home) {
-    every spot: Spot { result.has(spot) == @holds(home.owner, spot) }
-  }
+  proved require @homes.has(home)
+  claim every spot: Spot { result.has(spot) == @holds(home.owner, spot) }
 
   territory.extent(home, @homes, @scape, @pecking)
 }

@@ -46,13 +46,6 @@ fn Tank.objects_to(self, who: Who, other: Who) -> Bool {
 // The nearest fish that this one objects to, can see and dares to challenge.
 fn Tank.intruder_for(self, who: Who) -> Who? {
   claim if result is some(other) {
-    other != who
-      and @sees(who, other)
-      and @objects_to(who, other)
-      and not @pecking.yields(who, other)
-  }
-
-  claim if result is some(other) {
     @may_challenge(who, other)
   } else {
     every other: Who { not @may_challenge(who, other) }

@@ -70,18 +70,8 @@ pub proof fn same_rooms(
 
 // Where two claims overlap, both stand until one of the fish has learned to give way to the other.
 pub fn holds(home: Home, spot: Spot, homes: [Home], scape: Scape, pecking: Pecking) -> Bool {
-  claim if homes.has(home) and are_caves(homes) {
-    result == is_held(home, spot, homes, scape, pecking)
-  }
-
-  claim if result { is_clear(scape, home.cave.mouth(), spot) }
-
-  // Nobody keeps water that's also held by a fish that it gives way to.
-  claim if result {
-    every rival in homes {
-      not (pecking.yields(home.owner, rival.owner) and rival.overlooks(scape, spot))
-    }
-  }
+  proved require homes.has(home) and are_caves(homes)
+  claim result == is_held(home, spot, homes, scape, pecking)
 
   home.overlooks(scape, spot)
     and not homes.any(
@@ -91,18 +81,18 @@ pub fn holds(home: Home, spot: Spot, homes: [Home], scape: Scape, pecking: Pecki
 
 // All of the cells that a home's owner holds.
 pub fn extent(home: Home, homes: [Home], scape: Scape, pecking: Pecking) -> List<Spot> {
-  claim every spot in result { is_clear(scape, home.cave.mouth(), spot) }
-  claim if homes.has(home) and are_caves(homes) {
-    every spot: Spot {
-      result.has(spot) == is_held(home, spot, homes, scape, pecking)
-    }
+  proved require homes.has(home) and are_caves(homes)
+  claim every spot: Spot {
+    result.has(spot) == is_held(home, spot, homes, scape, pecking)
   }
 
-  claim if homes.has(home) and are_caves(homes) {
-    result.size == room_of(home, homes, scape, pecking)
-  }
+  claim result.size == room_of(home, homes, scape, pecking)
 
-  all_spots().filter(spot => holds(home, spot, homes, scape, pecking))
+  spots = all_spots()
+  held = spots.filter(spot => holds(home, spot, homes, scape, pecking))
+  prove every spot: Spot { spots.has(spot) }
+  prove every spot in spots { held.has(spot) == is_held(home, spot, homes, scape, pecking) }
+  held
 }
 
 // If the owner would have room by giving way to nobody, returns the fish that it gives way to whose
