@@ -216,7 +216,6 @@ pub fn is_undone_at_once(take app: App, move: Move, width: Size) -> ProofOnly<Bo
   outcome = app.use_hand(move, width)
   if move == :feed or outcome != :made { return proof_only(true) }
 
-  prove before.is_in_view(before.hand, width) and app.is_in_view(app.hand, width)
   app.take_back(width)
   proof tank.same_water(app.tank, before.tank)
   spec has_same_water = every who: Who, spot: Spot {

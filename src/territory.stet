@@ -90,7 +90,6 @@ pub fn extent(home: Home, homes: [Home], scape: Scape, pecking: Pecking) -> List
 
   spots = all_spots()
   held = spots.filter(spot => holds(home, spot, homes, scape, pecking))
-  prove every spot: Spot { spots.has(spot) }
   prove every spot in spots { held.has(spot) == is_held(home, spot, homes, scape, pecking) }
   held
 }

@@ -2,7 +2,6 @@
 import extra/term_ui as ui
 import extra/tui { Frame, Key }
 import ./app { App }
-import ./cast { Who }
 import ./grid { columns }
 import ./keys { Command }
 import ./panels

@@ -1,4 +1,5 @@
 // The screen as a whole. The tests of any one rule, on the screen too, are in that rule's file.
+import ./cast { Who }
 import ./game { Game, eventful_game, paused_at }
 
 // ## What's drawn
