@@ -102,7 +102,8 @@
   Feeding, moving the hand and a refused move don't count. Turning a pillar does, though it looks the same.
 - A pulled plant returns as tall as it was. Each cichlid at once has the cave that it had before the move,
   unless that's taken or the fish has another. If it still can't swim there, it loses the cave again in
-  the next minute. Taking back a set-down cave evicts any owner. No fish moves, except to clear a rock.
+  the next minute. Taking back a set-down cave evicts any owner. The hand stays where it is, and so does
+  each fish, except to clear a rock.
 
 ### Messages
 - A message in answer to a key clears when the hand next moves or acts, or after four seconds. Those count

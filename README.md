@@ -123,7 +123,8 @@ and assumptions are only checked as it runs.
 **Food, diaries and stars**
 - Every flake is in exactly one place: sinking deeper each minute, in one meal, or on the bottom.
 - A fish eats only when it's neither full nor frightened. A loach eats only in dim light, and only flakes
-  in the bottom six rows. A cichlid eats only in its own water, unless it's restless, or hungry in dim light.
+  in the bottom six rows. A cichlid eats only flakes in its own water, unless it's restless, or hungry in
+  dim light.
 - A feeding fish that has swallowed takes a flake if there's one at its mouth that it may have.
 - A diary agrees exactly with its fish's meals, for each day and each part of the tank, and has as many
   retreats as its fish has lost meetings.
